@@ -1,0 +1,37 @@
+// The pay stations, and how each is built.
+import error
+import json { Json }
+import sql { Row }
+import tzdata
+import server/db { Tx }
+import server/http { Created }
+import server/row_ids { Id }
+import server/verbs { Verbs }
+import ./access { Manager, Stations }
+import ./tubes { Layout }
+
+pub fn add_routes(edit router: http.Router<Text>) { router.change("POST /stations", add_station) }
+
+type Name = Text where 1 <= it.char_count() <= 100
+
+data NewStation is Json { name: Name, time_zone: Name, tubes: Layout }
+
+pub data Station is Json, Row {
+  id: Id<Stations>,
+  name: Text,
+  time_zone: Text,
+  tubes: json.AsText<Layout>,
+}
+
+fn add_station(_: Manager, edit tx: Tx, new: NewStation) -> Created<Station> {
+  _ = error.check_field("time_zone", tzdata.load(new.time_zone), "isn't a known time zone")
+
+  Created(
+    tx.execute_one<Station>("""
+      insert into {access.stations()} (name, time_zone, tubes)
+      values ({new.name}, {new.time_zone}, {json.AsText(new.tubes)})
+      on conflict (name) do nothing returning *
+      """)
+      else fail error.conflict("another station has that name", code: "name_taken")
+  )
+}

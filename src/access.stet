@@ -1,29 +1,67 @@
 // Who is calling, and which rows they may reach.
+import error
+import json { Json }
 import keys
-import sql
+import sql { Row }
 import server/auth
-import server/http { Staff }
+import server/http { SignedIn, Staff }
 import server/row_ids
 import server/tables
+import server/verbs
 
 // ## Callers
+// A handler's first parameter is one of these. Each account has one role for good, and no role
+// includes another, so that nobody who carries a box can also look up what's in it.
 
 // The library lets in staff by rank, so manager has to come last.
 pub type Role = station | collector | auditor | manager
+pub Role is Json
+pub Role is Row
 
 pub type Manager = Staff<Text>
 
+// Anyone but a station.
+pub check Person {}
+
+pub Person is verbs.Caller<Text> {
+  checks = ["person"]
+  fn admit(take by: SignedIn<Text>, _given: (), edit _tx: verbs.NoDatabase) -> Person {
+    if by.role == Int(Role.station) { fail error.forbidden() }
+    Person {}
+  }
+}
+
+// The migration that creates the accounts adds this one, which is a manager.
 const admin_id: Str = "1"
 
+data TokenOwner is Row { id: Int, role: Role }
+
+// The admin's token is a setting. Every other is stored, as its hash.
 pub fn sign_in(request: http.SignInRequest, admin_token: keys.Key) -> auth.SignIn<Text> {
   proof = auth.verify_key("ADMIN_TOKEN", request.bearer(), admin_token) catch e {
     return auth.key_unavailable(e)
   }
 
-  auth.by_proof_lookup(proof, _ => :found(copy admin_id, Int(Role.manager)))
+  if proof is not none {
+    return auth.by_proof_lookup(proof, _ => :found(copy admin_id, Int(Role.manager)))
+  }
+
+  auth.by_hash(request.bearer(), hash => {
+    owner = Accounts.whole().find_by_token<TokenOwner>("token_hash", hash) else return :unknown
+    :found("{owner.id}", Int(owner.role))
+  })
 }
 
 // ## Tables
+
+pub type Accounts {}
+
+Accounts is tables.Shared {
+  name = "account"
+  fixed = ["role", "station_id"]
+}
+
+pub fn accounts(_: Manager) -> sql.Writable<Accounts, sql.Everyone> { Accounts.rows() }
 
 pub type Stations {}
 

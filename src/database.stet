@@ -20,5 +20,18 @@ pub Migrations is db.Schema {
           tubes jsonb not null)
         """,
     ),
+    db.step(
+      "create_account",
+      """
+        create table account (
+          id bigserial primary key,
+          name text not null,
+          role text not null,
+          station_id bigint references station,
+          token_hash bytea unique,
+          check ((role = 'station') = (station_id is not null)));
+        insert into account (name, role) values ('admin', 'manager')
+        """,
+    ),
   ]
 }

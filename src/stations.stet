@@ -3,16 +3,20 @@ import error
 import json { Json }
 import sql { Row }
 import tzdata
-import server/db { Tx }
+import server/db { Page, Tx }
 import server/http { Created }
+import server/owned
 import server/row_ids { Id }
 import server/verbs { Verbs }
-import ./access { Manager, Stations }
+import ./access { Manager, Person, Stations }
 import ./tubes { Layout }
 
-pub fn add_routes(edit router: http.Router<Text>) { router.change("POST /stations", add_station) }
+pub fn add_routes(edit router: http.Router<Text>) {
+  router.read("GET /stations", list_stations)
+  router.change("POST /stations", add_station)
+}
 
-type Name = Text where 1 <= it.char_count() <= 100
+pub type Name = Text where 1 <= it.char_count() <= 100
 
 data NewStation is Json { name: Name, time_zone: Name, tubes: Layout }
 
@@ -21,6 +25,15 @@ pub data Station is Json, Row {
   name: Text,
   time_zone: Text,
   tubes: json.AsText<Layout>,
+}
+
+// Fails with 404 if there's no such station.
+pub fn find(edit tx: Tx, id: Int) -> Station {
+  error.found(tx.find<Station>(access.stations(), id))
+}
+
+fn list_stations(_: Person, paging: owned.Wanted<100>) -> Page<Station> {
+  db.page<Station>(access.stations(), "id", paging.page())
 }
 
 fn add_station(_: Manager, edit tx: Tx, new: NewStation) -> Created<Station> {

@@ -1,4 +1,58 @@
 // Coins and notes.
+import json { Json }
 
 // The value of a coin or a note in the currency's smallest unit, such as cents.
 pub type Denomination = Int where 1 <= it <= 100_000
+
+// A heap of coins and notes. In JSON it's a count for each denomination, as in {"20": 3, "500": 1}.
+pub type Cash { pub readonly counts: Map<Denomination, Int> = Map() }
+  claim every _, count in @counts { count > 0 }
+
+pub fn Cash.none() -> Cash { Cash {} }
+
+pub fn Cash.count(self, denomination: Denomination) -> Int {
+  claim result >= 0
+
+  @counts.get(denomination) else 0
+}
+
+pub fn Cash.add(edit self, denomination: Denomination, count: Int) {
+  require count >= 0
+  claim every d: Denomination {
+    @count(d) == (old self).count(d) + if d == denomination { count } else { 0 }
+  }
+
+  if count > 0 { @counts[denomination] = @count(denomination) + count }
+}
+
+// The total value, in the currency's smallest unit.
+pub fn Cash.worth(self) -> Int { @counts.entry_list().sum(entry => entry.key * entry.value) }
+
+pub Cash is StandIn {
+  As = Map<Text, Int>
+  rejection = "must map denominations from 1 to 100000 to counts that aren't negative"
+
+  fn stand_in(self) -> Map<Text, Int> {
+    Map.of(@counts.keys().sorted(), denomination => ("{denomination}", @count(denomination)))
+  }
+
+  fn from_stand_in(take value: Map<Text, Int>) -> Cash? {
+    var cash = Cash {}
+    for name, count in value {
+      denomination = try Denomination.of(try name.to_int())
+
+      // One spelling for each, so that "20" and "020" can't both be sent.
+      if name != "{denomination}" or count < 0 { return none }
+      cash.add(denomination, count)
+    }
+
+    cash
+  }
+}
+
+pub Cash is Json
+
+// Cash that a client sends. The limits keep the sums of it far from overflowing.
+pub type SentCash = Cash
+  where it.counts.size <= 32 and it.counts.all((_, count) => count <= 1_000_000),
+    "must have at most 32 denominations, and at most 1000000 of each"

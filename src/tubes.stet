@@ -14,3 +14,40 @@ pub type Layout = List<TubeSize>
 fn has_no_repeats(sizes: [TubeSize]) -> Bool {
   Set.of(sizes.map(size => size.denomination)).size == sizes.size
 }
+
+pub type Tube {
+  pub readonly denomination: Denomination,
+  pub readonly capacity: Capacity,
+  pub readonly coins: Int,
+}
+  claim 0 <= @coins <= @capacity
+
+pub Tube is Json { is_saved = true }
+
+pub fn Tube.empty(size: TubeSize) -> Tube {
+  Tube { denomination: size.denomination, capacity: size.capacity, coins: 0 }
+}
+
+pub fn Tube.room(self) -> Int { @capacity - @coins }
+
+// Keeps as many of the coins as fit, and returns how many overflow.
+pub fn Tube.receive(edit self, count: Int) -> Int {
+  require count >= 0
+  claim @coins == min(old @coins + count, @capacity)
+  claim @coins + result == old @coins + count
+
+  kept = min(count, @room())
+  @coins += kept
+  count - kept
+}
+
+// Gives out as many of the coins as it has, and returns how many it lacks.
+pub fn Tube.pay_out(edit self, count: Int) -> Int {
+  require count >= 0
+  claim @coins == max(old @coins - count, 0)
+  claim @coins - result == old @coins - count
+
+  given = min(count, @coins)
+  @coins -= given
+  count - given
+}

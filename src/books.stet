@@ -1,0 +1,106 @@
+// What's inside one station, as derived from the money that has gone in and out of it.
+import json { Json }
+import ./cash { Cash, Denomination }
+import ./tubes { Layout, Tube }
+
+pub type Books {
+  tubes: Map<Denomination, Tube>,
+  box: Cash = Cash.none(),
+
+  // Coins that the station has handed out since its box went in, although the books didn't have
+  // them. They usually come from a refill that hasn't been recorded yet.
+  unexplained: Cash = Cash.none(),
+}
+
+pub Books is Json { is_saved = true }
+
+// A new station is empty.
+pub fn Books.new(layout: Layout) -> Books {
+  Books { tubes: Map.of(layout, size => (size.denomination, Tube.empty(size))) }
+}
+
+// Smallest denomination first.
+pub fn Books.levels(self) -> List<Tube> { @tubes.values().sorted_by(tube => tube.denomination) }
+
+pub fn Books.expected_in_box(self) -> read Cash { @box }
+
+pub fn Books.unexplained_coins(self) -> read Cash { @unexplained }
+
+spec fn Books.in_tube(self, d: Denomination) -> Int {
+  if @tubes.get(d) is some(tube) { tube.coins } else { 0 }
+}
+
+spec fn Books.capacity(self, d: Denomination) -> Int {
+  if @tubes.get(d) is some(tube) { tube.capacity } else { 0 }
+}
+
+// How many coins of one denomination the records account for.
+spec fn Books.balance(self, d: Denomination) -> Int {
+  @in_tube(d) + @box.count(d) - @unexplained.count(d)
+}
+
+// The customer's money goes in first, so their own coins can be part of their change.
+pub fn Books.record_payment(edit self, taken: Cash, returned: Cash) {
+  claim every d: Denomination {
+    @balance(d) == (old self).balance(d) + taken.count(d) - returned.count(d)
+  }
+
+  // The box gets just what the tube had no room for, and gives nothing back.
+  claim every d: Denomination {
+    room = (old self).capacity(d) - (old self).in_tube(d)
+    @box.count(d) == (old self).box.count(d) + max(taken.count(d) - room, 0)
+  }
+
+  // A coin is only unexplained if its tube has run out.
+  claim every d: Denomination {
+    @unexplained.count(d) == (old self).unexplained.count(d)
+      or (@unexplained.count(d) > (old self).unexplained.count(d) and @in_tube(d) == 0)
+  }
+
+  _ = @receive(taken)
+  @pay_out(returned)
+}
+
+// Returns how many of the coins didn't fit in their tubes. Those are in the box.
+pub fn Books.receive(edit self, cash: Cash) -> Int {
+  claim every d: Denomination { @balance(d) == (old self).balance(d) + cash.count(d) }
+  claim every d: Denomination {
+    @in_tube(d) == min((old self).in_tube(d) + cash.count(d), @capacity(d))
+  }
+
+  claim every d: Denomination { @capacity(d) == (old self).capacity(d) }
+  claim identical(@unexplained, old @unexplained)
+  claim result >= 0
+  claim if result == 0 {
+    every d: Denomination { (old self).in_tube(d) + cash.count(d) <= @capacity(d) }
+  }
+
+  var total_overflow = 0
+  for denomination, count in cash.counts {
+    overflow = if edit @tubes.get(denomination) is some(tube) { tube.receive(count) } else { count }
+    @box.add(denomination, overflow)
+    total_overflow += overflow
+  }
+
+  total_overflow
+}
+
+fn Books.pay_out(edit self, cash: Cash) {
+  claim every d: Denomination { @balance(d) == (old self).balance(d) - cash.count(d) }
+  claim every d: Denomination { @in_tube(d) == max((old self).in_tube(d) - cash.count(d), 0) }
+  claim identical(@box, old @box)
+
+  for denomination, count in cash.counts {
+    lacking = if edit @tubes.get(denomination) is some(tube) { tube.pay_out(count) } else { count }
+    @unexplained.add(denomination, lacking)
+  }
+}
+
+// Puts an empty box in place of the one that a collector takes away.
+pub fn Books.replace_box(edit self) {
+  claim every d: Denomination { @box.count(d) == 0 and @unexplained.count(d) == 0 }
+  claim identical(@tubes, old @tubes)
+
+  @box = Cash.none()
+  @unexplained = Cash.none()
+}

@@ -4,6 +4,7 @@ import json { Json }
 import keys
 import sql { Row }
 import server/auth
+import server/db { Tx }
 import server/http { SignedIn, Staff }
 import server/row_ids
 import server/tables
@@ -29,6 +30,23 @@ pub Person is verbs.Caller<Text> {
     if by.role == Int(Role.station) { fail error.forbidden() }
     Person {}
   }
+}
+
+pub check PayStation { pub station_id: Int }
+
+pub PayStation is verbs.Caller<Text> {
+  checks = ["station"]
+  fn admit(take by: SignedIn<Text>, _given: (), edit tx: Tx) -> PayStation {
+    station_id = tx.one<Int>("""
+      select station_id from {Accounts.rows()} where id = {account_id(by)} and station_id is not null
+      """)
+      else fail error.forbidden()
+    PayStation { station_id }
+  }
+}
+
+fn account_id(caller: SignedIn<Text>) -> Int {
+  caller.id.to_int() else panic("sign_in only gives out numbers")
 }
 
 // The migration that creates the accounts adds this one, which is a manager.
@@ -76,3 +94,24 @@ pub Stations is row_ids.Table {
 }
 
 pub fn stations() -> sql.Writable<Stations, sql.Everyone> { Stations.rows() }
+
+// A station's payments and visits can only be written under its lock, so their writers take turns.
+pub check StationLock { pub station_id: Int }
+
+// Fails with 404 if there's no such station.
+pub fn lock_station(edit tx: Tx, id: Int) -> StationLock {
+  StationLock {
+    station_id: error.found(
+      tx.one<Int>("select id from {Stations.rows()} where id = {id} for update")
+    ),
+  }
+}
+
+pub type Payments {}
+Payments is tables.Shared { name = "payment" }
+
+pub fn payments() -> sql.Rows<Payments> { Payments.rows().read_only() }
+
+pub fn payments_to_change(lock: StationLock) -> sql.Writable<Payments, sql.Everyone> {
+  Payments.rows().restrict_to("station_id = {lock.station_id}")
+}

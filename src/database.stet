@@ -33,5 +33,23 @@ pub Migrations is db.Schema {
         insert into account (name, role) values ('admin', 'manager')
         """,
     ),
+    db.step(
+      "create_payment",
+      """
+        create table payment (
+          station_id bigint not null references station,
+          number bigint not null,
+          at timestamptz not null,
+          booked_at timestamptz not null,
+          day date not null,
+          price bigint not null,
+          taken jsonb not null,
+          returned jsonb not null,
+          primary key (station_id, number));
+        create index payment_by_time on payment (station_id, booked_at, number);
+        create index payment_by_day on payment (station_id, day);
+        alter table station add column uploaded_through timestamptz
+        """,
+    ),
   ]
 }

@@ -1,8 +1,10 @@
 // These tests run the real server beside an empty database, on a simulated network and clock.
 import json
 import keys { FakeKeys }
+import tasks
+import time
 import server/db { Schema }
-import server/scenarios { TestClient, anonymous, as_user }
+import server/scenarios { Reply, TestClient, anonymous, as_user }
 import server/test_db
 
 with scenarios
@@ -82,5 +84,103 @@ test "a station's account names its station, and a person's doesn't" {
     ] {
       expect admin().post("/accounts", body).status() == status
     }
+  })
+}
+
+// ## Uploads
+// A scene begins on Monday 2027-03-01 at 09:00 UTC. These times count minutes from 08:00 that day.
+
+fn minute(n: Int) -> Moment {
+  (time.parse("2027-03-01T08:00:00Z") else panic("it's a time")) + 1m * n
+}
+
+// Adds a station, and returns a client with its token.
+fn add_station(name: Str = "North", time_zone: Str = "UTC") -> TestClient {
+  add_account(name, "station", admin().post("/stations", new_station(name, time_zone)).int_at("id"))
+}
+
+fn payment(number: Int, at: Moment, taken: Str, returned: Str = `{}`, price: Int = 0) -> Text {
+  `{"number":`
+    + "{number}"
+    + `,"at":"`
+    + "{at}"
+    + `","price":`
+    + "{price}"
+    + `,"taken":`
+    + taken
+    + `,"returned":`
+    + returned
+    + `}`
+}
+
+fn upload(station: TestClient, through: Moment, batch: [Text]) -> Reply {
+  station.post(
+    "/payments",
+    `{"through":"` + "{through}" + `","payments":[` + batch.join(",") + `]}`,
+  )
+}
+
+fn twenty(number: Int) -> Text { payment(number, minute(number), `{"20":1}`, price: 20) }
+
+fn stored_payments() -> Int { test_db.rows("select number from payment").size }
+
+test "an upload may repeat payments, but not skip or change one" {
+  with_server(() => {
+    north = add_station()
+    expect upload(north, minute(0), []).int_at("next_number") == 1
+    expect upload(north, minute(2), [twenty(1), twenty(2)]).int_at("next_number") == 3
+    expect upload(north, minute(3), [twenty(2), twenty(3)]).int_at("next_number") == 4
+    expect upload(north, minute(1), [twenty(1)]).int_at("next_number") == 4
+    expect upload(north, minute(5), [twenty(5)]).text_at("code") == "gap"
+
+    for changed in [
+      payment(3, minute(2), `{"20":1}`, price: 20),
+      payment(3, minute(3), `{"20":1}`, price: 10),
+      payment(3, minute(3), `{"10":2}`, price: 20),
+      payment(3, minute(3), `{"20":1}`, `{"20":1}`, price: 20),
+    ] {
+      expect upload(north, minute(4), [changed, twenty(4)]).text_at("code") == "number_reused"
+    }
+
+    expect stored_payments() == 3
+    expect admin().get("/stations").text_at("items.0.uploaded_through") == "{minute(3)}"
+  })
+}
+
+test "an upload that makes no sense is refused whole" {
+  with_server(() => {
+    north = add_station()
+    for bad in [
+      twenty(1),
+      twenty(3),
+      payment(2, minute(11), `{"20":1}`),
+      payment(2, Moment.epoch() - 1s, `{"20":1}`),
+      payment(2, minute(2), `{"20":1}`, price: 21),
+      payment(2, minute(2), `{"100000":11}`),
+    ] {
+      expect upload(north, minute(10), [twenty(1), bad]).status() == 400
+    }
+
+    expect upload(north, minute(70), [twenty(1)]).text_at("field") == "through"
+    expect stored_payments() == 0
+  })
+}
+
+test "uploads that are sent at once count each payment once" {
+  with_server(() => {
+    north = add_station()
+    batch = [twenty(1), twenty(2), twenty(3)]
+    statuses = tasks.map_index(3, i => upload(north, minute(3), batch[..=i]).status())
+    expect statuses == [200, 200, 200] and stored_payments() == 3
+  })
+}
+
+test "an upload is all saved or not at all, whatever fails, and can be sent again" {
+  with_server(() => {
+    north = add_station()
+    first = simulate(() => upload(north, minute(2), [twenty(1), twenty(2)]))
+    expect stored_payments() == 2 or (stored_payments() == 0 and first.end is not :status(200))
+    expect upload(north, minute(2), [twenty(1), twenty(2)]).int_at("next_number") == 3
+    expect stored_payments() == 2
   })
 }

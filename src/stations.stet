@@ -3,6 +3,7 @@ import error
 import json { Json }
 import sql { Row }
 import tzdata
+import zone
 import server/db { Page, Tx }
 import server/http { Created }
 import server/owned
@@ -25,6 +26,21 @@ pub data Station is Json, Row {
   name: Text,
   time_zone: Text,
   tubes: json.AsText<Layout>,
+  uploaded_through: Moment?,
+}
+
+pub fn Station.zone(self) -> zone.Zone {
+  tzdata.load(@time_zone) else panic("the zone was checked when the station was added")
+}
+
+// A client's clock may be a little ahead of ours.
+const clock_tolerance = 5m
+
+// Refuses a time at which nothing can have happened at a station.
+pub fn check_time(field: Literal, at: Moment) {
+  if not (Moment.epoch() <= at <= Clock.now() + clock_tolerance) {
+    fail error.with_field(error.bad_request("{field} must be a time from 1970 to now"), "{field}")
+  }
 }
 
 // Fails with 404 if there's no such station.

@@ -1,0 +1,140 @@
+// Stations upload the money that they took and returned.
+import error
+import json { Json }
+import sql { Row }
+import time { Date }
+import server/db { Tx }
+import server/http
+import server/verbs { Verbs }
+import ./access { PayStation }
+import ./cash { Cash, SentCash }
+import ./stations { Station }
+
+pub fn add_routes(edit router: http.Router<Text>) {
+  // The payments' own numbers make a repeat harmless.
+  router.with(http.Options { max_body: 1 << 20 }, group => {
+    group.change("POST /payments", upload, key: :ignored)
+  })
+}
+
+const max_amount = 1_000_000
+
+type Number = Int where 1 <= it <= 1_000_000_000_000
+type Amount = Int where 0 <= it <= max_amount
+
+// `returned` isn't held to the price, since a station that's out of coins returns too little.
+data Payment is Json {
+  number: Number,
+  at: Moment,
+  price: Amount,
+  taken: SentCash,
+  returned: SentCash,
+}
+
+type Batch = List<Payment> where it.size <= 1000, "must have at most 1000 payments"
+
+// With `through`, the station says that it has now sent every payment up to that time.
+data Upload is Json { through: Moment, payments: Batch }
+data Receipt is Json { next_number: Int }
+
+data Stored is Row {
+  station_id: Int,
+  number: Int,
+  at: Moment,
+  booked_at: Moment,
+  day: Date,
+  price: Int,
+  taken: json.AsText<Cash>,
+  returned: json.AsText<Cash>,
+}
+
+data Latest is Row { number: Int, booked_at: Moment }
+
+fn upload(caller: PayStation, edit tx: Tx, sent: Upload) -> Receipt {
+  check_upload(sent)
+  lock = access.lock_station(edit tx, caller.station_id)
+  station = stations.find(edit tx, lock.station_id)
+  latest = tx.one<Latest>("""
+    select number, booked_at from {access.payments()} where station_id = {lock.station_id}
+    order by number desc limit 1
+    """)
+    else Latest { number: 0, booked_at: Moment.epoch() }
+
+  if sent.payments.first() is some(first) and first.number > latest.number + 1 {
+    fail error.conflict("payment {latest.number + 1} has to be uploaded first", code: "gap")
+  }
+
+  repeats = sent.payments.count(payment => payment.number <= latest.number)
+  check_repeats(edit tx, lock.station_id, sent.payments[..repeats])
+
+  new = to_rows(station, sent.payments[repeats..], latest.booked_at)
+  _ = tx.insert_all(access.payments_to_change(lock), new)
+  tx.must_change("""
+    update {access.stations()} set uploaded_through = greatest(uploaded_through, {sent.through})
+    where id = {lock.station_id}
+    """)
+
+  Receipt { next_number: latest.number + new.size + 1 }
+}
+
+fn check_upload(sent: Upload) {
+  stations.check_time("through", sent.through)
+  for index, payment in sent.payments {
+    if payment.number != sent.payments[0].number + index {
+      fail error.bad_request("payment {payment.number} doesn't follow the one before it")
+    }
+
+    if not (Moment.epoch() <= payment.at <= sent.through) {
+      fail error.bad_request("payment {payment.number} must be dated from 1970 to `through`")
+    }
+
+    if not (payment.price <= payment.taken.worth() <= max_amount) {
+      fail error.bad_request("payment {payment.number} must take from its price to {max_amount}")
+    }
+  }
+}
+
+// A number that's reused for another payment is refused, since skipping it would lose its coins.
+fn check_repeats(edit tx: Tx, station_id: Int, repeats: [Payment]) {
+  first = repeats.first() else return
+  stored = tx.all<Stored>("""
+    select * from {access.payments()} where station_id = {station_id} and number >= {first.number}
+    order by number limit {repeats.size}
+    """)
+
+  for index, payment in repeats {
+    if not stored[index].is_same_as(payment) {
+      fail error.conflict("payment {payment.number} was different before", code: "number_reused")
+    }
+  }
+}
+
+fn Stored.is_same_as(self, payment: Payment) -> Bool {
+  @at == payment.at
+    and @price == payment.price
+    and @taken.value == payment.taken
+    and @returned.value == payment.returned
+}
+
+// The numbers give the true order, so a payment that's dated before the last one shows that the
+// station's clock was set back. It's booked at the earliest time that it can really have been made.
+fn to_rows(station: Station, new: [Payment], last_booked_at: Moment) -> List<Stored> {
+  local = station.zone()
+  var rows = List<Stored>(), booked_at = last_booked_at
+  for payment in new {
+    earliest = max(booked_at, station.uploaded_through else booked_at)
+    booked_at = if payment.at < booked_at { earliest } else { payment.at }
+    rows.push(Stored {
+      station_id: station.id.value,
+      number: payment.number,
+      at: payment.at,
+      booked_at,
+      day: local.to_local(booked_at).date,
+      price: payment.price,
+      taken: json.AsText(payment.taken),
+      returned: json.AsText(payment.returned),
+    })
+  }
+
+  rows
+}

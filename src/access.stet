@@ -32,6 +32,16 @@ pub Person is verbs.Caller<Text> {
   }
 }
 
+pub check Collector { pub id: Int }
+
+pub Collector is verbs.Caller<Text> {
+  checks = ["collector"]
+  fn admit(take by: SignedIn<Text>, _given: (), edit _tx: verbs.NoDatabase) -> Collector {
+    if by.role != Int(Role.collector) { fail error.forbidden() }
+    Collector { id: account_id(by) }
+  }
+}
+
 pub check PayStation { pub station_id: Int }
 
 pub PayStation is verbs.Caller<Text> {
@@ -114,4 +124,18 @@ pub fn payments() -> sql.Rows<Payments> { Payments.rows().read_only() }
 
 pub fn payments_to_change(lock: StationLock) -> sql.Writable<Payments, sql.Everyone> {
   Payments.rows().restrict_to("station_id = {lock.station_id}")
+}
+
+pub type Visits {}
+
+Visits is tables.Shared {
+  name = "visit"
+  fixed = ["station_id", "collector_id", "at", "refill", "box_seal"]
+}
+
+// These rows have the books in them, and so what each box should hold.
+pub fn visits() -> sql.Rows<Visits> { Visits.rows().read_only() }
+
+pub fn visits_to_change(lock: StationLock) -> sql.Writable<Visits, sql.Everyone> {
+  Visits.rows().restrict_to("station_id = {lock.station_id}")
 }

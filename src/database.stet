@@ -51,5 +51,22 @@ pub Migrations is db.Schema {
         alter table station add column uploaded_through timestamptz
         """,
     ),
+    db.step(
+      "create_visit",
+      """
+        create table visit (
+          id bigserial primary key,
+          station_id bigint not null references station,
+          collector_id bigint not null references account,
+          at timestamptz not null,
+          recorded_at timestamptz not null default now(),
+          refill jsonb not null,
+          box_seal text,
+          books jsonb not null,
+          spilled bigint not null default 0);
+        create unique index visit_by_time on visit (station_id, at);
+        create unique index visit_by_seal on visit (box_seal)
+        """,
+    ),
   ]
 }

@@ -13,11 +13,13 @@ import ./accounts
 import ./database
 import ./payments
 import ./stations
+import ./visits
 
 fn add_routes(edit router: http.Router<Text>) {
   stations.add_routes(edit router)
   accounts.add_routes(edit router)
   payments.add_routes(edit router)
+  visits.add_routes(edit router)
   router.health("/healthz", () => true)
 }
 

@@ -184,3 +184,83 @@ test "an upload is all saved or not at all, whatever fails, and can be sent agai
     expect stored_payments() == 2
   })
 }
+
+// ## Visits
+
+fn visit(
+  collector: TestClient,
+  at: Moment,
+  refill: Str,
+  seal: Str? = none,
+  station_id: Int = 1,
+) -> Reply {
+  box_seal = if seal is some(text) { json.quote(text) } else { "null" }
+  collector.post(
+    "/stations/{station_id}/visits",
+    `{"at":"` + "{at}" + `","refill":` + refill + `,"box_seal":` + box_seal + `}`,
+  )
+}
+
+// How many 20s and 50s the first station's tubes hold.
+fn levels() -> (Int, Int) {
+  reply = admin().get("/stations/1/tubes")
+  (reply.int_at("tubes.0.coins"), reply.int_at("tubes.1.coins"))
+}
+
+test "the tubes follow refills and payments, and a refill that doesn't fit is refused" {
+  with_server(() => {
+    (north, ann) = (add_station(), add_account("ann", "collector"))
+    expect levels() == (0, 0)
+    expect visit(ann, minute(0), `{"20":8,"50":10}`).status() == 201
+    _ = upload(north, minute(9), [payment(1, minute(1), `{"20":1,"200":1}`, `{"50":2}`, 120)])
+    expect levels() == (9, 8)
+
+    expect visit(ann, minute(5), `{"20":2}`).text_at("code") == "over_capacity"
+    expect visit(ann, minute(5), `{"10":1}`).text_at("code") == "over_capacity"
+    expect visit(ann, minute(5), `{"20":1,"50":2}`).status() == 201
+    expect levels() == (10, 10)
+  })
+}
+
+test "a refill that needs room from payments not yet uploaded can be sent again" {
+  with_server(() => {
+    (north, ann) = (add_station(), add_account("ann", "collector"))
+    _ = visit(ann, minute(0), `{"50":10}`)
+    expect visit(ann, minute(5), `{"50":2}`).text_at("code") == "awaiting_uploads"
+    _ = upload(north, minute(9), [payment(1, minute(1), `{"200":1}`, `{"50":2}`, 100)])
+    expect visit(ann, minute(5), `{"50":2}`).status() == 201
+  })
+}
+
+test "a backdated refill can't take the room that a later one used" {
+  with_server(() => {
+    (north, ann) = (add_station(), add_account("ann", "collector"))
+    _ = upload(north, minute(9), [])
+    _ = visit(ann, minute(5), `{"20":6}`)
+    expect visit(ann, minute(1), `{"20":5}`).text_at("code") == "over_capacity"
+    expect visit(ann, minute(1), `{"20":4}`).status() == 201 and levels() == (10, 0)
+  })
+}
+
+test "when collectors refill one tube at once, only what fits is accepted" {
+  with_server(() => {
+    (_, ann) = (add_station(), add_account("ann", "collector"))
+    statuses = tasks.map_index(3, i => visit(ann, minute(i), `{"20":4}`).status())
+    expect statuses.sorted() == [201, 201, 409] and levels() == (8, 0)
+  })
+}
+
+test "a visit is recorded once, and has to make sense" {
+  with_server(() => {
+    (_, ann) = (add_station(), add_account("ann", "collector"))
+    _ = simulate(only: [:lost_reply], () => visit(ann, minute(0), `{"20":1}`, "A"))
+    was_saved = levels() == (1, 0)
+    expect visit(ann, minute(0), `{"20":1}`, "A").status() == if was_saved { 409 } else { 201 }
+    expect visit(ann, minute(0), `{"20":1}`).text_at("code") == "recorded"
+    expect visit(ann, minute(1), `{}`, "A").text_at("code") == "recorded"
+    expect visit(ann, minute(1), `{}`).status() == 400
+    expect visit(ann, minute(120), `{"20":1}`).status() == 400
+    expect visit(ann, minute(1), `{"20":1}`, station_id: 2).status() == 404
+    expect levels() == (1, 0)
+  })
+}

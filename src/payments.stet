@@ -8,6 +8,7 @@ import server/http
 import server/verbs { Verbs }
 import ./access { PayStation }
 import ./cash { Cash, SentCash }
+import ./ledger
 import ./stations { Station }
 
 pub fn add_routes(edit router: http.Router<Text>) {
@@ -69,6 +70,10 @@ fn upload(caller: PayStation, edit tx: Tx, sent: Upload) -> Receipt {
 
   new = to_rows(station, sent.payments[repeats..], latest.booked_at)
   _ = tx.insert_all(access.payments_to_change(lock), new)
+
+  // A payment has happened, so it's kept even if it shows that a later refill can't have fitted.
+  if new.first() is some(first) { _ = ledger.rederive(edit tx, lock, first.booked_at) }
+
   tx.must_change("""
     update {access.stations()} set uploaded_through = greatest(uploaded_through, {sent.through})
     where id = {lock.station_id}

@@ -33,6 +33,11 @@ pub fn Station.zone(self) -> zone.Zone {
   tzdata.load(@time_zone) else panic("the zone was checked when the station was added")
 }
 
+// Whether the station has said that it has sent every payment up to that moment.
+pub fn Station.has_uploaded(self, moment: Moment) -> Bool {
+  @uploaded_through is some(through) and through >= moment
+}
+
 // A client's clock may be a little ahead of ours.
 const clock_tolerance = 5m
 

@@ -1,0 +1,100 @@
+// Derives a station's books from its payments and visits, in the order that they happened.
+//
+// Each visit's row keeps the books as they stood then, so that nothing has to start from the
+// station's first day. Records can arrive in any order, so whatever adds or withdraws one has to
+// call `rederive`. A payment at the very moment of a visit counts as before it.
+import json
+import sql { Row }
+import time
+import server/db { Tx }
+import ./access { StationLock }
+import ./books { Books }
+import ./cash { Cash }
+import ./stations { Station }
+import ./tubes { Tube }
+
+// Earlier and later than any record.
+const beginning = Moment.epoch() - 1s
+const end = Moment.from_ms(time.max_millis)
+
+// The books, with everything in them up to and including a moment.
+type Position { at: Moment, books: Books }
+
+// `books` is as it was after the refill, and before the box was taken.
+data Checkpoint is Row { at: Moment, box_seal: Text?, books: json.AsText<Books> }
+
+data Visit is Row { id: Int, at: Moment, refill: json.AsText<Cash>, box_seal: Text?, spilled: Int }
+data Movement is Row { taken: json.AsText<Cash>, returned: json.AsText<Cash> }
+
+// What's in the tubes now, as far as the station has uploaded. It tells nothing of the box.
+pub fn levels(edit tx: Tx, station: Station) -> List<Tube> {
+  var position = last_visit_before(edit tx, station, end)
+  position.advance(edit tx, station, end)
+  position.books.levels()
+}
+
+// Brings up to date every visit from `since` on. If any of their refills now spills more coins into
+// the box than it did, returns the time of the first.
+pub fn rederive(edit tx: Tx, lock: StationLock, since: Moment) -> Moment? {
+  station = stations.find(edit tx, lock.station_id)
+  later = tx.all<Visit>("""
+    select * from {access.visits()} where station_id = {station.id} and at >= {since} order by at
+    """)
+  if later.is_empty() { return none }
+
+  var position = last_visit_before(edit tx, station, since), overfilled_at: Moment? = none
+  for visit in later {
+    position.advance(edit tx, station, visit.at)
+    spilled = position.books.receive(visit.refill.value)
+    if spilled > visit.spilled and overfilled_at is none { overfilled_at = visit.at }
+    tx.must_change("""
+      update {access.visits_to_change(lock)}
+      set books = {json.AsText(copy position.books)}, spilled = {spilled} where id = {visit.id}
+      """)
+
+    if visit.box_seal is not none { position.books.replace_box() }
+  }
+
+  overfilled_at
+}
+
+fn last_visit_before(edit tx: Tx, station: Station, moment: Moment) -> Position {
+  last = tx.one<Checkpoint>("""
+    select at, box_seal, books from {access.visits()}
+    where station_id = {station.id} and at < {moment} order by at desc limit 1
+    """)
+    else return Position { at: beginning, books: Books.new(station.tubes.value) }
+
+  var position = Position { at: last.at, books: copy last.books.value }
+  if last.box_seal is not none { position.books.replace_box() }
+  position
+}
+
+// Reading a few thousand payments at a time lets other requests have their turns.
+const payments_per_read = 2000
+
+// Adds the payments up to and including `until`. Their times never fall as their numbers rise, so
+// those are one run of numbers.
+fn Position.advance(edit self, edit tx: Tx, station: Station, until: Moment) {
+  first = last_payment_by(edit tx, station, @at) + 1
+  last = last_payment_by(edit tx, station, until)
+  for start in first..=last by payments_per_read {
+    for payment in tx.all<Movement>("""
+      select taken, returned from {access.payments()} where station_id = {station.id}
+      and number between {start} and {min(start + payments_per_read - 1, last)} order by number
+      """) {
+      @books.record_payment(payment.taken.value, payment.returned.value)
+    }
+  }
+
+  @at = until
+}
+
+// The number of the last payment up to and including a moment, or 0 if there's none.
+fn last_payment_by(edit tx: Tx, station: Station, moment: Moment) -> Int {
+  tx.one<Int>("""
+    select number from {access.payments()} where station_id = {station.id} and booked_at <= {moment}
+    order by booked_at desc, number desc limit 1
+    """)
+    else 0
+}

@@ -8,3 +8,8 @@ limits src/main.stet
   // One file says which rows a statement can reach. Plain SQL can reach any (stet doc POSTGRES).
   only src/access may use server/tables
   nobody may use db.unchecked
+
+  // Only the auditors' routes can look inside a box, and only these modules can read its sources.
+  only src/audits may use src/books.Books.expected_in_box, src/books.Books.unexplained_coins
+  only src/audits, src/ledger may use src/access.visits
+  only src/ledger, src/payments may use src/access.payments

@@ -42,6 +42,16 @@ pub Collector is verbs.Caller<Text> {
   }
 }
 
+pub check Auditor { pub id: Int }
+
+pub Auditor is verbs.Caller<Text> {
+  checks = ["auditor"]
+  fn admit(take by: SignedIn<Text>, _given: (), edit _tx: verbs.NoDatabase) -> Auditor {
+    if by.role != Int(Role.auditor) { fail error.forbidden() }
+    Auditor { id: account_id(by) }
+  }
+}
+
 pub check PayStation { pub station_id: Int }
 
 pub PayStation is verbs.Caller<Text> {
@@ -139,3 +149,8 @@ pub fn visits() -> sql.Rows<Visits> { Visits.rows().read_only() }
 pub fn visits_to_change(lock: StationLock) -> sql.Writable<Visits, sql.Everyone> {
   Visits.rows().restrict_to("station_id = {lock.station_id}")
 }
+
+pub type Counts {}
+Counts is tables.Shared { name = "box_count" }
+
+pub fn counts(_: Auditor) -> sql.Writable<Counts, sql.Everyone> { Counts.rows() }

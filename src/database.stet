@@ -68,5 +68,18 @@ pub Migrations is db.Schema {
         create unique index visit_by_seal on visit (box_seal)
         """,
     ),
+    db.step(
+      "create_box_count",
+      """
+        create table box_count (
+          id bigserial primary key,
+          visit_id bigint not null references visit,
+          auditor_id bigint not null references account,
+          at timestamptz not null default now(),
+          counted jsonb not null,
+          expected_then jsonb not null);
+        create index box_count_by_visit on box_count (visit_id, id)
+        """,
+    ),
   ]
 }

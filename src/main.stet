@@ -10,6 +10,7 @@ import server/db { Db }
 import server/http
 import ./access { Role }
 import ./accounts
+import ./audits
 import ./database
 import ./payments
 import ./stations
@@ -20,6 +21,7 @@ fn add_routes(edit router: http.Router<Text>) {
   accounts.add_routes(edit router)
   payments.add_routes(edit router)
   visits.add_routes(edit router)
+  audits.add_routes(edit router)
   router.health("/healthz", () => true)
 }
 

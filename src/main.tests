@@ -264,3 +264,87 @@ test "a visit is recorded once, and has to make sense" {
     expect levels() == (1, 0)
   })
 }
+
+// ## Audits
+
+fn count_box(auditor: TestClient, box_id: Int, counted: Str) -> Reply {
+  auditor.post("/boxes/{box_id}/counts", `{"counted":` + counted + `}`)
+}
+
+fn add_people() -> (TestClient, TestClient) {
+  (add_account("ann", "collector"), add_account("aud", "auditor"))
+}
+
+test "a box is compared coin for coin, and a recount replaces the count" {
+  with_server(() => {
+    (north, (ann, auditor)) = (add_station(), add_people())
+    refill_id = visit(ann, minute(0), `{"20":10}`).int_at("id")
+    _ = upload(north, minute(9), [payment(1, minute(1), `{"20":5,"500":1}`, `{"50":1}`, 550)])
+    id = visit(ann, minute(5), `{}`, "A").int_at("id")
+    expect auditor.get("/boxes").text_at("items.0.status") == "uncounted"
+    expect count_box(auditor, refill_id, `{}`).status() == 404
+
+    expect count_box(auditor, id, `{"50":2,"500":1}`).text_at("status") == "mismatched"
+    box = auditor.get("/boxes/{id}")
+    expect box.int_at("expected_total") == 600 and box.int_at("counted_total") == 600
+    expect box.json_at("differences.0") == `{"denomination":20,"expected":5,"counted":0}`
+    expect box.json_at("unexplained_change") == `{"50":1}`
+
+    expect count_box(auditor, id, `{"20":5,"500":1}`).text_at("status") == "balanced"
+    expect auditor.get("/boxes?seal=A&station_id=1").text_at("items.0.status") == "balanced"
+    expect auditor.get("/boxes/{id}").int_at("counts.size") == 2
+    expect auditor.get("/boxes?seal=B").int_at("items.size") == 0
+    expect auditor.get("/boxes?station_id=2").int_at("items.size") == 0
+  })
+}
+
+test "payments that are uploaded late go in the box that was there at the time" {
+  with_server(() => {
+    (north, (ann, auditor)) = (add_station(), add_people())
+    first = visit(ann, minute(2), `{}`, "A").int_at("id")
+    second = visit(ann, minute(4), `{}`, "B").int_at("id")
+    expect count_box(auditor, first, `{"500":2}`).text_at("status") == "awaiting_uploads"
+
+    _ = upload(north, minute(5), List.filled_by(5, i => payment(i + 1, minute(i + 1), `{"500":1}`)))
+    expect auditor.get("/boxes/{first}").text_at("status") == "balanced"
+    expect auditor.get("/boxes/{first}").json_at("counts.0.expected_then") == `{}`
+    expect auditor.get("/boxes/{second}").json_at("expected") == `{"500":2}`
+  })
+}
+
+test "a station whose clock is set back doesn't put payments in a box that has left" {
+  with_server(() => {
+    (north, (ann, auditor)) = (add_station(), add_people())
+    _ = upload(north, minute(3), [payment(1, minute(1), `{"500":1}`)])
+    first = visit(ann, minute(2), `{}`, "A").int_at("id")
+    _ = upload(north, minute(9), [payment(2, Moment.epoch(), `{"200":1}`)])
+    second = visit(ann, minute(8), `{}`, "B").int_at("id")
+    expect auditor.get("/boxes/{first}").json_at("expected") == `{"500":1}`
+    expect auditor.get("/boxes/{second}").json_at("expected") == `{"200":1}`
+  })
+}
+
+test "if a late upload shows that a refill can't have fitted, the rest is expected in the box" {
+  with_server(() => {
+    (north, (ann, auditor)) = (add_station(), add_people())
+    id = visit(ann, minute(5), `{"20":10}`, "A").int_at("id")
+    expect upload(north, minute(9), [twenty(1), twenty(2)]).status() == 200
+    expect levels() == (10, 0) and auditor.get("/boxes/{id}").json_at("expected") == `{"20":2}`
+  })
+}
+
+test "an upload and visits that arrive at once give the same boxes in any order" {
+  with_server(() => {
+    (north, (ann, auditor)) = (add_station(), add_people())
+    batch = List.filled_by(5, i => payment(i + 1, minute(i + 1), `{"500":1}`))
+    statuses = simulate(only: [], () => tasks.map_index(3, i => match i {
+      0 => visit(ann, minute(4), `{}`, "B").status()
+      1 => upload(north, minute(5), batch).status()
+      else => visit(ann, minute(1), `{}`, "A").status()
+    }))
+
+    expect statuses == [201, 200, 201]
+    expect auditor.get("/boxes?seal=A").json_at("items.0.expected") == `{"500":1}`
+    expect auditor.get("/boxes?seal=B").json_at("items.0.expected") == `{"500":3}`
+  })
+}

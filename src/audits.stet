@@ -1,0 +1,120 @@
+// Auditors count the boxes that collectors bring in. A box has the id of the visit that took it.
+import error
+import format
+import json { Json }
+import sql { Row }
+import server/db { Page, Tx }
+import server/http { Created }
+import server/owned
+import server/verbs { Verbs }
+import ./access { Auditor }
+import ./books { Books }
+import ./cash { Cash, SentCash }
+import ./comparison { Difference, Status }
+import ./stations { Name }
+
+pub fn add_routes(edit router: http.Router<Text>) {
+  router.read("GET /boxes", list_boxes)
+  router.query("GET /boxes/:id", show_box)
+  router.change("POST /boxes/:id/counts", add_count)
+}
+
+data StoredBox is Row {
+  id: Int,
+  seal: Text,
+  station_id: Int,
+  collector_id: Int,
+  taken_at: Moment,
+  books: json.AsText<Books>,
+  is_uploaded: Bool,
+  counted: json.AsText<Cash>?,  // the latest count
+}
+
+fn boxes(auditor: Auditor) -> sql.Rows<StoredBox> {
+  """
+    select visit.id, box_seal as seal, station_id, collector_id, at as taken_at, books,
+      coalesce(uploaded_through >= at, false) as is_uploaded,
+      (select counted from {access.counts(auditor)} where visit_id = visit.id
+        order by box_count.id desc limit 1) as counted
+    from {access.visits()} join {access.stations()} on station.id = station_id
+    where box_seal is not null
+    """
+}
+
+data Report is Json {
+  id: Int,
+  seal: Text,
+  station_id: Int,
+  collector_id: Int,
+  taken_at: Moment,
+  status: Status,
+  expected: Cash,
+  expected_total: Int,
+  counted: Cash?,
+  counted_total: Int?,
+  differences: List<Difference>?,
+  unexplained_change: Cash,
+}
+
+fn StoredBox.report(self) -> Report {
+  expected = @books.value.expected_in_box()
+  counted = @counted.map(stored => copy stored.value)
+  Report {
+    id: @id,
+    seal: @seal,
+    station_id: @station_id,
+    collector_id: @collector_id,
+    taken_at: @taken_at,
+    status: comparison.status(expected, counted, @is_uploaded),
+    expected,
+    expected_total: expected.worth(),
+    counted,
+    counted_total: counted.map(found => found.worth()),
+    differences: counted.map(found => comparison.differences(expected, found)),
+    unexplained_change: @books.value.unexplained_coins(),
+  }
+}
+
+data Filter is http.Query { station_id: Int? = none, seal: Name? = none }
+
+fn list_boxes(auditor: Auditor, filter: Filter, paging: owned.Wanted<100>) -> Page<Report> {
+  var rows = boxes(auditor)
+  if filter.station_id is some(id) { rows = rows.where("station_id = {id}") }
+  if filter.seal is some(seal) { rows = rows.where("seal = {seal}") }
+  page = db.page<StoredBox>(rows, "id desc", paging.page())
+  Page { items: page.items.map(box => box.report()), next: page.next }
+}
+
+data Count is Json, Row {
+  auditor_id: Int,
+  at: Moment,
+  counted: json.AsText<Cash>,
+  expected_then: json.AsText<Cash>,
+}
+
+data Details is Json { report: format.Flat<Report>, counts: List<Count> }
+
+fn show_box(auditor: Auditor, edit tx: Tx, id: Int) -> Details {
+  box = error.found(tx.find<StoredBox>(boxes(auditor), id))
+  counts = tx.all<Count>("select * from {access.counts(auditor)} where visit_id = {id} order by id")
+  Details { report: format.Flat(box.report()), counts }
+}
+
+data NewCount is Json { counted: SentCash }
+data Verdict is Json { status: Status, differences: List<Difference> }
+
+// A recount takes the place of the last count, which is still kept. So is what was expected at the
+// time, to show if a late record has changed that since.
+fn add_count(auditor: Auditor, edit tx: Tx, id: Int, new: NewCount) -> Created<Verdict> {
+  box = error.found(tx.find<StoredBox>(boxes(auditor), id))
+  expected = box.books.value.expected_in_box()
+  tx.execute("""
+    insert into {access.counts(auditor)} (visit_id, auditor_id, counted, expected_then)
+    values ({id}, {auditor.id}, {json.AsText(new.counted)}, {json.AsText(copy expected)})
+    """)
+
+  Created(Verdict {
+    status: comparison.status(expected, new.counted, box.is_uploaded),
+    differences: comparison.differences(expected, new.counted),
+  })
+}

@@ -1,0 +1,182 @@
+// Makes exact change from the coins in the tubes.
+//
+// Taking the largest coins first isn't enough. With no 10s left, 60 is three 20s and not a 50.
+import ./tubes { Tube }
+
+// Whether taking `picked[i]` coins from each `tubes[i]` is possible, and comes to `amount`.
+pub spec fn is_change(tubes: [Tube], picked: [Int], amount: Int) -> Bool {
+  picked.size == tubes.size
+    and every i in 0..tubes.size { 0 <= picked[i] <= tubes[i].coins }
+    and worth(tubes, picked) == amount
+}
+
+spec fn worth(tubes: [Tube], picked: [Int]) -> Int {
+  tube = tubes.last() else return 0
+  count = picked.last() else return 0
+  worth(tubes[..tubes.size - 1], picked[..picked.size - 1]) + count * tube.denomination
+}
+
+// Returns how many coins to take from each tube. It prefers the later tubes, so list the smallest
+// denomination first.
+pub fn make(tubes: [Tube], amount: Size) -> List<Int>? {
+  claim if result is some(picked) { is_change(tubes, picked, amount) }
+  claim every picked: List<Int> {
+    if is_change(tubes, picked, amount) { result is not none }
+  }
+
+  if largest_first(tubes, amount) is some(picked) { return picked }
+
+  prove every picked: List<Int> {
+    if is_change(tubes, picked, amount) { can_pay(tubes, amount) }
+  } by {
+    change_can_be_paid(tubes, picked, amount)
+  }
+
+  var dead_ends = Set<(Size, Size)>()
+  search(tubes, tubes.size, amount, edit dead_ends)
+}
+
+// This is quick, and usually works. When it does, the search would have found the same coins.
+fn largest_first(tubes: [Tube], amount: Size) -> List<Int>? {
+  claim if result is some(picked) { is_change(tubes, picked, amount) }
+
+  tube = tubes.last() else return if amount == 0 { List<Int>() } else { none }
+  count = min(tube.coins, amount / tube.denomination)
+  var picked = try largest_first(tubes[..tubes.size - 1], amount - count * tube.denomination)
+  picked.push(count)
+  picked
+}
+
+spec fn can_pay(tubes: [Tube], amount: Int) -> Bool {
+  tube = tubes.last() else return amount == 0
+  any count in 0..=tube.coins {
+    can_pay(tubes[..tubes.size - 1], amount - count * tube.denomination)
+  }
+}
+
+spec fn cannot_be_paid(tubes: [Tube], dead_ends: Set<(Size, Size)>) -> Bool {
+  every (used, amount) in dead_ends { used <= tubes.size and not can_pay(tubes[..used], amount) }
+}
+
+// Pays from the first `used` tubes, trying each count of the last. `dead_ends` remembers what has
+// failed, or the time could grow exponentially with the number of tubes.
+fn search(
+  tubes: [Tube],
+  used: Size,
+  amount: Size,
+  edit dead_ends: Set<(Size, Size)>,
+) -> List<Int>? {
+  require used <= tubes.size
+  proved require cannot_be_paid(tubes, dead_ends)
+  claim cannot_be_paid(tubes, dead_ends)
+  claim if result is some(picked) { is_change(tubes[..used], picked, amount) }
+  claim if result is none { not can_pay(tubes[..used], amount) }
+
+  if used == 0 {
+    return if amount == 0 { List<Int>() } else { none }
+  }
+
+  if is_out_of_reach(tubes[..used], amount) or dead_ends.has((used, amount)) { return none }
+
+  tube = tubes[used - 1]
+  most = min(tube.coins, amount / tube.denomination)
+  for count in reverse 0..most + 1 {
+    invariant cannot_be_paid(tubes, dead_ends)
+    invariant every tried in count..most + 1 {
+      not can_pay(tubes[..used - 1], amount - tried * tube.denomination)
+    }
+
+    if search(tubes, used - 1, amount - count * tube.denomination, edit dead_ends) is some(rest) {
+      return rest + [count]
+    }
+  }
+
+  prove every count in most + 1..=tube.coins {
+    not can_pay(tubes[..used - 1], amount - count * tube.denomination)
+  } by {
+    payable_is_in_range(tubes[..used - 1], amount - count * tube.denomination)
+  }
+
+  dead_ends.add((used, amount))
+  none
+}
+
+// Spots the usual reasons for failing: too little money, or an amount such as 130 from 20s and
+// 100s.
+fn is_out_of_reach(tubes: [Tube], amount: Size) -> Bool {
+  claim if result { not can_pay(tubes, amount) }
+
+  proof payable_is_in_range(tubes, amount)
+  if amount > tubes.sum(tube => tube.coins * tube.denomination) { return true }
+
+  step = common_divisor(tubes)
+  if step == 0 { return false }
+
+  proof payable_is_multiple(tubes, amount, step)
+  amount % step != 0
+}
+
+// ## Proofs
+
+proof fn change_can_be_paid(tubes: [Tube], picked: [Int], amount: Int) {
+  claim if is_change(tubes, picked, amount) { can_pay(tubes, amount) }
+
+  if tubes.last() is some(tube) and picked.last() is some(count) {
+    change_can_be_paid(
+      tubes[..tubes.size - 1],
+      picked[..picked.size - 1],
+      amount - count * tube.denomination,
+    )
+  }
+}
+
+proof fn payable_is_in_range(tubes: [Tube], amount: Int) {
+  claim if can_pay(tubes, amount) {
+    0 <= amount <= tubes.sum(tube => tube.coins * tube.denomination)
+  }
+
+  if tubes.last() is some(last) {
+    rest = tubes[..tubes.size - 1]
+    prove every count in 0..=last.coins {
+      if can_pay(rest, amount - count * last.denomination) {
+        0 <= amount <= tubes.sum(tube => tube.coins * tube.denomination)
+      }
+    } by {
+      payable_is_in_range(rest, amount - count * last.denomination)
+    }
+  }
+}
+
+spec fn divides_all(step: Int, tubes: [Tube]) -> Bool {
+  step > 0 and every tube in tubes { tube.coins == 0 or tube.denomination % step == 0 }
+}
+
+// The greatest number that divides every coin in the tubes, or 0 if they're empty.
+fn common_divisor(tubes: [Tube]) -> Size {
+  claim if result > 0 { divides_all(result, tubes) }
+
+  var step: Size = 0
+  for at, tube in tubes {
+    invariant every earlier in tubes[..at] {
+      earlier.coins == 0 or (step > 0 and earlier.denomination % step == 0)
+    }
+
+    if tube.coins > 0 { step = step.gcd(tube.denomination) }
+  }
+
+  step
+}
+
+proof fn payable_is_multiple(tubes: [Tube], amount: Int, step: Int) {
+  require divides_all(step, tubes)
+  claim if can_pay(tubes, amount) { amount % step == 0 }
+
+  if tubes.last() is some(last) {
+    rest = tubes[..tubes.size - 1]
+    prove every count in 0..=last.coins {
+      if can_pay(rest, amount - count * last.denomination) { amount % step == 0 }
+    } by {
+      payable_is_multiple(rest, amount - count * last.denomination, step)
+    }
+  }
+}

@@ -1,13 +1,4 @@
-import ./tubes { TubeSize }
-
-// Makes tubes from pairs of a denomination and a count.
-fn holding(coins: [(Int, Int)]) -> List<Tube> {
-  coins.map(((denomination, count)) => {
-    var tube = Tube.empty(TubeSize { denomination, capacity: 1000 })
-    _ = tube.receive(count)
-    tube
-  })
-}
+import ./tubes { holding }
 
 expect make(holding([(10, 9), (20, 9), (50, 9)]), 80) == [1, 1, 1]
 expect make(holding([(10, 0), (20, 3), (50, 1)]), 60) == [0, 3, 0]

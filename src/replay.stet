@@ -1,0 +1,77 @@
+// Replays past customers against a station's tubes, to see who would go without change.
+import ./cash { Cash }
+import ./change
+import ./tubes { Tube }
+
+// `coins` has a count for each tube. Other money goes to the box, so it plays no part.
+pub data Customer { coins: List<Size>, change_due: Size }
+
+// One day's customers, in order.
+pub type Day = List<Customer>
+
+// This goes by the price and not by what was returned, so a customer who was short-changed in real
+// life is owed all of their change here.
+pub fn Customer.new(tubes: [Tube], taken: Cash, price: Size) -> Customer {
+  require price <= taken.worth()
+
+  Customer {
+    coins: tubes.map(tube => taken.count(tube.denomination)),
+    change_due: taken.worth() - price,
+  }
+}
+
+// The tubes once `coins[i]` have been put in each `tubes[i]`, and any overflow has left.
+pub fn topped_up(tubes: [Tube], coins: [Size]) -> List<Tube> {
+  require coins.size == tubes.size
+  claim result.size == tubes.size
+  claim every i, tube in tubes {
+    result[i].denomination == tube.denomination
+      and result[i].capacity == tube.capacity
+      and result[i].coins == min(tube.coins + coins[i], tube.capacity)
+  }
+
+  var after = copy tubes
+  for i in 0..tubes.size { _ = after[i].receive(coins[i]) }
+  after
+}
+
+// Returns whether the customer got exact change. One who can't gets their own money back.
+fn serve(edit tubes: List<Tube>, customer: Customer) -> Bool {
+  require customer.coins.size == tubes.size
+  spec available = topped_up(old tubes, customer.coins)
+  claim every picked: List<Int> {
+    if change.is_change(available, picked, customer.change_due) { result }
+  }
+
+  claim if result {
+    any picked: List<Int> {
+      change.is_change(available, picked, customer.change_due)
+        and tubes.size == available.size
+        and every i, tube in tubes { tube.coins == available[i].coins - picked[i] }
+    }
+  }
+
+  claim if not result { tubes == old tubes }
+
+  var after = topped_up(tubes, customer.coins)
+  picked = change.make(after, customer.change_due) else return false
+  for i in 0..after.size { _ = after[i].pay_out(picked[i]) }
+  tubes = after
+  true
+}
+
+// Starts once from each past day, and plays `length` days from there, going round to the first
+// after the last. Returns how many customers went without change in all of those runs.
+pub fn turned_away(tubes: [Tube], history: [Day], length: Size) -> Size {
+  var count: Size = 0
+  for start in 0..history.size {
+    var running = copy tubes
+    for day in start..start + length {
+      for customer in history[day % history.size] {
+        if not serve(edit running, customer) { count += 1 }
+      }
+    }
+  }
+
+  count
+}

@@ -1,0 +1,28 @@
+import ./cash
+import ./tubes { holding }
+
+fn paying(taken: Str, price: Size) -> Customer {
+  Customer(holding([(20, 0), (50, 0)]), cash.of(taken), price)
+}
+
+test "a customer's coins go in the tubes, and can be part of their change" {
+  var running = holding([(20, 2), (50, 1)])
+  expect serve(edit running, paying(`{"20":1,"200":1}`, 160))
+  expect running == holding([(20, 0), (50, 1)])
+}
+
+test "a coin that overflows can't be given as change" {
+  var running = holding([(20, 2), (50, 1)], capacity: 2)
+  expect not serve(edit running, paying(`{"20":1,"200":1}`, 160))
+  expect running == holding([(20, 2), (50, 1)], capacity: 2)
+}
+
+test "each past day starts a run, which goes round to the first day" {
+  (brings, needs) = (paying(`{"50":1}`, 50), paying(`{"200":1}`, 150))
+  empty = holding([(20, 0), (50, 0)])
+  history: List<Day> = [[brings], [needs, needs]]
+  expect turned_away(empty, history, 1) == 0 + 2
+  expect turned_away(empty, history, 2) == 1 + 2
+  expect turned_away(empty, history, 3) == 1 + 3
+  expect turned_away(empty, [], 3) == 0
+}

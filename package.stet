@@ -12,4 +12,4 @@ limits src/main.stet
   // Only the auditors' routes can look inside a box, and only these modules can read its sources.
   only src/audits may use src/books.Books.expected_in_box, src/books.Books.unexplained_coins
   only src/audits, src/ledger may use src/access.visits
-  only src/ledger, src/payments may use src/access.payments
+  only src/history, src/ledger, src/payments may use src/access.payments

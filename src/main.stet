@@ -12,6 +12,7 @@ import ./access { Role }
 import ./accounts
 import ./audits
 import ./database
+import ./packing
 import ./payments
 import ./stations
 import ./visits
@@ -22,6 +23,7 @@ fn add_routes(edit router: http.Router<Text>) {
   payments.add_routes(edit router)
   visits.add_routes(edit router)
   audits.add_routes(edit router)
+  packing.add_routes(edit router)
   router.health("/healthz", () => true)
 }
 

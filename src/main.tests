@@ -348,3 +348,71 @@ test "an upload and visits that arrive at once give the same boxes in any order"
     expect auditor.get("/boxes?seal=B").json_at("items.0.expected") == `{"500":3}`
   })
 }
+
+// ## Packing lists
+
+// The same time of day, some days before the scene's Monday.
+fn days_ago(days: Int, at: Int = 0) -> Moment { minute(at) - 24h * days }
+
+// A customer who was owed this much from a note, and got none of it.
+fn short_changed(number: Int, at: Moment, change_due: Int) -> Text {
+  payment(number, at, `{"500":1}`, price: 500 - change_due)
+}
+
+fn packing_list(collector: TestClient, next_visit: Str, station_id: Int = 1) -> Reply {
+  collector.get("/stations/{station_id}/packing-list?next_visit={next_visit}")
+}
+
+test "a packing list covers each weekday to the next visit, and can be recorded as it is" {
+  with_server(() => {
+    (north, ann) = (add_station(), add_account("ann", "collector"))
+    expect packing_list(ann, "2027-03-08").json_at("refill") == `{"20":10,"50":10}`
+    expect packing_list(ann, "2027-03-08").json_at("lasts") == "null"
+
+    _ = visit(ann, days_ago(9), `{"20":2}`)
+    _ = upload(north, minute(60), [short_changed(1, days_ago(3), 20)])
+    list = packing_list(ann, "2027-03-08")
+    expect list.int_at("weekdays_ahead") == 6 and list.int_at("weekdays_replayed") == 1
+    expect list.json_at("refill") == `{"20":4}` and list.json_at("lasts") == "true"
+
+    expect visit(ann, minute(60), list.json_at("refill")).status() == 201
+    expect packing_list(ann, "2027-03-08").json_at("refill") == `{}`
+    expect packing_list(ann, "2027-04-01").json_at("refill") == `{"20":4}`
+    expect packing_list(ann, "2027-04-01").json_at("lasts") == "false"
+
+    for bad in ["2027-02-28", "2027-04-02", "9999-12-31", "soon"] {
+      expect packing_list(ann, bad).status() == 400
+    }
+  })
+}
+
+test "the replay leaves out weekends and unfinished days, by the station's own clock" {
+  with_server(() => {
+    (north, ann) = (add_station(time_zone: "Pacific/Honolulu"), add_account("ann", "collector"))
+
+    // 08:00 UTC is 22:00 on the day before in Honolulu, where the scene begins on Sunday night.
+    _ = upload(north, days_ago(2), [
+      short_changed(1, days_ago(9), 20),   // Friday
+      short_changed(2, days_ago(7), 50),   // Sunday
+      short_changed(3, days_ago(2), 100),  // Friday, which isn't over
+    ])
+
+    list = packing_list(ann, "2027-03-01")
+    expect list.int_at("weekdays_ahead") == 1 and list.json_at("refill") == `{"20":1}`
+    expect packing_list(ann, "2027-02-28").int_at("weekdays_ahead") == 0
+
+    _ = upload(north, days_ago(1), [])
+    expect packing_list(ann, "2027-03-01").json_at("refill") == `{"20":1,"50":2}`
+  })
+}
+
+test "only the latest 20 weekdays are replayed" {
+  with_server(() => {
+    (north, ann) = (add_station(), add_account("ann", "collector"))
+    batch =
+      List.filled_by(31, i => short_changed(i + 1, days_ago(31 - i), if i == 0 { 50 } else { 20 }))
+    _ = upload(north, minute(0), batch)
+    list = packing_list(ann, "2027-03-01")
+    expect list.int_at("weekdays_replayed") == 20 and list.json_at("refill") == `{"20":1}`
+  })
+}

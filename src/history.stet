@@ -1,0 +1,38 @@
+// Reads the past days that a refill is tested against.
+import json
+import sql { Row }
+import time { Date }
+import server/db { Tx }
+import ./access
+import ./cash { Cash }
+import ./replay { Customer, Day }
+import ./stations { Station }
+import ./tubes { Tube }
+
+// Four weeks of them.
+const max_weekdays = 20
+
+data Sale is Row { taken: json.AsText<Cash>, price: Size }
+
+// The station's latest weekdays, oldest first. A day that's only partly uploaded would look quieter
+// than it was, so it's left out. So is one with no payments, such as a holiday or an outage.
+pub fn recent_weekdays(edit tx: Tx, station: Station, levels: [Tube]) -> List<Day> {
+  through = station.uploaded_through else return []
+  unfinished = station.zone().to_local(through).date
+  newest_first = tx.all<Date>("""
+    select distinct day from {access.payments()}
+    where station_id = {station.id} and day < {unfinished} and extract(isodow from day) <= 5
+    order by day desc limit {max_weekdays}
+    """)
+
+  var days = List<Day>()
+  for day in newest_first.reversed() {
+    sales = tx.all<Sale>("""
+      select taken, price from {access.payments()}
+      where station_id = {station.id} and day = {day} order by number
+      """)
+    days.push(sales.map(sale => Customer(levels, sale.taken.value, sale.price)))
+  }
+
+  days
+}

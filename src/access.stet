@@ -9,6 +9,7 @@ import server/http { SignedIn, Staff }
 import server/row_ids
 import server/tables
 import server/verbs
+import ./cash { Cash }
 
 // ## Callers
 // A handler's first parameter is one of these. Each account has one role for good, and no role
@@ -38,7 +39,7 @@ pub Collector is verbs.Caller<Text> {
   checks = ["collector"]
   fn admit(take by: SignedIn<Text>, _given: (), edit _tx: verbs.NoDatabase) -> Collector {
     if by.role != Int(Role.collector) { fail error.forbidden() }
-    Collector { id: account_id(by) }
+    Collector { id: account_id(by.id) }
   }
 }
 
@@ -48,7 +49,7 @@ pub Auditor is verbs.Caller<Text> {
   checks = ["auditor"]
   fn admit(take by: SignedIn<Text>, _given: (), edit _tx: verbs.NoDatabase) -> Auditor {
     if by.role != Int(Role.auditor) { fail error.forbidden() }
-    Auditor { id: account_id(by) }
+    Auditor { id: account_id(by.id) }
   }
 }
 
@@ -58,16 +59,16 @@ pub PayStation is verbs.Caller<Text> {
   checks = ["station"]
   fn admit(take by: SignedIn<Text>, _given: (), edit tx: Tx) -> PayStation {
     station_id = tx.one<Int>("""
-      select station_id from {Accounts.rows()} where id = {account_id(by)} and station_id is not null
+      select station_id from {Accounts.rows()} where id = {account_id(by.id)} and station_id is not null
       """)
       else fail error.forbidden()
     PayStation { station_id }
   }
 }
 
-fn account_id(caller: SignedIn<Text>) -> Int {
-  caller.id.to_int() else panic("sign_in only gives out numbers")
-}
+pub fn manager_id(manager: Manager) -> Int { account_id(manager.id) }
+
+fn account_id(id: Str) -> Int { id.to_int() else panic("sign_in only gives out numbers") }
 
 // The migration that creates the accounts adds this one, which is a manager.
 const admin_id: Str = "1"
@@ -145,6 +146,25 @@ Visits is tables.Shared {
 
 // These rows have the books in them, and so what each box should hold.
 pub fn visits() -> sql.Rows<Visits> { Visits.rows().read_only() }
+
+// What was recorded at a visit, with nothing that was derived. Anyone may see this much.
+pub data VisitRecord is Json, Row {
+  id: Int,
+  collector_id: Int,
+  at: Moment,
+  recorded_at: Moment,
+  refill: json.AsText<Cash>,
+  box_seal: Text?,
+  withdrawn_at: Moment?,
+  withdrawn_by: Int?,
+}
+
+pub fn visit_records(station_id: Int) -> sql.Rows<VisitRecord> {
+  """
+    select id, collector_id, at, recorded_at, refill, box_seal, withdrawn_at, withdrawn_by
+    from {Visits.rows()} where station_id = {station_id}
+    """
+}
 
 pub fn visits_to_change(lock: StationLock) -> sql.Writable<Visits, sql.Everyone> {
   Visits.rows().restrict_to("station_id = {lock.station_id}")

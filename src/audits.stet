@@ -27,13 +27,14 @@ data StoredBox is Row {
   taken_at: Moment,
   books: json.AsText<Books>,
   is_uploaded: Bool,
+  is_withdrawn: Bool,
   counted: json.AsText<Cash>?,  // the latest count
 }
 
 fn boxes(auditor: Auditor) -> sql.Rows<StoredBox> {
   """
     select visit.id, box_seal as seal, station_id, collector_id, at as taken_at, books,
-      coalesce(uploaded_through >= at, false) as is_uploaded,
+      coalesce(uploaded_through >= at, false) as is_uploaded, withdrawn_at is not null as is_withdrawn,
       (select counted from {access.counts(auditor)} where visit_id = visit.id
         order by box_count.id desc limit 1) as counted
     from {access.visits()} join {access.stations()} on station.id = station_id
@@ -65,7 +66,11 @@ fn StoredBox.report(self) -> Report {
     station_id: @station_id,
     collector_id: @collector_id,
     taken_at: @taken_at,
-    status: comparison.status(expected, counted, @is_uploaded),
+    status: if @is_withdrawn {
+      :withdrawn
+    } else {
+      comparison.status(expected, counted, @is_uploaded)
+    },
     expected,
     expected_total: expected.worth(),
     counted,
@@ -107,6 +112,10 @@ data Verdict is Json { status: Status, differences: List<Difference> }
 // time, to show if a late record has changed that since.
 fn add_count(auditor: Auditor, edit tx: Tx, id: Int, new: NewCount) -> Created<Verdict> {
   box = error.found(tx.find<StoredBox>(boxes(auditor), id))
+  if box.is_withdrawn {
+    fail error.conflict("its visit was withdrawn", code: "withdrawn")
+  }
+
   expected = box.books.value.expected_in_box()
   tx.execute("""
     insert into {access.counts(auditor)} (visit_id, auditor_id, counted, expected_then)

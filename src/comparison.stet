@@ -47,7 +47,7 @@ pub fn differences(expected: Cash, counted: Cash) -> List<Difference> {
   lines
 }
 
-pub type Status = uncounted | awaiting_uploads | balanced | mismatched
+pub type Status = uncounted | awaiting_uploads | balanced | mismatched | withdrawn
 pub Status is Json
 
 // There's no verdict until the station has uploaded every payment that went into the box.

@@ -81,5 +81,16 @@ pub Migrations is db.Schema {
         create index box_count_by_visit on box_count (visit_id, id)
         """,
     ),
+    db.step(
+      "withdraw_visits",
+      """
+        alter table visit add column withdrawn_at timestamptz;
+        alter table visit add column withdrawn_by bigint references account;
+        drop index visit_by_time, visit_by_seal;
+        create unique index visit_by_time on visit (station_id, at) where withdrawn_at is null;
+        create unique index visit_by_seal on visit (box_seal) where withdrawn_at is null;
+        create index visit_by_station on visit (station_id, id)
+        """,
+    ),
   ]
 }

@@ -7,7 +7,7 @@ import json
 import sql { Row }
 import time
 import server/db { Tx }
-import ./access { StationLock }
+import ./access { StationLock, Visits }
 import ./books { Books }
 import ./cash { Cash }
 import ./stations { Station }
@@ -38,7 +38,7 @@ pub fn levels(edit tx: Tx, station: Station) -> List<Tube> {
 pub fn rederive(edit tx: Tx, lock: StationLock, since: Moment) -> Moment? {
   station = stations.find(edit tx, lock.station_id)
   later = tx.all<Visit>("""
-    select * from {access.visits()} where station_id = {station.id} and at >= {since} order by at
+    select * from {standing_visits(station)} where at >= {since} order by at
     """)
   if later.is_empty() { return none }
 
@@ -58,10 +58,14 @@ pub fn rederive(edit tx: Tx, lock: StationLock, since: Moment) -> Moment? {
   overfilled_at
 }
 
+fn standing_visits(station: Station) -> sql.Rows<Visits> {
+  access.visits().where("station_id = {station.id} and withdrawn_at is null")
+}
+
 fn last_visit_before(edit tx: Tx, station: Station, moment: Moment) -> Position {
   last = tx.one<Checkpoint>("""
-    select at, box_seal, books from {access.visits()}
-    where station_id = {station.id} and at < {moment} order by at desc limit 1
+    select at, box_seal, books from {standing_visits(station)}
+    where at < {moment} order by at desc limit 1
     """)
     else return Position { at: beginning, books: Books.new(station.tubes.value) }
 

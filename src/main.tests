@@ -416,3 +416,30 @@ test "only the latest 20 weekdays are replayed" {
     expect list.int_at("weekdays_replayed") == 20 and list.json_at("refill") == `{"20":1}`
   })
 }
+
+// ## Mistakes
+
+test "a manager withdraws a mistaken visit, and it's recorded again" {
+  with_server(() => {
+    (north, (ann, auditor), _) = (add_station(), add_people(), add_station("South"))
+    _ = upload(north, minute(9), List.filled_by(3, i => payment(i + 1, minute(i + 1), `{"500":1}`)))
+    wrong = visit(ann, minute(1), `{"20":9}`, "A").int_at("id")
+    later = visit(ann, minute(5), `{}`, "B").int_at("id")
+    expect count_box(auditor, wrong, `{"500":2}`).text_at("status") == "mismatched"
+
+    expect admin().delete("/stations/2/visits/{wrong}").status() == 404
+    expect admin().delete("/stations/1/visits/{wrong}").status() == 204
+    expect admin().delete("/stations/1/visits/{wrong}").status() == 404
+    expect levels() == (0, 0) and auditor.get("/boxes/{later}").json_at("expected") == `{"500":3}`
+
+    // The first count isn't hidden.
+    expect ann.get("/stations/1/visits").int_at("items.1.withdrawn_by") == 1
+    expect auditor.get("/boxes/{wrong}").text_at("status") == "withdrawn"
+    expect auditor.get("/boxes/{wrong}").int_at("counts.size") == 1
+    expect count_box(auditor, wrong, `{}`).text_at("code") == "withdrawn"
+
+    right = visit(ann, minute(2), `{"20":6}`, "A").int_at("id")
+    expect count_box(auditor, right, `{"500":2}`).text_at("status") == "balanced"
+    expect levels() == (6, 0) and auditor.get("/boxes/{later}").json_at("expected") == `{"500":1}`
+  })
+}

@@ -1,10 +1,11 @@
 // Collectors look at the tubes, and record what they did at a station.
 import error
 import json { Json }
-import server/db { Tx }
+import server/db { Page, Tx }
 import server/http { Created }
+import server/owned
 import server/verbs { Verbs }
-import ./access { Collector, Person }
+import ./access { Collector, Manager, Person, VisitRecord }
 import ./books { Books }
 import ./cash { Cash, SentCash }
 import ./ledger
@@ -14,6 +15,8 @@ import ./tubes { Tube }
 pub fn add_routes(edit router: http.Router<Text>) {
   router.query("GET /stations/:id/tubes", show_tubes)
   router.change("POST /stations/:id/visits", record_visit)
+  router.query("GET /stations/:id/visits", list_visits)
+  router.change("DELETE /stations/:id/visits/:visit_id", withdraw_visit)
 }
 
 data Levels is Json { uploaded_through: Moment?, tubes: List<Tube> }
@@ -57,4 +60,22 @@ fn record_visit(collector: Collector, edit tx: Tx, id: Int, new: NewVisit) -> Cr
   }
 
   Created(Recorded { id: visit_id })
+}
+
+fn list_visits(_: Person, edit tx: Tx, id: Int, paging: owned.Wanted<100>) -> Page<VisitRecord> {
+  _ = stations.find(edit tx, id)
+  tx.page<VisitRecord>(access.visit_records(id), "id desc", paging.page())
+}
+
+// Takes a mistaken visit out of the books, so that it can be recorded again. It stays on the list.
+fn withdraw_visit(manager: Manager, edit tx: Tx, id: Int, visit_id: Int) {
+  lock = access.lock_station(edit tx, id)
+  at = error.found(tx.execute_one<Moment>("""
+    update {access.visits_to_change(lock)}
+    set withdrawn_at = now(), withdrawn_by = {access.manager_id(manager)}
+    where id = {visit_id} and withdrawn_at is null returning at
+    """))
+
+  // With fewer coins in the tubes, no later refill can spill more.
+  _ = ledger.rederive(edit tx, lock, at)
 }

@@ -6,6 +6,7 @@ import time
 import server/db { Schema }
 import server/scenarios { Reply, TestClient, anonymous, as_user }
 import server/test_db
+import server/two_worlds
 
 with scenarios
 
@@ -441,5 +442,70 @@ test "a manager withdraws a mistaken visit, and it's recorded again" {
     right = visit(ann, minute(2), `{"20":6}`, "A").int_at("id")
     expect count_box(auditor, right, `{"500":2}`).text_at("status") == "balanced"
     expect levels() == (6, 0) and auditor.get("/boxes/{later}").json_at("expected") == `{"500":1}`
+  })
+}
+
+// ## Who may do what
+
+test "each route admits only its own roles" {
+  with_server(() => {
+    (north, (ann, auditor)) = (add_station(), add_people())
+    clients = [("station", north), ("collector", ann), ("auditor", auditor), ("manager", admin())]
+    people = "collector auditor manager"
+    for (method, path, allowed) in [
+      ("GET", "/accounts", "manager"),
+      ("POST", "/accounts", "manager"),
+      ("POST", "/accounts/9/token", "manager"),
+      ("GET", "/stations", people),
+      ("POST", "/stations", "manager"),
+      ("GET", "/stations/1/tubes", people),
+      ("GET", "/stations/1/packing-list", people),
+      ("GET", "/stations/1/visits", people),
+      ("POST", "/stations/1/visits", "collector"),
+      ("DELETE", "/stations/1/visits/9", "manager"),
+      ("POST", "/payments", "station"),
+      ("GET", "/boxes", "auditor"),
+      ("GET", "/boxes/9", "auditor"),
+      ("POST", "/boxes/9/counts", "auditor"),
+    ] {
+      body = if method == "POST" { `{}` } else { "" }
+      expect anonymous().call(method, path, body).status() == 401
+      for (role, client) in clients {
+        expect (client.call(method, path, body).status() == 403) == not allowed.contains(role)
+      }
+    }
+  })
+}
+
+test "a station's uploads only reach its own books" {
+  with_server(() => {
+    (north, south) = (add_station(), add_station("South"))
+    expect upload(south, minute(2), [twenty(1), twenty(2)]).int_at("next_number") == 3
+    expect levels() == (0, 0)
+    expect upload(north, minute(1), [twenty(1)]).int_at("next_number") == 2 and levels() == (1, 0)
+  })
+}
+
+// This finds each route by itself, including any that's added later. The two worlds have the same
+// tubes, and differ in the notes and the overflow that went to the box.
+test "nothing that a collector is sent depends on what's in a box" {
+  set_time_limit(5m)
+  two_worlds.run(with_server, worlds => {
+    (north, (ann, auditor)) = (add_station(), add_people())
+    _ = visit(ann, days_ago(9), `{"20":10}`)
+    _ = upload(north, days_ago(3), [short_changed(1, days_ago(3), 50)])
+    _ = worlds.secretly_either(
+      owner: auditor,
+      outsiders: [ann],
+      () => upload(north, minute(9), [payment(2, minute(1), `{"20":1}`, price: 20)]),
+      () => upload(north, minute(9), [
+        payment(2, minute(1), `{"20":4,"500":3}`, price: 1580),
+        payment(3, minute(7), `{"500":1}`, price: 500),
+      ]),
+    )
+
+    id = visit(ann, minute(5), `{"50":1}`, "A").int_at("id")
+    _ = count_box(auditor, id, `{"20":1}`)
+    worlds.also_get(["/stations/1/packing-list?next_visit=2027-03-08"])
   })
 }

@@ -4,7 +4,7 @@ import keys { FakeKeys }
 import tasks
 import time
 import server/db { Schema }
-import server/scenarios { Reply, TestClient, anonymous, as_user }
+import server/scenarios { Reply, TestClient, anonymous, as_user, kill, start }
 import server/test_db
 import server/two_worlds
 
@@ -507,5 +507,126 @@ test "nothing that a collector is sent depends on what's in a box" {
     id = visit(ann, minute(5), `{"50":1}`, "A").int_at("id")
     _ = count_box(auditor, id, `{"20":1}`)
     worlds.also_get(["/stations/1/packing-list?next_visit=2027-03-08"])
+  })
+}
+
+// ## The server against a plain model
+// The model keeps a list of what happened, and plays all of it again, one coin at a time.
+
+// Counts of 20s, 50s and 500s. The first two have tubes that hold 10.
+type Few = Int where 0 <= it <= 7
+type Coins = [Few; 3]
+type Minute = Int where 0 <= it <= 12
+
+type Action =
+  | pay(taken: Coins, returned: Coins)  // at the next minute, and not yet uploaded
+  | upload_all
+  | record(at: Minute, twenties: Few, fifties: Few, takes_box: Bool)
+  | withdraw_oldest
+  | crash
+
+type Actions = List<Action> where it.size <= 14
+
+data ModelVisit { id: Int, at: Int, refill: Coins, takes_box: Bool }
+data Outcome { in_tubes: [Int; 3], boxes: Map<Int, ([Int; 3], [Int; 3])>, spilled: Map<Int, Int> }
+
+// The payment at index n is made at minute n.
+fn play(paid: [(Coins, Coins)], visited: [ModelVisit]) -> Outcome {
+  capacity = [10, 10, 0]
+  var outcome = Outcome { in_tubes: [0; 3], boxes: Map(), spilled: Map() }
+  var box = [0; 3], unexplained = [0; 3]
+  for now in 0..15 {
+    if paid.get(now) is some((taken, returned)) {
+      for d in 0..3 {
+        for _ in 0..taken[d] {
+          if outcome.in_tubes[d] < capacity[d] { outcome.in_tubes[d] += 1 } else { box[d] += 1 }
+        }
+
+        for _ in 0..returned[d] {
+          if outcome.in_tubes[d] > 0 { outcome.in_tubes[d] -= 1 } else { unexplained[d] += 1 }
+        }
+      }
+    }
+
+    made = visited.first_where(each_visit => each_visit.at == now) else continue
+    outcome.spilled[made.at] = 0
+    for d in 0..3 {
+      for _ in 0..made.refill[d] {
+        if outcome.in_tubes[d] < capacity[d] {
+          outcome.in_tubes[d] += 1
+        } else {
+          box[d] += 1
+          outcome.spilled[made.at] += 1
+        }
+      }
+    }
+
+    if made.takes_box {
+      outcome.boxes[made.id] = (box, unexplained)
+      box = [0; 3]
+      unexplained = [0; 3]
+    }
+  }
+
+  outcome
+}
+
+fn as_json(counts: [Int]) -> Text {
+  var object = json.object()
+  for d, name in ["20", "50", "500"] {
+    if counts[d] > 0 { object = object.put(name, counts[d]) }
+  }
+
+  object.finish()
+}
+
+test "tubes and boxes agree with the model, whatever order records arrive in" (actions: Actions) {
+  set_time_limit(5m)
+  with_server(() => {
+    (north, (ann, auditor)) = (add_station(), add_people())
+    var paid = List<(Coins, Coins)>(), uploaded = 0, visited = List<ModelVisit>()
+    for step, action in actions + [:upload_all] {
+      match action {
+        :pay(taken, returned) => paid.push((taken, returned))
+        :upload_all => {
+          batch = List.filled_by(
+            paid.size,
+            i => payment(i + 1, minute(i), as_json(paid[i].0), as_json(paid[i].1)),
+          )
+          expect upload(north, minute(paid.size - 1), batch).status() == 200
+          uploaded = paid.size
+        }
+        :record(at, twenties, fifties, takes_box) => {
+          seal: Text? = if takes_box { "seal {step}" } else { none }
+          reply = visit(ann, minute(at), as_json([twenties, fifties, 0]), seal)
+          new = ModelVisit { id: 0, at, refill: [twenties, fifties, 0], takes_box }
+          before = play(paid[..uploaded], visited).spilled
+          after = play(paid[..uploaded], visited + [new]).spilled
+          if twenties + fifties == 0 and not takes_box {
+            expect reply.status() == 400
+          } else if before.has(at)
+              or after.any((when, count) => count > (before.get(when) else 0)) {
+            expect reply.status() == 409
+          } else {
+            visited.push(ModelVisit { ..new, id: reply.int_at("id") })
+          }
+        }
+        :withdraw_oldest => if not visited.is_empty() {
+          expect admin().delete("/stations/1/visits/{visited.remove(0).id}").status() == 204
+        }
+        :crash => {
+          kill()
+          start([])
+        }
+      }
+
+      model = play(paid[..uploaded], visited)
+      expect levels() == (model.in_tubes[0], model.in_tubes[1])
+      for id, (box, unexplained) in model.boxes {
+        report = auditor.get("/boxes/{id}")
+        expect report.json_at("expected") == as_json(box)
+        expect report.json_at("unexplained_change") == as_json(unexplained)
+      }
+    }
   })
 }

@@ -11,13 +11,12 @@ pub spec fn is_change(tubes: [Tube], picked: [Int], amount: Int) -> Bool {
 }
 
 spec fn worth(tubes: [Tube], picked: [Int]) -> Int {
-  tube = tubes.last() else return 0
-  count = picked.last() else return 0
-  worth(tubes[..tubes.size - 1], picked[..picked.size - 1]) + count * tube.denomination
+  tube = tubes.first() else return 0
+  count = picked.first() else return 0
+  worth(tubes[1..], picked[1..]) + count * tube.denomination
 }
 
-// Returns how many coins to take from each tube. It prefers the later tubes, so list the smallest
-// denomination first.
+// Returns how many coins to take from each tube. List the smallest denomination first.
 pub fn make(tubes: [Tube], amount: Size) -> List<Int>? {
   claim if result is some(picked) { is_change(tubes, picked, amount) }
   claim every picked: List<Int> {
@@ -33,71 +32,76 @@ pub fn make(tubes: [Tube], amount: Size) -> List<Int>? {
   }
 
   var dead_ends = Set<(Size, Size)>()
-  search(tubes, tubes.size, amount, edit dead_ends)
+  search(tubes, 0, amount, edit dead_ends)
 }
 
-// This is quick, and usually works. When it does, the search would have found the same coins.
+// This is quick, and usually works.
 fn largest_first(tubes: [Tube], amount: Size) -> List<Int>? {
   claim if result is some(picked) { is_change(tubes, picked, amount) }
 
-  tube = tubes.last() else return if amount == 0 { List<Int>() } else { none }
-  count = min(tube.coins, amount / tube.denomination)
-  var picked = try largest_first(tubes[..tubes.size - 1], amount - count * tube.denomination)
-  picked.push(count)
-  picked
+  var picked = List.filled(tubes.size, 0), left = amount
+  for i, tube in reverse tubes {
+    invariant picked.size == tubes.size and is_change(tubes[i..], picked[i..], amount - left)
+
+    picked[i] = min(tube.coins, left / tube.denomination)
+    left -= picked[i] * tube.denomination
+  }
+
+  if left == 0 { picked } else { none }
 }
 
 spec fn can_pay(tubes: [Tube], amount: Int) -> Bool {
-  tube = tubes.last() else return amount == 0
-  any count in 0..=tube.coins {
-    can_pay(tubes[..tubes.size - 1], amount - count * tube.denomination)
-  }
+  tube = tubes.first() else return amount == 0
+  any count in 0..=tube.coins { can_pay(tubes[1..], amount - count * tube.denomination) }
 }
 
 spec fn cannot_be_paid(tubes: [Tube], dead_ends: Set<(Size, Size)>) -> Bool {
-  every (used, amount) in dead_ends { used <= tubes.size and not can_pay(tubes[..used], amount) }
+  every (first, amount) in dead_ends { first <= tubes.size and not can_pay(tubes[first..], amount) }
 }
 
-// Pays from the first `used` tubes, trying each count of the last. `dead_ends` remembers what has
-// failed, or the time could grow exponentially with the number of tubes.
+// Pays from `tubes[first..]`, with as few of the smallest coins as it can. Settling those first is
+// what makes it fast, since they're usually what's short, and the rest then have a large common
+// divisor. `dead_ends` remembers what has failed, so that no tubes can take exponential time.
+// allow(deep-input): it goes one level down for each tube, and a station has at most 8.
 fn search(
   tubes: [Tube],
-  used: Size,
+  first: Size,
   amount: Size,
   edit dead_ends: Set<(Size, Size)>,
 ) -> List<Int>? {
-  require used <= tubes.size
+  require first <= tubes.size
   proved require cannot_be_paid(tubes, dead_ends)
+  claim terminates
   claim cannot_be_paid(tubes, dead_ends)
-  claim if result is some(picked) { is_change(tubes[..used], picked, amount) }
-  claim if result is none { not can_pay(tubes[..used], amount) }
+  claim if result is some(picked) { is_change(tubes[first..], picked, amount) }
+  claim if result is none { not can_pay(tubes[first..], amount) }
 
-  if used == 0 {
+  if first == tubes.size {
     return if amount == 0 { List<Int>() } else { none }
   }
 
-  if is_out_of_reach(tubes[..used], amount) or dead_ends.has((used, amount)) { return none }
+  if is_out_of_reach(tubes[first..], amount) or dead_ends.has((first, amount)) { return none }
 
-  tube = tubes[used - 1]
+  tube = tubes[first]
   most = min(tube.coins, amount / tube.denomination)
-  for count in reverse 0..most + 1 {
+  for count in 0..most + 1 {
     invariant cannot_be_paid(tubes, dead_ends)
-    invariant every tried in count..most + 1 {
-      not can_pay(tubes[..used - 1], amount - tried * tube.denomination)
+    invariant every tried in 0..count {
+      not can_pay(tubes[first + 1..], amount - tried * tube.denomination)
     }
 
-    if search(tubes, used - 1, amount - count * tube.denomination, edit dead_ends) is some(rest) {
-      return rest + [count]
+    if search(tubes, first + 1, amount - count * tube.denomination, edit dead_ends) is some(rest) {
+      return [count] + rest
     }
   }
 
   prove every count in most + 1..=tube.coins {
-    not can_pay(tubes[..used - 1], amount - count * tube.denomination)
+    not can_pay(tubes[first + 1..], amount - count * tube.denomination)
   } by {
-    payable_is_in_range(tubes[..used - 1], amount - count * tube.denomination)
+    payable_is_in_range(tubes[first + 1..], amount - count * tube.denomination)
   }
 
-  dead_ends.add((used, amount))
+  dead_ends.add((first, amount))
   none
 }
 
@@ -121,12 +125,8 @@ fn is_out_of_reach(tubes: [Tube], amount: Size) -> Bool {
 proof fn change_can_be_paid(tubes: [Tube], picked: [Int], amount: Int) {
   claim if is_change(tubes, picked, amount) { can_pay(tubes, amount) }
 
-  if tubes.last() is some(tube) and picked.last() is some(count) {
-    change_can_be_paid(
-      tubes[..tubes.size - 1],
-      picked[..picked.size - 1],
-      amount - count * tube.denomination,
-    )
+  if tubes.first() is some(tube) and picked.first() is some(count) {
+    change_can_be_paid(tubes[1..], picked[1..], amount - count * tube.denomination)
   }
 }
 
@@ -135,14 +135,14 @@ proof fn payable_is_in_range(tubes: [Tube], amount: Int) {
     0 <= amount <= tubes.sum(tube => tube.coins * tube.denomination)
   }
 
-  if tubes.last() is some(last) {
-    rest = tubes[..tubes.size - 1]
-    prove every count in 0..=last.coins {
-      if can_pay(rest, amount - count * last.denomination) {
+  if tubes.first() is some(first) {
+    rest = tubes[1..]
+    prove every count in 0..=first.coins {
+      if can_pay(rest, amount - count * first.denomination) {
         0 <= amount <= tubes.sum(tube => tube.coins * tube.denomination)
       }
     } by {
-      payable_is_in_range(rest, amount - count * last.denomination)
+      payable_is_in_range(rest, amount - count * first.denomination)
     }
   }
 }
@@ -171,12 +171,12 @@ proof fn payable_is_multiple(tubes: [Tube], amount: Int, step: Int) {
   require divides_all(step, tubes)
   claim if can_pay(tubes, amount) { amount % step == 0 }
 
-  if tubes.last() is some(last) {
-    rest = tubes[..tubes.size - 1]
-    prove every count in 0..=last.coins {
-      if can_pay(rest, amount - count * last.denomination) { amount % step == 0 }
+  if tubes.first() is some(first) {
+    rest = tubes[1..]
+    prove every count in 0..=first.coins {
+      if can_pay(rest, amount - count * first.denomination) { amount % step == 0 }
     } by {
-      payable_is_multiple(rest, amount - count * last.denomination, step)
+      payable_is_multiple(rest, amount - count * first.denomination, step)
     }
   }
 }

@@ -8,22 +8,25 @@ expect make(holding([(10, 0)]), 0) == [0]
 type Few = Int where 0 <= it <= 4
 type Small = Int where 1 <= it <= 12
 
-test "the change has the most large coins of any that's exact" (
+test "change is the largest coins if they work, and otherwise has the fewest of the smallest" (
   a: (Small, Few),
   b: (Small, Few),
   c: (Small, Few),
 ) {
   for amount in 0..150 {
-    var best: List<Int>? = none
-    for k in 0..=c.1 {
+    var exact = List<List<Int>>()
+    for i in 0..=a.1 {
       for j in 0..=b.1 {
-        for i in 0..=a.1 {
-          if i * a.0 + j * b.0 + k * c.0 == amount { best = [i, j, k] }
+        for k in 0..=c.1 {
+          if i * a.0 + j * b.0 + k * c.0 == amount { exact.push([i, j, k]) }
         }
       }
     }
 
-    expect make(holding([a, b, c]), amount) == best
+    large = min(c.1, amount / c.0)
+    middle = min(b.1, (amount - large * c.0) / b.0)
+    expected = exact.first_where(way => way[1] == middle and way[2] == large) else exact.first()
+    expect make(holding([a, b, c]), amount) == expected
   }
 }
 
@@ -31,4 +34,8 @@ test "an amount that can't be paid doesn't try every combination" {
   full =
     holding([(1, 1), (10, 1000), (20, 1000), (50, 1000), (100, 1000), (200, 1000), (500, 1000)])
   expect make(full, 9992) is none
+
+  // These have no common divisor, and only the last of them is odd.
+  awkward = holding([(2, 40), (4, 40), (6, 40), (8, 40), (10, 40), (12, 40), (14, 40), (99_999, 1)])
+  expect make(awkward, 1001) is none
 }

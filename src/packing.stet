@@ -14,7 +14,10 @@ import ./stations
 import ./tubes { Tube }
 
 pub fn add_routes(edit router: http.Router<Text>) {
-  router.read("GET /stations/:id/packing-list", show_packing_list)
+  // For the busiest stations the replay takes seconds, which it spends behind other requests.
+  router.with(http.Options { slow: :finish }, group => {
+    group.read("GET /stations/:id/packing-list", show_packing_list)
+  })
 }
 
 // The replay's work grows with this.

@@ -1,0 +1,155 @@
+#!/usr/bin/env python3
+"""Runs two copies of the built server beside a simulated station, at the largest sizes.
+
+The station here keeps its own tubes and box, so it checks the books from outside.
+"""
+import json
+import os
+import random
+import subprocess
+import time
+import urllib.error
+import urllib.request
+from collections import Counter
+from concurrent.futures import ThreadPoolExecutor
+from datetime import datetime, timedelta, timezone
+
+ADMIN = "the-admin-token-for-this-script"
+PORTS = [int(os.environ["PORT"]), int(os.environ["PORT"]) + 1]
+COINS = [1, 2, 5, 10, 20, 50, 100, 200]
+CAPACITY = 1000
+PAYMENTS_PER_DAY = 1000
+DAYS = 30
+
+
+def call(token, path, body=None, port=PORTS[0]):
+    request = urllib.request.Request(
+        f"http://127.0.0.1:{port}{path}",
+        data=None if body is None else json.dumps(body).encode(),
+        headers={"authorization": f"Bearer {token}", "content-type": "application/json"},
+    )
+    try:
+        with urllib.request.urlopen(request, timeout=90) as reply:
+            return json.load(reply)
+    except urllib.error.HTTPError as refusal:
+        raise AssertionError(f"{path}: {refusal.code} {refusal.read()}") from None
+
+
+def timed(label, *arguments):
+    started = time.monotonic()
+    reply = call(*arguments)
+    print(f"{label}: {time.monotonic() - started:.2f} s")
+    return reply
+
+
+def wait_for(port):
+    for _ in range(600):
+        try:
+            return urllib.request.urlopen(f"http://127.0.0.1:{port}/healthz", timeout=5).close()
+        except OSError:
+            time.sleep(0.1)
+    raise AssertionError("the server didn't start")
+
+
+def add_account(role, **more):
+    account = call(ADMIN, "/accounts", {"name": role, "role": role, **more})
+    return call(ADMIN, f"/accounts/{account['id']}/token", {})["token"]
+
+
+def as_cash(counts):
+    return {str(denomination): count for denomination, count in counts.items() if count}
+
+
+class Station:
+    def __init__(self, prices, pieces):
+        self.prices, self.pieces = prices, pieces
+        self.tubes = Counter({coin: CAPACITY // 2 for coin in COINS})
+        self.box = Counter()
+        self.sold = 0
+
+    def sell(self, at, rng):
+        price = rng.choice(self.prices)
+        taken, paid = Counter(), 0
+        while paid < price:
+            piece = rng.choice(self.pieces)
+            taken[piece] += 1
+            paid += piece
+            has_room = piece in COINS and self.tubes[piece] < CAPACITY
+            (self.tubes if has_room else self.box)[piece] += 1
+
+        # This station pays what it can, and short-changes the customer of the rest.
+        returned, due = Counter(), paid - price
+        for coin in reversed(COINS):
+            returned[coin] = min(self.tubes[coin], due // coin)
+            self.tubes[coin] -= returned[coin]
+            due -= coin * returned[coin]
+
+        self.sold += 1
+        return {
+            "number": self.sold,
+            "at": at.isoformat(),
+            "price": price,
+            "taken": as_cash(taken),
+            "returned": as_cash(returned),
+        }
+
+
+def run(name, station):
+    tubes = [{"denomination": coin, "capacity": CAPACITY} for coin in COINS]
+    station_id = call(ADMIN, "/stations", {"name": name, "time_zone": "UTC", "tubes": tubes})["id"]
+    path = f"/stations/{station_id}"
+    uploader = add_account("station", station_id=station_id)
+    collector, auditor = add_account("collector"), add_account("auditor")
+
+    now = datetime.now(timezone.utc)
+    opened = now.replace(hour=0, minute=0, second=0, microsecond=0) - timedelta(days=DAYS)
+    rng = random.Random(1)
+    first_visit = {"at": opened.isoformat(), "refill": as_cash(station.tubes)}
+
+    # Each day's upload goes to both copies at once.
+    with ThreadPoolExecutor(2) as pool:
+        for day in range(DAYS):
+            times = [opened + timedelta(days=day, minutes=1 + i) for i in range(PAYMENTS_PER_DAY)]
+            upload = {
+                "through": (opened + timedelta(days=day + 1)).isoformat(),
+                "payments": [station.sell(at, rng) for at in times],
+            }
+            for receipt in pool.map(lambda port: call(uploader, "/payments", upload, port), PORTS):
+                assert receipt == {"next_number": station.sold + 1}, receipt
+
+    # The first refill is recorded last, so the whole month has to be derived again.
+    emptying = {"at": now.isoformat(), "box_seal": name}
+    box = timed("taking the box", collector, f"{path}/visits", emptying)["id"]
+    timed("a backdated refill", collector, f"{path}/visits", first_visit)
+    call(uploader, "/payments", {"through": now.isoformat(), "payments": []})
+
+    levels = call(collector, f"{path}/tubes")["tubes"]
+    assert {tube["denomination"]: tube["coins"] for tube in levels} == dict(station.tubes), levels
+    verdict = call(auditor, f"/boxes/{box}/counts", {"counted": as_cash(station.box)})
+    assert verdict == {"status": "balanced", "differences": []}, verdict
+
+    for days_ahead in [1, 31]:
+        wanted = f"{path}/packing-list?next_visit={now.date() + timedelta(days=days_ahead)}"
+        packing = timed(f"a packing list for {days_ahead} days", collector, wanted)
+        assert packing["weekdays_replayed"] == 20, packing
+
+    assert packing["lasts"] is False and packing["refill"], packing
+    refilled_at = (now + timedelta(seconds=1)).isoformat()
+    call(collector, f"{path}/visits", {"at": refilled_at, "refill": packing["refill"]})
+
+
+servers = [
+    subprocess.Popen([os.environ["PROGRAM"]], env={**os.environ, "PORT": str(port), "ADMIN_TOKEN": ADMIN})
+    for port in PORTS
+]
+try:
+    for port in PORTS:
+        wait_for(port)
+    run("North", Station([149, 250, 380, 420, 675], [20, 50, 100, 100, 200, 200, 200, 500, 1000]))
+
+    # Large notes and a shortage of the smallest coins are the hardest case for making change.
+    run("South", Station([147, 149, 350, 390], [20, 50, 100, 2000, 5000] + [200] * 50))
+finally:
+    for server in servers:
+        server.terminate()
+        server.wait()

@@ -57,6 +57,8 @@ pub fn Books.record_payment(edit self, taken: Cash, returned: Cash) {
       or (@unexplained.count(d) > (old self).unexplained.count(d) and @in_tube(d) == 0)
   }
 
+  claim every d: Denomination { @capacity(d) == (old self).capacity(d) }
+
   _ = @receive(taken)
   @pay_out(returned)
 }
@@ -71,9 +73,8 @@ pub fn Books.receive(edit self, cash: Cash) -> Int {
   claim every d: Denomination { @capacity(d) == (old self).capacity(d) }
   claim identical(@unexplained, old @unexplained)
   claim result >= 0
-  claim if result == 0 {
-    every d: Denomination { (old self).in_tube(d) + cash.count(d) <= @capacity(d) }
-  }
+  claim (result == 0)
+    == every d: Denomination { (old self).in_tube(d) + cash.count(d) <= @capacity(d) }
 
   var total_overflow = 0
   for denomination, count in cash.counts {

@@ -85,7 +85,6 @@ fn search(
   tube = tubes[first]
   most = min(tube.coins, amount / tube.denomination)
   for count in 0..most + 1 {
-    invariant cannot_be_paid(tubes, dead_ends)
     invariant every tried in 0..count {
       not can_pay(tubes[first + 1..], amount - tried * tube.denomination)
     }

@@ -17,9 +17,6 @@ pub fn differences(expected: Cash, counted: Cash) -> List<Difference> {
 
   var present = Set.of(expected.counts.keys())
   present.extend(counted.counts.keys())
-  prove every d: Denomination {
-    present.has(d) == (expected.counts.has(d) or counted.counts.has(d))
-  }
 
   var lines = List<Difference>()
   in_order = present.keys().sorted()

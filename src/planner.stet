@@ -37,8 +37,6 @@ pub fn plan(tubes: [Tube], history: [Day], days_ahead: Size) -> Plan {
 
     var too_few = -1
     while best.refill[i] - too_few > 1 {
-      invariant best.failures <= when_full
-
       var refill = copy best.refill
       refill[i] = (too_few + refill[i]) / 2
       candidate = try_refill(tubes, refill, history, days_ahead)

@@ -4,6 +4,7 @@
 - **Does "weekdays" mean Monday to Friday?** It's read that way, as suits commuters. Weekend payments are in the books, but a packing list neither replays them nor allows for them.
 - **Does a station put a customer's coins in its tubes before it pays their change?** It's assumed to. One that pays first would keep a few more coins in a full tube, and its boxes would look short of them.
 - **Should a refill be refused when the books say that it can't have fitted?** It is, since the spec says that a refill never exceeds a tube's capacity. If the books are wrong, the collector can only record the part that fits.
+- **Is a collector's clock close enough to the station's?** A payment is put before or after a visit by their times, so it's assumed that they differ by less than the visit takes.
 
 ## Rules that must always hold
 1. Every denomination balances coin for coin: each coin that went into a station is in a tube, is in a box or was handed back.
@@ -12,3 +13,32 @@
 4. A refill never exceeds a tube's capacity, whether it's planned or recorded.
 5. Collectors never see a box's expected total.
 6. A payment is counted once, and in the right box, however late or often it's uploaded.
+
+## Other rules
+### Accounts and stations
+- An account keeps its one role. Only auditors see a box's contents, and not even managers do.
+- A station has 1 to 8 tubes, each for another denomination and of up to 1000 coins. Its tubes and time zone can't be changed, so a rebuilt station is added as a new one.
+- Money that has no tube goes to the box. A denomination is from 1 to 100000, and a payment takes at most 1000000.
+
+### Uploads and visits
+- No time may be before 1970, or more than 5 minutes ahead of the server's clock.
+- An upload is saved whole or not at all. It gets 409 if it skips a number (`gap`) or changes a payment (`number_reused`).
+- A payment has to take at least its price, and may return anything. A canceled one has a price of 0.
+- Change that the books didn't have leaves its tube at 0, and is shown with the box as `unexplained_change`.
+- A payment that's dated before the one before it is booked at that one's time, or at the last upload's `through` if that's later.
+- Uploads and visits may arrive in any order. A payment at the very moment of a visit comes first, then the refill, and then the box is taken.
+- A visit gets 409 `recorded` if its station already has one at that time, or its seal has been used at any station.
+- A visit gets 409 `over_capacity` if its refill doesn't fit, or takes room that a later one used. The code is `awaiting_uploads` if the station hasn't uploaded that far, and then it's worth sending again.
+- If a late upload shows that an accepted refill can't have fitted, the coins that didn't are expected in the box.
+- A withdrawn visit leaves the books, and frees its time and seal. It stays listed, and so do its box and that box's counts.
+
+### Audits
+- A box is `uncounted`, `awaiting_uploads`, `balanced`, `mismatched` or `withdrawn`. Unexplained change doesn't affect that.
+- The latest count is the one that's compared. A late record can change what's expected after a count, so each count keeps what was expected at its time.
+
+### Packing lists
+- The next visit is at most 31 days ahead. Each weekday from today to that day counts in full, by the station's time zone.
+- The replay uses the station's latest 20 weekdays that have payments and are fully uploaded, however old they are. It starts one run from each, and goes round to the oldest after the newest.
+- A replayed customer pays with what they really did, and is owed all the change from the price of the time. They get the largest coins that work out, or failing that, the change with the fewest of the smallest coins. If there's none, they get their money back.
+- `lasts` is true if every customer of every run got change. If no refill that was tried manages that, it's false, and the list is the best of them.
+- With no days to replay, the list fills every tube, and `lasts` is null.

@@ -1,3 +1,67 @@
 # Change for the Pay Stations
 
-An HTTP service that derives the coins inside parking pay stations, and plans their refills.
+An HTTP service that derives the coins inside parking pay stations, and plans their refills. Stations upload their payments, and collectors record refills and the cash boxes that they take away. From those it works out each tube and each box, gives collectors a packing list, and lets an auditor compare a counted box with what it should hold. [NOTES.md](NOTES.md) has the open questions and the finer rules.
+
+## Running it
+Build it with `stet build`. It needs Postgres 14 or later, and creates its own tables.
+
+    export ADMIN_TOKEN=$(openssl rand -hex 16)
+    kit/bin/with-database tmp/main &
+
+That serves http://127.0.0.1:8080 on a development database. To use your own, set DATABASE_URL and run tmp/main by itself. HOST and PORT say where it listens, and HOSTS lists the names that it answers to.
+
+Amounts are in the currency's smallest unit, such as cents. Cash is a count for each denomination, as in `{"20": 3, "500": 1}`.
+
+    api() { curl -s "127.0.0.1:8080$2" -H "Authorization: Bearer $1" ${3:+--json "$3"}; echo; }
+    token() { api $ADMIN_TOKEN /accounts/$1/token '{}' | cut -d'"' -f4; }
+
+    api $ADMIN_TOKEN /stations '{"name": "North", "time_zone": "Europe/Berlin",
+      "tubes": [{"denomination": 20, "capacity": 100}, {"denomination": 50, "capacity": 80}]}'
+    api $ADMIN_TOKEN /accounts '{"name": "North", "role": "station", "station_id": 1}'
+    api $ADMIN_TOKEN /accounts '{"name": "Ann", "role": "collector"}'
+    api $ADMIN_TOKEN /accounts '{"name": "Bo", "role": "auditor"}'
+    station=$(token 2) collector=$(token 3) auditor=$(token 4)
+
+    api $collector /stations/1/visits '{"at": "2027-01-04T06:00:00Z", "refill": {"20": 5, "50": 80}}'
+    api $station /payments '{"through": "2027-01-06T00:00:00Z", "payments": [{"number": 1,
+      "at": "2027-01-04T07:30:00Z", "price": 190, "taken": {"50": 1, "200": 1}, "returned": {"20": 3}}]}'
+    api $collector /stations/1/visits '{"at": "2027-01-05T06:00:00Z", "box_seal": "A-1001"}'
+
+    # Three 20s for each weekday, less the two that are left.
+    api $collector "/stations/1/packing-list?next_visit=$(date -d '+7 days' +%F)"
+
+    # The right value in the wrong coins, so it's "mismatched".
+    api $auditor /boxes/2/counts '{"counted": {"50": 5}}'
+
+## Routes
+An account is a `station`, a `collector`, an `auditor` or a `manager`, and ADMIN_TOKEN signs in the first manager. A list comes in pages of up to 100, so pass its `next` as `?after=`.
+
+| Route | Who | What it does |
+|-|-|-|
+| `POST /stations` | Manager | Adds a station, which starts empty |
+| `GET`, `POST /accounts` | Manager | Lists or adds accounts |
+| `POST /accounts/:id/token` | Manager | Gives an account a new token, and ends its last |
+| `POST /payments` | Station | Uploads up to 1000 payments, numbered from 1 with no gaps. `through` says that none up to that time is left to send. Repeats are harmless, and the reply has the `next_number` |
+| `GET /stations` | Any person | Lists the stations |
+| `GET /stations/:id/tubes` | Any person | Shows what's in each tube |
+| `GET /stations/:id/packing-list?next_visit=DATE` | Any person | Gives the `refill` to take today, and whether it `lasts` in the replay |
+| `GET /stations/:id/visits` | Any person | Lists the visits |
+| `POST /stations/:id/visits` | Collector | Records a `refill`, the `box_seal` of a box that was taken away, or both |
+| `DELETE /stations/:id/visits/:visit_id` | Manager | Withdraws a mistaken visit |
+| `GET /boxes?station_id=&seal=`, `GET /boxes/:id` | Auditor | Shows what boxes should hold, and their counts. A box has its visit's id |
+| `POST /boxes/:id/counts` | Auditor | Records a count, and lists each denomination that differs |
+| `GET /healthz` | Anyone | Says whether the server is ready |
+
+## What's proved, and what's tested
+Proved, for every input on which the code returns:
+- **Each payment and refill balances coin for coin.** For each denomination, the tube and the box change by just what went in and out. The box gets only what the tube has no room for, and change that the tube lacked is kept as unexplained.
+- **A box is called balanced exactly when** it's been counted, its payments are uploaded, and every denomination agrees.
+- **A replayed customer gets exact change whenever the tubes allow it,** and just those coins leave the tubes.
+- **No tube ever holds more than its capacity, and a planned refill always fits.** In the replay, the plan turns away no more customers than filling every tube would, or than leaving them alone.
+
+Only tested:
+- Putting records in order and in the right box, counting a payment once, and refusing a recorded refill that doesn't fit. The server is compared with a coin-by-coin model, and tried with crashes, lost replies and callers who act at once.
+- That collectors never see what a box should hold. Each route is tried with each role, and a collector's replies are compared between two worlds that differ in the box. The compiler also lets only the auditors' module ask the books for a box.
+- Choosing the days to replay and running through them, that the plan is small, and the JSON that carries each answer.
+
+A packing list is a forecast, so nothing proves that it lasts in real life. With 1000 payments a day and eight tubes of 1000 coins, one for a month ahead takes about 4 seconds.

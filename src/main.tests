@@ -260,7 +260,9 @@ test "a visit is recorded once, and has to make sense" {
     expect visit(ann, minute(0), `{"20":1}`).text_at("code") == "recorded"
     expect visit(ann, minute(1), `{}`, "A").text_at("code") == "recorded"
     expect visit(ann, minute(1), `{}`).status() == 400
-    expect visit(ann, minute(120), `{"20":1}`).status() == 400
+    too_late = visit(ann, minute(120), `{"20":1}`)
+    expect too_late.status() == 400
+    expect too_late.text_at("error") == "at: must be a time from 1970 to now"
     expect visit(ann, minute(1), `{"20":1}`, station_id: 2).status() == 404
     expect levels() == (1, 0)
   })

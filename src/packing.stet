@@ -65,7 +65,7 @@ fn show_packing_list(_: Person, request: http.Request, id: Int, wanted: Wanted) 
 fn count_weekdays(today: Date, next_visit: Date) -> Size {
   if not (0 <= time.days_between(today, next_visit) <= max_days_ahead) {
     fail error.with_field(
-      error.bad_request("next_visit must be from today to {max_days_ahead} days ahead"),
+      error.bad_request("must be from today to {max_days_ahead} days ahead"),
       "next_visit",
     )
   }

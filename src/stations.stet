@@ -44,7 +44,7 @@ const clock_tolerance = 5m
 // Refuses a time at which nothing can have happened at a station.
 pub fn check_time(field: Literal, at: Moment) {
   if not (Moment.epoch() <= at <= Clock.now() + clock_tolerance) {
-    fail error.with_field(error.bad_request("{field} must be a time from 1970 to now"), "{field}")
+    fail error.with_field(error.bad_request("must be a time from 1970 to now"), "{field}")
   }
 }
 

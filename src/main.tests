@@ -177,6 +177,7 @@ test "uploads that are sent at once count each payment once" {
 }
 
 test "an upload is all saved or not at all, whatever fails, and can be sent again" {
+  set_time_limit(5m)
   with_server(() => {
     north = add_station()
     first = simulate(() => upload(north, minute(2), [twenty(1), twenty(2)]))

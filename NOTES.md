@@ -1,10 +1,7 @@
 # Notes
 
 ## Open questions
-- **Does "weekdays" mean Monday to Friday?** It's read that way, as suits commuters. Weekend payments are in the books, but a packing list neither replays them nor allows for them.
-- **Does a station put a customer's coins in its tubes before it pays their change?** It's assumed to. One that pays first would keep a few more coins in a full tube, and its boxes would look short of them.
-- **Should a refill be refused when the books say that it can't have fitted?** It is, since the spec says that a refill never exceeds a tube's capacity. If the books are wrong, the collector can only record the part that fits.
-- **Is a collector's clock close enough to the station's?** A payment is put before or after a visit by their times, so it's assumed that they differ by less than the visit takes.
+None.
 
 ## Rules that must always hold
 1. Every denomination balances coin for coin: each coin that went into a station is in a tube, is in a box or was handed back.
@@ -24,11 +21,13 @@
 - No time may be before 1970, or more than 5 minutes ahead of the server's clock.
 - An upload is saved whole or not at all. It gets 409 if it skips a number (`gap`) or changes a payment (`number_reused`).
 - A payment has to take at least its price, and may return anything. A canceled one has a price of 0.
+- In a sale, the customer's coins enter the tubes before their change is paid.
 - Change that the books didn't have leaves its tube at 0, and is shown with the box as `unexplained_change`.
 - A payment that's dated before the one before it is booked at that one's time, or at the last upload's `through` if that's later.
+- A payment is put before or after a visit by their times. Collectors' and stations' clocks are taken to be close enough for that.
 - Uploads and visits may arrive in any order. A payment at the very moment of a visit comes first, then the refill, and then the box is taken.
 - A visit gets 409 `recorded` if its station already has one at that time, or its seal has been used at any station.
-- A visit gets 409 `over_capacity` if its refill doesn't fit, or takes room that a later one used. The code is `awaiting_uploads` if the station hasn't uploaded that far, and then it's worth sending again.
+- A visit gets 409 `over_capacity` if the books say that its refill can't have fitted, or that it takes room that a later one used. The code is `awaiting_uploads` if the station hasn't uploaded that far, and then it's worth sending again.
 - If a late upload shows that an accepted refill can't have fitted, the coins that didn't are expected in the box.
 - A withdrawn visit leaves the books, and frees its time and seal. It stays listed, and so do its box and that box's counts.
 
@@ -37,6 +36,7 @@
 - The latest count is the one that's compared. A late record can change what's expected after a count, so each count keeps what was expected at its time.
 
 ### Packing lists
+- Weekdays are Monday to Friday. Weekend payments are in the books, but a packing list neither replays them nor allows for them.
 - The next visit is at most 31 days ahead. Each weekday from today to that day counts in full, by the station's time zone.
 - The replay uses the station's latest 20 weekdays that have payments and are fully uploaded, however old they are. It starts one run from each, and goes round to the oldest after the newest.
 - A replayed customer pays with what they really did, and is owed all the change from the price of the time. They get the largest coins that work out, or failing that, the change with the fewest of the smallest coins. If there's none, they get their money back.

@@ -1,6 +1,6 @@
 # Change for the Pay Stations
 
-An HTTP service that derives the coins inside parking pay stations, and plans their refills. Stations upload their payments, and collectors record refills and the cash boxes that they take away. From those it works out each tube and each box, gives collectors a packing list, and lets an auditor compare a counted box with what it should hold. [NOTES.md](NOTES.md) has the open questions and the finer rules.
+An HTTP service that derives the coins inside parking pay stations, and plans their refills. Stations upload their payments, and collectors record refills and the cash boxes that they take away. From those it works out each tube and each box, gives collectors a packing list, and lets an auditor compare a counted box with what it should hold. [NOTES.md](NOTES.md) has the finer rules.
 
 ## Running it
 Build it with `stet build`. It needs Postgres 14 or later, and creates its own tables.

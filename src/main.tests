@@ -96,8 +96,13 @@ fn minute(n: Int) -> Moment {
 }
 
 // Adds a station, and returns a client with its token.
-fn add_station(name: Str = "North", time_zone: Str = "UTC") -> TestClient {
-  add_account(name, "station", admin().post("/stations", new_station(name, time_zone)).int_at("id"))
+fn add_station(
+  name: Str = "North",
+  time_zone: Str = "UTC",
+  layout: Str = usual_tubes,
+) -> TestClient {
+  id = admin().post("/stations", new_station(name, time_zone, layout)).int_at("id")
+  add_account(name, "station", id)
 }
 
 fn payment(number: Int, at: Moment, taken: Str, returned: Str = `{}`, price: Int = 0) -> Text {
@@ -418,6 +423,92 @@ test "only the latest 20 weekdays are replayed" {
     _ = upload(north, minute(0), batch)
     list = packing_list(ann, "2027-03-01")
     expect list.int_at("weekdays_replayed") == 20 and list.json_at("refill") == `{"20":1}`
+  })
+}
+
+// ## Money that's handed back
+
+const three_tubes: Str = """
+  [\{"denomination":20,"capacity":10},\{"denomination":50,"capacity":10},
+  \{"denomination":200,"capacity":100}]
+  """
+
+// The coins in the three tubes, and the box as an auditor sees it.
+data AfterFriday { tubes: [Int; 3], box: Text = `{}`, unexplained: Text = `{}` }
+
+// A new station is refilled, has these payments on Friday, and then has its box taken.
+// A payment is its price, what it took and what it returned.
+fn play_friday(refill: Str, paid: [(Int, Str, Str)]) -> AfterFriday {
+  (north, (ann, auditor)) = (add_station(layout: three_tubes), add_people())
+  if refill != `{}` { expect visit(ann, days_ago(4), refill).status() == 201 }
+  batch = List.filled_by(paid.size, i => {
+    (price, taken, returned) = paid[i]
+    payment(i + 1, days_ago(3, i), taken, returned, price)
+  })
+
+  expect upload(north, minute(0), batch).int_at("next_number") == paid.size + 1
+  id = visit(ann, days_ago(2), `{}`, "A").int_at("id")
+  (report, now) = (auditor.get("/boxes/{id}"), ann.get("/stations/1/tubes"))
+  AfterFriday {
+    tubes: [now.int_at("tubes.0.coins"), now.int_at("tubes.1.coins"), now.int_at("tubes.2.coins")],
+    box: report.json_at("expected"),
+    unexplained: report.json_at("unexplained_change"),
+  }
+}
+
+test "a canceled note isn't expected in the box" {
+  with_server(() => {
+    expect play_friday(`{}`, [(0, `{"500":1}`, `{"500":1}`)]) == AfterFriday { tubes: [0, 0, 0] }
+    expect count_box(add_account("bo", "auditor"), 1, `{}`).text_at("status") == "balanced"
+  })
+}
+
+test "coins that are all handed back leave a full tube full, at any price" {
+  price = each(0, 60)
+  with_server(() => {
+    after = play_friday(`{"20":10}`, [(price, `{"20":3}`, `{"20":3}`)])
+    expect after == AfterFriday { tubes: [10, 0, 0] }
+  })
+}
+
+test "a canceled note beside a sale leaves just the sale" {
+  with_server(() => {
+    after = play_friday(`{"20":1}`, [(0, `{"2000":1}`, `{"2000":1}`), (30, `{"50":1}`, `{"20":1}`)])
+    expect after == AfterFriday { tubes: [0, 1, 0] }
+  })
+}
+
+test "a spare note that's handed back in a sale isn't kept" {
+  with_server(() => {
+    after = play_friday(`{"200":1}`, [(300, `{"500":2}`, `{"500":1,"200":1}`)])
+    expect after == AfterFriday { tubes: [0, 0, 0], box: `{"500":1}` }
+  })
+}
+
+test "a refused sale keeps nothing" {
+  with_server(() => {
+    expect play_friday(`{}`, [(300, `{"500":1}`, `{"500":1}`)]) == AfterFriday { tubes: [0, 0, 0] }
+  })
+}
+
+test "a note that's refunded in coins is kept" {
+  with_server(() => {
+    after = play_friday(`{"50":2,"200":2}`, [(0, `{"500":1}`, `{"50":2,"200":2}`)])
+    expect after == AfterFriday { tubes: [0, 0, 0], box: `{"500":1}` }
+  })
+}
+
+test "a note that's returned beyond those taken is unexplained, and doesn't come from the box" {
+  with_server(() => {
+    after = play_friday(`{}`, [(500, `{"500":1}`, `{}`), (0, `{"500":1}`, `{"500":2}`)])
+    expect after == AfterFriday { tubes: [0, 0, 0], box: `{"500":1}`, unexplained: `{"500":1}` }
+  })
+}
+
+test "in a sale, a coin overflows a full tube even if its like is given as change" {
+  with_server(() => {
+    after = play_friday(`{"20":10}`, [(160, `{"20":1,"200":1}`, `{"20":3}`)])
+    expect after == AfterFriday { tubes: [7, 0, 1], box: `{"20":1}` }
   })
 }
 

@@ -45,10 +45,25 @@ pub fn Books.record_payment(edit self, taken: Cash, returned: Cash) {
     @balance(d) == (old self).balance(d) + taken.count(d) - returned.count(d)
   }
 
-  // The box gets just what the tube had no room for, and gives nothing back.
+  // A customer who gets back just what they put in leaves no trace.
+  spec is_all_returned = every d: Denomination { returned.count(d) == taken.count(d) }
+  claim if is_all_returned { identical(self, old self) }
+
+  // Otherwise the box gets just what the tube had no room for. Of money that has no tube, it gets
+  // just what the customer didn't get back. It never gives anything back.
+  claim if not is_all_returned {
+    every d: Denomination {
+      room = (old self).capacity(d) - (old self).in_tube(d)
+      not_boxed = if (old @tubes).has(d) { room } else { returned.count(d) }
+      @box.count(d) == (old self).box.count(d) + max(taken.count(d) - not_boxed, 0)
+    }
+  }
+
+  // The balance can't be met by counting one note twice, as both in the box and unexplained.
   claim every d: Denomination {
-    room = (old self).capacity(d) - (old self).in_tube(d)
-    @box.count(d) == (old self).box.count(d) + max(taken.count(d) - room, 0)
+    @tubes.has(d)
+      or @box.count(d) == (old self).box.count(d)
+      or @unexplained.count(d) == (old self).unexplained.count(d)
   }
 
   // A coin is only unexplained if its tube has run out.

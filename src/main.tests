@@ -614,6 +614,7 @@ type Minute = Int where 0 <= it <= 12
 
 type Action =
   | pay(taken: Coins, returned: Coins)  // at the next minute, and not yet uploaded
+  | cancel(Coins)                       // likewise, and gets all of them back
   | upload_all
   | record(at: Minute, twenties: Few, fifties: Few, takes_box: Bool)
   | withdraw_oldest
@@ -630,13 +631,14 @@ fn play(paid: [(Coins, Coins)], visited: [ModelVisit]) -> Outcome {
   var outcome = Outcome { in_tubes: [0; 3], boxes: Map(), spilled: Map() }
   var box = [0; 3], unexplained = [0; 3]
   for now in 0..15 {
-    if paid.get(now) is some((taken, returned)) {
+    if paid.get(now) is some((taken, returned)) and taken != returned {
       for d in 0..3 {
-        for _ in 0..taken[d] {
+        handed_back = if capacity[d] == 0 { min(taken[d], returned[d]) } else { 0 }
+        for _ in handed_back..taken[d] {
           if outcome.in_tubes[d] < capacity[d] { outcome.in_tubes[d] += 1 } else { box[d] += 1 }
         }
 
-        for _ in 0..returned[d] {
+        for _ in handed_back..returned[d] {
           if outcome.in_tubes[d] > 0 { outcome.in_tubes[d] -= 1 } else { unexplained[d] += 1 }
         }
       }
@@ -682,6 +684,7 @@ test "tubes and boxes agree with the model, whatever order records arrive in" (a
     for step, action in actions + [:upload_all] {
       match action {
         :pay(taken, returned) => paid.push((taken, returned))
+        :cancel(coins) => paid.push((coins, coins))
         :upload_all => {
           batch = List.filled_by(
             paid.size,

@@ -4,7 +4,7 @@
 None.
 
 ## Rules that must always hold
-1. Every denomination balances coin for coin: each coin that went into a station is in a tube, is in a box or was handed back.
+1. Every denomination balances coin for coin: each coin that went into a station is in a tube, is in a box or was handed back. Money that was handed straight back is never also expected in a box.
 2. A box passes its audit only if every denomination agrees, even when the total value already does.
 3. The replay makes exact change whenever the coins in the tubes allow it, and never uses a coin that isn't there.
 4. A refill never exceeds a tube's capacity, whether it's planned or recorded.
@@ -15,12 +15,14 @@ None.
 ### Accounts and stations
 - An account keeps its one role. Only auditors see a box's contents, and not even managers do.
 - A station has 1 to 8 tubes, each for another denomination and of up to 1000 coins. Its tubes and time zone can't be changed, so a rebuilt station is added as a new one.
-- Money that has no tube goes to the box. A denomination is from 1 to 100000, and a payment takes at most 1000000.
+- Money that has no tube goes to the box, unless it's handed straight back. A denomination is from 1 to 100000, and a payment takes at most 1000000.
 
 ### Uploads and visits
 - No time may be before 1970, or more than 5 minutes ahead of the server's clock.
 - An upload is saved whole or not at all. It gets 409 if it skips a number (`gap`) or changes a payment (`number_reused`).
 - A payment has to take at least its price, and may return anything. A canceled one has a price of 0.
+- A payment that returns exactly what it took, piece for piece, changes no tube or box and adds no unexplained change. That's so at any price, and with full tubes. It still takes its number.
+- In any other payment, money that has no tube is handed straight back if it's both taken and returned, up to the smaller count. Any more that's returned is unexplained change.
 - In a sale, the customer's coins enter the tubes before their change is paid.
 - Change that the books didn't have leaves its tube at 0, and is shown with the box as `unexplained_change`.
 - A payment that's dated before the one before it is booked at that one's time, or at the last upload's `through` if that's later.

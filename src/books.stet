@@ -39,7 +39,7 @@ spec fn Books.balance(self, d: Denomination) -> Int {
   @in_tube(d) + @box.count(d) - @unexplained.count(d)
 }
 
-// The customer's money goes in first, so their own coins can be part of their change.
+// In a sale the customer's money goes in first, so their own coins can be part of their change.
 pub fn Books.record_payment(edit self, taken: Cash, returned: Cash) {
   claim every d: Denomination {
     @balance(d) == (old self).balance(d) + taken.count(d) - returned.count(d)
@@ -74,8 +74,10 @@ pub fn Books.record_payment(edit self, taken: Cash, returned: Cash) {
 
   claim every d: Denomination { @capacity(d) == (old self).capacity(d) }
 
-  _ = @receive(taken)
-  @pay_out(returned)
+  if taken == returned { return }
+
+  _ = @receive(taken.less_handed_back(returned, d => @tubes.has(d)))
+  @pay_out(returned.less_handed_back(taken, d => @tubes.has(d)))
 }
 
 // Returns how many of the coins didn't fit in their tubes. Those are in the box.

@@ -25,6 +25,22 @@ pub fn Cash.add(edit self, denomination: Denomination, count: Int) {
   if count > 0 { @counts[denomination] = @count(denomination) + count }
 }
 
+// Money that has no tube is handed straight back if it's both taken and returned, up to the smaller
+// count. Given one side of a payment and the `other`, this returns the rest of that side.
+pub fn Cash.less_handed_back(self, other: Cash, has_tube: fn(Denomination) -> Bool) -> Cash {
+  claim every d: Denomination {
+    result.count(d) == if has_tube(d) { @count(d) } else { max(@count(d) - other.count(d), 0) }
+  }
+
+  var rest = Cash.none()
+  for denomination, count in @counts {
+    handed_back = if has_tube(denomination) { 0 } else { min(count, other.count(denomination)) }
+    rest.add(denomination, count - handed_back)
+  }
+
+  rest
+}
+
 // The total value, in the currency's smallest unit.
 pub fn Cash.worth(self) -> Int { @counts.entry_list().sum(entry => entry.key * entry.value) }
 

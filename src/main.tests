@@ -456,10 +456,18 @@ fn play_friday(refill: Str, paid: [(Int, Str, Str)]) -> AfterFriday {
   }
 }
 
-test "a canceled note isn't expected in the box" {
+// The refill for six weekdays, and whether it lasts.
+fn week_ahead(station_id: Int = 1) -> (Text, Text) {
+  list = packing_list(admin(), "2027-03-08", station_id)
+  (list.json_at("refill"), list.json_at("lasts"))
+}
+
+test "a canceled note isn't expected in the box, and makes no day to replay" {
   with_server(() => {
     expect play_friday(`{}`, [(0, `{"500":1}`, `{"500":1}`)]) == AfterFriday { tubes: [0, 0, 0] }
     expect count_box(add_account("bo", "auditor"), 1, `{}`).text_at("status") == "balanced"
+    expect week_ahead() == (`{"20":10,"50":10,"200":100}`, "null")
+    expect packing_list(admin(), "2027-03-08").int_at("weekdays_replayed") == 0
   })
 }
 
@@ -475,6 +483,7 @@ test "a canceled note beside a sale leaves just the sale" {
   with_server(() => {
     after = play_friday(`{"20":1}`, [(0, `{"2000":1}`, `{"2000":1}`), (30, `{"50":1}`, `{"20":1}`)])
     expect after == AfterFriday { tubes: [0, 1, 0] }
+    expect week_ahead() == (`{"20":6}`, "true")
   })
 }
 
@@ -482,12 +491,14 @@ test "a spare note that's handed back in a sale isn't kept" {
   with_server(() => {
     after = play_friday(`{"200":1}`, [(300, `{"500":2}`, `{"500":1,"200":1}`)])
     expect after == AfterFriday { tubes: [0, 0, 0], box: `{"500":1}` }
+    expect week_ahead() == (`{"200":6}`, "true")
   })
 }
 
-test "a refused sale keeps nothing" {
+test "a refused sale keeps nothing, and is replayed with all that was put in" {
   with_server(() => {
     expect play_friday(`{}`, [(300, `{"500":1}`, `{"500":1}`)]) == AfterFriday { tubes: [0, 0, 0] }
+    expect week_ahead() == (`{"200":6}`, "true")
   })
 }
 
@@ -495,6 +506,7 @@ test "a note that's refunded in coins is kept" {
   with_server(() => {
     after = play_friday(`{"50":2,"200":2}`, [(0, `{"500":1}`, `{"50":2,"200":2}`)])
     expect after == AfterFriday { tubes: [0, 0, 0], box: `{"500":1}` }
+    expect week_ahead() == (`{"20":5,"50":10,"200":12}`, "true")
   })
 }
 
@@ -502,6 +514,7 @@ test "a note that's returned beyond those taken is unexplained, and doesn't come
   with_server(() => {
     after = play_friday(`{}`, [(500, `{"500":1}`, `{}`), (0, `{"500":1}`, `{"500":2}`)])
     expect after == AfterFriday { tubes: [0, 0, 0], box: `{"500":1}`, unexplained: `{"500":1}` }
+    expect week_ahead() == (`{}`, "true")
   })
 }
 
@@ -509,6 +522,21 @@ test "in a sale, a coin overflows a full tube even if its like is given as chang
   with_server(() => {
     after = play_friday(`{"20":10}`, [(160, `{"20":1,"200":1}`, `{"20":3}`)])
     expect after == AfterFriday { tubes: [7, 0, 1], box: `{"20":1}` }
+  })
+}
+
+test "days with only cancellations don't push real ones out of the latest 20" {
+  with_server(() => {
+    north = add_station()
+
+    // The same cash can be written in more than one way.
+    cancellations = List.filled_by(
+      30,
+      i => payment(i + 2, days_ago(30 - i), `{"20":1,"500":1}`, `{"500":1,"50":0,"20":1}`),
+    )
+    _ = upload(north, minute(0), [short_changed(1, days_ago(31), 50)] + cancellations)
+    expect packing_list(admin(), "2027-03-08").int_at("weekdays_replayed") == 1
+    expect week_ahead() == (`{"50":6}`, "true")
   })
 }
 

@@ -457,8 +457,8 @@ fn play_friday(refill: Str, paid: [(Int, Str, Str)]) -> AfterFriday {
 }
 
 // The refill for six weekdays, and whether it lasts.
-fn week_ahead(station_id: Int = 1) -> (Text, Text) {
-  list = packing_list(admin(), "2027-03-08", station_id)
+fn week_ahead() -> (Text, Text) {
+  list = packing_list(admin(), "2027-03-08")
   (list.json_at("refill"), list.json_at("lasts"))
 }
 
@@ -752,6 +752,55 @@ test "tubes and boxes agree with the model, whatever order records arrive in" (a
         expect report.json_at("expected") == as_json(box)
         expect report.json_at("unexplained_change") == as_json(unexplained)
       }
+    }
+  })
+}
+
+// ## Packing lists with and without money that's handed back
+
+type Passerby =
+  | buys(paid: Coins, tens_owed: Few, spare_notes: Few)
+  | is_refused(paid: Coins)  // with one more note, which the price needs
+  | cancels(Coins)
+  | next_day
+
+type Passersby = List<Passerby> where it.size <= 14
+
+fn worth(coins: Coins) -> Int { 20 * coins[0] + 50 * coins[1] + 500 * coins[2] }
+
+// Both stations have the same sales, and keep the same coins. But only South has cancellations, and
+// only South hands any notes back.
+test "money that's handed back changes no packing list" (passersby: Passersby) {
+  set_time_limit(5m)
+  with_server(() => {
+    north = add_station("North", layout: three_tubes)
+    south = add_station("South", layout: three_tubes)
+    var plain = List<Text>(), noisy = List<Text>(), at = days_ago(21)
+    for passerby in passersby {
+      match passerby {
+        :buys(paid, tens_owed, spare_notes) => {
+          price = max(worth(paid) - 10 * tens_owed, 0)
+          taken = as_json([paid[0], paid[1], paid[2] + spare_notes])
+          plain.push(payment(plain.size + 1, at, as_json(paid), `{}`, price))
+          noisy.push(payment(noisy.size + 1, at, taken, as_json([0, 0, spare_notes]), price))
+        }
+        :is_refused(paid) => {
+          (price, notes) = (worth(paid) + 300, paid[2] + 1)
+          taken = as_json([paid[0], paid[1], notes])
+          plain.push(payment(plain.size + 1, at, taken, `{}`, price))
+          noisy.push(payment(noisy.size + 1, at, taken, as_json([0, 0, notes]), price))
+        }
+        :cancels(coins) => noisy.push(payment(noisy.size + 1, at, as_json(coins), as_json(coins)))
+        :next_day => at += 24h
+      }
+    }
+
+    expect upload(north, minute(0), plain).status() == 200
+    expect upload(south, minute(0), noisy).status() == 200
+    for next_visit in ["2027-03-01", "2027-03-08"] {
+      list = packing_list(admin(), next_visit, station_id: 1)
+      expect list.status() == 200
+      expect packing_list(admin(), next_visit, station_id: 2).body == list.body
     }
   })
 }

@@ -10,6 +10,7 @@ None.
 4. A refill never exceeds a tube's capacity, whether it's planned or recorded.
 5. Collectors never see a box's expected total.
 6. A payment is counted once, and in the right box, however late or often it's uploaded.
+7. A canceled payment that returns exactly what it took changes no tube, no box and no list's refill.
 
 ## Other rules
 ### Accounts and stations
@@ -41,6 +42,8 @@ None.
 - Weekdays are Monday to Friday. Weekend payments are in the books, but a packing list neither replays them nor allows for them.
 - The next visit is at most 31 days ahead. Each weekday from today to that day counts in full, by the station's time zone.
 - The replay uses the station's latest 20 weekdays that have payments and are fully uploaded, however old they are. It starts one run from each, and goes round to the oldest after the newest.
-- A replayed customer pays with what they really did, and is owed all the change from the price of the time. They get the largest coins that work out, or failing that, the change with the fewest of the smallest coins. If there's none, they get their money back.
+- A payment with a price of 0 that returns exactly what it took is left out of the replay. A day with only those is a day without payments.
+- A replayed customer pays with what they put in, less any money with no tube that was handed straight back. If that doesn't cover the price, the sale was refused, and they pay with all that they put in.
+- A replayed customer is owed all the change from the price of the time. They get the largest coins that work out, or failing that, the change with the fewest of the smallest coins. If there's none, they get their money back.
 - `lasts` is true if every customer of every run got change. If no refill that was tried manages that, it's false, and the list is the best of them.
 - With no days to replay, the list fills every tube, and `lasts` is null.

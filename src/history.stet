@@ -3,7 +3,7 @@ import json
 import sql { Row }
 import time { Date }
 import server/db { Tx }
-import ./access
+import ./access { Payments }
 import ./cash { Cash }
 import ./replay { Customer, Day }
 import ./stations { Station }
@@ -12,7 +12,7 @@ import ./tubes { Tube }
 // Four weeks of them.
 const max_weekdays = 20
 
-data Sale is Row { taken: json.AsText<Cash>, price: Size }
+data Sale is Row { taken: json.AsText<Cash>, returned: json.AsText<Cash>, price: Size }
 
 // The station's latest weekdays, oldest first. A day that's only partly uploaded would look quieter
 // than it was, so it's left out. So is one with no payments, such as a holiday or an outage.
@@ -20,19 +20,27 @@ pub fn recent_weekdays(edit tx: Tx, station: Station, levels: [Tube]) -> List<Da
   through = station.uploaded_through else return []
   unfinished = station.zone().to_local(through).date
   newest_first = tx.all<Date>("""
-    select distinct day from {access.payments()}
-    where station_id = {station.id} and day < {unfinished} and extract(isodow from day) <= 5
+    select distinct day from {replayed_payments(station)}
+    where day < {unfinished} and extract(isodow from day) <= 5
     order by day desc limit {max_weekdays}
     """)
 
   var days = List<Day>()
   for day in newest_first.reversed() {
     sales = tx.all<Sale>("""
-      select taken, price from {access.payments()}
-      where station_id = {station.id} and day = {day} order by number
+      select taken, returned, price from {replayed_payments(station)}
+      where day = {day} order by number
       """)
-    days.push(sales.map(sale => Customer(levels, sale.taken.value, sale.price)))
+    days.push(
+      sales.map(sale => Customer(levels, sale.taken.value, sale.returned.value, sale.price))
+    )
   }
 
   days
+}
+
+// A cancellation that returned just what it took is as if nobody had come. Cash is only ever saved
+// in one way, with no zero counts, so the database can compare it.
+fn replayed_payments(station: Station) -> sql.Rows<Payments> {
+  access.payments().where("station_id = {station.id} and not (price = 0 and taken = returned)")
 }

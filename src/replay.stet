@@ -9,15 +9,15 @@ pub data Customer { coins: List<Size>, change_due: Size }
 // One day's customers, in order.
 pub type Day = List<Customer>
 
-// This goes by the price and not by what was returned, so a customer who was short-changed in real
-// life is owed all of their change here.
-pub fn Customer.new(tubes: [Tube], taken: Cash, price: Size) -> Customer {
+// The change goes by the price and not by the coins that were returned, so a customer who was
+// short-changed in real life is owed all of it here.
+pub fn Customer.new(tubes: [Tube], taken: Cash, returned: Cash, price: Size) -> Customer {
   require price <= taken.worth()
 
-  Customer {
-    coins: tubes.map(tube => taken.count(tube.denomination)),
-    change_due: taken.worth() - price,
-  }
+  // If the rest doesn't cover the price, the sale was refused, so it's tried again with everything.
+  rest = taken.less_handed_back(returned, d => tubes.any(tube => tube.denomination == d)).worth()
+  paid = if rest >= price { rest } else { taken.worth() }
+  Customer { coins: tubes.map(tube => taken.count(tube.denomination)), change_due: paid - price }
 }
 
 // The tubes once `coins[i]` have been put in each `tubes[i]`, and any overflow has left.

@@ -540,6 +540,23 @@ test "days with only cancellations don't push real ones out of the latest 20" {
   })
 }
 
+test "a backdated visit isn't blamed for a spill that an older version's books missed" {
+  with_server(() => {
+    (north, ann) = (add_station(), add_account("ann", "collector"))
+
+    // This saves what that version did: a refill in the room that a cancellation seemed to make.
+    _ = visit(ann, minute(0), `{"20":10}`)
+    _ = upload(north, minute(9), [payment(1, minute(2), `{}`, `{"20":3}`)])
+    expect visit(ann, minute(5), `{"20":3,"50":4}`).status() == 201
+    with db.Pool = db.new_pool(), db.Db = test_db.of_scene() {
+      expect db.execute("update payment set taken = returned") == 1
+    }
+
+    expect visit(ann, minute(1), `{"50":7}`).text_at("code") == "over_capacity"
+    expect visit(ann, minute(1), `{"50":6}`, "A").status() == 201 and levels() == (10, 10)
+  })
+}
+
 // ## Mistakes
 
 test "a manager withdraws a mistaken visit, and it's recorded again" {

@@ -39,6 +39,10 @@ fn record_visit(collector: Collector, edit tx: Tx, id: Int, new: NewVisit) -> Cr
   lock = access.lock_station(edit tx, id)
   station = stations.find(edit tx, id)
 
+  // Later visits may have books from an older version, which missed some spills. Those aren't this
+  // visit's fault, so they're found first.
+  _ = ledger.rederive(edit tx, lock, new.at)
+
   // `rederive` fills in the real books.
   blank = json.AsText(Books.new(station.tubes.value))
   visit_id = tx.execute_one<Int>("""

@@ -84,6 +84,9 @@ class Station:
             self.tubes[coin] -= returned[coin]
             due -= coin * returned[coin]
 
+        return self.record(at, price, taken, returned)
+
+    def record(self, at, price, taken, returned):
         self.sold += 1
         return {
             "number": self.sold,
@@ -92,6 +95,22 @@ class Station:
             "taken": as_cash(taken),
             "returned": as_cash(returned),
         }
+
+
+class FickleStation(Station):
+    """Some customers cancel or are refused, and some put in a note too many."""
+
+    def sell(self, at, rng):
+        if rng.random() < 0.2:
+            held = Counter(rng.choices(self.pieces, k=3))
+            price = rng.choice([0, sum(held.elements())])
+            return self.record(at, price, held, held)
+
+        payment = super().sell(at, rng)
+        if rng.random() < 0.2:
+            for side in ["taken", "returned"]:
+                payment[side]["500"] = payment[side].get("500", 0) + 1
+        return payment
 
 
 def run(name, station):
@@ -127,6 +146,7 @@ def run(name, station):
     assert {tube["denomination"]: tube["coins"] for tube in levels} == dict(station.tubes), levels
     verdict = call(auditor, f"/boxes/{box}/counts", {"counted": as_cash(station.box)})
     assert verdict == {"status": "balanced", "differences": []}, verdict
+    assert call(auditor, f"/boxes/{box}")["unexplained_change"] == {}
 
     for days_ahead in [1, 31]:
         wanted = f"{path}/packing-list?next_visit={now.date() + timedelta(days=days_ahead)}"
@@ -149,6 +169,8 @@ try:
 
     # Large notes and a shortage of the smallest coins are the hardest case for making change.
     run("South", Station([147, 149, 350, 390], [20, 50, 100, 2000, 5000] + [200] * 50))
+
+    run("East", FickleStation([149, 250, 380], [20, 50, 100, 200, 200, 500, 2000]))
 finally:
     for server in servers:
         server.terminate()

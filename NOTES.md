@@ -1,7 +1,7 @@
 # Notes
 
 ## Open questions
-None.
+- **May a canceled payment's time still date the next one?** It does when a station's clock is set back, since it shows that the next payment came later. That can put the next one in a later box or day than if nobody had canceled, so there rule 6 comes before rule 7.
 
 ## Rules that must always hold
 1. Every denomination balances coin for coin: each coin that went into a station is in a tube, is in a box or was handed back. Money that was handed straight back is never also expected in a box.
@@ -36,6 +36,7 @@ None.
 
 ### Audits
 - A box is `uncounted`, `awaiting_uploads`, `balanced`, `mismatched` or `withdrawn`. Unexplained change doesn't affect that.
+- A visit's books are kept as they were worked out, even by a version that counted money handed back. They're worked out again when an earlier payment or visit arrives, or an earlier visit is withdrawn. Until then its box, and the tubes that follow from it, keep that version's figures.
 - The latest count is the one that's compared. A late record can change what's expected after a count, so each count keeps what was expected at its time.
 
 ### Packing lists

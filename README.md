@@ -1,6 +1,6 @@
 # Change for the Pay Stations
 
-An HTTP service that derives the coins inside parking pay stations, and plans their refills. Stations upload their payments, and collectors record refills and the cash boxes that they take away. From those it works out each tube and each box, gives collectors a packing list, and lets an auditor compare a counted box with what it should hold. [NOTES.md](NOTES.md) has the finer rules.
+An HTTP service that derives the coins inside parking pay stations, and plans their refills. Stations upload their payments, and collectors record refills and the cash boxes that they take away. From those it works out each tube and each box, gives collectors a packing list, and lets an auditor compare a counted box with what it should hold. [NOTES.md](NOTES.md) has any open questions and the finer rules.
 
 ## Running it
 Build it with `stet build`. It needs Postgres 14 or later, and creates its own tables.
@@ -55,6 +55,7 @@ An account is a `station`, a `collector`, an `auditor` or a `manager`, and ADMIN
 ## What's proved, and what's tested
 Proved, for every input on which the code returns:
 - **Each payment and refill balances coin for coin.** For each denomination, the tube and the box change by just what went in and out. The box gets only what the tube has no room for, and change that the tube lacked is kept as unexplained.
+- **Money that's handed straight back is never put in the box.** A payment that returns just what it took changes nothing in the books. In any other, the box gets only as much of the money with no tube as wasn't returned, and only what's returned beyond what was taken is unexplained.
 - **A box is called balanced exactly when** it's been counted, its payments are uploaded, and every denomination agrees.
 - **A replayed customer gets exact change whenever the tubes allow it,** and just those coins leave the tubes.
 - **No tube ever holds more than its capacity, and a planned refill always fits.** In the replay, the plan turns away no more customers than filling every tube would, or than leaving them alone.
@@ -62,6 +63,7 @@ Proved, for every input on which the code returns:
 Only tested:
 - Putting records in order and in the right box, counting a payment once, and refusing a recorded refill that doesn't fit. The server is compared with a coin-by-coin model, and tried with crashes, lost replies and callers who act at once.
 - That collectors never see what a box should hold. Each route is tried with each role, and a collector's replies are compared between two worlds that differ in the box. The compiler also lets only the auditors' module ask the books for a box.
+- Leaving cancellations out of the replay, and what each replayed customer is owed. Packing lists are compared between two stations that differ only in money that was handed back.
 - Choosing the days to replay and running through them, that the plan is small, and the JSON that carries each answer.
 
 A packing list is a forecast, so nothing proves that it lasts in real life. With 1000 payments a day and eight tubes of 1000 coins, one for a month ahead takes about 4 seconds.

@@ -540,6 +540,18 @@ test "days with only cancellations don't push real ones out of the latest 20" {
   })
 }
 
+test "a cancellation's time still shows that the next payment came after a box had left" {
+  with_server(() => {
+    (north, (ann, auditor)) = (add_station(), add_people())
+    first = visit(ann, minute(2), `{}`, "A").int_at("id")
+    second = visit(ann, minute(8), `{}`, "B").int_at("id")
+    canceled = payment(1, minute(3), `{"500":1}`, `{"500":1}`)
+    _ = upload(north, minute(9), [canceled, payment(2, minute(1), `{"200":1}`, price: 200)])
+    expect auditor.get("/boxes/{first}").json_at("expected") == `{}`
+    expect auditor.get("/boxes/{second}").json_at("expected") == `{"200":1}`
+  })
+}
+
 test "a backdated visit isn't blamed for a spill that an older version's books missed" {
   with_server(() => {
     (north, ann) = (add_station(), add_account("ann", "collector"))

@@ -13,3 +13,7 @@ limits src/main.stet
   only src/audits may use src/books.Books.expected_in_box, src/books.Books.unexplained_coins
   only src/audits, src/ledger may use src/access.visits
   only src/history, src/ledger, src/payments may use src/access.payments
+
+  // Rows that can be changed can be read too.
+  only src/ledger may use src/access.visits_to_change
+  only src/payments may use src/access.payments_to_change

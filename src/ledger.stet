@@ -3,11 +3,12 @@
 // Each visit's row keeps the books as they stood then, so that nothing has to start from the
 // station's first day. Records can arrive in any order, so whatever adds or withdraws one has to
 // call `rederive`. A payment at the very moment of a visit counts as before it.
+import error
 import json
 import sql { Row }
 import time
 import server/db { Tx }
-import ./access { StationLock, Visits }
+import ./access { Collector, Manager, StationLock, Visits }
 import ./books { Books }
 import ./cash { Cash }
 import ./stations { Station }
@@ -31,6 +32,56 @@ pub fn levels(edit tx: Tx, station: Station) -> List<Tube> {
   var position = last_visit_before(edit tx, station, end)
   position.advance(edit tx, station, end)
   position.books.levels()
+}
+
+// Returns the new visit's id. Fails if it's been recorded already, or would overfill a tube.
+pub fn add_visit(
+  edit tx: Tx,
+  lock: StationLock,
+  collector: Collector,
+  at: Moment,
+  refill: Cash,
+  box_seal: Text?,
+) -> Int {
+  station = stations.find(edit tx, lock.station_id)
+
+  // Later visits may have books from an older version, which missed some spills. Those aren't this
+  // visit's fault, so they're found first.
+  _ = rederive(edit tx, lock, at)
+
+  // `rederive` fills in the real books.
+  blank = json.AsText(Books.new(station.tubes.value))
+  id = tx.execute_one<Int>("""
+    insert into {access.visits_to_change(lock)} (station_id, collector_id, at, refill, box_seal, books)
+    values ({lock.station_id}, {collector.id}, {at}, {json.AsText(refill)}, {box_seal}, {blank})
+    on conflict do nothing returning id
+    """)
+    else fail error.conflict("a visit at that time or with that seal is recorded", code: "recorded")
+
+  if rederive(edit tx, lock, at) is some(overfilled_at) {
+    if not station.has_uploaded(overfilled_at) {
+      fail error.conflict(
+        "the refill doesn't fit so far, so send it again once the station has uploaded",
+        code: "awaiting_uploads",
+      )
+    }
+
+    fail error.conflict("the refill would put a tube over its capacity", code: "over_capacity")
+  }
+
+  id
+}
+
+// Fails with 404 unless it's one of the station's standing visits.
+pub fn withdraw_visit(edit tx: Tx, lock: StationLock, manager: Manager, id: Int) {
+  at = error.found(tx.execute_one<Moment>("""
+    update {access.visits_to_change(lock)}
+    set withdrawn_at = now(), withdrawn_by = {access.manager_id(manager)}
+    where id = {id} and withdrawn_at is null returning at
+    """))
+
+  // With fewer coins in the tubes, no later refill can spill more.
+  _ = rederive(edit tx, lock, at)
 }
 
 // Brings up to date every visit from `since` on. If any of their refills now spills more coins into

@@ -6,7 +6,6 @@ import server/http { Created }
 import server/owned
 import server/verbs { Verbs }
 import ./access { Collector, Manager, Person, VisitRecord }
-import ./books { Books }
 import ./cash { Cash, SentCash }
 import ./ledger
 import ./stations { Name }
@@ -37,32 +36,7 @@ fn record_visit(collector: Collector, edit tx: Tx, id: Int, new: NewVisit) -> Cr
   }
 
   lock = access.lock_station(edit tx, id)
-  station = stations.find(edit tx, id)
-
-  // Later visits may have books from an older version, which missed some spills. Those aren't this
-  // visit's fault, so they're found first.
-  _ = ledger.rederive(edit tx, lock, new.at)
-
-  // `rederive` fills in the real books.
-  blank = json.AsText(Books.new(station.tubes.value))
-  visit_id = tx.execute_one<Int>("""
-    insert into {access.visits_to_change(lock)} (station_id, collector_id, at, refill, box_seal, books)
-    values ({id}, {collector.id}, {new.at}, {json.AsText(new.refill)}, {new.box_seal}, {blank})
-    on conflict do nothing returning id
-    """)
-    else fail error.conflict("a visit at that time or with that seal is recorded", code: "recorded")
-
-  if ledger.rederive(edit tx, lock, new.at) is some(overfilled_at) {
-    if not station.has_uploaded(overfilled_at) {
-      fail error.conflict(
-        "the refill doesn't fit so far, so send it again once the station has uploaded",
-        code: "awaiting_uploads",
-      )
-    }
-
-    fail error.conflict("the refill would put a tube over its capacity", code: "over_capacity")
-  }
-
+  visit_id = ledger.add_visit(edit tx, lock, collector, new.at, new.refill, new.box_seal)
   Created(Recorded { id: visit_id })
 }
 
@@ -74,12 +48,5 @@ fn list_visits(_: Person, edit tx: Tx, id: Int, paging: owned.Wanted<100>) -> Pa
 // Takes a mistaken visit out of the books, so that it can be recorded again. It stays on the list.
 fn withdraw_visit(manager: Manager, edit tx: Tx, id: Int, visit_id: Int) {
   lock = access.lock_station(edit tx, id)
-  at = error.found(tx.execute_one<Moment>("""
-    update {access.visits_to_change(lock)}
-    set withdrawn_at = now(), withdrawn_by = {access.manager_id(manager)}
-    where id = {visit_id} and withdrawn_at is null returning at
-    """))
-
-  // With fewer coins in the tubes, no later refill can spill more.
-  _ = ledger.rederive(edit tx, lock, at)
+  ledger.withdraw_visit(edit tx, lock, manager, visit_id)
 }

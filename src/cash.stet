@@ -22,6 +22,8 @@ pub fn Cash.add(edit self, denomination: Denomination, count: Int) {
     @count(d) == (old self).count(d) + if d == denomination { count } else { 0 }
   }
 
+  claim @value() == (old self).value() + denomination * count
+
   if count > 0 { @counts[denomination] = @count(denomination) + count }
 }
 
@@ -31,6 +33,11 @@ pub fn Cash.less_handed_back(self, other: Cash, has_tube: fn(Denomination) -> Bo
   claim every d: Denomination {
     result.count(d) == if has_tube(d) { @count(d) } else { max(@count(d) - other.count(d), 0) }
   }
+
+  claim result.value()
+    == @value() - @counts.entry_list().sum(entry => {
+      if has_tube(entry.key) { 0 } else { entry.key * min(entry.value, other.count(entry.key)) }
+    })
 
   var rest = Cash.none()
   for denomination, count in @counts {
@@ -42,7 +49,14 @@ pub fn Cash.less_handed_back(self, other: Cash, has_tube: fn(Denomination) -> Bo
 }
 
 // The total value, in the currency's smallest unit.
-pub fn Cash.worth(self) -> Int { @counts.entry_list().sum(entry => entry.key * entry.value) }
+pub fn Cash.worth(self) -> Int {
+  claim result == @value()
+
+  @counts.entry_list().sum(entry => entry.key * entry.value)
+}
+
+// The same for claims, where it can't overflow.
+pub spec fn Cash.value(self) -> Int { @counts.entry_list().sum(entry => entry.key * entry.value) }
 
 pub Cash is StandIn {
   As = Map<Text, Int>

@@ -1,5 +1,5 @@
 // Replays past customers against a station's tubes, to see who would go without change.
-import ./cash { Cash }
+import ./cash { Cash, Denomination }
 import ./change
 import ./tubes { Tube }
 
@@ -13,11 +13,38 @@ pub type Day = List<Customer>
 // short-changed in real life is owed all of it here.
 pub fn Customer.new(tubes: [Tube], taken: Cash, returned: Cash, price: Size) -> Customer {
   require price <= taken.worth()
+  claim result.coins.size == tubes.size
+  claim every i, tube in tubes { result.coins[i] == taken.count(tube.denomination) }
+
+  // They're owed what they put in beyond the price, less any notes that came straight back.
+  spec owed = taken.value() - price - worth_handed_back(tubes, taken, returned)
+  claim result.change_due == if owed >= 0 { owed } else { taken.value() - price }
+
+  // Nobody is owed more than they overpaid, or less because the station short-changed them.
+  claim result.change_due <= taken.value() - price
+  claim if every d, _ in returned.counts { has_tube(tubes, d) } {
+    result.change_due == taken.value() - price
+  }
 
   // If the rest doesn't cover the price, the sale was refused, so it's tried again with everything.
   rest = taken.less_handed_back(returned, d => tubes.any(tube => tube.denomination == d)).worth()
   paid = if rest >= price { rest } else { taken.worth() }
   Customer { coins: tubes.map(tube => taken.count(tube.denomination)), change_due: paid - price }
+}
+
+spec fn has_tube(tubes: [Tube], d: Denomination) -> Bool {
+  any tube in tubes { tube.denomination == d }
+}
+
+// The value of the money that has no tube, and was both taken and returned.
+spec fn worth_handed_back(tubes: [Tube], taken: Cash, returned: Cash) -> Int {
+  taken.counts.entry_list().sum(entry => {
+    if has_tube(tubes, entry.key) {
+      0
+    } else {
+      entry.key * min(entry.value, returned.count(entry.key))
+    }
+  })
 }
 
 // The tubes once `coins[i]` have been put in each `tubes[i]`, and any overflow has left.
@@ -52,6 +79,10 @@ fn serve(edit tubes: List<Tube>, customer: Customer) -> Bool {
   }
 
   claim if not result { tubes == old tubes }
+  claim tubes.size == (old tubes).size
+  claim every i, tube in tubes {
+    tube.denomination == (old tubes)[i].denomination and tube.capacity == (old tubes)[i].capacity
+  }
 
   var after = topped_up(tubes, customer.coins)
   picked = change.make(after, customer.change_due) else return false

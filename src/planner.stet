@@ -18,6 +18,11 @@ pub fn plan(tubes: [Tube], history: [Day], days_ahead: Size) -> Plan {
   claim result.lasts == if history.is_empty() { none } else { some(failures == 0) }
   claim failures <= turned_away(topped_up(tubes, to_the_brim(tubes)), history, days_ahead)
 
+  // It's said to last exactly when every replayed customer gets the change that they're owed.
+  claim if result.lasts is some(lasts) {
+    lasts == replay.always_has_change(topped_up(tubes, result.refill), history, days_ahead)
+  }
+
   // A refill never makes things worse than leaving the station alone.
   claim failures <= turned_away(topped_up(tubes, nothing(tubes)), history, days_ahead)
 

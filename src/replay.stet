@@ -48,8 +48,13 @@ spec fn worth_handed_back(tubes: [Tube], taken: Cash, returned: Cash) -> Int {
 }
 
 // The tubes once `coins[i]` have been put in each `tubes[i]`, and any overflow has left.
+spec fn with_coins(tubes: [Tube], coins: [Size]) -> [Tube] {
+  range_list(0, tubes.size).map(i => tubes[i].with_more(coins.get(i) else 0))
+}
+
 pub fn topped_up(tubes: [Tube], coins: [Size]) -> List<Tube> {
   require coins.size == tubes.size
+  claim result == with_coins(tubes, coins)
   claim result.size == tubes.size
   claim every i, tube in tubes {
     result[i].denomination == tube.denomination
@@ -60,6 +65,13 @@ pub fn topped_up(tubes: [Tube], coins: [Size]) -> List<Tube> {
   var after = copy tubes
   for i in 0..tubes.size { _ = after[i].receive(coins[i]) }
   after
+}
+
+// Whether any of the coins that are there, with the customer's own, come to their exact change.
+spec fn can_get_change(tubes: [Tube], customer: Customer) -> Bool {
+  any picked: List<Int> {
+    change.is_change(with_coins(tubes, customer.coins), picked, customer.change_due)
+  }
 }
 
 // Returns whether the customer got exact change. One who can't gets their own money back.
@@ -78,6 +90,7 @@ fn serve(edit tubes: List<Tube>, customer: Customer) -> Bool {
     }
   }
 
+  claim result == can_get_change(old tubes, customer)
   claim if not result { tubes == old tubes }
   claim tubes.size == (old tubes).size
   claim every i, tube in tubes {
@@ -91,14 +104,78 @@ fn serve(edit tubes: List<Tube>, customer: Customer) -> Bool {
   true
 }
 
+// It's optional so that a recursive spec can call it, and is only none if `serve` panics.
+fn served(tubes: [Tube], customer: Customer) -> List<Tube>? {
+  var after = copy tubes
+  _ = serve(edit after, customer)
+  after
+}
+
+// The tubes once these customers have come, in order.
+spec fn left_by(tubes: [Tube], customers: [Customer]) -> [Tube] {
+  require tubes.size <= Size.max_items()
+  claim result.size <= Size.max_items()
+
+  last = customers.last() else return tubes
+  before = left_by(tubes, customers[..customers.size - 1])
+  served(before, last) else before
+}
+
+// How many of them find no way to be given change when their turn comes.
+spec fn without_change(tubes: [Tube], customers: [Customer]) -> Int {
+  require tubes.size <= Size.max_items()
+  claim result >= 0 and (result == 0) == all_get_change(tubes, customers)
+
+  last = customers.last() else return 0
+  earlier = customers[..customers.size - 1]
+  without_change(tubes, earlier) + if can_get_change(left_by(tubes, earlier), last) { 0 } else { 1 }
+}
+
+// The customers of `length` days from `start` on, going round to the first day after the last.
+spec fn run(history: [Day], start: Int, length: Int) -> [Customer] {
+  if length <= 0 or start < 0 or history.is_empty() { return [] }
+  run(history, start, length - 1) + history[(start + length - 1) % history.size]
+}
+
+spec fn all_get_change(tubes: [Tube], customers: [Customer]) -> Bool {
+  require tubes.size <= Size.max_items()
+
+  every i, customer in customers { can_get_change(left_by(tubes, customers[..i]), customer) }
+}
+
+// Whether these tubes have change for every customer, whichever past day the run starts from.
+pub spec fn always_has_change(tubes: [Tube], history: [Day], length: Int) -> Bool {
+  require tubes.size <= Size.max_items()
+
+  every start in 0..history.size { all_get_change(tubes, run(history, start, length)) }
+}
+
 // Starts once from each past day, and plays `length` days from there, going round to the first
 // after the last. Returns how many customers went without change in all of those runs.
 pub fn turned_away(tubes: [Tube], history: [Day], length: Size) -> Size {
+  claim result
+    == range_list(0, history.size).sum(start => without_change(tubes, run(history, start, length)))
+
+  claim (result == 0) == always_has_change(tubes, history, length)
+
   var count: Size = 0
   for start in 0..history.size {
+    invariant count
+      == range_list(0, start).sum(first => without_change(tubes, run(history, first, length)))
+
+    spec before = count
     var running = copy tubes
     for day in start..start + length {
-      for customer in history[day % history.size] {
+      spec done = run(history, start, day - start)
+
+      invariant running == left_by(tubes, done) and count == before + without_change(tubes, done)
+
+      for at, customer in history[day % history.size] {
+        spec so_far = done + history[day % history.size][..at]
+
+        invariant running == left_by(tubes, so_far)
+          and count == before + without_change(tubes, so_far)
+
         if not serve(edit running, customer) { count += 1 }
       }
     }

@@ -30,6 +30,10 @@ pub fn Tube.empty(size: TubeSize) -> Tube {
 
 pub fn Tube.room(self) -> Int { @capacity - @coins }
 
+pub spec fn Tube.with_more(self, count: Size) -> Tube {
+  Tube { ..self, coins: min(@coins + count, @capacity) }
+}
+
 // Keeps as many of the coins as fit, and returns how many overflow.
 pub fn Tube.receive(edit self, count: Int) -> Int {
   require count >= 0

@@ -1,7 +1,7 @@
 // What's inside one station, as derived from the money that has gone in and out of it.
 import json { Json }
 import ./cash { Cash, Denomination }
-import ./tubes { Layout, Tube }
+import ./tubes { Layout, SortedTubes, Tube }
 
 pub type Books {
   tubes: Map<Denomination, Tube>,
@@ -11,6 +11,7 @@ pub type Books {
   // them. They usually come from a refill that hasn't been recorded yet.
   unexplained: Cash = Cash.none(),
 }
+  claim every denomination, tube in @tubes { tube.denomination == denomination }
 
 pub Books is Json { is_saved = true }
 
@@ -19,8 +20,18 @@ pub fn Books.new(layout: Layout) -> Books {
   Books { tubes: Map.of(layout, size => (size.denomination, Tube.empty(size))) }
 }
 
-// Smallest denomination first.
-pub fn Books.levels(self) -> List<Tube> { @tubes.values().sorted_by(tube => tube.denomination) }
+pub fn Books.levels(self) -> SortedTubes {
+  claim is_permutation(result, @tubes.values())
+
+  sorted = @tubes.values().sorted_by(tube => tube.denomination)
+
+  // So the test that the result's type makes can never fail.
+  prove every j in 0..sorted.size {
+    every i in 0..j { sorted[i].denomination < sorted[j].denomination }
+  }
+
+  sorted
+}
 
 pub fn Books.expected_in_box(self) -> read Cash { @box }
 

@@ -12,7 +12,7 @@ import ./access { Collector, Manager, StationLock, Visits }
 import ./books { Books }
 import ./cash { Cash }
 import ./stations { Station }
-import ./tubes { Tube }
+import ./tubes { SortedTubes }
 
 // Earlier and later than any record.
 const beginning = Moment.epoch() - 1s
@@ -28,7 +28,7 @@ data Visit is Row { id: Int, at: Moment, refill: json.AsText<Cash>, box_seal: Te
 data Movement is Row { taken: json.AsText<Cash>, returned: json.AsText<Cash> }
 
 // What's in the tubes now, as far as the station has uploaded. It tells nothing of the box.
-pub fn levels(edit tx: Tx, station: Station) -> List<Tube> {
+pub fn levels(edit tx: Tx, station: Station) -> SortedTubes {
   var position = last_visit_before(edit tx, station, end)
   position.advance(edit tx, station, end)
   position.books.levels()

@@ -24,6 +24,12 @@ pub type Tube {
 
 pub Tube is Json { is_saved = true }
 
+// A station's tubes as they stand. The smallest denomination is first, and none is there twice.
+pub type SortedTubes = List<Tube>
+  where every j in 0..it.size {
+    every i in 0..j { it[i].denomination < it[j].denomination }
+  }
+
 pub fn Tube.empty(size: TubeSize) -> Tube {
   Tube { denomination: size.denomination, capacity: size.capacity, coins: 0 }
 }

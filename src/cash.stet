@@ -63,12 +63,49 @@ pub Cash is StandIn {
   rejection = "must map denominations from 1 to 100000 to counts that aren't negative"
 
   fn stand_in(self) -> Map<Text, Int> {
+    claim @is_saved_as(result) by {
+      prove every name, count in result {
+        any d, held in @counts { name == signed_decimal(d) and count == held }
+      }
+
+      prove every d, held in @counts {
+        any name, _ in result { name == signed_decimal(d) }
+      }
+
+      prove every d, held in @counts {
+        every name, count in result {
+          if name == signed_decimal(d) { count == held }
+        }
+      } by {
+        prove every e: Denomination {
+          if signed_decimal(e) == signed_decimal(d) { e == d }
+        } by {
+          distinct_ints_print_differently(d, e)
+        }
+      }
+    }
+
     Map.of(@counts.keys().sorted(), denomination => ("{denomination}", @count(denomination)))
   }
 
   fn from_stand_in(take value: Map<Text, Int>) -> Cash? {
+    // What was saved reads back as it was.
+    claim every saved: Cash {
+      if saved.is_saved_as(value) { result == saved }
+    }
+
+    prove every d: Denomination { parsed_int(signed_decimal(d)) == d } by { int_reads_back(d, 0) }
     var cash = Cash {}
     for name, count in value {
+      invariant every saved: Cash {
+        if saved.is_saved_as(value) {
+          every d: Denomination {
+            cash.count(d)
+              == if any left, _ in _rest { left == signed_decimal(d) } { 0 } else { saved.count(d) }
+          }
+        }
+      }
+
       denomination = try Denomination.of(try name.to_int())
 
       // One spelling for each, so that "20" and "020" can't both be sent.
@@ -81,6 +118,37 @@ pub Cash is StandIn {
 }
 
 pub Cash is Json
+
+// Each denomination that's there has its count under its one name, and there's nothing else.
+spec fn Cash.is_saved_as(self, saved: Map<Text, Int>) -> Bool {
+  (every d, held in @counts {
+    any name, count in saved { name == signed_decimal(d) and count == held }
+  })
+    and every name, count in saved {
+      any d, held in @counts { name == signed_decimal(d) and count == held }
+    }
+}
+
+// The database finds cancellations by comparing saved cash. Like `==`, it ignores the names' order.
+pub proof fn is_saved_in_one_way(a: Cash, b: Cash, x: Map<Text, Int>, y: Map<Text, Int>) {
+  require a.is_saved_as(x) and b.is_saved_as(y)
+  claim (x == y) == (a == b)
+
+  prove every d: Denomination { parsed_int(signed_decimal(d)) == d } by { int_reads_back(d, 0) }
+
+  if x == y {
+    prove every d, held in a.counts {
+      any name, count in y { name == signed_decimal(d) and count == held }
+    }
+
+    prove every d, held in a.counts { b.counts.get(d) == held }
+    prove every d, held in b.counts {
+      any name, count in x { name == signed_decimal(d) and count == held }
+    }
+
+    prove every d, held in b.counts { a.counts.get(d) == held }
+  }
+}
 
 // Cash that a client sends. The limits keep the sums of it far from overflowing.
 pub type SentCash = Cash

@@ -39,8 +39,8 @@ pub fn recent_weekdays(edit tx: Tx, station: Station, levels: [Tube]) -> List<Da
   days
 }
 
-// A cancellation that returned just what it took is as if nobody had come. Cash is only ever saved
-// in one way, with no zero counts, so the database can compare it.
+// A cancellation that returned just what it took is as if nobody had come. The database can compare
+// the cash, by `cash.is_saved_in_one_way`.
 fn replayed_payments(station: Station) -> sql.Rows<Payments> {
   access.payments().where("station_id = {station.id} and not (price = 0 and taken = returned)")
 }

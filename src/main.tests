@@ -7,6 +7,10 @@ import server/db { Schema }
 import server/scenarios { Reply, TestClient, anonymous, as_user, kill, start }
 import server/test_db
 import server/two_worlds
+import ./history
+import ./planner
+import ./replay { Customer, Day }
+import ./tubes
 
 with scenarios
 
@@ -944,5 +948,93 @@ test "a collector is told the same of two stations, whatever more one has taken"
       reply = ann.get("/stations/1/{page}")
       expect reply.status() == 200 and ann.get("/stations/2/{page}").body == reply.body
     }
+  })
+}
+
+// ## The days to replay against a plain model
+
+type Arrival =
+  | pays(taken: Coins, returned: Coins, tens_owed: Few)
+  | gets_all_back(Coins, price: Few)  // a cancellation, if the price is 0
+  | hours_pass(Few)
+  | days_pass(Few)
+  | steady_fortnight
+
+type Arrivals = List<Arrival> where it.size <= 14
+
+// `hour` counts from midnight on a Monday, by the station's clock.
+data ModelPayment { hour: Int, taken: Coins, returned: Coins, price: Size }
+
+// That's 30 weeks before the scene, in Honolulu, which is always ten hours behind UTC.
+fn honolulu_hour(hour: Int) -> Moment { days_ago(210, 120) + 1h * hour }
+
+// The same cash as `as_json` gives, but largest first and with its zeros.
+fn as_other_json(counts: [Int]) -> Text {
+  json.object().put("500", counts[2]).put("50", counts[1]).put("20", counts[0]).finish()
+}
+
+fn days_to_replay(paid: [ModelPayment], uploaded_hour: Int) -> List<Day> {
+  var days = List<Day>()
+  for day in 0..uploaded_hour / 24 {
+    var customers = List<Customer>()
+    for one in paid {
+      is_canceled = one.price == 0 and one.taken == one.returned
+      if one.hour / 24 != day or is_canceled { continue }
+      kept = worth(one.taken) - 500 * min(one.taken[2], one.returned[2])
+      change_due = if kept >= one.price { kept - one.price } else { worth(one.taken) - one.price }
+      customers.push(Customer { coins: [one.taken[0], one.taken[1]], change_due })
+    }
+
+    if day % 7 < 5 and not customers.is_empty() { days.push(customers) }
+  }
+
+  copy days.last_items(20)
+}
+
+test "the replay has the model's days and customers, in order" (arrivals: Arrivals, lag: Few) {
+  set_time_limit(5m)
+  var paid = List<ModelPayment>(), hour = 0
+  for arrival in arrivals {
+    match arrival {
+      :pays(taken, returned, tens_owed) => {
+        price = max(worth(taken) - 10 * tens_owed, 0)
+        paid.push(ModelPayment { hour, taken, returned, price })
+      }
+      :gets_all_back(coins, price) => {
+        paid.push(ModelPayment {
+          hour,
+          taken: coins,
+          returned: coins,
+          price: min(price, worth(coins)),
+        })
+      }
+      :hours_pass(hours) => hour += 4 * hours
+      :days_pass(days) => hour += 24 * days
+      :steady_fortnight => for day in 0..14 {
+        paid.push(ModelPayment { hour, taken: [0, 0, 1], returned: [0; 3], price: 500 - 10 * day })
+        hour += 24
+      }
+    }
+  }
+
+  with_server(() => {
+    (north, uploaded_hour) = (add_station(time_zone: "Pacific/Honolulu"), hour + 4 * lag)
+    batch = List.filled_by(paid.size, i => {
+      ModelPayment { hour: at, taken, returned, price } = paid[i]
+      payment(i + 1, honolulu_hour(at), as_json(taken), as_other_json(returned), price)
+    })
+
+    expect upload(north, honolulu_hour(uploaded_hour), batch).status() == 200
+    (twenties, fifties) = levels()
+    now = tubes.holding([(20, twenties), (50, fifties)], capacity: 10)
+    days = days_to_replay(paid, uploaded_hour)
+    with db.Pool = db.new_pool(), db.Db = test_db.of_scene() {
+      expect db.snapshot(tx => history.recent_weekdays(edit tx, stations.find(edit tx, 1), now))
+        == days
+    }
+
+    (plan, list) = (planner.plan(now, days, 5), packing_list(admin(), "2027-03-05"))
+    expect list.json_at("refill") == as_json([plan.refill[0], plan.refill[1], 0])
+    expect list.json_at("lasts") == json.encode(plan.lasts)
   })
 }

@@ -17,3 +17,6 @@ limits src/main.stet
   // Rows that can be changed can be read too.
   only src/ledger may use src/access.visits_to_change
   only src/payments may use src/access.payments_to_change
+
+  // Every change to the books is covered by the tally's proof.
+  only src/tally may use src/books.Books.record_payment, src/books.Books.receive, src/books.Books.replace_box

@@ -37,17 +37,20 @@ pub fn Books.expected_in_box(self) -> read Cash { @box }
 
 pub fn Books.unexplained_coins(self) -> read Cash { @unexplained }
 
-spec fn Books.in_tube(self, d: Denomination) -> Int {
+pub spec fn Books.in_tube(self, d: Denomination) -> Int {
   if @tubes.get(d) is some(tube) { tube.coins } else { 0 }
 }
 
-spec fn Books.capacity(self, d: Denomination) -> Int {
+pub spec fn Books.capacity(self, d: Denomination) -> Int {
   if @tubes.get(d) is some(tube) { tube.capacity } else { 0 }
 }
 
 // How many coins of one denomination the records account for.
-spec fn Books.balance(self, d: Denomination) -> Int {
-  @in_tube(d) + @box.count(d) - @unexplained.count(d)
+pub spec fn Books.balance(self, d: Denomination) -> Int { @in_tube(d) + @box_balance(d) }
+
+// The part of that which leaves with the box.
+pub spec fn Books.box_balance(self, d: Denomination) -> Int {
+  @box.count(d) - @unexplained.count(d)
 }
 
 // In a sale the customer's money goes in first, so their own coins can be part of their change.
@@ -67,6 +70,14 @@ pub fn Books.record_payment(edit self, taken: Cash, returned: Cash) {
       room = (old self).capacity(d) - (old self).in_tube(d)
       not_boxed = if (old @tubes).has(d) { room } else { returned.count(d) }
       @box.count(d) == (old self).box.count(d) + max(taken.count(d) - not_boxed, 0)
+    }
+  }
+
+  // What's in the box makes no difference to the tubes, which collectors can see.
+  claim if not is_all_returned {
+    every d: Denomination {
+      filled = min((old self).in_tube(d) + taken.count(d), @capacity(d))
+      @in_tube(d) == max(filled - returned.count(d), 0)
     }
   }
 

@@ -35,3 +35,16 @@ test "a refill says how many coins didn't fit" {
   expect books.receive(cash.of(`{"20":1}`)) == 0
   expect books.receive(cash.of(`{"20":2,"50":1}`)) == 3
 }
+
+test "the books read back as they were saved" (paid: List<(Coins, Coins)>) {
+  var books = three_twenties()
+  for (taken, returned) in paid { books.record_payment(as_cash(taken), as_cash(returned)) }
+  expect json.decode<Books>(json.encode(books)) == books
+}
+
+// Counts of 20s and 500s.
+type Coins = [u8; 2]
+
+fn as_cash(coins: Coins) -> Cash {
+  cash.of(json.object().put("20", Int(coins[0])).put("500", Int(coins[1])).finish())
+}

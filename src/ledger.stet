@@ -12,6 +12,7 @@ import ./access { Collector, Manager, StationLock, Visits }
 import ./books { Books }
 import ./cash { Cash }
 import ./stations { Station }
+import ./tally { Tally }
 import ./tubes { SortedTubes }
 
 // Earlier and later than any record.
@@ -19,7 +20,7 @@ const beginning = Moment.epoch() - 1s
 const end = Moment.from_ms(time.max_millis)
 
 // The books, with everything in them up to and including a moment.
-type Position { at: Moment, books: Books }
+type Position { at: Moment, tally: Tally }
 
 // `books` is as it was after the refill, and before the box was taken.
 data Checkpoint is Row { at: Moment, box_seal: Text?, books: json.AsText<Books> }
@@ -31,7 +32,7 @@ data Movement is Row { taken: json.AsText<Cash>, returned: json.AsText<Cash> }
 pub fn levels(edit tx: Tx, station: Station) -> SortedTubes {
   var position = last_visit_before(edit tx, station, end)
   position.advance(edit tx, station, end)
-  position.books.levels()
+  position.tally.levels()
 }
 
 // Returns the new visit's id. Fails if it's been recorded already, or would overfill a tube.
@@ -96,14 +97,12 @@ pub fn rederive(edit tx: Tx, lock: StationLock, since: Moment) -> Moment? {
   var position = last_visit_before(edit tx, station, since), overfilled_at: Moment? = none
   for visit in later {
     position.advance(edit tx, station, visit.at)
-    spilled = position.books.receive(visit.refill.value)
-    if spilled > visit.spilled and overfilled_at is none { overfilled_at = visit.at }
+    found = position.tally.record_visit(visit.refill.value, visit.box_seal is not none)
+    if found.spilled > visit.spilled and overfilled_at is none { overfilled_at = visit.at }
     tx.must_change("""
       update {access.visits_to_change(lock)}
-      set books = {json.AsText(copy position.books)}, spilled = {spilled} where id = {visit.id}
+      set books = {json.AsText(found.books)}, spilled = {found.spilled} where id = {visit.id}
       """)
-
-    if visit.box_seal is not none { position.books.replace_box() }
   }
 
   overfilled_at
@@ -118,11 +117,9 @@ fn last_visit_before(edit tx: Tx, station: Station, moment: Moment) -> Position 
     select at, box_seal, books from {standing_visits(station)}
     where at < {moment} order by at desc limit 1
     """)
-    else return Position { at: beginning, books: Books.new(station.tubes.value) }
+    else return Position { at: beginning, tally: Tally(station.tubes.value) }
 
-  var position = Position { at: last.at, books: copy last.books.value }
-  if last.box_seal is not none { position.books.replace_box() }
-  position
+  Position { at: last.at, tally: Tally.resume(last.books.value, last.box_seal is not none) }
 }
 
 // Reading a few thousand payments at a time lets other requests have their turns.
@@ -138,7 +135,7 @@ fn Position.advance(edit self, edit tx: Tx, station: Station, until: Moment) {
       select taken, returned from {access.payments()} where station_id = {station.id}
       and number between {start} and {min(start + payments_per_read - 1, last)} order by number
       """) {
-      @books.record_payment(payment.taken.value, payment.returned.value)
+      @tally.record_payment(payment.taken.value, payment.returned.value)
     }
   }
 

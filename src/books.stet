@@ -17,6 +17,11 @@ pub Books is Json { is_saved = true }
 
 // A new station is empty.
 pub fn Books.new(layout: Layout) -> Books {
+  claim every size in layout { result.capacity(size.denomination) == size.capacity }
+  claim every d: Denomination {
+    result.capacity(d) == 0 or any size in layout { size.denomination == d }
+  }
+
   Books { tubes: Map.of(layout, size => (size.denomination, Tube.empty(size))) }
 }
 
@@ -112,6 +117,8 @@ pub fn Books.receive(edit self, cash: Cash) -> Int {
   claim every d: Denomination { @capacity(d) == (old self).capacity(d) }
   claim identical(@unexplained, old @unexplained)
   claim result >= 0
+  claim result == cash.counts.entry_list()
+    .sum(entry => max((old self).in_tube(entry.key) + entry.value - @capacity(entry.key), 0))
   claim (result == 0)
     == every d: Denomination { (old self).in_tube(d) + cash.count(d) <= @capacity(d) }
 

@@ -1,5 +1,6 @@
 // The tables.
 import server/db
+import server/db_rules
 import server/idempotency_sql
 
 pub type Migrations {}
@@ -92,5 +93,12 @@ pub Migrations is db.Schema {
         create index visit_by_station on visit (station_id, id)
         """,
     ),
+
+    // Only a record that arrives afterward can show that a refill spilled.
+    db_rules.on_insert(
+      "new_refill_fits",
+      "visit",
+      "(select spilled from visit where id = new.id) = 0",
+    ).ignorable(),
   ]
 }

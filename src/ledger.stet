@@ -12,7 +12,7 @@ import ./access { Collector, Manager, StationLock, Visits }
 import ./books { Books }
 import ./cash { Cash }
 import ./stations { Station }
-import ./tally { Tally }
+import ./tally { AtVisit, Tally }
 import ./tubes { SortedTubes }
 
 // Earlier and later than any record.
@@ -44,21 +44,18 @@ pub fn add_visit(
   refill: Cash,
   box_seal: Text?,
 ) -> Int {
+  // It's only accepted if, with it in the books, neither it nor a later refill spills any more.
+  claim after insert_visit(at: inserted_at) returned _ {
+    if succeeds { last rederive(since: inserted_at) returned none }
+  }
+
   station = stations.find(edit tx, lock.station_id)
 
   // Later visits may have books from an older version, which missed some spills. Those aren't this
   // visit's fault, so they're found first.
   _ = rederive(edit tx, lock, at)
 
-  // `rederive` fills in the real books.
-  blank = json.AsText(Books.new(station.tubes.value))
-  id = tx.execute_one<Int>("""
-    insert into {access.visits_to_change(lock)} (station_id, collector_id, at, refill, box_seal, books)
-    values ({lock.station_id}, {collector.id}, {at}, {json.AsText(refill)}, {box_seal}, {blank})
-    on conflict do nothing returning id
-    """)
-    else fail error.conflict("a visit at that time or with that seal is recorded", code: "recorded")
-
+  id = insert_visit(edit tx, lock, station, collector, at, refill, box_seal)
   if rederive(edit tx, lock, at) is some(overfilled_at) {
     if not station.has_uploaded(overfilled_at) {
       fail error.conflict(
@@ -71,6 +68,25 @@ pub fn add_visit(
   }
 
   id
+}
+
+// It starts with blank books and nothing spilled. `rederive` fills in the real ones.
+fn insert_visit(
+  edit tx: Tx,
+  lock: StationLock,
+  station: Station,
+  collector: Collector,
+  at: Moment,
+  refill: Cash,
+  box_seal: Text?,
+) -> Int {
+  blank = json.AsText(Books.new(station.tubes.value))
+  tx.execute_one<Int>("""
+    insert into {access.visits_to_change(lock)} (station_id, collector_id, at, refill, box_seal, books)
+    values ({lock.station_id}, {collector.id}, {at}, {json.AsText(refill)}, {box_seal}, {blank})
+    on conflict do nothing returning id
+    """)
+    else fail error.conflict("a visit at that time or with that seal is recorded", code: "recorded")
 }
 
 // Fails with 404 unless it's one of the station's standing visits.
@@ -88,24 +104,59 @@ pub fn withdraw_visit(edit tx: Tx, lock: StationLock, manager: Manager, id: Int)
 // Brings up to date every visit from `since` on. If any of their refills now spills more coins into
 // the box than it did, returns the time of the first.
 pub fn rederive(edit tx: Tx, lock: StationLock, since: Moment) -> Moment? {
+  claim if succeeds {
+    (result is none)
+      == every save_books(_, _, visit, found) returned _ { found.spilled <= visit.spilled }
+  }
+
+  // None is left with its old books, even after one that spills.
+  claim if succeeds {
+    any visits_since(_, _, from) returned visits {
+      from == since and every visit in visits {
+        any save_books(_, _, saved, _) returned _ { saved.id == visit.id }
+      }
+    }
+  }
+
+  // What's saved with a visit is what the tally found for that visit's refill and box.
+  claim before save_books(_, _, visit, found) {
+    last Tally.record_visit(_, refill, takes_box) returned made
+      and identical(made, found)
+      and identical(refill, visit.refill.value)
+      and takes_box == (visit.box_seal is not none)
+  }
+
+  // And the tally had been given the payments up to that visit's time.
+  claim before save_books(_, _, visit, _) { last Position.advance(until: visit.at) returned _ }
+
   station = stations.find(edit tx, lock.station_id)
-  later = tx.all<Visit>("""
-    select * from {standing_visits(station)} where at >= {since} order by at
-    """)
+  later = visits_since(edit tx, station, since)
   if later.is_empty() { return none }
 
   var position = last_visit_before(edit tx, station, since), overfilled_at: Moment? = none
-  for visit in later {
+  for done, visit in later {
+    invariant every earlier in later[..done] {
+      any save_books(_, _, saved, _) returned _ { saved.id == earlier.id }
+    }
+
     position.advance(edit tx, station, visit.at)
     found = position.tally.record_visit(visit.refill.value, visit.box_seal is not none)
     if found.spilled > visit.spilled and overfilled_at is none { overfilled_at = visit.at }
-    tx.must_change("""
-      update {access.visits_to_change(lock)}
-      set books = {json.AsText(found.books)}, spilled = {found.spilled} where id = {visit.id}
-      """)
+    save_books(edit tx, lock, visit, found)
   }
 
   overfilled_at
+}
+
+fn save_books(edit tx: Tx, lock: StationLock, visit: Visit, found: AtVisit) {
+  tx.must_change("""
+    update {access.visits_to_change(lock)}
+    set books = {json.AsText(found.books)}, spilled = {found.spilled} where id = {visit.id}
+    """)
+}
+
+fn visits_since(edit tx: Tx, station: Station, since: Moment) -> List<Visit> {
+  tx.all<Visit>("select * from {standing_visits(station)} where at >= {since} order by at")
 }
 
 fn standing_visits(station: Station) -> sql.Rows<Visits> {

@@ -261,6 +261,27 @@ test "when collectors refill one tube at once, only what fits is accepted" {
   })
 }
 
+test "the database itself refuses a new visit whose refill spills" {
+  spilled = each(0, 1)
+  with_server(() => {
+    (_, ann) = (add_station(), add_account("ann", "collector"))
+    _ = visit(ann, minute(0), `{"20":1}`)
+    with db.Pool = db.new_pool(), db.Db = test_db.of_scene() {
+      db.transaction(tx => {
+        tx.execute("""
+          insert into visit (station_id, collector_id, at, refill, books)
+          select station_id, collector_id, {minute(1)}, refill, books from visit
+          """)
+        tx.execute("update visit set spilled = {spilled} where at = {minute(1)}")
+      }) catch e {
+        expect "{e}".contains("new_refill_fits")
+      }
+    }
+
+    expect test_db.rows("select id from visit").size == if spilled == 0 { 2 } else { 1 }
+  })
+}
+
 test "a visit is recorded once, and has to make sense" {
   with_server(() => {
     (_, ann) = (add_station(), add_account("ann", "collector"))

@@ -6,7 +6,7 @@ import time { Date }
 import server/db { Tx }
 import server/http
 import server/verbs { Verbs }
-import ./access { PayStation }
+import ./access { PayStation, StationLock }
 import ./cash { Cash, SentCash }
 import ./ledger
 import ./stations { Station }
@@ -52,24 +52,49 @@ data Stored is Row {
 data Latest is Row { number: Int, booked_at: Moment }
 
 fn upload(caller: PayStation, edit tx: Tx, sent: Upload) -> Receipt {
+  // Under the lock, it saves just the payments that are new, numbered on from the last one saved.
+  claim before save(_, lock, rows) {
+    last latest_payment(lock: lock) returned latest
+      and rows.size == sent.payments.count(payment => payment.number > latest.number)
+      and every i, row in rows {
+        row.number == latest.number + 1 + i
+          and row.is_same_as(sent.payments[sent.payments.size - rows.size + i])
+      }
+  }
+
+  // Their times never fall as their numbers rise, which the ledger relies on.
+  claim before save(_, _, rows) {
+    last latest_payment returned latest and are_in_order(latest.booked_at, rows)
+  }
+
+  claim if succeeds { save.calls.size == 1 }
+
+  // Every visit that comes after any of them is worked out again.
+  claim after save(_, _, rows) returned _ {
+    if succeeds and not rows.is_empty() {
+      any ledger.rederive(_, _, since) returned _ {
+        every row in rows { since <= row.booked_at }
+      }
+    }
+  }
+
+  claim before stations.find(_, _) { access.lock_station returned _ }
+
   check_upload(sent)
   lock = access.lock_station(edit tx, caller.station_id)
   station = stations.find(edit tx, lock.station_id)
-  latest = tx.one<Latest>("""
-    select number, booked_at from {access.payments()} where station_id = {lock.station_id}
-    order by number desc limit 1
-    """)
-    else Latest { number: 0, booked_at: Moment.epoch() }
+  latest = latest_payment(edit tx, lock)
 
   if sent.payments.first() is some(first) and first.number > latest.number + 1 {
     fail error.conflict("payment {latest.number + 1} has to be uploaded first", code: "gap")
   }
 
   repeats = sent.payments.count(payment => payment.number <= latest.number)
+  proof repeats_come_first(sent.payments, latest.number)
   check_repeats(edit tx, lock.station_id, sent.payments[..repeats])
 
   new = to_rows(station, sent.payments[repeats..], latest.booked_at)
-  _ = tx.insert_all(access.payments_to_change(lock), new)
+  save(edit tx, lock, new)
 
   // A payment has happened, so it's kept even if it shows that a later refill can't have fitted.
   if new.first() is some(first) { _ = ledger.rederive(edit tx, lock, first.booked_at) }
@@ -82,7 +107,23 @@ fn upload(caller: PayStation, edit tx: Tx, sent: Upload) -> Receipt {
   Receipt { next_number: latest.number + new.size + 1 }
 }
 
+fn latest_payment(edit tx: Tx, lock: StationLock) -> Latest {
+  tx.one<Latest>("""
+    select number, booked_at from {access.payments()} where station_id = {lock.station_id}
+    order by number desc limit 1
+    """)
+    else Latest { number: 0, booked_at: Moment.epoch() }
+}
+
+fn save(edit tx: Tx, lock: StationLock, rows: [Stored]) {
+  _ = tx.insert_all(access.payments_to_change(lock), rows)
+}
+
 fn check_upload(sent: Upload) {
+  claim if succeeds {
+    every i, payment in sent.payments { payment.number == sent.payments[0].number + i }
+  }
+
   stations.check_time("through", sent.through)
   for index, payment in sent.payments {
     if payment.number != sent.payments[0].number + index {
@@ -121,9 +162,29 @@ fn Stored.is_same_as(self, payment: Payment) -> Bool {
     and @returned.value == payment.returned
 }
 
+spec fn are_in_order(last_booked_at: Moment, rows: [Stored]) -> Bool {
+  every j, row in rows {
+    last_booked_at <= row.booked_at and every i in 0..j { rows[i].booked_at <= row.booked_at }
+  }
+}
+
 // The numbers give the true order, so a payment that's dated before the last one shows that the
 // station's clock was set back. It's booked at the earliest time that it can really have been made.
 fn to_rows(station: Station, new: [Payment], last_booked_at: Moment) -> List<Stored> {
+  claim result.size == new.size and are_in_order(last_booked_at, result)
+  claim every i, row in result { row.number == new[i].number and row.is_same_as(new[i]) }
+
+  // A payment keeps its own time, unless that's before the last one's.
+  claim every i, row in result {
+    previous = if i == 0 { last_booked_at } else { result[i - 1].booked_at }
+    row.booked_at
+      == if row.at >= previous {
+        row.at
+      } else {
+        max(previous, station.uploaded_through else previous)
+      }
+  }
+
   local = station.zone()
   var rows = List<Stored>(), booked_at = last_booked_at
   for payment in new {
@@ -142,4 +203,16 @@ fn to_rows(station: Station, new: [Payment], last_booked_at: Moment) -> List<Sto
   }
 
   rows
+}
+
+// ## Proofs
+
+proof fn repeats_come_first(sent: [Payment], latest: Int) {
+  require every i, payment in sent { payment.number == sent[0].number + i }
+  claim if sent.first() is some(first) {
+    sent.count(payment => payment.number <= latest)
+      == max(min(latest - first.number + 1, sent.size), 0)
+  }
+
+  if not sent.is_empty() { repeats_come_first(sent[..sent.size - 1], latest) }
 }

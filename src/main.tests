@@ -4,7 +4,7 @@ import keys { FakeKeys }
 import tasks
 import time
 import server/db { Schema }
-import server/scenarios { Reply, TestClient, anonymous, as_user, kill, start }
+import server/scenarios { Reply, TestClient, anonymous, as_user, kill, start, wait }
 import server/test_db
 import server/two_worlds
 import ./history
@@ -803,6 +803,15 @@ fn as_json(counts: [Int]) -> Text {
   object.finish()
 }
 
+fn expect_books(auditor: TestClient, model: Outcome) {
+  expect levels() == (model.in_tubes[0], model.in_tubes[1])
+  for id, (box, unexplained) in model.boxes {
+    report = auditor.get("/boxes/{id}")
+    expect report.json_at("expected") == as_json(box)
+    expect report.json_at("unexplained_change") == as_json(unexplained)
+  }
+}
+
 test "tubes and boxes agree with the model, whatever order records arrive in" (actions: Actions) {
   set_time_limit(5m)
   with_server(() => {
@@ -844,15 +853,73 @@ test "tubes and boxes agree with the model, whatever order records arrive in" (a
         }
       }
 
-      model = play(paid[..uploaded], visited)
-      expect levels() == (model.in_tubes[0], model.in_tubes[1])
-      for id, (box, unexplained) in model.boxes {
-        report = auditor.get("/boxes/{id}")
-        expect report.json_at("expected") == as_json(box)
-        expect report.json_at("unexplained_change") == as_json(unexplained)
-      }
+      expect_books(auditor, play(paid[..uploaded], visited))
     }
   })
+}
+
+// ## Writes that overlap
+// A write takes about 130 ms of simulated time, nearly all of it in trips to the database. So one
+// that starts some steps after another meets it at another statement.
+
+type Racer = uploads | takes_early_box | takes_late_box | withdraws
+type Steps = Int where 0 <= it <= 15
+const race_step = 8ms
+
+// Each has to succeed, and leave the tubes and every box as the model has them.
+fn race(racers: [(Racer, Steps)]) {
+  with_server(() => {
+    (north, (ann, auditor)) = (add_station(), add_people())
+    paid: List<(Coins, Coins)> = List.filled(5, ([1, 0, 1], [0, 1, 0]))
+    batch =
+      List.filled_by(5, i => payment(i + 1, minute(i), as_json(paid[i].0), as_json(paid[i].1)))
+    mistake = take_box(ann, 0)
+
+    // Some later box has to show the result. But one that's there already is written by each racer,
+    // which makes them take turns even without the station's lock.
+    var visited = List<ModelVisit>()
+    if racers.all(one => one.0 is :uploads | :withdraws) { visited.push(take_box(ann, 6)) }
+
+    // This opens the connections, so that no racer is held up by that.
+    _ = tasks.map_index(racers.size, _ => ann.get("/stations").status())
+
+    added: List<ModelVisit?> = tasks.map_index(racers.size, i => {
+      (racer, steps) = racers[i]
+      wait(race_step * steps)
+      match racer {
+        :uploads => expect upload(north, minute(9), batch).int_at("next_number") == 6
+        :takes_early_box => return take_box(ann, 1)
+        :takes_late_box => return take_box(ann, 3)
+        :withdraws => expect admin().delete("/stations/1/visits/{mistake.id}").status() == 204
+      }
+
+      none
+    })
+
+    visited.extend(added.filter_map(made => made))
+    if not racers.any(one => one.0 == :withdraws) { visited.push(mistake) }
+    uploaded = if racers.any(one => one.0 == :uploads) { paid.size } else { 0 }
+    expect_books(auditor, play(paid[..uploaded], visited))
+  })
+}
+
+fn take_box(collector: TestClient, at: Int) -> ModelVisit {
+  id = visit(collector, minute(at), `{"20":1,"50":1}`, "seal {at}").int_at("id")
+  ModelVisit { id, at, refill: [1, 1, 0], takes_box: true }
+}
+
+test "any two writes give the same books, however far the first has got" {
+  set_time_limit(5m)
+  (first, second) = (each(Racer.all), each(Racer.all))
+  if first != second or first == :uploads { race([(first, 0), (second, each(0..=15))]) }
+}
+
+test "an upload and two visits give the same books, whenever each starts" {
+  set_time_limit(5m)
+  (upload_at, early_at, late_at) = (each(0, 4, 8, 12), each(0, 4, 8, 12), each(0, 4, 8, 12))
+  if upload_at == 0 or early_at == 0 or late_at == 0 {
+    race([(:uploads, upload_at), (:takes_early_box, early_at), (:takes_late_box, late_at)])
+  }
 }
 
 // ## Packing lists with and without money that's handed back

@@ -9,7 +9,7 @@ import server/owned
 import server/verbs { Verbs }
 import ./access { Auditor }
 import ./books { Books }
-import ./cash { Cash, SentCash }
+import ./cash { Cash, Denomination, SentCash }
 import ./comparison { Difference, Status }
 import ./stations { Name }
 
@@ -42,6 +42,11 @@ fn boxes(auditor: Auditor) -> sql.Rows<StoredBox> {
     """
 }
 
+// Fails with 404 if there's no such box.
+fn find_box(auditor: Auditor, edit tx: Tx, id: Int) -> StoredBox {
+  error.found(tx.find<StoredBox>(boxes(auditor), id))
+}
+
 data Report is Json {
   id: Int,
   seal: Text,
@@ -57,7 +62,16 @@ data Report is Json {
   unexplained_change: Cash,
 }
 
+// Whether this count has just the coins that the box's saved books have, with all payments in.
+spec fn StoredBox.is_matched_by(self, counted: Cash) -> Bool {
+  @is_uploaded
+    and not @is_withdrawn
+    and every d: Denomination { counted.count(d) == @books.value.expected_in_box().count(d) }
+}
+
 fn StoredBox.report(self) -> Report {
+  claim (result.status == :balanced) == (@counted is some(count) and @is_matched_by(count.value))
+
   expected = @books.value.expected_in_box()
   counted = @counted.map(stored => copy stored.value)
   Report {
@@ -100,7 +114,7 @@ data Count is Json, Row {
 data Details is Json { report: format.Flat<Report>, counts: List<Count> }
 
 fn show_box(auditor: Auditor, edit tx: Tx, id: Int) -> Details {
-  box = error.found(tx.find<StoredBox>(boxes(auditor), id))
+  box = find_box(auditor, edit tx, id)
   counts = tx.all<Count>("select * from {access.counts(auditor)} where visit_id = {id} order by id")
   Details { report: format.Flat(box.report()), counts }
 }
@@ -111,7 +125,13 @@ data Verdict is Json { status: Status, differences: List<Difference> }
 // A recount takes the place of the last count, which is still kept. So is what was expected at the
 // time, to show if a late record has changed that since.
 fn add_count(auditor: Auditor, edit tx: Tx, id: Int, new: NewCount) -> Created<Verdict> {
-  box = error.found(tx.find<StoredBox>(boxes(auditor), id))
+  claim if succeeds {
+    any find_box(id: asked) returned box {
+      asked == id and (result.value.status == :balanced) == box.is_matched_by(new.counted)
+    }
+  }
+
+  box = find_box(auditor, edit tx, id)
   if box.is_withdrawn {
     fail error.conflict("its visit was withdrawn", code: "withdrawn")
   }

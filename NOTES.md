@@ -2,6 +2,7 @@
 
 ## Open questions
 - **May a canceled payment's time still date the next one?** It does when a station's clock is set back, since it shows that the next payment came later. That can put the next one in a later box or day than if nobody had canceled, so there rule 6 comes before rule 7.
+- **Is a payment that's dated within an earlier upload's `through` just late, or is its clock wrong?** Unless it's also dated before the last payment, it's taken to be late, and keeps its time. So a clock that's set back only a little can still change a box that had balanced.
 
 ## Rules that must always hold
 1. Every denomination balances coin for coin: each coin that went into a station is in a tube, is in a box or was handed back. Money that was handed straight back is never also expected in a box.
@@ -19,14 +20,14 @@
 - Money that has no tube goes to the box, unless it's handed straight back. A denomination is from 1 to 100000, and a payment takes at most 1000000.
 
 ### Uploads and visits
-- No time may be before 1970, or more than 5 minutes ahead of the server's clock.
+- Times are kept to the microsecond. None may be before 1970, or more than 5 minutes ahead of the server's clock.
 - An upload is saved whole or not at all. It gets 409 if it skips a number (`gap`) or changes a payment (`number_reused`).
 - A payment has to take at least its price, and may return anything. A canceled one has a price of 0.
 - A payment that returns exactly what it took, piece for piece, changes no tube or box and adds no unexplained change. That's so at any price, and with full tubes. It still takes its number.
 - In any other payment, money that has no tube is handed straight back if it's both taken and returned, up to the smaller count. Any more that's returned is unexplained change.
 - In a sale, the customer's coins enter the tubes before their change is paid.
 - Change that the books didn't have leaves its tube at 0, and is shown with the box as `unexplained_change`.
-- A payment that's dated before the one before it is booked at that one's time, or at the last upload's `through` if that's later.
+- A payment that's dated before the one before it is booked at that one's time, or just after the last upload's `through` if that's later. So it never goes in a box that was already fully uploaded.
 - A payment is put before or after a visit by their times. Collectors' and stations' clocks are taken to be close enough for that.
 - Uploads and visits may arrive in any order. A payment at the very moment of a visit comes first, then the refill, and then the box is taken.
 - A visit gets 409 `recorded` if its station already has one at that time, or its seal has been used at any station.

@@ -358,6 +358,45 @@ test "a station whose clock is set back doesn't put payments in a box that has l
   })
 }
 
+test "a clock that's set back doesn't reopen a box that left at the moment of the last upload" {
+  with_server(() => {
+    (north, (ann, auditor)) = (add_station(), add_people())
+    _ = upload(north, minute(2), [payment(1, minute(1), `{"500":1}`)])
+    first = visit(ann, minute(2), `{}`, "A").int_at("id")
+    expect count_box(auditor, first, `{"500":1}`).text_at("status") == "balanced"
+
+    _ = upload(north, minute(9), [payment(2, Moment.epoch(), `{"200":1}`)])
+    second = visit(ann, minute(8), `{}`, "B").int_at("id")
+    expect auditor.get("/boxes/{first}").text_at("status") == "balanced"
+    expect auditor.get("/boxes/{second}").json_at("expected") == `{"200":1}`
+  })
+}
+
+test "times that differ by a microsecond keep their order, and finer ones can be repeated" {
+  with_server(() => {
+    (north, (ann, auditor)) = (add_station(), add_people())
+    batch = ["0000009", "000001", "0000019"].map(fraction => "08:01:00.{fraction}Z")
+    sent = List.filled_by(
+      3,
+      i => payment(i + 1, minute(1), `{"500":1}`).replace("08:01:00.000Z", batch[i]),
+    )
+    for _ in 0..2 {
+      expect upload(north, minute(9), sent).int_at("next_number") == 4
+    }
+
+    id = visit(ann, minute(1), `{}`, "A").int_at("id")
+    expect auditor.get("/boxes/{id}").json_at("expected") == `{"500":1}`
+  })
+}
+
+test "a seal can't be used again at another station" {
+  with_server(() => {
+    (_, _, ann) = (add_station(), add_station("South"), add_account("ann", "collector"))
+    statuses = tasks.map_index(2, i => visit(ann, minute(1), `{}`, "A", station_id: i + 1).status())
+    expect statuses.sorted() == [201, 409]
+  })
+}
+
 test "if a late upload shows that a refill can't have fitted, the rest is expected in the box" {
   with_server(() => {
     (north, (ann, auditor)) = (add_station(), add_people())

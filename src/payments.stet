@@ -177,18 +177,29 @@ fn to_rows(station: Station, new: [Payment], last_booked_at: Moment) -> List<Sto
   // A payment keeps its own time, unless that's before the last one's.
   claim every i, row in result {
     previous = if i == 0 { last_booked_at } else { result[i - 1].booked_at }
-    row.booked_at
-      == if row.at >= previous {
-        row.at
-      } else {
-        max(previous, station.uploaded_through else previous)
-      }
+    if row.at >= previous {
+      row.booked_at == row.at
+    } else if station.uploaded_through is some(through) {
+      row.booked_at == max(previous, through + 1us)
+    } else {
+      row.booked_at == previous
+    }
   }
 
+  // One whose time had to be moved never goes in a box that was already fully uploaded. Nothing
+  // comes after the last Moment, some 18,000 years from now, but no upload may be dated that late.
+  claim if not station.has_uploaded(Moment.from_ms(time.max_millis)) {
+    every row in result {
+      row.booked_at == row.at or not station.has_uploaded(row.booked_at)
+    }
+  }
+
+  // `through` covers its own moment too, and times are kept to the microsecond.
+  first_unsent = station.uploaded_through.map(through => through + 1us) else last_booked_at
   local = station.zone()
   var rows = List<Stored>(), booked_at = last_booked_at
   for payment in new {
-    earliest = max(booked_at, station.uploaded_through else booked_at)
+    earliest = max(booked_at, first_unsent)
     booked_at = if payment.at < booked_at { earliest } else { payment.at }
     rows.push(Stored {
       station_id: station.id.value,

@@ -67,22 +67,6 @@ pub Cash is StandIn {
       prove every name, count in result {
         any d, held in @counts { name == signed_decimal(d) and count == held }
       }
-
-      prove every d, held in @counts {
-        any name, _ in result { name == signed_decimal(d) }
-      }
-
-      prove every d, held in @counts {
-        every name, count in result {
-          if name == signed_decimal(d) { count == held }
-        }
-      } by {
-        prove every e: Denomination {
-          if signed_decimal(e) == signed_decimal(d) { e == d }
-        } by {
-          distinct_ints_print_differently(d, e)
-        }
-      }
     }
 
     Map.of(@counts.keys().sorted(), denomination => ("{denomination}", @count(denomination)))
@@ -134,7 +118,7 @@ pub proof fn is_saved_in_one_way(a: Cash, b: Cash, x: Map<Text, Int>, y: Map<Tex
   require a.is_saved_as(x) and b.is_saved_as(y)
   claim (x == y) == (a == b)
 
-  prove every d: Denomination { parsed_int(signed_decimal(d)) == d } by { int_reads_back(d, 0) }
+  prove every d: Denomination { parsed_int(signed_decimal(d)) == d }
 
   if x == y {
     prove every d, held in a.counts {
@@ -145,8 +129,6 @@ pub proof fn is_saved_in_one_way(a: Cash, b: Cash, x: Map<Text, Int>, y: Map<Tex
     prove every d, held in b.counts {
       any name, count in x { name == signed_decimal(d) and count == held }
     }
-
-    prove every d, held in b.counts { a.counts.get(d) == held }
   }
 }
 

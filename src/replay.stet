@@ -160,6 +160,7 @@ pub fn turned_away(tubes: [Tube], history: [Day], length: Size) -> Size {
 
   var count: Size = 0
   for start in 0..history.size {
+    // The runs so far have been counted. The loops inside count this one, a customer at a time.
     invariant count
       == range_list(0, start).sum(first => without_change(tubes, run(history, first, length)))
 

@@ -53,17 +53,31 @@ An account is a `station`, a `collector`, an `auditor` or a `manager`, and ADMIN
 | `GET /healthz` | Anyone | Says whether the server is ready |
 
 ## What's proved, and what's tested
-Proved, for every input on which the code returns:
-- **Each payment and refill balances coin for coin.** For each denomination, the tube and the box change by just what went in and out. The box gets only what the tube has no room for, and change that the tube lacked is kept as unexplained.
-- **Money that's handed straight back is never put in the box.** A payment that returns just what it took changes nothing in the books. In any other, the box gets only as much of the money with no tube as wasn't returned, and only what's returned beyond what was taken is unexplained.
-- **A box is called balanced exactly when** it's been counted, its payments are uploaded, and every denomination agrees.
-- **A replayed customer gets exact change whenever the tubes allow it,** and just those coins leave the tubes.
-- **No tube ever holds more than its capacity, and a planned refill always fits.** In the replay, the plan turns away no more customers than filling every tube would, or than leaving them alone.
+The numbers are those of the rules in NOTES.md. A proof covers every input on which the code returns. It can't see which rows a SQL statement finds or changes, so each one stops at the database.
+
+Proved:
+- **Every denomination balances coin for coin, over any run of payments and visits** (1). Each coin that was there or went in is still in the station, was handed back, or is in the saved books of a box that has left. The box gets only what a tube has no room for, and change that the tube lacked is kept as unexplained. Starting again from a visit's books is the same as carrying on.
+- **Money that's handed straight back is never put in the box** (1, 7). A payment that returns just what it took changes nothing in the books. In any other, the box gets only as much of the money with no tube as wasn't returned, and only what's returned beyond what was taken is unexplained.
+- **An auditor is told that a box is balanced exactly when** it's been counted, its payments are uploaded, its visit stands, and every denomination agrees with its saved books (2).
+- **A replayed customer gets exact change whenever the tubes allow it,** and just those coins leave the tubes (3). They're owed what they overpaid, less any money with no tube that came straight back, unless the sale was refused.
+- **A packing list says that it lasts exactly when** every customer of every run gets that change, with the coins that it lists (3). It turns away no more of them than filling every tube would, or than leaving them alone.
+- **No tube ever holds more than its capacity, and a packing list fits the tubes that it shows** (4). A visit is only accepted if, once it's in the books, neither its refill nor a later one spills more coins than before.
+- **An upload saves just the payments after the last one saved, numbered on from it** (6). Their booked times never fall, and the visits from the first of them on are worked out again. One that's dated before the payment before it is never booked at a time that was already fully uploaded.
+- **Two heaps of cash are saved alike exactly when they have the same coins** (7), which is how the database finds cancellations.
+
+Checked by the database at each commit:
+- A new visit is saved with nothing spilled (4).
+- No two of a station's payments have one number, and no two standing visits have one seal, or one station and time (6).
+
+Checked by the compiler:
+- Only the auditors' module can ask the books for a box, and only it and the ledger can read the books that are saved (5).
+- Payments and visits can only be written under their station's lock, and only the module with the proof of balance can change the books.
 
 Only tested:
-- Putting records in order and in the right box, counting a payment once, and refusing a recorded refill that doesn't fit. The server is compared with a coin-by-coin model, and tried with crashes, lost replies and callers who act at once.
-- That collectors never see what a box should hold. Each route is tried with each role, and a collector's replies are compared between two worlds that differ in the box. The compiler also lets only the auditors' module ask the books for a box.
-- Leaving cancellations out of the replay, and what each replayed customer is owed. Packing lists are compared between two stations that differ only in money that was handed back.
-- Choosing the days to replay and running through them, that the plan is small, and the JSON that carries each answer.
+- That the SQL finds the right payments and visits, and so that a payment lands in the right box, that saved books read back, and that a withdrawal or a changed repeat is handled (1, 4, 6). The server is compared with a coin-by-coin model, and tried with crashes and lost replies. The database doesn't add up the payments itself, since that would double a visit's time.
+- Writes that overlap. Each pair is tried with one starting at 16 points in the other, and an upload with two visits in 37 ways. Three or more writes aren't tried in every order.
+- That collectors never see what a box should hold (5). Each route is tried with each role. A collector's replies are compared between worlds, and between drawn pairs of stations, that differ in their boxes, prices, customers and counts, on replayed days too. Collectors do see the tubes, the change that's needed and how many days were replayed.
+- Choosing the days to replay and leaving out cancellations (7). The days are compared with a plain model, and packing lists between two stations that differ only in money that was handed back.
+- That the plan is small, which coins make up the change, and the JSON that carries each answer.
 
 A packing list is a forecast, so nothing proves that it lasts in real life. With 1000 payments a day and eight tubes of 1000 coins, one for a month ahead takes about 4 seconds.

@@ -60,7 +60,7 @@ Proved:
 - **Money that's handed straight back is never put in the box** (1, 7). A payment that returns just what it took changes nothing in the books. In any other, the box gets only as much of the money with no tube as wasn't returned, and only what's returned beyond what was taken is unexplained.
 - **An auditor is told that a box is balanced exactly when** it's been counted, its payments are uploaded, its visit stands, and every denomination agrees with its saved books (2).
 - **A replayed customer gets exact change whenever the tubes allow it,** and just those coins leave the tubes (3). They're owed what they overpaid, less any money with no tube that came straight back, unless the sale was refused.
-- **A packing list says that it lasts exactly when** every customer of every run gets that change, with the coins that it lists (3). It turns away no more of them than filling every tube would, or than leaving them alone.
+- **With days to replay, a packing list says that it lasts exactly when** every customer of every run gets that change, with the coins that it lists (3). It turns away no more of them than filling every tube would, or than leaving them alone.
 - **No tube ever holds more than its capacity, and a packing list fits the tubes that it shows** (4). A visit is only accepted if, once it's in the books, neither its refill nor a later one spills more coins than before.
 - **An upload saves just the payments after the last one saved, numbered on from it** (6). Their booked times never fall, and the visits from the first of them on are worked out again. One that's dated before the payment before it is never booked at a time that was already fully uploaded.
 - **Two heaps of cash are saved alike exactly when they have the same coins** (7), which is how the database finds cancellations.
@@ -75,7 +75,7 @@ Checked by the compiler:
 
 Only tested:
 - That the SQL finds the right payments and visits, and so that a payment lands in the right box, that saved books read back, and that a withdrawal or a changed repeat is handled (1, 4, 6). The server is compared with a coin-by-coin model, and tried with crashes and lost replies. The database doesn't add up the payments itself, since that would double a visit's time.
-- Writes that overlap. Each pair is tried with one starting at 16 points in the other, and an upload with two visits in 37 ways. Three or more writes aren't tried in every order.
+- Writes that overlap. Uploads, visits and withdrawals are raced in pairs, with one starting at 16 points in the other, and an upload with two visits in 37 ways. Three or more writes aren't tried in every order.
 - That collectors never see what a box should hold (5). Each route is tried with each role. A collector's replies are compared between worlds, and between drawn pairs of stations, that differ in their boxes, prices, customers and counts, on replayed days too. Collectors do see the tubes, the change that's needed and how many days were replayed.
 - Choosing the days to replay and leaving out cancellations (7). The days are compared with a plain model, and packing lists between two stations that differ only in money that was handed back.
 - That the plan is small, which coins make up the change, and the JSON that carries each answer.

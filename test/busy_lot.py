@@ -20,6 +20,7 @@ COINS = [1, 2, 5, 10, 20, 50, 100, 200]
 CAPACITY = 1000
 PAYMENTS_PER_DAY = 1000
 DAYS = 30
+UNVISITED_DAYS = 180
 
 
 def call(token, path, body=None, port=PORTS[0]):
@@ -113,11 +114,15 @@ class FickleStation(Station):
         return payment
 
 
-def run(name, station):
+def add_station(name):
+    """Returns the station's path and its token."""
     tubes = [{"denomination": coin, "capacity": CAPACITY} for coin in COINS]
     station_id = call(ADMIN, "/stations", {"name": name, "time_zone": "UTC", "tubes": tubes})["id"]
-    path = f"/stations/{station_id}"
-    uploader = add_account("station", station_id=station_id)
+    return f"/stations/{station_id}", add_account("station", station_id=station_id)
+
+
+def run(name, station):
+    path, uploader = add_station(name)
     collector, auditor = add_account("collector"), add_account("auditor")
 
     now = datetime.now(timezone.utc)
@@ -158,6 +163,27 @@ def run(name, station):
     call(collector, f"{path}/visits", {"at": refilled_at, "refill": packing["refill"]})
 
 
+def run_unvisited(name, station):
+    """A station uploads its old payments before any visit, so each reply has to add them all up."""
+    path, uploader = add_station(name)
+    now = datetime.now(timezone.utc)
+    rng = random.Random(1)
+
+    # The older payments have every coin on both sides, so each is as much work as several sales.
+    taken, returned = Counter(COINS * 2), Counter(COINS)
+    for days_ago in range(UNVISITED_DAYS, 0, -1):
+        at = now - timedelta(days=days_ago)
+        payments = [
+            station.record(at, sum(COINS), taken, returned) if days_ago > DAYS else station.sell(at, rng)
+            for _ in range(PAYMENTS_PER_DAY)
+        ]
+        call(uploader, "/payments", {"through": at.isoformat(), "payments": payments})
+
+    wanted = f"{path}/packing-list?next_visit={now.date() + timedelta(days=7)}"
+    packing = timed("a first packing list", add_account("collector"), wanted)
+    assert packing["weekdays_replayed"] == 20 and packing["refill"], packing
+
+
 servers = [
     subprocess.Popen([os.environ["PROGRAM"]], env={**os.environ, "PORT": str(port), "ADMIN_TOKEN": ADMIN})
     for port in PORTS
@@ -171,6 +197,7 @@ try:
     run("South", Station([147, 149, 350, 390], [20, 50, 100, 2000, 5000] + [200] * 50))
 
     run("East", FickleStation([149, 250, 380], [20, 50, 100, 200, 200, 500, 2000]))
+    run_unvisited("West", Station([149, 250, 380], [20, 50, 100, 200, 200, 500]))
 finally:
     for server in servers:
         server.terminate()

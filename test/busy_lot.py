@@ -20,7 +20,7 @@ COINS = [1, 2, 5, 10, 20, 50, 100, 200]
 CAPACITY = 1000
 PAYMENTS_PER_DAY = 1000
 DAYS = 30
-UNVISITED_DAYS = 180
+STOPPED_DAYS = 150
 
 
 def call(token, path, body=None, port=PORTS[0]):
@@ -166,22 +166,41 @@ def run(name, station):
 def run_unvisited(name, station):
     """A station uploads its old payments before any visit, so each reply has to add them all up."""
     path, uploader = add_station(name)
+    collectors = [add_account("collector") for _ in range(12)]
     now = datetime.now(timezone.utc)
-    rng = random.Random(1)
-
-    # The older payments have every coin on both sides, so each is as much work as several sales.
-    taken, returned = Counter(COINS * 2), Counter(COINS)
-    for days_ago in range(UNVISITED_DAYS, 0, -1):
-        at = now - timedelta(days=days_ago)
-        payments = [
-            station.record(at, sum(COINS), taken, returned) if days_ago > DAYS else station.sell(at, rng)
-            for _ in range(PAYMENTS_PER_DAY)
-        ]
-        call(uploader, "/payments", {"through": at.isoformat(), "payments": payments})
-
     wanted = f"{path}/packing-list?next_visit={now.date() + timedelta(days=7)}"
-    packing = timed("a first packing list", add_account("collector"), wanted)
+
+    def upload(through, payments):
+        call(uploader, "/payments", {"through": through.isoformat(), "payments": payments})
+
+    # Its clock had stopped, so most of them are on one Monday. Each has every coin on both sides,
+    # and so is as much work as several sales.
+    stopped = now - timedelta(weeks=6, days=now.weekday())
+    taken, returned = Counter(COINS * 2), Counter(COINS)
+    for _ in range(STOPPED_DAYS):
+        upload(stopped, [station.record(stopped, sum(COINS), taken, returned) for _ in range(PAYMENTS_PER_DAY)])
+
+    upload(stopped + timedelta(days=1), [])
+    packing = timed("a packing list from one huge day", collectors[0], wanted)
+    assert (packing["weekdays_replayed"], packing["lasts"], packing["refill"]) == (1, True, {}), packing
+
+    # That left each tube one short of full.
+    station.tubes = Counter({coin: CAPACITY - 1 for coin in COINS})
+    rng = random.Random(1)
+    for days_ago in range(DAYS, 0, -1):
+        at = now - timedelta(days=days_ago)
+        upload(at, [station.sell(at, rng) for _ in range(PAYMENTS_PER_DAY)])
+
+    packing = timed("a first packing list", collectors[0], wanted)
     assert packing["weekdays_replayed"] == 20 and packing["refill"], packing
+
+    # Each other route that adds them up has to answer too, even with all of the collectors asking.
+    with ThreadPoolExecutor(len(collectors)) as pool:
+        for reply in pool.map(lambda collector: call(collector, f"{path}/tubes"), collectors):
+            assert {tube["denomination"]: tube["coins"] for tube in reply["tubes"]} == dict(station.tubes), reply
+
+    timed("a first visit", collectors[0], f"{path}/visits", {"at": now.isoformat(), "box_seal": name})
+    upload(now, [station.sell(now, rng)])
 
 
 servers = [

@@ -5,6 +5,7 @@ import time { Date }
 import server/db { Tx }
 import ./access { Payments }
 import ./cash { Cash }
+import ./ledger
 import ./replay { Customer, Day }
 import ./stations { Station }
 import ./tubes { Tube }
@@ -26,17 +27,26 @@ pub fn recent_weekdays(edit tx: Tx, station: Station, levels: [Tube]) -> List<Da
     """)
 
   var days = List<Day>()
-  for day in newest_first.reversed() {
-    sales = tx.all<Sale>("""
+  for day in newest_first.reversed() { days.push(customers_on(edit tx, station, day, levels)) }
+  days
+}
+
+// A day can have any number of payments, since a clock that has stopped puts them all on one.
+fn customers_on(edit tx: Tx, station: Station, day: Date, levels: [Tube]) -> Day {
+  numbers =
+    tx.all<Int>("select number from {replayed_payments(station)} where day = {day} order by number")
+
+  var customers = List<Customer>()
+  for chunk in numbers.chunks(ledger.payments_per_read) {
+    for sale in tx.all<Sale>("""
       select taken, returned, price from {replayed_payments(station)}
-      where day = {day} order by number
-      """)
-    days.push(
-      sales.map(sale => Customer(levels, sale.taken.value, sale.returned.value, sale.price))
-    )
+      where number = any({chunk}) order by number
+      """) {
+      customers.push(Customer(levels, sale.taken.value, sale.returned.value, sale.price))
+    }
   }
 
-  days
+  customers
 }
 
 // A cancellation that returned just what it took is as if nobody had come. The database can compare

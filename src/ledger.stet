@@ -174,7 +174,7 @@ fn last_visit_before(edit tx: Tx, station: Station, moment: Moment) -> Position 
 }
 
 // Reading a few thousand payments at a time lets other requests have their turns.
-const payments_per_read = 2000
+pub const payments_per_read = 2000
 
 // Adds the payments up to and including `until`. Their times never fall as their numbers rise, so
 // those are one run of numbers.

@@ -20,10 +20,16 @@ import ./visits
 fn add_routes(edit router: http.Router<Text>) {
   stations.add_routes(edit router)
   accounts.add_routes(edit router)
-  payments.add_routes(edit router)
-  visits.add_routes(edit router)
   audits.add_routes(edit router)
-  packing.add_routes(edit router)
+
+  // These add up every payment since a visit, however many there are. With a time limit of their
+  // own, the CPU limit only bounds each stretch between two waits, and not the total.
+  router.with(http.Options { time_limit: 30s }, group => {
+    payments.add_routes(edit group)
+    visits.add_routes(edit group)
+    packing.add_routes(edit group)
+  })
+
   router.health("/healthz", () => true)
 }
 

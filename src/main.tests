@@ -8,6 +8,7 @@ import server/scenarios { Reply, TestClient, anonymous, as_user, kill, start, wa
 import server/test_db
 import server/two_worlds
 import ./history
+import ./ledger
 import ./planner
 import ./replay { Customer, Day }
 import ./tubes
@@ -488,6 +489,23 @@ test "only the latest 20 weekdays are replayed" {
     list = packing_list(ann, "2027-03-01")
     expect list.int_at("weekdays_replayed") == 20 and list.json_at("refill") == `{"20":1}`
   })
+}
+
+test "a day that's too long for one read is replayed whole, and in order" {
+  with_server(() => {
+    north = add_station()
+    owed = List.filled_by(ledger.payments_per_read + 1, i => i % 499)
+    batch = List.filled_by(owed.size, i => short_changed(i + 1, days_ago(3), owed[i]))
+    for chunk in batch.chunks(1000) { expect upload(north, days_ago(3), chunk).status() == 200 }
+    _ = upload(north, minute(0), [])
+    expect replayed_days([]) == [owed.map(change_due => Customer { coins: [], change_due })]
+  })
+}
+
+fn replayed_days(now: [tubes.Tube]) -> List<Day> {
+  with db.Pool = db.new_pool(), db.Db = test_db.of_scene() {
+    db.snapshot(tx => history.recent_weekdays(edit tx, stations.find(edit tx, 1), now))
+  }
 }
 
 // ## Money that's handed back
@@ -1155,10 +1173,7 @@ test "the replay has the model's days and customers, in order" (arrivals: Arriva
     (twenties, fifties) = levels()
     now = tubes.holding([(20, twenties), (50, fifties)], capacity: 10)
     days = days_to_replay(paid, uploaded_hour)
-    with db.Pool = db.new_pool(), db.Db = test_db.of_scene() {
-      expect db.snapshot(tx => history.recent_weekdays(edit tx, stations.find(edit tx, 1), now))
-        == days
-    }
+    expect replayed_days(now) == days
 
     (plan, list) = (planner.plan(now, days, 5), packing_list(admin(), "2027-03-05"))
     expect list.json_at("refill") == as_json([plan.refill[0], plan.refill[1], 0])

@@ -15,10 +15,7 @@ import ./stations
 import ./tubes { SortedTubes, Tube }
 
 pub fn add_routes(edit router: http.Router<Text>) {
-  // For the busiest stations the replay takes seconds, which it spends behind other requests.
-  router.with(http.Options { slow: :finish }, group => {
-    group.read("GET /stations/:id/packing-list", show_packing_list)
-  })
+  router.read("GET /stations/:id/packing-list", show_packing_list)
 }
 
 // The replay's work grows with this.
@@ -54,6 +51,8 @@ fn show_packing_list(_: Person, request: http.Request, id: Int, wanted: Wanted) 
   })
 
   weekdays_ahead = count_weekdays(station.zone().to_local(Clock.now()).date, wanted.next_visit)
+
+  // For the busiest stations the replay takes seconds, which it spends behind other requests.
   request.compute(() => PackingList(levels, days, weekdays_ahead, station.uploaded_through))
 }
 

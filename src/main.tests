@@ -979,6 +979,40 @@ test "an upload and two visits give the same books, whenever each starts" {
   }
 }
 
+// ## One account that floods the server
+
+// Holds North's lock for some seconds, as a visit does that's backdated by years. Meanwhile one
+// account makes `count` calls that need it, and South uploads. Returns the statuses of those calls.
+fn flood_north(south: TestClient, count: Size, call: fn(Int) -> Reply) -> List<Int> {
+  (_, statuses, _) = tasks.all(
+    () => with db.Pool = db.new_pool(), db.Db = test_db.of_scene() {
+      db.transaction(tx => {
+        _ = access.lock_station(edit tx, 1)
+        for _ in 0..1000 { _ = tx.one<Int>("select 1") }
+      })
+    },
+    () => {
+      wait(1s)
+      tasks.map_index(count, i => call(i).status())
+    },
+    () => {
+      wait(2s)
+      started = Clock.monotonic()
+      expect upload(south, minute(1), [twenty(1)]).status() == 200
+      expect Clock.monotonic() - started < 1s
+    },
+  )
+
+  statuses
+}
+
+test "a collector who floods one station doesn't hold up another" {
+  with_server(() => {
+    (_, south, ann) = (add_station(), add_station("South"), add_account("ann", "collector"))
+    _ = flood_north(south, 40, i => visit(ann, minute(i), `{}`, "seal {i}"))
+  })
+}
+
 // ## Packing lists with and without money that's handed back
 
 type Passerby =

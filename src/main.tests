@@ -1006,10 +1006,19 @@ fn flood_north(south: TestClient, count: Size, call: fn(Int) -> Reply) -> List<I
   statuses
 }
 
-test "a collector who floods one station doesn't hold up another" {
+test "no account that floods one station holds up another, and eight calls at once all work" {
+  set_time_limit(2m)
+  (role, count) = (each(Role.collector, Role.station, Role.manager), each(8, 40))
   with_server(() => {
-    (_, south, ann) = (add_station(), add_station("South"), add_account("ann", "collector"))
-    _ = flood_north(south, 40, i => visit(ann, minute(i), `{}`, "seal {i}"))
+    (north, south, ann) = (add_station(), add_station("South"), add_account("ann", "collector"))
+    statuses = flood_north(south, count, i => match role {
+      :collector => visit(ann, minute(i), `{}`, "seal {i}")
+      :station => upload(north, minute(1), [twenty(1)])
+      else => admin().post("/accounts", `{"name":"x","role":"station","station_id":1}`)
+    })
+
+    worked = statuses.count(status => status == if role == :station { 200 } else { 201 })
+    expect worked == 8 and statuses.count(status => status == 429) == count - 8
   })
 }
 

@@ -16,6 +16,7 @@
 ## Other rules
 ### Accounts and stations
 - An account keeps its one role. Only auditors see a box's contents, and not even managers do.
+- An account may have 8 calls open at once on each copy of the server. Another gets 429, and can be sent again.
 - A station has 1 to 8 tubes, each for another denomination and of up to 1000 coins. Its tubes and time zone can't be changed, so a rebuilt station is added as a new one.
 - Money that has no tube goes to the box, unless it's handed straight back. A denomination is from 1 to 100000, and a payment takes at most 1000000.
 

@@ -43,7 +43,9 @@ fn main() {
     fail config.invalid("ADMIN_TOKEN", "it's under 16 bytes, so it could be guessed")
   }
 
-  http_config = http.Config { max_body: 65_536, staff_role: Int(Role.manager) }
+  // A call that waits for a station's lock holds one of the database's 16 connections, so one
+  // account may only have half that many calls open.
+  http_config = http.Config { max_body: 65_536, staff_role: Int(Role.manager), calls_per_tenant: 8 }
 
   // Check the settings first, since a migration can't be undone.
   http_config.validate(host)

@@ -244,6 +244,14 @@ test "a refill that needs room from payments not yet uploaded can be sent again"
   })
 }
 
+test "a refill that's too much for an empty station isn't worth sending again" {
+  with_server(() => {
+    (_, ann) = (add_station(), add_account("ann", "collector"))
+    expect visit(ann, minute(5), `{"20":11}`).text_at("code") == "over_capacity"
+    expect visit(ann, minute(5), `{"10":1}`).text_at("code") == "over_capacity"
+  })
+}
+
 test "a backdated refill can't take the room that a later one used" {
   with_server(() => {
     (north, ann) = (add_station(), add_account("ann", "collector"))

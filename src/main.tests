@@ -252,6 +252,33 @@ test "a refill that's too much for an empty station isn't worth sending again" {
   })
 }
 
+// Counts of 20s and 50s, for tubes that hold 10, and of 500s, which have no tube.
+data Refill { twenties: Count, fifties: Count, has_note: Bool }
+type Count = Int where 0 <= it <= 12
+
+fn Refill.json(self) -> Text {
+  as_json([@twenties, @fifties, if @has_note { 1 } else { 0 }])
+}
+
+test "a refusal says to wait exactly when an upload could make room" (
+  refill: Refill,
+  is_backdated: Bool,
+) {
+  set_time_limit(5m)
+  with_server(() => {
+    (north, ann) = (add_station(), add_account("ann", "collector"))
+    _ = visit(ann, minute(if is_backdated { 8 } else { 2 }), `{"20":10,"50":10}`)
+    first = visit(ann, minute(5), refill.json(), "A")
+    if first.status() == 201 { return }
+
+    // Nothing makes more room than emptying the tubes before each visit.
+    emptying = [4, 7].map(at => payment(at / 3, minute(at), `{}`, `{"20":10,"50":10}`))
+    expect upload(north, minute(9), emptying).status() == 200
+    fits_now = visit(ann, minute(5), refill.json(), "A").status() == 201
+    expect first.text_at("code") == if fits_now { "awaiting_uploads" } else { "over_capacity" }
+  })
+}
+
 test "a backdated refill can't take the room that a later one used" {
   with_server(() => {
     (north, ann) = (add_station(), add_account("ann", "collector"))

@@ -32,7 +32,7 @@
 - A payment is put before or after a visit by their times. Collectors' and stations' clocks are taken to be close enough for that.
 - Uploads and visits may arrive in any order. A payment at the very moment of a visit comes first, then the refill, and then the box is taken.
 - A visit gets 409 `recorded` if its station already has one at that time, or its seal has been used at any station.
-- A visit gets 409 `over_capacity` if the books say that its refill can't have fitted, or that it takes room that a later one used. The code is `awaiting_uploads` if the station hasn't uploaded that far, and then it's worth sending again.
+- A visit gets 409 `over_capacity` if the books say that its refill can't have fitted, or that it takes room that a later one used. The code is `awaiting_uploads` if the station hasn't uploaded that far and empty tubes could hold the refill, and then it's worth sending again.
 - If a late upload shows that an accepted refill can't have fitted, the coins that didn't are expected in the box.
 - A withdrawn visit leaves the books, and frees its time and seal. It stays listed, and so do its box and that box's counts.
 

@@ -57,7 +57,7 @@ pub fn add_visit(
 
   id = insert_visit(edit tx, lock, station, collector, at, refill, box_seal)
   if rederive(edit tx, lock, at) is some(overfilled_at) {
-    if not station.has_uploaded(overfilled_at) {
+    if not station.has_uploaded(overfilled_at) and fits_when_empty(station, refill) {
       fail error.conflict(
         "the refill doesn't fit so far, so send it again once the station has uploaded",
         code: "awaiting_uploads",
@@ -68,6 +68,12 @@ pub fn add_visit(
   }
 
   id
+}
+
+// If it doesn't, no payment can make room for it.
+fn fits_when_empty(station: Station, refill: Cash) -> Bool {
+  var empty = Tally(station.tubes.value)
+  empty.record_visit(refill, takes_box: false).spilled == 0
 }
 
 // It starts with blank books and nothing spilled. `rederive` fills in the real ones.

@@ -515,6 +515,15 @@ test "the replay leaves out weekends and unfinished days, by the station's own c
   })
 }
 
+test "a payment from a clock that's set back is replayed on the day that it's booked" {
+  with_server(() => {
+    north = add_station()
+    batch = [short_changed(1, days_ago(3), 20), short_changed(2, Moment.epoch(), 50)]
+    _ = upload(north, minute(0), batch)
+    expect replayed_days([]).map(day => day.map(customer => customer.change_due)) == [[20, 50]]
+  })
+}
+
 test "only the latest 20 weekdays are replayed" {
   with_server(() => {
     (north, ann) = (add_station(), add_account("ann", "collector"))
@@ -751,6 +760,33 @@ test "a station's uploads only reach its own books" {
     expect upload(south, minute(2), [twenty(1), twenty(2)]).int_at("next_number") == 3
     expect levels() == (0, 0)
     expect upload(north, minute(1), [twenty(1)]).int_at("next_number") == 2 and levels() == (1, 0)
+  })
+}
+
+test "each station's tubes, boxes, visits and list come from its own records" {
+  with_server(() => {
+    (north, south, (ann, auditor)) = (add_station(), add_station("South"), add_people())
+
+    // North's payments have the higher numbers and the earlier times, and it stops uploading first.
+    _ = upload(north, days_ago(4), List.filled_by(3, i => short_changed(i + 1, days_ago(5), 20)))
+    _ = upload(south, minute(0), [
+      payment(1, days_ago(6), `{"1000":1}`, price: 950),
+      payment(2, days_ago(4), `{"1000":1}`, price: 950),
+    ])
+
+    for (id, refill, box, status, needed, weekdays) in [
+      (1, `{"20":1}`, `{"500":3}`, "awaiting_uploads", `{"20":2}`, 1),
+      (2, `{"20":2}`, `{"1000":2}`, "balanced", `{"50":1}`, 2),
+    ] {
+      box_id = visit(ann, days_ago(3), refill, "seal {id}", id).int_at("id")
+      expect auditor.get("/boxes/{box_id}").json_at("expected") == box
+      expect count_box(auditor, box_id, box).text_at("status") == status
+      expect ann.get("/stations/{id}/tubes").int_at("tubes.0.coins") == id
+      expect ann.get("/stations/{id}/visits").int_at("items.size") == 1
+
+      list = packing_list(ann, "2027-03-01", id)
+      expect list.json_at("refill") == needed and list.int_at("weekdays_replayed") == weekdays
+    }
   })
 }
 

@@ -368,6 +368,20 @@ test "a box is compared coin for coin, and a recount replaces the count" {
   })
 }
 
+test "a box has only its own counts, and waits for the uploads up to its own time" {
+  with_server(() => {
+    (north, (ann, auditor)) = (add_station(), add_people())
+    _ = upload(north, minute(3), [])
+    ids = [2, 4, 6].map(at => visit(ann, minute(at), `{}`, "seal {at}").int_at("id"))
+    expect count_box(auditor, ids[1], `{}`).text_at("status") == "awaiting_uploads"
+    expect count_box(auditor, ids[0], `{"20":1}`).text_at("status") == "mismatched"
+
+    reports = ids.map(id => auditor.get("/boxes/{id}"))
+    expect reports.map(report => (report.text_at("status"), report.int_at("counts.size")))
+      == [("mismatched", 1), ("awaiting_uploads", 1), ("uncounted", 0)]
+  })
+}
+
 test "payments that are uploaded late go in the box that was there at the time" {
   with_server(() => {
     (north, (ann, auditor)) = (add_station(), add_people())
@@ -872,6 +886,7 @@ type Action =
   | cancel(Coins)                       // likewise, and gets all of them back
   | upload_all
   | record(at: Minute, twenties: Few, fifties: Few, takes_box: Bool)
+  | count(which: Few, is_right: Bool)  // one of the boxes, with a 20 too many if it isn't right
   | withdraw_oldest
   | crash
 
@@ -940,11 +955,31 @@ fn expect_books(auditor: TestClient, model: Outcome) {
   }
 }
 
+// `counts` has each box's counts, oldest first. `through` is the minute of the last upload.
+fn expect_verdicts(
+  auditor: TestClient,
+  model: Outcome,
+  visited: [ModelVisit],
+  counts: Map<Int, List<[Int; 3]>>,
+  through: Int,
+) {
+  for made in visited.filter(one => one.takes_box) {
+    (report, counted) = (auditor.get("/boxes/{made.id}"), counts.get(made.id) else [])
+    expect report.int_at("counts.size") == counted.size
+    expect report.text_at("status") == match counted.last() {
+      none => "uncounted"
+      some(_) if through < made.at => "awaiting_uploads"
+      some(latest) => if latest == model.boxes[made.id].0 { "balanced" } else { "mismatched" }
+    }
+  }
+}
+
 test "tubes and boxes agree with the model, whatever order records arrive in" (actions: Actions) {
   set_time_limit(5m)
   with_server(() => {
     (north, (ann, auditor)) = (add_station(), add_people())
     var paid = List<(Coins, Coins)>(), uploaded = 0, visited = List<ModelVisit>()
+    var counts = Map<Int, List<[Int; 3]>>()
     for step, action in actions + [:upload_all] {
       match action {
         :pay(taken, returned) => paid.push((taken, returned))
@@ -972,6 +1007,15 @@ test "tubes and boxes agree with the model, whatever order records arrive in" (a
             visited.push(ModelVisit { ..new, id: reply.int_at("id") })
           }
         }
+        :count(which, is_right) => {
+          boxes = play(paid[..uploaded], visited).boxes.entry_list()
+          if boxes.is_empty() { continue }
+          box = boxes[which % boxes.size]
+          var counted = box.value.0
+          if not is_right { counted[0] += 1 }
+          expect count_box(auditor, box.key, as_json(counted)).status() == 201
+          counts.get_or_insert(box.key, []).push(counted)
+        }
         :withdraw_oldest => if not visited.is_empty() {
           expect admin().delete("/stations/1/visits/{visited.remove(0).id}").status() == 204
         }
@@ -981,7 +1025,9 @@ test "tubes and boxes agree with the model, whatever order records arrive in" (a
         }
       }
 
-      expect_books(auditor, play(paid[..uploaded], visited))
+      model = play(paid[..uploaded], visited)
+      expect_books(auditor, model)
+      expect_verdicts(auditor, model, visited, counts, through: uploaded - 1)
     }
   })
 }

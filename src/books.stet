@@ -38,13 +38,19 @@ pub fn Books.levels(self) -> SortedTubes {
   sorted
 }
 
-pub fn Books.expected_in_box(self) -> read Cash { @box }
+pub fn Books.expected_in_box(self) -> read Cash {
+  claim every d: Denomination { result.count(d) == @in_box(d) }
+
+  @box
+}
 
 pub fn Books.unexplained_coins(self) -> read Cash { @unexplained }
 
 pub spec fn Books.in_tube(self, d: Denomination) -> Int {
   if @tubes.get(d) is some(tube) { tube.coins } else { 0 }
 }
+
+pub spec fn Books.in_box(self, d: Denomination) -> Int { @box.count(d) }
 
 pub spec fn Books.capacity(self, d: Denomination) -> Int {
   if @tubes.get(d) is some(tube) { tube.capacity } else { 0 }

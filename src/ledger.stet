@@ -45,8 +45,16 @@ pub fn add_visit(
   box_seal: Text?,
 ) -> Int {
   // It's only accepted if, with it in the books, neither it nor a later refill spills any more.
+  claim if succeeds { insert_visit(at: at, refill: refill) returned result }
   claim after insert_visit(at: inserted_at) returned _ {
     if succeeds { last rederive(since: inserted_at) returned none }
+  }
+
+  // A spill is only reported the first time that it's found, so no report of one may be dropped.
+  claim after insert_visit returned _ {
+    if succeeds {
+      every rederive returned overfilled_at { overfilled_at is none }
+    }
   }
 
   station = stations.find(edit tx, lock.station_id)

@@ -56,6 +56,17 @@ pub fn Tally.record_payment(edit self, taken: Cash, returned: Cash) {
   claim identical(@payments, old @payments + [Paid { taken, returned }])
   claim identical(@visits, old @visits) and identical(@opening, old @opening)
 
+  // The balance alone would let money that was handed back be both in the box and unexplained.
+  spec is_all_returned = every d: Denomination { returned.count(d) == taken.count(d) }
+  claim if is_all_returned { identical(@books, old @books) }
+  claim if not is_all_returned {
+    every d: Denomination {
+      room = (old @books).capacity(d) - (old @books).in_tube(d)
+      not_boxed = if (old @books).capacity(d) > 0 { room } else { returned.count(d) }
+      @books.in_box(d) == (old @books).in_box(d) + max(taken.count(d) - not_boxed, 0)
+    }
+  }
+
   @books.record_payment(taken, returned)
   @payments = proof_only(@payments + [Paid { taken, returned }])
 }

@@ -2,7 +2,11 @@
 
 ## Open questions
 - **May a canceled payment's time still date the next one?** It does when a station's clock is set back, since it shows that the next payment came later. That can put the next one in a later box or day than if nobody had canceled, so there rule 6 comes before rule 7.
-- **Is a payment that's dated within an earlier upload's `through` just late, or is its clock wrong?** Unless it's also dated before the last payment, it's taken to be late, and keeps its time. So a clock that's set back only a little can still change a box that had balanced.
+- **Is a payment that's dated within an earlier upload's `through` just late, or is its clock wrong?** Unless it's also dated before the last payment, it's taken to be late, and keeps its time. So a clock that's set back only a little can still turn a balanced box into a mismatched one. If stations never overstate `through`, every such payment could be booked just after it. If they do, as by sending the present time with each part of a backlog, then one payment that's a second out of order already moves itself and the rest of the backlog into a later box.
+- **Should one bad payment stop a station's uploads?** It does. One that's dated in 2099, or a cancellation that's sent with the ticket's price and took less, gets 400, and every later payment gets `gap` until the station sends it differently. Its coins could be booked anyway, and the payment flagged.
+- **Should a packing list allow for the days that a station hasn't uploaded?** It starts from the tubes as they were last uploaded, and counts weekdays from today. So for a station that's been offline for a week it can say to take nothing, and that this lasts. Only `uploaded_through` warns of it. The missing weekdays could be replayed too.
+- **Should a manager list the money that a station takes?** Any denomination is accepted now, so a faulty or hacked station can report 100,000 kinds. A box with over 32 can't be counted in full, and a page of `GET /boxes` with about ten of the largest gets 500 until the auditor asks for fewer. A list would stop that, but would also stop the uploads of a station that took a new note.
+- **How hard should a list look for a refill that lasts?** It tries full tubes, untouched ones, and cuts to one tube at a time. Now and then another mix would last where none of those does, since a large coin that's there gets paid out too soon. Trying every mix would take far too long.
 
 ## Rules that must always hold
 1. Every denomination balances coin for coin: each coin that went into a station is in a tube, is in a box or was handed back. Money that was handed straight back is never also expected in a box.
@@ -15,7 +19,8 @@
 
 ## Other rules
 ### Accounts and stations
-- An account keeps its one role. Only auditors see a box's contents, and not even managers do.
+- An account keeps its one role. Only auditors see a box's contents. A manager's own token doesn't, but a manager can make an auditor's account or take over its token.
+- ADMIN_TOKEN signs in account 1 until the setting is changed. A token that's issued for that account works beside it, and outlasts such a change.
 - An account may have 8 calls open at once on each copy of the server. Another gets 429, and can be sent again.
 - A station has 1 to 8 tubes, each for another denomination and of up to 1000 coins. Its tubes and time zone can't be changed, so a rebuilt station is added as a new one.
 - Money that has no tube goes to the box, unless it's handed straight back. A denomination is from 1 to 100000, and a payment takes at most 1000000.

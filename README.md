@@ -40,7 +40,7 @@ An account is a `station`, a `collector`, an `auditor` or a `manager`, and ADMIN
 |-|-|-|
 | `POST /stations` | Manager | Adds a station, which starts empty |
 | `GET`, `POST /accounts` | Manager | Lists or adds accounts |
-| `POST /accounts/:id/token` | Manager | Gives an account a new token, and ends its last |
+| `POST /accounts/:id/token` | Manager | Gives an account a new token, and ends its last, unless that's ADMIN_TOKEN |
 | `POST /payments` | Station | Uploads up to 1000 payments, numbered from 1 with no gaps. `through` says that none up to that time is left to send. Repeats are harmless, and the reply has the `next_number` |
 | `GET /stations` | Any person | Lists the stations |
 | `GET /stations/:id/tubes` | Any person | Shows what's in each tube |
@@ -74,10 +74,11 @@ Checked by the compiler:
 - Payments and visits can only be written under their station's lock, and only the module with the proof of balance can change the books.
 
 Only tested:
-- That the SQL finds the right payments and visits, and so that a payment lands in the right box, that saved books read back, and that a withdrawal or a changed repeat is handled (1, 4, 6). The server is compared with a coin-by-coin model, and tried with crashes and lost replies. The database doesn't add up the payments itself, since that would double a visit's time.
+- That the SQL finds the right payments, visits and counts, that the ledger passes each payment on as it was, and so that a payment lands in the right box, that saved books read back, and that a withdrawal or a changed repeat is handled (1, 4, 6). The server is compared with a coin-by-coin model, and tried with crashes and lost replies. The database doesn't add up the payments itself, since that would double a visit's time.
 - Writes that overlap. Uploads, visits and withdrawals are raced in pairs, with one starting at 16 points in the other, and an upload with two visits in 37 ways. Three or more writes aren't tried in every order.
 - That collectors never see what a box should hold (5). Each route is tried with each role. A collector's replies are compared between worlds, and between drawn pairs of stations, that differ in their boxes, prices, customers and counts, on replayed days too. Collectors do see the tubes, the change that's needed and how many days were replayed.
-- Choosing the days to replay and leaving out cancellations (7). The days are compared with a plain model, and packing lists between two stations that differ only in money that was handed back.
+- Counting the weekdays ahead, choosing the days to replay and leaving out cancellations (7). The days are compared with a plain model, and packing lists between two stations that differ only in money that was handed back.
+- Whether a refused visit is told to wait for uploads, and that one account's calls can't hold up another station.
 - That the plan is small, which coins make up the change, and the JSON that carries each answer.
 
-A packing list is a forecast, so nothing proves that it lasts in real life. With 1000 payments a day and eight tubes of 1000 coins, one for a month ahead takes about 4 seconds.
+A packing list is a forecast, so nothing proves that it lasts in real life. With 1000 payments a day and eight tubes of 1000 coins, one for a month ahead takes 4 to 7 seconds of one core. Any request ends after 30 seconds, so four cores can't make more than about ten of those at once.

@@ -4,7 +4,7 @@ import keys { FakeKeys }
 import tasks
 import time
 import server/db { Schema }
-import server/scenarios { Reply, TestClient, anonymous, as_user, kill, start, wait }
+import server/scenarios { Reply, TestClient, anonymous, as_user, kill, move_clock, start, wait }
 import server/test_db
 import server/two_worlds
 import ./history
@@ -564,6 +564,49 @@ fn replayed_days(now: [tubes.Tube]) -> List<Day> {
   with db.Pool = db.new_pool(), db.Db = test_db.of_scene() {
     db.snapshot(tx => history.recent_weekdays(edit tx, stations.find(edit tx, 1), now))
   }
+}
+
+// ## Stations that have been offline
+
+// A time in 2027, such as "02-15 08:00". February 15 and March 1 are Mondays.
+fn on(day_and_time: Str) -> Moment {
+  time.parse("2027-{day_and_time.replace(" ", "T")}:00Z") else panic("it's a time")
+}
+
+fn one_tube(capacity: Int) -> Text { `[{"denomination":20,"capacity":` + "{capacity}" + `}]` }
+
+fn sale(number: Int, at: Moment) -> Text { payment(number, at, `{"200":1}`, `{"20":1}`, 180) }
+
+fn five_sales() -> List<Text> { List.filled_by(5, i => sale(i + 1, on("02-15 08:00"))) }
+
+// Moves on to Thursday, March 4. Returns a station that began with 40 coins, and its collector.
+fn station_on_thursday(capacity: Int = 100) -> (TestClient, TestClient) {
+  move_clock(72h)
+  (north, ann) = (add_station(layout: one_tube(capacity)), add_account("ann", "collector"))
+  expect visit(ann, on("02-14 08:00"), `{"20":40}`).status() == 201
+  (north, ann)
+}
+
+test "a list allows for the weekdays that a station hasn't uploaded, up to ten of them" {
+  (through, capacity, missing, refill, lasts, replayed) = each(
+    (on("02-26 12:00"), 100, 4, 15, "true", 1),
+    (on("02-27 12:00"), 100, 3, 10, "true", 1),
+    (on("03-04 00:00"), 100, 0, 0, "true", 1),
+    (on("03-03 23:59"), 100, 1, 0, "true", 1),
+    (on("02-26 12:00"), 40, 4, 5, "false", 1),
+    (on("02-18 12:00"), 100, 10, 45, "true", 1),
+    (on("02-17 23:00"), 100, 11, 65, "null", 0),
+  )
+
+  with_server(() => {
+    (north, ann) = station_on_thursday(capacity)
+    expect upload(north, through, five_sales()).status() == 200
+    list = packing_list(ann, "2027-03-11")
+    expect list.json_at("refill") == as_json([refill, 0, 0])
+    expect list.json_at("lasts") == lasts and list.int_at("weekdays_replayed") == replayed
+    expect list.int_at("weekdays_missing") == missing and list.int_at("weekdays_ahead") == 6
+    expect list.int_at("tubes.0.coins") == 35
+  })
 }
 
 // ## Money that's handed back

@@ -609,6 +609,59 @@ test "a list allows for the weekdays that a station hasn't uploaded, up to ten o
   })
 }
 
+// None of these has summer time.
+table Place | time_zone: Str       | hours_ahead: Int {
+  west      | "Pacific/Honolulu"   | -10
+  middle    | "UTC"                | 0
+  east      | "Pacific/Kiritimati" | 14
+}
+
+type Hour = Int where 0 <= it <= 23
+type DayCount = Int where 0 <= it <= 20
+
+// The station sells five times on every weekday, at any hour, whether or not it uploads. Days count
+// from Monday, March 1, by its own clock.
+test "a list says that it lasts exactly when a steady station won't run out" (
+  place: Place,
+  today: Few,
+  hour: Hour,
+  days_silent: DayCount,
+  upload_hour: Hour,
+  days_ahead: DayCount,
+) {
+  set_time_limit(5m)
+  midnight = on("03-01 00:00") - 1h * place.hours_ahead
+  now = midnight + 24h * (7 + today) + 1h * hour
+  (upload_day, visit_day) = (7 + today - days_silent, 7 + today + days_ahead)
+  through = min(midnight + 24h * upload_day + 1h * upload_hour, now)
+
+  var still_to_pay = 0, missing = 0
+  for day in upload_day..=visit_day {
+    if day.floor_mod(7) >= 5 { continue }
+    still_to_pay += 5
+    if day < 7 + today { missing += 1 }
+  }
+
+  with_server(() => {
+    move_clock(now - minute(60))
+    north = add_station(time_zone: place.time_zone, layout: one_tube(100))
+    ann = add_account("ann", "collector")
+    _ = visit(ann, on("02-01 08:00"), `{"20":40}`)
+    sales = List.filled_by(5, i => sale(i + 1, on("02-10 12:00")))
+    expect upload(north, through, sales).status() == 200
+
+    list = packing_list(ann, "{time.date(on("03-01 00:00") + 24h * visit_day)}")
+    if missing > 10 {
+      expect list.json_at("lasts") == "null" and list.json_at("refill") == `{"20":65}`
+    } else {
+      expect list.json_at("lasts") == "{still_to_pay <= 100}"
+      expect list.json_at("refill") == as_json([still_to_pay.clamp(35, 100) - 35, 0, 0])
+    }
+
+    expect list.int_at("weekdays_missing") == missing
+  })
+}
+
 // ## Money that's handed back
 
 const three_tubes: Str = """

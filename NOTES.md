@@ -4,7 +4,6 @@
 - **May a canceled payment's time still date the next one?** It does when a station's clock is set back, since it shows that the next payment came later. That can put the next one in a later box or day than if nobody had canceled, so there rule 6 comes before rule 7.
 - **Is a payment that's dated within an earlier upload's `through` just late, or is its clock wrong?** Unless it's also dated before the last payment, it's taken to be late, and keeps its time. So a clock that's set back only a little can still turn a balanced box into a mismatched one. If stations never overstate `through`, every such payment could be booked just after it. If they do, as by sending the present time with each part of a backlog, then one payment that's a second out of order already moves itself and the rest of the backlog into a later box.
 - **Should one bad payment stop a station's uploads?** It does. One that's dated in 2099, or a cancellation that's sent with the ticket's price and took less, gets 400, and every later payment gets `gap` until the station sends it differently. Its coins could be booked anyway, and the payment flagged.
-- **Should a packing list allow for the days that a station hasn't uploaded?** It starts from the tubes as they were last uploaded, and counts weekdays from today. So for a station that's been offline for a week it can say to take nothing, and that this lasts. Only `uploaded_through` warns of it. The missing weekdays could be replayed too.
 - **Should a manager list the money that a station takes?** Any denomination is accepted now, so a faulty or hacked station can report 100,000 kinds. A box with over 32 can't be counted in full, and a page of `GET /boxes` with about ten of the largest gets 500 until the auditor asks for fewer. A list would stop that, but would also stop the uploads of a station that took a new note.
 - **How hard should a list look for a refill that lasts?** It tries full tubes, untouched ones, and cuts to one tube at a time. Now and then another mix would last where none of those does, since a large coin that's there gets paid out too soon. Trying every mix would take far too long.
 
@@ -16,6 +15,7 @@
 5. Collectors never see a box's expected total.
 6. A payment is counted once, and in the right box, however late or often it's uploaded.
 7. A canceled payment that returns exactly what it took changes no tube, no box and no list's refill.
+8. A list never says that it lasts unless its replay covered the missing weekdays as well as those ahead.
 
 ## Other rules
 ### Accounts and stations
@@ -49,9 +49,11 @@
 ### Packing lists
 - Weekdays are Monday to Friday. Weekend payments are in the books, but a packing list neither replays them nor allows for them.
 - The next visit is at most 31 days ahead. Each weekday from today to that day counts in full, by the station's time zone.
+- The weekdays from the day of `uploaded_through` up to yesterday are missing, by the station's time zone. A partly uploaded one counts in full. `weekdays_missing` is null if the station has never uploaded.
+- Each run of the replay is as long as the missing weekdays and those ahead. It starts from the tubes that the list shows, with the refill in, and the refill has to fit those tubes.
 - The replay uses the station's latest 20 weekdays that have payments and are fully uploaded, however old they are. It starts one run from each, and goes round to the oldest after the newest.
 - A payment with a price of 0 that returns exactly what it took is left out of the replay. A day with only those is a day without payments.
 - A replayed customer pays with what they put in, less any money with no tube that was handed straight back. If that doesn't cover the price, the sale was refused, and they pay with all that they put in.
 - A replayed customer is owed all the change from the price of the time. They get the largest coins that work out, or failing that, the change with the fewest of the smallest coins. If there's none, they get their money back.
 - `lasts` is true if every customer of every run got change. If no refill that was tried manages that, it's false, and the list is the best of them.
-- With no days to replay, the list fills every tube, and `lasts` is null.
+- With no days to replay, or more than 10 weekdays missing, the list fills every tube, `lasts` is null and `weekdays_replayed` is 0.

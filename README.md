@@ -23,7 +23,7 @@ Amounts are in the currency's smallest unit, such as cents. Cash is a count for 
     station=$(token 2) collector=$(token 3) auditor=$(token 4)
 
     api $collector /stations/1/visits '{"at": "2027-01-04T06:00:00Z", "refill": {"20": 5, "50": 80}}'
-    api $station /payments '{"through": "2027-01-06T00:00:00Z", "payments": [{"number": 1,
+    api $station /payments '{"through": "'$(date -u +%FT%TZ)'", "payments": [{"number": 1,
       "at": "2027-01-04T07:30:00Z", "price": 190, "taken": {"50": 1, "200": 1}, "returned": {"20": 3}}]}'
     api $collector /stations/1/visits '{"at": "2027-01-05T06:00:00Z", "box_seal": "A-1001"}'
 
@@ -44,13 +44,16 @@ An account is a `station`, a `collector`, an `auditor` or a `manager`, and ADMIN
 | `POST /payments` | Station | Uploads up to 1000 payments, numbered from 1 with no gaps. `through` says that none up to that time is left to send. Repeats are harmless, and the reply has the `next_number` |
 | `GET /stations` | Any person | Lists the stations |
 | `GET /stations/:id/tubes` | Any person | Shows what's in each tube |
-| `GET /stations/:id/packing-list?next_visit=DATE` | Any person | Gives the `refill` to take today, and whether it `lasts` in the replay |
+| `GET /stations/:id/packing-list?next_visit=DATE` | Any person | Gives the `refill` to take today, and whether it `lasts` in the replay of the `weekdays_missing` and `weekdays_ahead` |
 | `GET /stations/:id/visits` | Any person | Lists the visits |
 | `POST /stations/:id/visits` | Collector | Records a `refill`, the `box_seal` of a box that was taken away, or both |
 | `DELETE /stations/:id/visits/:visit_id` | Manager | Withdraws a mistaken visit |
 | `GET /boxes?station_id=&seal=`, `GET /boxes/:id` | Auditor | Shows what boxes should hold, and their counts. A box has its visit's id |
 | `POST /boxes/:id/counts` | Auditor | Records a count, and lists each denomination that differs |
 | `GET /healthz` | Anyone | Says whether the server is ready |
+
+## Limits
+- A list allows for up to 10 weekdays that a station hasn't uploaded, by replaying that many more. That allowance is an estimate, since nobody knows yet what the station paid out on those days. With more missing, the list fills every tube and promises nothing.
 
 ## What's proved, and what's tested
 The numbers are those of the rules in NOTES.md. A proof covers every input on which the code returns. It can't see which rows a SQL statement finds or changes, so each one stops at the database.
@@ -60,7 +63,7 @@ Proved:
 - **Money that's handed straight back is never put in the box** (1, 7). A payment that returns just what it took changes nothing in the books. In any other, the box gets only as much of the money with no tube as wasn't returned, and only what's returned beyond what was taken is unexplained.
 - **An auditor is told that a box is balanced exactly when** it's been counted, its payments are uploaded, its visit stands, and every denomination agrees with its saved books (2).
 - **A replayed customer gets exact change whenever the tubes allow it,** and just those coins leave the tubes (3). They're owed what they overpaid, less any money with no tube that came straight back, unless the sale was refused.
-- **With days to replay, a packing list says that it lasts exactly when** every customer of every run gets that change, with the coins that it lists (3). It turns away no more of them than filling every tube would, or than leaving them alone.
+- **With days to replay and at most 10 weekdays missing, a packing list says that it lasts exactly when** every customer of every run gets that change, with the coins that it lists (3). Each run has as many days as there are weekdays from the first that isn't fully uploaded to the next visit, and today always counts (8). The list turns away no more customers than filling every tube would, or than leaving them alone. Any other list fills every tube, and doesn't say whether it lasts.
 - **No tube ever holds more than its capacity, and a packing list fits the tubes that it shows** (4). A visit is only accepted if, once it's in the books, neither its refill nor a later one spills more coins than before.
 - **An upload saves just the payments after the last one saved, numbered on from it** (6). Their booked times never fall, and the visits from the first of them on are worked out again. One that's dated before the payment before it is never booked at a time that was already fully uploaded.
 - **Two heaps of cash are saved alike exactly when they have the same coins** (7), which is how the database finds cancellations.
@@ -77,7 +80,8 @@ Only tested:
 - That the SQL finds the right payments, visits and counts, that the ledger passes each payment on as it was, and so that a payment lands in the right box, that saved books read back, and that a withdrawal or a changed repeat is handled (1, 4, 6). The server is compared with a coin-by-coin model, and tried with crashes and lost replies. The database doesn't add up the payments itself, since that would double a visit's time.
 - Writes that overlap. Uploads, visits and withdrawals are raced in pairs, with one starting at 16 points in the other, and an upload with two visits in 37 ways. Three or more writes aren't tried in every order.
 - That collectors never see what a box should hold (5). Each route is tried with each role. A collector's replies are compared between worlds, and between drawn pairs of stations, that differ in their boxes, prices, customers and counts, on replayed days too. Collectors do see the tubes, the change that's needed and how many days were replayed.
-- Counting the weekdays ahead, choosing the days to replay and leaving out cancellations (7). The days are compared with a plain model, and packing lists between two stations that differ only in money that was handed back.
+- Finding today's date and the last upload's in the station's time zone (8). Lists are compared with what a steady station has left to pay, in three zones.
+- Choosing the days to replay and leaving out cancellations (7). The days are compared with a plain model, and packing lists between two stations that differ only in money that was handed back.
 - Whether a refused visit is told to wait for uploads, and that one account's calls can't hold up another station.
 - That the plan is small, which coins make up the change, and the JSON that carries each answer.
 

@@ -18,8 +18,7 @@ data Sale is Row { taken: json.AsText<Cash>, returned: json.AsText<Cash>, price:
 // The station's latest weekdays, oldest first. A day that's only partly uploaded would look quieter
 // than it was, so it's left out. So is one with no payments, such as a holiday or an outage.
 pub fn recent_weekdays(edit tx: Tx, station: Station, levels: [Tube]) -> List<Day> {
-  through = station.uploaded_through else return []
-  unfinished = station.zone().to_local(through).date
+  unfinished = station.unfinished_day() else return []
   newest_first = tx.all<Date>("""
     select distinct day from {replayed_payments(station)}
     where day < {unfinished} and extract(isodow from day) <= 5

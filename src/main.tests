@@ -491,6 +491,7 @@ test "a packing list covers each weekday to the next visit, and can be recorded 
     (north, ann) = (add_station(), add_account("ann", "collector"))
     expect packing_list(ann, "2027-03-08").json_at("refill") == `{"20":10,"50":10}`
     expect packing_list(ann, "2027-03-08").json_at("lasts") == "null"
+    expect packing_list(ann, "2027-03-08").json_at("weekdays_missing") == "null"
 
     _ = visit(ann, days_ago(9), `{"20":2}`)
     _ = upload(north, minute(60), [short_changed(1, days_ago(3), 20)])
@@ -521,7 +522,8 @@ test "the replay leaves out weekends and unfinished days, by the station's own c
     ])
 
     list = packing_list(ann, "2027-03-01")
-    expect list.int_at("weekdays_ahead") == 1 and list.json_at("refill") == `{"20":1}`
+    expect list.int_at("weekdays_missing") == 1 and list.int_at("weekdays_ahead") == 1
+    expect list.json_at("refill") == `{"20":2}`
     expect packing_list(ann, "2027-02-28").int_at("weekdays_ahead") == 0
 
     _ = upload(north, days_ago(1), [])
@@ -606,6 +608,19 @@ test "a list allows for the weekdays that a station hasn't uploaded, up to ten o
     expect list.json_at("lasts") == lasts and list.int_at("weekdays_replayed") == replayed
     expect list.int_at("weekdays_missing") == missing and list.int_at("weekdays_ahead") == 6
     expect list.int_at("tubes.0.coins") == 35
+  })
+}
+
+test "no weekday is missing after an upload through tomorrow, and thousands are after one in 1970" {
+  with_server(() => {
+    (north, ann) = station_on_thursday()
+    _ = upload(north, Moment.epoch(), [])
+    expect packing_list(ann, "2027-03-04").int_at("weekdays_missing") == 14_915
+
+    move_clock(14h + 58m)
+    expect upload(north, on("03-05 00:01"), five_sales()).status() == 200
+    list = packing_list(ann, "2027-03-04")
+    expect list.int_at("weekdays_missing") == 0 and list.json_at("lasts") == "true"
   })
 }
 
@@ -885,7 +900,7 @@ test "each station's tubes, boxes, visits and list come from its own records" {
     ])
 
     for (id, refill, box, status, needed, weekdays) in [
-      (1, `{"20":1}`, `{"500":3}`, "awaiting_uploads", `{"20":2}`, 1),
+      (1, `{"20":1}`, `{"500":3}`, "awaiting_uploads", `{"20":8}`, 1),
       (2, `{"20":2}`, `{"1000":2}`, "balanced", `{"50":1}`, 2),
     ] {
       box_id = visit(ann, days_ago(3), refill, "seal {id}", id).int_at("id")
@@ -1366,8 +1381,8 @@ type Arrivals = List<Arrival> where it.size <= 14
 // `hour` counts from midnight on a Monday, by the station's clock.
 data ModelPayment { hour: Int, taken: Coins, returned: Coins, price: Size }
 
-// That's 30 weeks before the scene, in Honolulu, which is always ten hours behind UTC.
-fn honolulu_hour(hour: Int) -> Moment { days_ago(210, 120) + 1h * hour }
+// Counts from some weeks before the scene, in Honolulu, which is always ten hours behind UTC.
+fn honolulu_hour(weeks_ago: Int, hour: Int) -> Moment { days_ago(7 * weeks_ago, 120) + 1h * hour }
 
 // The same cash as `as_json` gives, but largest first and with its zeros.
 fn as_other_json(counts: [Int]) -> Text {
@@ -1420,18 +1435,23 @@ test "the replay has the model's days and customers, in order" (arrivals: Arriva
 
   with_server(() => {
     (north, uploaded_hour) = (add_station(time_zone: "Pacific/Honolulu"), hour + 4 * lag)
+
+    // The last upload is in the week that's just ending there.
+    weeks_ago = uploaded_hour / (7 * 24) + 1
+    missing = max(5 - uploaded_hour / 24 % 7, 0)
+
     batch = List.filled_by(paid.size, i => {
       ModelPayment { hour: at, taken, returned, price } = paid[i]
-      payment(i + 1, honolulu_hour(at), as_json(taken), as_other_json(returned), price)
+      payment(i + 1, honolulu_hour(weeks_ago, at), as_json(taken), as_other_json(returned), price)
     })
 
-    expect upload(north, honolulu_hour(uploaded_hour), batch).status() == 200
+    expect upload(north, honolulu_hour(weeks_ago, uploaded_hour), batch).status() == 200
     (twenties, fifties) = levels()
     now = tubes.holding([(20, twenties), (50, fifties)], capacity: 10)
     days = days_to_replay(paid, uploaded_hour)
     expect replayed_days(now) == days
 
-    (plan, list) = (planner.plan(now, days, 5), packing_list(admin(), "2027-03-05"))
+    (plan, list) = (planner.plan(now, days, missing + 5), packing_list(admin(), "2027-03-05"))
     expect list.json_at("refill") == as_json([plan.refill[0], plan.refill[1], 0])
     expect list.json_at("lasts") == json.encode(plan.lasts)
   })

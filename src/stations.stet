@@ -2,6 +2,7 @@
 import error
 import json { Json }
 import sql { Row }
+import time { Date }
 import tzdata
 import zone
 import server/db { Page, Tx }
@@ -36,6 +37,11 @@ pub fn Station.zone(self) -> zone.Zone {
 // Whether the station has said that it has sent every payment up to that moment.
 pub fn Station.has_uploaded(self, moment: Moment) -> Bool {
   @uploaded_through is some(through) and through >= moment
+}
+
+// The first day that the station hasn't fully uploaded, by its own time zone.
+pub fn Station.unfinished_day(self) -> Date? {
+  @uploaded_through.map(through => @zone().to_local(through).date)
 }
 
 // A client's clock may be a little ahead of ours.

@@ -180,7 +180,7 @@ def run_unvisited(name, station):
     for _ in range(STOPPED_DAYS):
         upload(stopped, [station.record(stopped, sum(COINS), taken, returned) for _ in range(PAYMENTS_PER_DAY)])
 
-    upload(stopped + timedelta(days=1), [])
+    upload(now, [])
     packing = timed("a packing list from one huge day", collectors[0], wanted)
     assert (packing["weekdays_replayed"], packing["lasts"], packing["refill"]) == (1, True, {}), packing
 

@@ -677,6 +677,98 @@ test "a list says that it lasts exactly when a steady station won't run out" (
   })
 }
 
+// ## Payments with an odd date or price
+
+fn expected_in(auditor: TestClient, box_id: Int) -> Text {
+  auditor.get("/boxes/{box_id}").json_at("expected")
+}
+
+fn twenties_left() -> Int { admin().get("/stations/1/tubes").int_at("tubes.0.coins") }
+
+fn new_year(year: Str) -> Moment {
+  time.parse("{year}-01-01T00:00:00Z") else panic("it's a year")
+}
+
+test "a payment with an impossible date is booked like one from a clock that's set back" {
+  odd_date = each(
+    new_year("2099"),
+    new_year("1969"),
+    new_year("0000"),
+    new_year("0001"),
+    Moment.epoch() - 1us,
+    Moment.from_ms(time.max_millis) + 999us,
+  )
+
+  with_server(() => {
+    ((north, ann), auditor) = (station_on_thursday(), add_account("aud", "auditor"))
+    _ = upload(north, on("03-01 12:00"), [sale(1, on("03-01 08:00"))])
+    boxes = ["03-01 12:00", "03-01 18:00", "03-02 18:00"].map(
+      at => visit(ann, on(at), `{}`, at).int_at("id")
+    )
+
+    for _ in 0..2 {
+      reply = upload(north, on("03-03 00:00"), [sale(2, odd_date), sale(3, on("03-02 08:00"))])
+      expect reply.status() == 200 and reply.int_at("next_number") == 4
+      expect twenties_left() == 37 and boxes.all(id => expected_in(auditor, id) == `{"200":1}`)
+    }
+
+    changed = upload(north, on("03-03 00:00"), [sale(2, new_year("2098"))])
+    expect changed.text_at("code") == "number_reused"
+  })
+}
+
+test "a repeat is harmless once its date has become possible, and is after `through`" {
+  with_server(() => {
+    (north, _) = station_on_thursday()
+    for _ in 0..2 {
+      expect upload(north, on("03-04 09:00"), [sale(1, on("03-04 09:06"))]).status() == 200
+      expect twenties_left() == 39
+      move_clock(1h)
+    }
+  })
+}
+
+test "a new payment with a possible date can't be after `through`, which has to be possible too" {
+  (through, at) = each(
+    (on("03-01 12:00"), on("03-01 12:01")),
+    (on("03-04 09:00"), on("03-04 09:05")),
+    (new_year("2099"), on("03-01 12:01")),
+    (new_year("2099"), new_year("2099")),
+    (new_year("1969"), new_year("1969")),
+  )
+
+  with_server(() => {
+    (north, _) = station_on_thursday()
+    for number in [1, 2] {
+      expect upload(north, through, [sale(number, at)]).status() == 400
+    }
+
+    expect stored_payments() == 0 and not admin().get("/stations").contains("uploaded_through")
+  })
+}
+
+test "a payment that took less than its price is booked, and is replayed at what it kept" {
+  (returned, box, replayed) = each((`{"100":1}`, `{"200":5}`, 1), (`{}`, `{"100":1,"200":5}`, 2))
+  with_server(() => {
+    ((north, ann), auditor) = (station_on_thursday(), add_account("aud", "auditor"))
+    short = payment(6, on("02-16 08:00"), `{"100":1}`, returned, 250)
+    for _ in 0..2 {
+      expect upload(north, on("03-04 00:00"), five_sales() + [short]).status() == 200
+    }
+
+    expect expected_in(auditor, visit(ann, on("03-03 08:00"), `{}`, "A").int_at("id")) == box
+    list = packing_list(ann, "2027-03-11")
+    expect list.json_at("refill") == `{}` and list.json_at("lasts") == "true"
+    expect list.int_at("weekdays_replayed") == replayed
+    expect replayed_days([])[1..].all(day => day == [Customer { coins: [], change_due: 0 }])
+
+    for price in [0, 100, 251] {
+      changed = payment(6, on("02-16 08:00"), `{"100":1}`, returned, price)
+      expect upload(north, on("03-04 00:00"), [changed]).text_at("code") == "number_reused"
+    }
+  })
+}
+
 // ## Money that's handed back
 
 const three_tubes: Str = """

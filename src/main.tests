@@ -7,6 +7,7 @@ import server/db { Schema }
 import server/scenarios { Reply, TestClient, anonymous, as_user, kill, move_clock, start, wait }
 import server/test_db
 import server/two_worlds
+import ./cash { Cash }
 import ./history
 import ./ledger
 import ./planner
@@ -769,6 +770,59 @@ test "a payment that took less than its price is booked, and is replayed at what
   })
 }
 
+type Dating = at(Minute) | before_1970(Few) | ahead_of_server(Few)
+type Price = Int where 0 <= it <= 1_000_000
+type LogEntry = pays(Dating, Price) | uploads(through: Minute)
+type LogEntries = List<LogEntry> where it.size <= 14
+
+// Each payment takes a note of its own, so a box shows just which payments are in it. The station
+// sends its whole log each time, an hour apart, so some of its dates become possible later.
+test "whatever its dates and prices, a log is accepted, and each payment is in one box" (
+  entries: LogEntries,
+) {
+  set_time_limit(5m)
+  with_server(() => {
+    (north, (ann, auditor)) = (add_station(), add_people())
+    box_times = [0, 3, 6, 9, 13].map(at => minute(at))
+    ids = box_times.map(at => visit(ann, at, `{}`, "{at}").int_at("id"))
+
+    var log = List<Text>(), boxes = List.filled(ids.size, Cash.none()), now = minute(60)
+    var booked_at = Moment.epoch(), first_unsent = Moment.epoch(), latest_date = Moment.epoch()
+    for entry in entries + [:uploads(12)] {
+      match entry {
+        :pays(dating, price) => {
+          date = match dating {
+            :at(n) => minute(n)
+            :before_1970(n) => Moment.epoch() - 1us - 24h * n.pow(6)
+            :ahead_of_server(n) => now + 6m + 1h * n.pow(8)
+          }
+
+          keeps_date = dating is :at(_) and date >= booked_at
+          booked_at = if keeps_date { date } else { max(booked_at, first_unsent) }
+          if dating is :at(_) { latest_date = max(latest_date, date) }
+
+          note = 1000 + log.size
+          log.push(
+            payment(log.size + 1, date, json.object().put("{note}", 1).finish(), `{}`, price)
+          )
+          boxes[box_times.count(at => at < booked_at)].add(note, 1)
+        }
+        :uploads(at) => {
+          through = max(minute(at), latest_date)
+          reply = upload(north, through, log)
+          expect reply.status() == 200 and reply.int_at("next_number") == log.size + 1
+          expect ids.map(id => expected_in(auditor, id)) == boxes.map(box => json.encode(box))
+
+          first_unsent = max(first_unsent, through + 1us)
+          latest_date = Moment.epoch()
+          move_clock(1h)
+          now += 1h
+        }
+      }
+    }
+  })
+}
+
 // ## Money that's handed back
 
 const three_tubes: Str = """
@@ -1347,7 +1401,7 @@ test "no account that floods one station holds up another, and eight calls at on
 type Passerby =
   | buys(paid: Coins, tens_owed: Few, spare_notes: Few)
   | is_refused(paid: Coins)  // with one more note, which the price needs
-  | cancels(Coins)
+  | cancels(Coins, has_ticket_price: Bool)
   | next_day
 
 type Passersby = List<Passerby> where it.size <= 14
@@ -1376,7 +1430,10 @@ test "money that's handed back changes no packing list" (passersby: Passersby) {
           plain.push(payment(plain.size + 1, at, taken, `{}`, price))
           noisy.push(payment(noisy.size + 1, at, taken, as_json([0, 0, notes]), price))
         }
-        :cancels(coins) => noisy.push(payment(noisy.size + 1, at, as_json(coins), as_json(coins)))
+        :cancels(coins, has_ticket_price) => {
+          price = if has_ticket_price { worth(coins) + 10 } else { 0 }
+          noisy.push(payment(noisy.size + 1, at, as_json(coins), as_json(coins), price))
+        }
         :next_day => at += 24h
       }
     }
@@ -1463,7 +1520,8 @@ test "a collector is told the same of two stations, whatever more one has taken"
 
 type Arrival =
   | pays(taken: Coins, returned: Coins, tens_owed: Few)
-  | gets_all_back(Coins, price: Few)  // a cancellation, if the price is 0
+  | falls_short(taken: Coins, returned: Coins, short: Few)
+  | gets_all_back(Coins, price: Few)  // a cancellation, if the price is 0 or more than the coins
   | hours_pass(Few)
   | days_pass(Few)
   | steady_fortnight
@@ -1486,10 +1544,12 @@ fn days_to_replay(paid: [ModelPayment], uploaded_hour: Int) -> List<Day> {
   for day in 0..uploaded_hour / 24 {
     var customers = List<Customer>()
     for one in paid {
-      is_canceled = one.price == 0 and one.taken == one.returned
+      is_short = worth(one.taken) < one.price
+      price = if is_short { max(worth(one.taken) - worth(one.returned), 0) } else { one.price }
+      is_canceled = price == 0 and one.taken == one.returned
       if one.hour / 24 != day or is_canceled { continue }
       kept = worth(one.taken) - 500 * min(one.taken[2], one.returned[2])
-      change_due = if kept >= one.price { kept - one.price } else { worth(one.taken) - one.price }
+      change_due = if kept >= price { kept - price } else { worth(one.taken) - price }
       customers.push(Customer { coins: [one.taken[0], one.taken[1]], change_due })
     }
 
@@ -1508,13 +1568,11 @@ test "the replay has the model's days and customers, in order" (arrivals: Arriva
         price = max(worth(taken) - 10 * tens_owed, 0)
         paid.push(ModelPayment { hour, taken, returned, price })
       }
+      :falls_short(taken, returned, short) => {
+        paid.push(ModelPayment { hour, taken, returned, price: worth(taken) + 1 + short })
+      }
       :gets_all_back(coins, price) => {
-        paid.push(ModelPayment {
-          hour,
-          taken: coins,
-          returned: coins,
-          price: min(price, worth(coins)),
-        })
+        paid.push(ModelPayment { hour, taken: coins, returned: coins, price: price.pow(4) })
       }
       :hours_pass(hours) => hour += 4 * hours
       :days_pass(days) => hour += 24 * days

@@ -3,7 +3,8 @@
 ## Open questions
 - **May a canceled payment's time still date the next one?** It does when a station's clock is set back, since it shows that the next payment came later. That can put the next one in a later box or day than if nobody had canceled, so there rule 6 comes before rule 7.
 - **Is a payment that's dated within an earlier upload's `through` just late, or is its clock wrong?** Unless it's also dated before the last payment, it's taken to be late, and keeps its time. So a clock that's set back only a little can still turn a balanced box into a mismatched one. If stations never overstate `through`, every such payment could be booked just after it. If they do, as by sending the present time with each part of a backlog, then one payment that's a second out of order already moves itself and the rest of the backlog into a later box.
-- **Should one bad payment stop a station's uploads?** It does. One that's dated in 2099, or a cancellation that's sent with the ticket's price and took less, gets 400, and every later payment gets `gap` until the station sends it differently. Its coins could be booked anyway, and the payment flagged.
+- **Where does an impossible date belong if it's on the first payment of a station's first upload?** No earlier payment or `through` dates it, so it's booked at the start of 1970, like a first payment from a clock that was reset. That's before the first refill, so its change is unexplained and the tube shows those coins still there. Its day is also replayed, as a quiet one, until there are 20 later ones.
+- **Should a price that's negative or over 1000000 stop a station's uploads?** It still does, as does a payment that took more than that, since these are taken to be among the refusals that stay.
 - **Should a manager list the money that a station takes?** Any denomination is accepted now, so a faulty or hacked station can report 100,000 kinds. A box with over 32 can't be counted in full, and a page of `GET /boxes` with about ten of the largest gets 500 until the auditor asks for fewer. A list would stop that, but would also stop the uploads of a station that took a new note.
 - **How hard should a list look for a refill that lasts?** It tries full tubes, untouched ones, and cuts to one tube at a time. Now and then another mix would last where none of those does, since a large coin that's there gets paid out too soon. Trying every mix would take far too long.
 
@@ -16,6 +17,7 @@
 6. A payment is counted once, and in the right box, however late or often it's uploaded.
 7. A canceled payment that returns exactly what it took changes no tube, no box and no list's refill.
 8. A list never says that it lasts unless its replay covered the missing weekdays as well as those ahead.
+9. A saved payment's coins are in the books exactly once, however wrong its date or price is.
 
 ## Other rules
 ### Accounts and stations
@@ -23,17 +25,17 @@
 - ADMIN_TOKEN signs in account 1 until the setting is changed. A token that's issued for that account works beside it, and outlasts such a change.
 - An account may have 8 calls open at once on each copy of the server. Another gets 429, and can be sent again.
 - A station has 1 to 8 tubes, each for another denomination and of up to 1000 coins. Its tubes and time zone can't be changed, so a rebuilt station is added as a new one.
-- Money that has no tube goes to the box, unless it's handed straight back. A denomination is from 1 to 100000, and a payment takes at most 1000000.
+- Money that has no tube goes to the box, unless it's handed straight back. A denomination is from 1 to 100000, and a payment's price and what it takes are each at most 1000000.
 
 ### Uploads and visits
-- Times are kept to the microsecond. None may be before 1970, or more than 5 minutes ahead of the server's clock.
-- An upload is saved whole or not at all. It gets 409 if it skips a number (`gap`) or changes a payment (`number_reused`).
-- A payment has to take at least its price, and may return anything. A canceled one has a price of 0.
+- Times are kept to the microsecond. One that's before 1970, or more than 5 minutes ahead of the server's clock, is impossible. That gets 400 as a visit's time or a `through`, and so does a new payment with a possible date that's after `through`.
+- An upload is saved whole or not at all. It gets 409 if it skips a number (`gap`) or changes a payment (`number_reused`). A repeat is compared with what was sent, and an unchanged one is harmless whenever it comes.
+- A payment may take less than its price, and may return anything. A canceled one has a price of 0, or more than it took.
 - A payment that returns exactly what it took, piece for piece, changes no tube or box and adds no unexplained change. That's so at any price, and with full tubes. It still takes its number.
 - In any other payment, money that has no tube is handed straight back if it's both taken and returned, up to the smaller count. Any more that's returned is unexplained change.
 - In a sale, the customer's coins enter the tubes before their change is paid.
 - Change that the books didn't have leaves its tube at 0, and is shown with the box as `unexplained_change`.
-- A payment that's dated before the one before it is booked at that one's time, or just after the last upload's `through` if that's later. So it never goes in a box that was already fully uploaded.
+- A payment that's dated before the one before it is booked at that one's time, or just after the last upload's `through` if that's later. So it never goes in a box that was already fully uploaded. One with an impossible date is booked in the same way, and its date has no effect on the payments after it.
 - A payment is put before or after a visit by their times. Collectors' and stations' clocks are taken to be close enough for that.
 - Uploads and visits may arrive in any order. A payment at the very moment of a visit comes first, then the refill, and then the box is taken.
 - A visit gets 409 `recorded` if its station already has one at that time, or its seal has been used at any station.
@@ -52,7 +54,8 @@
 - The weekdays from the day of `uploaded_through` up to yesterday are missing, by the station's time zone. A partly uploaded one counts in full. `weekdays_missing` is null if the station has never uploaded.
 - Each run of the replay is as long as the missing weekdays and those ahead. It starts from the tubes that the list shows, with the refill in, and the refill has to fit those tubes.
 - The replay uses the station's latest 20 weekdays that have payments and are fully uploaded, however old they are. It starts one run from each, and goes round to the oldest after the newest.
-- A payment with a price of 0 that returns exactly what it took is left out of the replay. A day with only those is a day without payments.
+- If a payment took less than its price, its price in the replay is what it kept: the value taken less the value returned, or 0 if that's negative.
+- A payment whose price in the replay is 0, and that returns exactly what it took, is left out of it. A day with only those is a day without payments.
 - A replayed customer pays with what they put in, less any money with no tube that was handed straight back. If that doesn't cover the price, the sale was refused, and they pay with all that they put in.
 - A replayed customer is owed all the change from the price of the time. They get the largest coins that work out, or failing that, the change with the fewest of the smallest coins. If there's none, they get their money back.
 - `lasts` is true if every customer of every run got change. If no refill that was tried manages that, it's false, and the list is the best of them.

@@ -65,7 +65,7 @@ Proved:
 - **A replayed customer gets exact change whenever the tubes allow it,** and just those coins leave the tubes (3). They're owed what they overpaid, less any money with no tube that came straight back, unless the sale was refused.
 - **With days to replay and at most 10 weekdays missing, a packing list says that it lasts exactly when** every customer of every run gets that change, with the coins that it lists (3). Each run has as many days as there are weekdays from the first that isn't fully uploaded to the next visit, and today always counts (8). The list turns away no more customers than filling every tube would, or than leaving them alone. Any other list fills every tube, and doesn't say whether it lasts.
 - **No tube ever holds more than its capacity, and a packing list fits the tubes that it shows** (4). A visit is only accepted if, once it's in the books, neither its refill nor a later one spills more coins than before.
-- **An upload saves just the payments after the last one saved, numbered on from it** (6). Their booked times never fall, and the visits from the first of them on are worked out again. One that's dated before the payment before it is never booked at a time that was already fully uploaded.
+- **An upload saves just the payments after the last one saved, numbered on from it** (6, 9). Their booked times never fall, and the visits from the first of them on are worked out again. One whose date is impossible, or before the payment before it, is booked at a time that doesn't depend on that date, and never moved to one that was already fully uploaded. One that took less than its price is saved for the replay at what it kept.
 - **Two heaps of cash are saved alike exactly when they have the same coins** (7), which is how the database finds cancellations.
 
 Checked by the database at each commit:
@@ -78,6 +78,7 @@ Checked by the compiler:
 
 Only tested:
 - That the SQL finds the right payments, visits and counts, that the ledger passes each payment on as it was, and so that a payment lands in the right box, that saved books read back, and that a withdrawal or a changed repeat is handled (1, 4, 6). The server is compared with a coin-by-coin model, and tried with crashes and lost replies. The database doesn't add up the payments itself, since that would double a visit's time.
+- That an odd date or price doesn't stop a station's uploads, and that such a payment is in one box, however often it's sent (9). Logs are drawn with dates from centuries ago to centuries ahead, and with any price.
 - Writes that overlap. Uploads, visits and withdrawals are raced in pairs, with one starting at 16 points in the other, and an upload with two visits in 37 ways. Three or more writes aren't tried in every order.
 - That collectors never see what a box should hold (5). Each route is tried with each role. A collector's replies are compared between worlds, and between drawn pairs of stations, that differ in their boxes, prices, customers and counts, on replayed days too. Collectors do see the tubes, the change that's needed and how many days were replayed.
 - Finding today's date and the last upload's in the station's time zone (8). Lists are compared with what a steady station has left to pay, in three zones.

@@ -100,5 +100,6 @@ pub Migrations is db.Schema {
       "visit",
       "(select spilled from visit where id = new.id) = 0",
     ).ignorable(),
+    db.step("add_unmet_price", "alter table payment add column unmet_price bigint").ignorable(),
   ]
 }

@@ -166,8 +166,8 @@ test "an upload that makes no sense is refused whole" {
       twenty(1),
       twenty(3),
       payment(2, minute(11), `{"20":1}`),
-      payment(2, Moment.epoch() - 1s, `{"20":1}`),
-      payment(2, minute(2), `{"20":1}`, price: 21),
+      payment(2, minute(2), `{"20":1}`, price: -1),
+      payment(2, minute(2), `{"20":1}`, price: 1_000_001),
       payment(2, minute(2), `{"100000":11}`),
     ] {
       expect upload(north, minute(10), [twenty(1), bad]).status() == 400
@@ -721,11 +721,21 @@ test "a payment with an impossible date is booked like one from a clock that's s
 test "a repeat is harmless once its date has become possible, and is after `through`" {
   with_server(() => {
     (north, _) = station_on_thursday()
+    log = [sale(1, on("03-04 08:00")), sale(2, on("03-04 09:06"))]
     for _ in 0..2 {
-      expect upload(north, on("03-04 09:00"), [sale(1, on("03-04 09:06"))]).status() == 200
-      expect twenties_left() == 39
+      expect upload(north, on("03-04 09:00"), log).status() == 200 and twenties_left() == 38
       move_clock(1h)
     }
+  })
+}
+
+test "an impossible date at the very start of a station's uploads is booked before its first refill" {
+  with_server(() => {
+    ((north, ann), auditor) = (station_on_thursday(), add_account("aud", "auditor"))
+    expect upload(north, on("03-04 09:00"), [sale(1, new_year("2099"))]).status() == 200
+    box = auditor.get("/boxes/{visit(ann, on("03-01 08:00"), `{}`, "A").int_at("id")}")
+    expect box.json_at("expected") == `{"200":1}` and twenties_left() == 40
+    expect box.json_at("unexplained_change") == `{"20":1}`
   })
 }
 

@@ -38,6 +38,8 @@ type Batch = List<Payment> where it.size <= 1000, "must have at most 1000 paymen
 data Upload is Json { through: Moment, payments: Batch }
 data Receipt is Json { next_number: Int }
 
+// `price` is the one that's replayed. If the payment took less than the price that was sent, that
+// one is kept as `unmet_price`, to compare with a repeat.
 data Stored is Row {
   station_id: Int,
   number: Int,
@@ -45,6 +47,7 @@ data Stored is Row {
   booked_at: Moment,
   day: Date,
   price: Int,
+  unmet_price: Int?,
   taken: json.AsText<Cash>,
   returned: json.AsText<Cash>,
 }
@@ -81,19 +84,21 @@ fn upload(caller: PayStation, edit tx: Tx, sent: Upload) -> Receipt {
   claim before stations.find(_, _) { access.lock_station returned _ }
 
   check_upload(sent)
+  now = Clock.now()
   lock = access.lock_station(edit tx, caller.station_id)
   station = stations.find(edit tx, lock.station_id)
   latest = latest_payment(edit tx, lock)
 
+  repeats = sent.payments.count(payment => payment.number <= latest.number)
+  proof repeats_come_first(sent.payments, latest.number)
+  check_dates(sent.payments[repeats..], sent.through, now)
   if sent.payments.first() is some(first) and first.number > latest.number + 1 {
     fail error.conflict("payment {latest.number + 1} has to be uploaded first", code: "gap")
   }
 
-  repeats = sent.payments.count(payment => payment.number <= latest.number)
-  proof repeats_come_first(sent.payments, latest.number)
   check_repeats(edit tx, lock.station_id, sent.payments[..repeats])
 
-  new = to_rows(station, sent.payments[repeats..], latest.booked_at)
+  new = to_rows(station, sent.payments[repeats..], latest.booked_at, now)
   save(edit tx, lock, new)
 
   // A payment has happened, so it's kept even if it shows that a later refill can't have fitted.
@@ -130,15 +135,25 @@ fn check_upload(sent: Upload) {
       fail error.bad_request("payment {payment.number} doesn't follow the one before it")
     }
 
-    if not (Moment.epoch() <= payment.at <= sent.through) {
-      fail error.bad_request("payment {payment.number} must be dated from 1970 to `through`")
-    }
-
-    if not (payment.price <= payment.taken.worth() <= max_amount) {
-      fail error.bad_request("payment {payment.number} must take from its price to {max_amount}")
+    if payment.taken.worth() > max_amount {
+      fail error.bad_request("payment {payment.number} must take at most {max_amount}")
     }
   }
 }
+
+// A station can send a later `through`, but can't change a payment. So an impossible date isn't
+// refused, and nor is a repeat's, which may have become possible since it was saved.
+fn check_dates(new: [Payment], through: Moment, now: Moment) {
+  claim fails == any payment in new { is_believed(payment.at, now) and payment.at > through }
+
+  for payment in new {
+    if stations.is_possible_time(payment.at, now) and payment.at > through {
+      fail error.bad_request("payment {payment.number} is dated after `through`")
+    }
+  }
+}
+
+spec fn is_believed(at: Moment, now: Moment) -> Bool { Moment.epoch() <= at <= now + 5m }
 
 // A number that's reused for another payment is refused, since skipping it would lose its coins.
 fn check_repeats(edit tx: Tx, station_id: Int, repeats: [Payment]) {
@@ -157,7 +172,7 @@ fn check_repeats(edit tx: Tx, station_id: Int, repeats: [Payment]) {
 
 fn Stored.is_same_as(self, payment: Payment) -> Bool {
   @at == payment.at
-    and @price == payment.price
+    and (@unmet_price else @price) == payment.price
     and @taken.value == payment.taken
     and @returned.value == payment.returned
 }
@@ -169,21 +184,29 @@ spec fn are_in_order(last_booked_at: Moment, rows: [Stored]) -> Bool {
 }
 
 // The numbers give the true order, so a payment that's dated before the last one shows that the
-// station's clock was set back. It's booked at the earliest time that it can really have been made.
-fn to_rows(station: Station, new: [Payment], last_booked_at: Moment) -> List<Stored> {
+// station's clock was wrong, as an impossible date does. It's booked at the earliest time that it
+// can really have been made.
+fn to_rows(station: Station, new: [Payment], last_booked_at: Moment, now: Moment) -> List<Stored> {
   claim result.size == new.size and are_in_order(last_booked_at, result)
   claim every i, row in result { row.number == new[i].number and row.is_same_as(new[i]) }
+  claim every i, row in result { row.price == new[i].replayed_price() }
 
-  // A payment keeps its own time, unless that's before the last one's.
+  // A payment keeps its own time, unless that's impossible or before the last one's.
   claim every i, row in result {
     previous = if i == 0 { last_booked_at } else { result[i - 1].booked_at }
-    if row.at >= previous {
+    if is_believed(row.at, now) and row.at >= previous {
       row.booked_at == row.at
     } else if station.uploaded_through is some(through) {
       row.booked_at == max(previous, through + 1us)
     } else {
       row.booked_at == previous
     }
+  }
+
+  // No date can push a payment into the future, where it would take every later one with it.
+  claim every row in result {
+    row.booked_at <= max(last_booked_at, now + 5m)
+      or (station.uploaded_through is some(through) and row.booked_at <= through + 1us)
   }
 
   // One whose time had to be moved never goes in a box that was already fully uploaded. Nothing
@@ -200,20 +223,34 @@ fn to_rows(station: Station, new: [Payment], last_booked_at: Moment) -> List<Sto
   var rows = List<Stored>(), booked_at = last_booked_at
   for payment in new {
     earliest = max(booked_at, first_unsent)
-    booked_at = if payment.at < booked_at { earliest } else { payment.at }
+    keeps_time = stations.is_possible_time(payment.at, now) and payment.at >= booked_at
+    booked_at = if keeps_time { payment.at } else { earliest }
+    price = payment.replayed_price()
     rows.push(Stored {
       station_id: station.id.value,
       number: payment.number,
       at: payment.at,
       booked_at,
       day: local.to_local(booked_at).date,
-      price: payment.price,
+      price,
+      unmet_price: if price == payment.price { none } else { payment.price },
       taken: json.AsText(payment.taken),
       returned: json.AsText(payment.returned),
     })
   }
 
   rows
+}
+
+// A payment that took less than its price is replayed at what it kept.
+fn Payment.replayed_price(self) -> Int {
+  claim result
+    == if @price <= @taken.value() { @price } else { max(@taken.value() - @returned.value(), 0) }
+
+  // The replay needs a price that the customer can pay.
+  claim 0 <= result <= @taken.value()
+
+  if @price <= @taken.worth() { @price } else { max(@taken.worth() - @returned.worth(), 0) }
 }
 
 // ## Proofs

@@ -47,9 +47,13 @@ pub fn Station.unfinished_day(self) -> Date? {
 // A client's clock may be a little ahead of ours.
 const clock_tolerance = 5m
 
-// Refuses a time at which nothing can have happened at a station.
+// Whether anything can have happened at a station at that time.
+pub fn is_possible_time(at: Moment, now: Moment) -> Bool {
+  Moment.epoch() <= at <= now + clock_tolerance
+}
+
 pub fn check_time(field: Literal, at: Moment) {
-  if not (Moment.epoch() <= at <= Clock.now() + clock_tolerance) {
+  if not is_possible_time(at, Clock.now()) {
     fail error.with_field(error.bad_request("must be a time from 1970 to now"), "{field}")
   }
 }

@@ -3,58 +3,18 @@
 
 The station here keeps its own tubes and box, so it checks the books from outside.
 """
-import json
-import os
 import random
-import subprocess
-import time
-import urllib.error
-import urllib.request
 from collections import Counter
 from concurrent.futures import ThreadPoolExecutor
 from datetime import datetime, timedelta, timezone
 
-ADMIN = "the-admin-token-for-this-script"
-PORTS = [int(os.environ["PORT"]), int(os.environ["PORT"]) + 1]
+from service import ADMIN, PORTS, add_account, call, serving, timed
+
 COINS = [1, 2, 5, 10, 20, 50, 100, 200]
 CAPACITY = 1000
 PAYMENTS_PER_DAY = 1000
 DAYS = 30
 STOPPED_DAYS = 150
-
-
-def call(token, path, body=None, port=PORTS[0]):
-    request = urllib.request.Request(
-        f"http://127.0.0.1:{port}{path}",
-        data=None if body is None else json.dumps(body).encode(),
-        headers={"authorization": f"Bearer {token}", "content-type": "application/json"},
-    )
-    try:
-        with urllib.request.urlopen(request, timeout=90) as reply:
-            return json.load(reply)
-    except urllib.error.HTTPError as refusal:
-        raise AssertionError(f"{path}: {refusal.code} {refusal.read()}") from None
-
-
-def timed(label, *arguments):
-    started = time.monotonic()
-    reply = call(*arguments)
-    print(f"{label}: {time.monotonic() - started:.2f} s")
-    return reply
-
-
-def wait_for(port):
-    for _ in range(600):
-        try:
-            return urllib.request.urlopen(f"http://127.0.0.1:{port}/healthz", timeout=5).close()
-        except OSError:
-            time.sleep(0.1)
-    raise AssertionError("the server didn't start")
-
-
-def add_account(role, **more):
-    account = call(ADMIN, "/accounts", {"name": role, "role": role, **more})
-    return call(ADMIN, f"/accounts/{account['id']}/token", {})["token"]
 
 
 def as_cash(counts):
@@ -203,13 +163,7 @@ def run_unvisited(name, station):
     upload(now, [station.sell(now, rng)])
 
 
-servers = [
-    subprocess.Popen([os.environ["PROGRAM"]], env={**os.environ, "PORT": str(port), "ADMIN_TOKEN": ADMIN})
-    for port in PORTS
-]
-try:
-    for port in PORTS:
-        wait_for(port)
+with serving(PORTS):
     run("North", Station([149, 250, 380, 420, 675], [20, 50, 100, 100, 200, 200, 200, 500, 1000]))
 
     # Large notes and a shortage of the smallest coins are the hardest case for making change.
@@ -217,7 +171,3 @@ try:
 
     run("East", FickleStation([149, 250, 380], [20, 50, 100, 200, 200, 500, 2000]))
     run_unvisited("West", Station([149, 250, 380], [20, 50, 100, 200, 200, 500]))
-finally:
-    for server in servers:
-        server.terminate()
-        server.wait()

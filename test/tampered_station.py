@@ -1,0 +1,64 @@
+#!/usr/bin/env python3
+"""Has a station report every denomination that there is, and checks that auditors still get answers."""
+from datetime import datetime, timedelta, timezone
+
+from service import ADMIN, PORTS, add_account, call, serving
+
+EVERY_KIND = range(1, 100_001)
+
+
+def one_of_each(kinds):
+    return {str(kind): 1 for kind in kinds}
+
+
+def in_chunks(items, size):
+    return [items[start : start + size] for start in range(0, len(items), size)]
+
+
+class Station:
+    def __init__(self, name):
+        tubes = [{"denomination": 20, "capacity": 100}]
+        self.id = call(ADMIN, "/stations", {"name": name, "time_zone": "UTC", "tubes": tubes})["id"]
+        self.uploader, self.collector = add_account("station", station_id=self.id), add_account("collector")
+        self.at = datetime.now(timezone.utc) - timedelta(days=1)
+        self.next_number = 1
+        self.boxes = []
+
+    def take_box(self, returned):
+        """The station reports returning one of each of these kinds, and then its box is taken."""
+        self.at += timedelta(minutes=1)
+        at = self.at.isoformat()
+        moves = [({}, one_of_each(kinds)) for kinds in in_chunks(returned, 32)]
+        for batch in in_chunks(moves, 1000):
+            payments = [
+                {"number": self.next_number + i, "at": at, "price": 0, "taken": went_in, "returned": came_out}
+                for i, (went_in, came_out) in enumerate(batch)
+            ]
+            self.next_number = call(self.uploader, "/payments", {"through": at, "payments": payments})["next_number"]
+
+        visit = {"at": at, "box_seal": f"{self.id} at {at}"}
+        self.boxes.append(call(self.collector, f"/stations/{self.id}/visits", visit)["id"])
+
+
+def listed_boxes(auditor, query=""):
+    """Follows `next` to the end, and yields each box."""
+    after = ""
+    while after is not None:
+        page = call(auditor, f"/boxes?{query}&after={after}")
+        assert page["items"], page
+        yield from page["items"]
+        after = page.get("next")
+
+
+def list_twelve_boxes(auditor):
+    station = Station("North")
+    for _ in range(12):
+        station.take_box(returned=EVERY_KIND)
+
+    for query in ["", f"station_id={station.id}"]:
+        found = [(box["id"], len(box["unexplained_change"])) for box in listed_boxes(auditor, query)]
+        assert found == [(box, len(EVERY_KIND)) for box in reversed(station.boxes)], found
+
+
+with serving(PORTS[:1]):
+    list_twelve_boxes(add_account("auditor"))

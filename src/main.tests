@@ -976,6 +976,82 @@ test "a backdated visit isn't blamed for a spill that an older version's books m
   })
 }
 
+// ## Pages of boxes
+
+// Gives a box this many kinds of unexplained change. Uploading them would take thousands of
+// payments.
+fn set_kinds(box_id: Int, kinds: Int) {
+  with db.Pool = db.new_pool(), db.Db = test_db.of_scene() {
+    expect db.execute("""
+      update visit set books = jsonb_set(books, array['unexplained'],
+        (select jsonb_object_agg(kind, 1) from generate_series(1, {kinds}) kind))
+      where id = {box_id}
+      """)
+      == 1
+  }
+}
+
+// Follows `next` to the end, and returns the ids on each page.
+fn pages_of_boxes(auditor: TestClient, query: Str) -> List<List<Int>> {
+  var pages = List<List<Int>>(), after = ""
+  loop {
+    page = json.parse(auditor.get("/boxes?{query}&after={after}").body)
+    pages.push(page.at("items").items().map(box => box.at("id").int()))
+    after = page.at("next").opt_text() else return pages
+  }
+}
+
+test "pages have each box once, and no page has more kinds than one box can" {
+  set_time_limit(2m)
+  (sizes, limit): (List<Int>, Int) = each(
+    ([100_000, 1, 100_000, 100_000, 1, 1], 100),
+    ([1, 100_000, 1, 1, 1, 1], 2),
+    (List.filled(12, 20_000), 100),
+  )
+
+  with_server(() => {
+    (_, _, (ann, auditor)) = (add_station(), add_station("South"), add_people())
+    for i, kinds in sizes {
+      set_kinds(visit(ann, minute(i), `{}`, "seal {i}", station_id: 1 + i % 2).int_at("id"), kinds)
+    }
+
+    newest_first = List.filled_by(sizes.size, i => sizes.size - i)
+    for (filter, ids) in [
+      ("", newest_first),
+      ("&station_id=1", newest_first.filter(id => id % 2 == 1)),
+    ] {
+      pages = pages_of_boxes(auditor, "limit={limit}{filter}")
+      expect pages.flat_map(page => page) == ids
+      for page in pages {
+        expect 1 <= page.size <= limit and page.sum(id => sizes[id - 1]) <= 200_000
+      }
+    }
+  })
+}
+
+test "boxes that can be counted still come 100 to a page" {
+  with_server(() => {
+    eight = [1, 2, 5, 10, 20, 50, 100, 200].map(coin => {
+      json.object().put("denomination", coin).put("capacity", 1000).finish()
+    })
+
+    (_, (ann, auditor)) = (add_station(layout: "[{eight.join(",")}]"), add_people())
+    expect pages_of_boxes(auditor, "") == [[]]
+    set_kinds(visit(ann, minute(0), `{}`, "A").int_at("id"), 32)
+    with db.Pool = db.new_pool(), db.Db = test_db.of_scene() {
+      expect db.execute("""
+        insert into visit (station_id, collector_id, at, refill, box_seal, books)
+        select station_id, collector_id, at + n * interval '1 second', refill, n,
+          jsonb_set(books, array['box'], books -> 'unexplained')
+        from visit, generate_series(1, 100) n
+        """)
+        == 100
+    }
+
+    expect pages_of_boxes(auditor, "").map(page => page.size) == [100, 1]
+  })
+}
+
 // ## Mistakes
 
 test "a manager withdraws a mistaken visit, and it's recorded again" {

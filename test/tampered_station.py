@@ -1,10 +1,12 @@
 #!/usr/bin/env python3
 """Has a station report every denomination that there is, and checks that auditors still get answers."""
+from concurrent.futures import ThreadPoolExecutor
 from datetime import datetime, timedelta, timezone
 
-from service import ADMIN, PORTS, add_account, call, serving
+from service import ADMIN, PORTS, add_account, call, serving, timed
 
 EVERY_KIND = range(1, 100_001)
+RECOUNTS = 15
 
 
 def one_of_each(kinds):
@@ -24,11 +26,12 @@ class Station:
         self.next_number = 1
         self.boxes = []
 
-    def take_box(self, returned):
-        """The station reports returning one of each of these kinds, and then its box is taken."""
+    def take_box(self, returned, taken=()):
+        """The station reports one of each of these kinds, and then its box is taken."""
         self.at += timedelta(minutes=1)
         at = self.at.isoformat()
         moves = [({}, one_of_each(kinds)) for kinds in in_chunks(returned, 32)]
+        moves += [(one_of_each(kinds), {}) for kinds in in_chunks(taken, 10)]
         for batch in in_chunks(moves, 1000):
             payments = [
                 {"number": self.next_number + i, "at": at, "price": 0, "taken": went_in, "returned": came_out}
@@ -60,5 +63,29 @@ def list_twelve_boxes(auditor):
         assert found == [(box, len(EVERY_KIND)) for box in reversed(station.boxes)], found
 
 
+def audit_largest_boxes(auditor):
+    """Every kind is both expected and unexplained, and each count adds another copy of what was expected."""
+    station = Station("South")
+    for _ in range(2):
+        station.take_box(returned=EVERY_KIND, taken=EVERY_KIND)
+
+    older, newer = station.boxes
+    for box in [older] + [newer] * RECOUNTS:
+        verdict = call(auditor, f"/boxes/{box}/counts", {"counted": {}})
+
+    # Only the 20 is missing, which went in its tube.
+    assert len(verdict["differences"]) == len(EVERY_KIND) - 1
+    details = timed("the largest box", auditor, f"/boxes/{newer}")
+    assert [count["expected_then"] for count in details["counts"]] == [details["expected"]] * RECOUNTS
+
+    def list_differences(_):
+        return [(box["id"], len(box["differences"])) for box in listed_boxes(auditor, f"station_id={station.id}")]
+
+    with ThreadPoolExecutor(8) as pool:
+        for found in pool.map(list_differences, range(8)):
+            assert found == [(newer, len(EVERY_KIND) - 1), (older, len(EVERY_KIND) - 1)], found
+
+
 with serving(PORTS[:1]):
     list_twelve_boxes(add_account("auditor"))
+    audit_largest_boxes(add_account("auditor"))

@@ -5,7 +5,6 @@
 - **Is a payment that's dated within an earlier upload's `through` just late, or is its clock wrong?** Unless it's also dated before the last payment, it's taken to be late, and keeps its time. So a clock that's set back only a little can still turn a balanced box into a mismatched one. If stations never overstate `through`, every such payment could be booked just after it. If they do, as by sending the present time with each part of a backlog, then one payment that's a second out of order already moves itself and the rest of the backlog into a later box.
 - **Where does an impossible date belong if it's on the first payment of a station's first upload?** No earlier payment or `through` dates it, so it's booked at the start of 1970, like a first payment from a clock that was reset. That's before the first refill, so its change is unexplained and the tube shows those coins still there. Its day is also replayed, as a quiet one, until there are 20 later ones.
 - **Should a price that's negative or over 1000000 stop a station's uploads?** It still does, as does a payment that took more than that, since these are taken to be among the refusals that stay.
-- **Should a manager list the money that a station takes?** Any denomination is accepted now, so a faulty or hacked station can report 100,000 kinds. A box with over 32 can't be counted in full, and a page of `GET /boxes` with about ten of the largest gets 500 until the auditor asks for fewer. A list would stop that, but would also stop the uploads of a station that took a new note.
 - **How hard should a list look for a refill that lasts?** It tries full tubes, untouched ones, and cuts to one tube at a time. Now and then another mix would last where none of those does, since a large coin that's there gets paid out too soon. Trying every mix would take far too long.
 
 ## Rules that must always hold
@@ -25,7 +24,7 @@
 - ADMIN_TOKEN signs in account 1 until the setting is changed. A token that's issued for that account works beside it, and outlasts such a change.
 - An account may have 8 calls open at once on each copy of the server. Another gets 429, and can be sent again.
 - A station has 1 to 8 tubes, each for another denomination and of up to 1000 coins. Its tubes and time zone can't be changed, so a rebuilt station is added as a new one.
-- Money that has no tube goes to the box, unless it's handed straight back. A denomination is from 1 to 100000, and a payment's price and what it takes are each at most 1000000.
+- Money that has no tube goes to the box, unless it's handed straight back. Any denomination from 1 to 100000 is accepted, and a payment's price and what it takes are each at most 1000000.
 
 ### Uploads and visits
 - Times are kept to the microsecond. One that's before 1970, or more than 5 minutes ahead of the server's clock, is impossible. That gets 400 as a visit's time or a `through`, and so does a new payment with a possible date that's after `through`.
@@ -46,6 +45,7 @@
 ### Audits
 - A box is `uncounted`, `awaiting_uploads`, `balanced`, `mismatched` or `withdrawn`. Unexplained change doesn't affect that.
 - A visit's books are kept as they were worked out, even by a version that counted money handed back. They're worked out again when an earlier payment or visit arrives, or an earlier visit is withdrawn. Until then its box, and the tubes that follow from it, keep that version's figures.
+- A page of `GET /boxes` ends early if its boxes are very large. It still has at least one box, and its `next` leads on to the rest.
 - The latest count is the one that's compared. A late record can change what's expected after a count, so each count keeps what was expected at its time.
 
 ### Packing lists

@@ -34,7 +34,7 @@ Amounts are in the currency's smallest unit, such as cents. Cash is a count for 
     api $auditor /boxes/2/counts '{"counted": {"50": 5}}'
 
 ## Routes
-An account is a `station`, a `collector`, an `auditor` or a `manager`, and ADMIN_TOKEN signs in the first manager. A list comes in pages of up to 100, so pass its `next` as `?after=`.
+An account is a `station`, a `collector`, an `auditor` or a `manager`, and ADMIN_TOKEN signs in the first manager. A list comes in pages of up to 100, so pass its `next` as `?after=`. A page of boxes may be shorter, so go on until there's no `next`.
 
 | Route | Who | What it does |
 |-|-|-|
@@ -54,6 +54,8 @@ An account is a `station`, a `collector`, an `auditor` or a `manager`, and ADMIN
 
 ## Limits
 - A list allows for up to 10 weekdays that a station hasn't uploaded, by replaying that many more. That allowance is an estimate, since nobody knows yet what the station paid out on those days. With more missing, the list fills every tube and promises nothing.
+- A station may report any denomination, but a count has at most 32. So a box with over 32 kinds can't be counted in full.
+- Each count keeps a copy of what was expected. If a box of 100,000 kinds is counted more than about 40 times, `GET /boxes/:id` can't send them all, though the box is still listed.
 
 ## What's proved, and what's tested
 The numbers are those of the rules in NOTES.md. A proof covers every input on which the code returns. It can't see which rows a SQL statement finds or changes, so each one stops at the database.
@@ -84,6 +86,7 @@ Only tested:
 - Finding today's date and the last upload's in the station's time zone (8). Lists are compared with what a steady station has left to pay, in three zones.
 - Choosing the days to replay and leaving out cancellations (7). The days are compared with a plain model, and packing lists between two stations that differ only in money that was handed back.
 - Whether a refused visit is told to wait for uploads, and that one account's calls can't hold up another station.
+- That auditors get every box once, however many kinds a station has reported. A script tries the largest boxes that there can be.
 - That the plan is small, which coins make up the change, and the JSON that carries each answer.
 
 A packing list is a forecast, so nothing proves that it lasts in real life. With 1000 payments a day and eight tubes of 1000 coins, one for a month ahead takes 4 to 7 seconds of one core. Any request ends after 30 seconds, so four cores can't make more than about ten of those at once.

@@ -14,9 +14,12 @@ import ./comparison { Difference, Status }
 import ./stations { Name }
 
 pub fn add_routes(edit router: http.Router<Text>) {
-  router.read("GET /boxes", list_boxes)
-  router.query("GET /boxes/:id", show_box)
-  router.change("POST /boxes/:id/counts", add_count)
+  // A tampered station can put 100,000 kinds in one box, and each count keeps a copy of them.
+  router.with(http.Options { cpu: 3s }, group => {
+    group.read("GET /boxes", list_boxes)
+    group.query("GET /boxes/:id", show_box)
+    group.change("POST /boxes/:id/counts", add_count)
+  })
 }
 
 data StoredBox is Row {
@@ -96,12 +99,43 @@ fn StoredBox.report(self) -> Report {
 
 data Filter is http.Query { station_id: Int? = none, seal: Name? = none }
 
+// The database knows how large a box's books are without reading them. They may be compressed, but
+// each kind has a name of its own, which still takes a few bytes.
+data BoxSize is Row { id: Int, bytes: Size }
+
 fn list_boxes(auditor: Auditor, filter: Filter, paging: owned.Wanted<100>) -> Page<Report> {
   var rows = boxes(auditor)
   if filter.station_id is some(id) { rows = rows.where("station_id = {id}") }
   if filter.seal is some(seal) { rows = rows.where("seal = {seal}") }
-  page = db.page<StoredBox>(rows, "id desc", paging.page())
+
+  page = db.snapshot(tx => {
+    measured: sql.Rows<BoxSize> = "select id, pg_column_size(books) as bytes from {rows} as box"
+    sizes = tx.page<BoxSize>(measured, "id desc", paging.page()).items.map(box => box.bytes)
+    tx.page<StoredBox>(rows, "id desc", db.PageRequest {
+      ..paging.page(),
+      limit: page_limit(sizes),
+    })
+  })
+
   Page { items: page.items.map(box => box.report()), next: page.next }
+}
+
+// That's enough for 100 boxes of up to 32 kinds.
+const max_page_bytes = 256 << 10
+
+// How many of the boxes of these sizes go on the page. The first does however large it is.
+fn page_limit(sizes: [Size]) -> Int {
+  claim 1 <= result <= max(sizes.size, 1)
+  claim result == 1 or sizes[..result].sum() <= max_page_bytes
+  claim result >= sizes.size or sizes[..result + 1].sum() > max_page_bytes
+
+  var total = 0
+  for i, size in sizes {
+    total += size
+    if total > max_page_bytes { return max(i, 1) }
+  }
+
+  max(sizes.size, 1)
 }
 
 data Count is Json, Row {

@@ -1,11 +1,8 @@
 # Notes
 
 ## Open questions
-- **May a canceled payment's time still date the next one?** It does when a station's clock is set back, since it shows that the next payment came later. That can put the next one in a later box or day than if nobody had canceled, so there rule 6 comes before rule 7.
-- **Is a payment that's dated within an earlier upload's `through` just late, or is its clock wrong?** Unless it's also dated before the last payment, it's taken to be late, and keeps its time. So a clock that's set back only a little can still turn a balanced box into a mismatched one. If stations never overstate `through`, every such payment could be booked just after it. If they do, as by sending the present time with each part of a backlog, then one payment that's a second out of order already moves itself and the rest of the backlog into a later box.
 - **Where does an impossible date belong if it's on the first payment of a station's first upload?** No earlier payment or `through` dates it, so it's booked at the start of 1970, like a first payment from a clock that was reset. That's before the first refill, so its change is unexplained and the tube shows those coins still there. Its day is also replayed, as a quiet one, until there are 20 later ones.
 - **Should a price that's negative or over 1000000 stop a station's uploads?** It still does, as does a payment that took more than that, since these are taken to be among the refusals that stay.
-- **How hard should a list look for a refill that lasts?** It tries full tubes, untouched ones, and cuts to one tube at a time. Now and then another mix would last where none of those does, since a large coin that's there gets paid out too soon. Trying every mix would take far too long.
 
 ## Rules that must always hold
 1. Every denomination balances coin for coin: each coin that went into a station is in a tube, is in a box or was handed back. Money that was handed straight back is never also expected in a box.
@@ -35,6 +32,8 @@
 - In a sale, the customer's coins enter the tubes before their change is paid.
 - Change that the books didn't have leaves its tube at 0, and is shown with the box as `unexplained_change`.
 - A payment that's dated before the one before it is booked at that one's time, or just after the last upload's `through` if that's later. So it never goes in a box that was already fully uploaded. One with an impossible date is booked in the same way, and its date has no effect on the payments after it.
+- A canceled payment's time may date the next one in that way, which can put it in a later box or day than if nobody had canceled. The right box comes first, so there rule 6 outranks rule 7.
+- A payment that's dated within an earlier `through`, but not before the last payment, is late and keeps its time.
 - A payment is put before or after a visit by their times. Collectors' and stations' clocks are taken to be close enough for that.
 - Uploads and visits may arrive in any order. A payment at the very moment of a visit comes first, then the refill, and then the box is taken.
 - A visit gets 409 `recorded` if its station already has one at that time, or its seal has been used at any station.
@@ -58,5 +57,6 @@
 - A payment whose price in the replay is 0, and that returns exactly what it took, is left out of it. A day with only those is a day without payments.
 - A replayed customer pays with what they put in, less any money with no tube that was handed straight back. If that doesn't cover the price, the sale was refused, and they pay with all that they put in.
 - A replayed customer is owed all the change from the price of the time. They get the largest coins that work out, or failing that, the change with the fewest of the smallest coins. If there's none, they get their money back.
+- The list tries full tubes, untouched ones, and cuts to one tube at a time. It looks no harder for a refill than that.
 - `lasts` is true if every customer of every run got change. If no refill that was tried manages that, it's false, and the list is the best of them.
 - With no days to replay, or more than 10 weekdays missing, the list fills every tube, `lasts` is null and `weekdays_replayed` is 0.

@@ -54,6 +54,8 @@ An account is a `station`, a `collector`, an `auditor` or a `manager`, and ADMIN
 
 ## Limits
 - A list allows for up to 10 weekdays that a station hasn't uploaded, by replaying that many more. That allowance is an estimate, since nobody knows yet what the station paid out on those days. With more missing, the list fills every tube and promises nothing.
+- `lasts: false` means that none of the refills that were tried would last. Now and then another mix would.
+- A payment that's dated within an earlier `through`, but not before the last payment, is taken to be late and keeps its time. So a clock that's set back a little can put coins in the wrong box.
 - A station may report any denomination, but a count has at most 32. So a box with over 32 kinds can't be counted in full.
 - Each count keeps a copy of what was expected. If a box of 100,000 kinds is counted more than about 40 times, `GET /boxes/:id` can't send them all, though the box is still listed.
 
@@ -89,4 +91,4 @@ Only tested:
 - That auditors get every box once, however many kinds a station has reported. A script tries the largest boxes that there can be.
 - That the plan is small, which coins make up the change, and the JSON that carries each answer.
 
-A packing list is a forecast, so nothing proves that it lasts in real life. With 1000 payments a day and eight tubes of 1000 coins, one for a month ahead takes 4 to 7 seconds of one core. Any request ends after 30 seconds, so four cores can't make more than about ten of those at once.
+A packing list is a forecast, so nothing proves that it lasts in real life. With 1000 payments a day and eight tubes of 1000 coins, one for a month ahead takes 4 to 7 seconds of one core, or 6 to 9 with 10 weekdays missing. Any request ends after 30 seconds, so four cores can't make more than about ten of those at once.

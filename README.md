@@ -82,7 +82,7 @@ Checked by the compiler:
 
 Only tested:
 - That the SQL finds the right payments, visits and counts, that the ledger passes each payment on as it was, and so that a payment lands in the right box, that saved books read back, and that a withdrawal or a changed repeat is handled (1, 4, 6). The server is compared with a coin-by-coin model, and tried with crashes and lost replies. The database doesn't add up the payments itself, since that would double a visit's time.
-- That an odd date or price doesn't stop a station's uploads, and that such a payment is in one box, however often it's sent (9). Logs are drawn with dates from centuries ago to centuries ahead, and with any price.
+- That dates are judged by the server's present time, that an odd date or price doesn't stop a station's uploads, and that such a payment is in one box, however often it's sent (9). Logs are drawn with dates from centuries ago to centuries ahead, and with any price.
 - Writes that overlap. Uploads, visits and withdrawals are raced in pairs, with one starting at 16 points in the other, and an upload with two visits in 37 ways. Three or more writes aren't tried in every order.
 - That collectors never see what a box should hold (5). Each route is tried with each role. A collector's replies are compared between worlds, and between drawn pairs of stations, that differ in their boxes, prices, customers and counts, on replayed days too. Collectors do see the tubes, the change that's needed and how many days were replayed.
 - Finding today's date and the last upload's in the station's time zone (8). Lists are compared with what a steady station has left to pay, in three zones.

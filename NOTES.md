@@ -1,8 +1,7 @@
 # Notes
 
 ## Open questions
-- **Where does an impossible date belong if it's on the first payment of a station's first upload?** No earlier payment or `through` dates it, so it's booked at the start of 1970, like a first payment from a clock that was reset. That's before the first refill, so its change is unexplained and the tube shows those coins still there. Its day is also replayed, as a quiet one, until there are 20 later ones.
-- **Should a price that's negative or over 1000000 stop a station's uploads?** It still does, as does a payment that took more than that, since these are taken to be among the refusals that stay.
+None.
 
 ## Rules that must always hold
 1. Every denomination balances coin for coin: each coin that went into a station is in a tube, is in a box or was handed back. Money that was handed straight back is never also expected in a box.
@@ -14,6 +13,8 @@
 7. A canceled payment that returns exactly what it took changes no tube, no box and no list's refill.
 8. A list never says that it lasts unless its replay covered the missing weekdays as well as those ahead.
 9. A saved payment's coins are in the books exactly once, however wrong its date or price is.
+10. A list never says that it lasts, or keeps the reserve, unless just the coins that it lists did so in every run, with each played date replayed by a day of its own kind.
+11. The reserve is never held back from a replayed customer who needs it for change.
 
 ## Other rules
 ### Accounts and stations
@@ -21,7 +22,7 @@
 - ADMIN_TOKEN signs in account 1 until the setting is changed. A token that's issued for that account works beside it, and outlasts such a change.
 - An account may have 8 calls open at once on each copy of the server. Another gets 429, and can be sent again.
 - A station has 1 to 8 tubes, each for another denomination and of up to 1000 coins. Its tubes and time zone can't be changed, so a rebuilt station is added as a new one.
-- Money that has no tube goes to the box, unless it's handed straight back. Any denomination from 1 to 100000 is accepted, and a payment's price and what it takes are each at most 1000000.
+- Money that has no tube goes to the box, unless it's handed straight back. Any denomination from 1 to 100000 is accepted, and a payment's price and what it takes are each from 0 to 1000000. An upload with an amount out of range gets 400.
 
 ### Uploads and visits
 - Times are kept to the microsecond. One that's before 1970, or more than 5 minutes ahead of the server's clock, is impossible. That gets 400 as a visit's time or a `through`, and so does a new payment with a possible date that's after `through`.
@@ -32,6 +33,7 @@
 - In a sale, the customer's coins enter the tubes before their change is paid.
 - Change that the books didn't have leaves its tube at 0, and is shown with the box as `unexplained_change`.
 - A payment that's dated before the one before it is booked at that one's time, or just after the last upload's `through` if that's later. So it never goes in a box that was already fully uploaded. One with an impossible date is booked in the same way, and its date has no effect on the payments after it.
+- If the first payment of a station's first upload has an impossible date, nothing dates it, so it's booked at the start of 1970.
 - A canceled payment's time may date the next one in that way, which can put it in a later box or day than if nobody had canceled. The right box comes first, so there rule 6 outranks rule 7.
 - A payment that's dated within an earlier `through`, but not before the last payment, is late and keeps its time.
 - A payment is put before or after a visit by their times. Collectors' and stations' clocks are taken to be close enough for that.
@@ -47,16 +49,25 @@
 - A page of `GET /boxes` ends early if its boxes are very large. It still has at least one box, and its `next` leads on to the rest.
 - The latest count is the one that's compared. A late record can change what's expected after a count, so each count keeps what was expected at its time.
 
+### Planning settings
+- A `PUT` replaces all three settings. One that's left out is false or empty, as they all are for a station that's never been given any. They affect only that station's packing lists.
+- A reserve gets 400 if it's negative, is over its tube's capacity, or has no tube. As in any cash, a count of 0 is the same as leaving that denomination out, so it needs no tube and isn't shown.
+
 ### Packing lists
-- Weekdays are Monday to Friday. Weekend payments are in the books, but a packing list neither replays them nor allows for them.
-- The next visit is at most 31 days ahead. Each weekday from today to that day counts in full, by the station's time zone.
+- There are three kinds of day: weekdays (Monday to Friday), Saturdays and Sundays. Weekdays are always played, and the others if they're switched on.
+- The next visit is at most 31 days ahead. Each played date from today to that day counts in full, by the station's time zone.
 - The weekdays from the day of `uploaded_through` up to yesterday are missing, by the station's time zone. A partly uploaded one counts in full. `weekdays_missing` is null if the station has never uploaded.
-- Each run of the replay is as long as the missing weekdays and those ahead. It starts from the tubes that the list shows, with the refill in, and the refill has to fit those tubes.
-- The replay uses the station's latest 20 weekdays that have payments and are fully uploaded, however old they are. It starts one run from each, and goes round to the oldest after the newest.
+- Each run of the replay goes from the day of `uploaded_through`, or today if that's earlier, to the day of the next visit, and skips the kinds that are switched off. It starts from the tubes that the list shows, with the refill in, and the refill has to fit those tubes.
+- Each played kind has its own history: the station's latest 20 weekdays, 4 Saturdays or 4 Sundays that have payments and are fully uploaded, however old they are. A run plays each date with the next past day of its kind, and goes round to the oldest after the newest.
+- There are as many runs as the longest of those histories has days. The first starts each kind at its oldest day, and each later one starts each kind one further on. A kind that's switched on counts here, and in `weekend_days_replayed`, even if no run reaches it. The three `weekdays_` fields count only weekdays.
 - If a payment took less than its price, its price in the replay is what it kept: the value taken less the value returned, or 0 if that's negative.
 - A payment whose price in the replay is 0, and that returns exactly what it took, is left out of it. A day with only those is a day without payments.
 - A replayed customer pays with what they put in, less any money with no tube that was handed straight back. If that doesn't cover the price, the sale was refused, and they pay with all that they put in.
 - A replayed customer is owed all the change from the price of the time. They get the largest coins that work out, or failing that, the change with the fewest of the smallest coins. If there's none, they get their money back.
-- The list tries full tubes, untouched ones, and cuts to one tube at a time. It looks no harder for a refill than that.
+- A tube's shortfall in a run is how many coins below its reserve it is at its lowest, looking at the start, with the refill in, and after each customer. A refill's shortfall is the sum over all tubes and runs.
+- Of two refills, the better turns away fewer customers, or, if that's equal, has less shortfall.
+- The list tries full tubes, untouched ones, and cuts to one tube at a time, which it keeps if they're no worse. It looks no harder for a refill than that.
 - `lasts` is true if every customer of every run got change. If no refill that was tried manages that, it's false, and the list is the best of them.
-- With no days to replay, or more than 10 weekdays missing, the list fills every tube, `lasts` is null and `weekdays_replayed` is 0.
+- `keeps_reserve` is true if the listed refill has no shortfall. So with no reserve it's true, even if the list doesn't last.
+- `runs_out_on` is the earliest date on which any run turns a customer away, with the listed refill, or null if none does. It may be before today.
+- Nothing is replayed if there are no weekdays to replay, more than 10 weekdays are missing, or a run would reach a played kind that has no history. The list then fills every tube, `lasts`, `keeps_reserve` and `runs_out_on` are null, and both counts of days replayed are 0.

@@ -56,6 +56,8 @@ An account is a `station`, a `collector`, an `auditor` or a `manager`, and ADMIN
 - A list allows for up to 10 weekdays that a station hasn't uploaded, by replaying that many more. That allowance is an estimate, since nobody knows yet what the station paid out on those days. With more missing, the list fills every tube and promises nothing.
 - `lasts: false` means that none of the refills that were tried would last. Now and then another mix would.
 - A payment that's dated within an earlier `through`, but not before the last payment, is taken to be late and keeps its time. So a clock that's set back a little can put coins in the wrong box.
+- If the first payment of a station's first upload has an impossible date, it's booked at the start of 1970. That's before the first refill, so its change is unexplained and the tube shows those coins still there. Its day is also replayed, as a quiet weekday, until there are 20 later ones.
+- A payment whose price is negative or over 1000000, or that took more than 1000000, gets 400. Numbers can't be skipped, so that stops the station's uploads until it sends that payment with amounts in range.
 - A station may report any denomination, but a count has at most 32. So a box with over 32 kinds can't be counted in full.
 - Each count keeps a copy of what was expected. If a box of 100,000 kinds is counted more than about 40 times, `GET /boxes/:id` can't send them all, though the box is still listed.
 

@@ -45,6 +45,8 @@ An account is a `station`, a `collector`, an `auditor` or a `manager`, and ADMIN
 | `GET /stations` | Any person | Lists the stations |
 | `GET /stations/:id/tubes` | Any person | Shows what's in each tube |
 | `GET /stations/:id/packing-list?next_visit=DATE` | Any person | Gives the `refill` to take today, and whether it `lasts` in the replay of the `weekdays_missing` and `weekdays_ahead` |
+| `GET /stations/:id/planning` | Any person | Shows what the station's lists allow for |
+| `PUT /stations/:id/planning` | Manager | Replaces that, as in `{"saturdays": true, "sundays": false, "reserve": {"20": 10}}`. A field that's left out is false or empty |
 | `GET /stations/:id/visits` | Any person | Lists the visits |
 | `POST /stations/:id/visits` | Collector | Records a `refill`, the `box_seal` of a box that was taken away, or both |
 | `DELETE /stations/:id/visits/:visit_id` | Manager | Withdraws a mistaken visit |

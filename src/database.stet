@@ -101,5 +101,7 @@ pub Migrations is db.Schema {
       "(select spilled from visit where id = new.id) = 0",
     ).ignorable(),
     db.step("add_unmet_price", "alter table payment add column unmet_price bigint").ignorable(),
+    db.step("add_planning", "alter table station add column planning jsonb not null default '\{}'")
+      .ignorable(),
   ]
 }

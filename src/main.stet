@@ -14,6 +14,7 @@ import ./audits
 import ./database
 import ./packing
 import ./payments
+import ./planning
 import ./stations
 import ./visits
 
@@ -21,6 +22,7 @@ fn add_routes(edit router: http.Router<Text>) {
   stations.add_routes(edit router)
   accounts.add_routes(edit router)
   audits.add_routes(edit router)
+  planning.add_routes(edit router)
 
   // These add up every payment since a visit, however many there are. With a time limit of their
   // own, the CPU limit only bounds each stretch between two waits, and not the total.

@@ -678,6 +678,75 @@ test "a list says that it lasts exactly when a steady station won't run out" (
   })
 }
 
+// ## Planning settings
+
+const default_settings: Str = `{"saturdays":false,"sundays":false,"reserve":{}}`
+
+fn set_planning(body: Str, station_id: Int = 1) -> Reply {
+  admin().put("/stations/{station_id}/planning", body)
+}
+
+test "settings are replaced whole, belong to one station, and outlast a restart" {
+  with_server(() => {
+    (_, _, ann) = (add_station(), add_station("South"), add_account("ann", "collector"))
+    listed = ann.get("/stations").body
+    expect ann.get("/stations/1/planning").body == default_settings
+
+    chosen = `{"saturdays":true,"sundays":false,"reserve":{"20":10}}`
+    reply = set_planning(chosen)
+    expect reply.status() == 200 and reply.body == chosen
+
+    kill()
+    start([])
+    expect ann.get("/stations/1/planning").body == chosen
+    expect ann.get("/stations/2/planning").body == default_settings
+    expect ann.get("/stations").body == listed
+
+    for (sent, saved) in [
+      (`{"sundays":true}`, `{"saturdays":false,"sundays":true,"reserve":{}}`),
+      (`{}`, default_settings),
+      (`{"reserve":{"20":0,"500":0}}`, default_settings),
+    ] {
+      expect set_planning(sent).body == saved and ann.get("/stations/1/planning").body == saved
+    }
+
+    expect set_planning(`{}`, 3).status() == 404 and ann.get("/stations/3/planning").status() == 404
+  })
+}
+
+test "a reserve has to fit in a tube, or the settings stay as they were" {
+  with_server(() => {
+    _ = add_station(layout: one_tube(100))
+    accepted = set_planning(`{"reserve":{"20":100}}`)
+    expect accepted.status() == 200
+    for reserve in [
+      `{"20":101}`,
+      `{"20":-1}`,
+      `{"50":1}`,
+      `{"20":1,"50":1}`,
+      `{"20":9223372036854775807}`,
+    ] {
+      expect set_planning(`{"sundays":true,"reserve":` + reserve + `}`).status() == 400
+      expect admin().get("/stations/1/planning").body == accepted.body
+    }
+  })
+}
+
+test "settings that are sent at once, beside an upload, aren't mixed" {
+  with_server(() => {
+    north = add_station()
+    sent = [`{"saturdays":true}`, `{"sundays":true}`, `{"reserve":{"50":3}}`]
+    (replies, receipt) = tasks.all(
+      () => tasks.map_index(3, i => set_planning(sent[i])),
+      () => upload(north, minute(1), [twenty(1)]),
+    )
+
+    saved = admin().get("/stations/1/planning").body
+    expect replies.all(reply => reply.status() == 200) and replies.any(reply => reply.body == saved)
+    expect receipt.status() == 200 and levels() == (1, 0)
+  })
+}
+
 // ## Payments with an odd date or price
 
 fn expected_in(auditor: TestClient, box_id: Int) -> Text {
@@ -1094,6 +1163,8 @@ test "each route admits only its own roles" {
       ("POST", "/stations", "manager"),
       ("GET", "/stations/1/tubes", people),
       ("GET", "/stations/1/packing-list", people),
+      ("GET", "/stations/1/planning", people),
+      ("PUT", "/stations/1/planning", "manager"),
       ("GET", "/stations/1/visits", people),
       ("POST", "/stations/1/visits", "collector"),
       ("DELETE", "/stations/1/visits/9", "manager"),
@@ -1102,7 +1173,7 @@ test "each route admits only its own roles" {
       ("GET", "/boxes/9", "auditor"),
       ("POST", "/boxes/9/counts", "auditor"),
     ] {
-      body = if method == "POST" { `{}` } else { "" }
+      body = if method is "POST" | "PUT" { `{}` } else { "" }
       expect anonymous().call(method, path, body).status() == 401
       for (role, client) in clients {
         expect (client.call(method, path, body).status() == 403) == not allowed.contains(role)

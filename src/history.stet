@@ -4,25 +4,47 @@ import sql { Row }
 import time { Date }
 import server/db { Tx }
 import ./access { Payments }
+import ./calendar { Kind }
 import ./cash { Cash }
 import ./ledger
-import ./replay { Customer, Day }
+import ./planning { Settings }
+import ./replay { Customer, Day, History }
 import ./stations { Station }
 import ./tubes { Tube }
 
-// Four weeks of them.
-const max_weekdays = 20
+// That's 20 weekdays, 4 Saturdays and 4 Sundays.
+const max_weeks = 4
+
+// The first and the last, where Monday is 1.
+table days_of_week(kind: Kind) -> (Int, Int) {
+  :weekday  => (1, 5)
+  :saturday => (6, 6)
+  :sunday   => (7, 7)
+}
 
 data Sale is Row { taken: json.AsText<Cash>, returned: json.AsText<Cash>, price: Size }
 
-// The station's latest weekdays, oldest first. A day that's only partly uploaded would look quieter
-// than it was, so it's left out. So is one with no payments, such as a holiday or an outage.
-pub fn recent_weekdays(edit tx: Tx, station: Station, levels: [Tube]) -> List<Day> {
+// A kind that's switched off gets no days.
+pub fn load(edit tx: Tx, station: Station, settings: Settings, levels: [Tube]) -> History {
+  var history = History { weekdays: recent(edit tx, station, :weekday, levels) }
+  if settings.saturdays {
+    history.saturdays = recent(edit tx, station, :saturday, levels)
+  }
+
+  if settings.sundays { history.sundays = recent(edit tx, station, :sunday, levels) }
+  history
+}
+
+// The station's latest days of one kind, oldest first. A day that's only partly uploaded would look
+// quieter than it was, so it's left out. So is one with no payments, such as a holiday or an
+// outage.
+fn recent(edit tx: Tx, station: Station, kind: Kind, levels: [Tube]) -> List<Day> {
   unfinished = station.unfinished_day() else return []
+  (first, last) = days_of_week(kind)
   newest_first = tx.all<Date>("""
     select distinct day from {replayed_payments(station)}
-    where day < {unfinished} and extract(isodow from day) <= 5
-    order by day desc limit {max_weekdays}
+    where day < {unfinished} and extract(isodow from day) between {first} and {last}
+    order by day desc limit {max_weeks * (last - first + 1)}
     """)
 
   var days = List<Day>()

@@ -7,11 +7,13 @@ import server/db { Schema }
 import server/scenarios { Reply, TestClient, anonymous, as_user, kill, move_clock, start, wait }
 import server/test_db
 import server/two_worlds
+import ./calendar
 import ./cash { Cash }
 import ./history
 import ./ledger
 import ./planner
-import ./replay { Customer, Day }
+import ./planning { Settings }
+import ./replay { Customer, Day, History }
 import ./tubes
 
 with scenarios
@@ -565,7 +567,7 @@ test "a day that's too long for one read is replayed whole, and in order" {
 
 fn replayed_days(now: [tubes.Tube]) -> List<Day> {
   with db.Pool = db.new_pool(), db.Db = test_db.of_scene() {
-    db.snapshot(tx => history.recent_weekdays(edit tx, stations.find(edit tx, 1), now))
+    db.snapshot(tx => history.load(edit tx, stations.find(edit tx, 1), Settings {}, now).weekdays)
   }
 }
 
@@ -689,7 +691,7 @@ fn set_planning(body: Str, station_id: Int = 1) -> Reply {
 test "settings are replaced whole, belong to one station, and outlast a restart" {
   with_server(() => {
     (_, _, ann) = (add_station(), add_station("South"), add_account("ann", "collector"))
-    listed = ann.get("/stations").body
+    all_stations = ann.get("/stations").body
     expect ann.get("/stations/1/planning").body == default_settings
 
     chosen = `{"saturdays":true,"sundays":false,"reserve":{"20":10}}`
@@ -700,7 +702,7 @@ test "settings are replaced whole, belong to one station, and outlast a restart"
     start([])
     expect ann.get("/stations/1/planning").body == chosen
     expect ann.get("/stations/2/planning").body == default_settings
-    expect ann.get("/stations").body == listed
+    expect ann.get("/stations").body == all_stations
 
     for (sent, saved) in [
       (`{"sundays":true}`, `{"saturdays":false,"sundays":true,"reserve":{}}`),
@@ -744,6 +746,86 @@ test "settings that are sent at once, beside an upload, aren't mixed" {
     saved = admin().get("/stations/1/planning").body
     expect replies.all(reply => reply.status() == 200) and replies.any(reply => reply.body == saved)
     expect receipt.status() == 200 and levels() == (1, 0)
+  })
+}
+
+// ## Weekends
+
+const both_days: Str = `{"saturdays":true,"sundays":true}`
+
+// The sales on a Saturday, a Sunday and a Monday.
+const last_weekend: List<(Text, Int)> = [("02-27", 10), ("02-28", 3), ("03-01", 5)]
+const weekend_before: List<(Text, Int)> = [("02-20", 10), ("02-21", 3), ("02-22", 5)]
+
+// Moves on to Thursday, March 4, and adds a station that began with 40 coins and made these sales.
+fn sell_on(days: [(Text, Int)], capacity: Int = 100, through: Str = "03-04 00:00") {
+  (north, _) = station_on_thursday(capacity)
+  times = days.flat_map(((day, count)) => List.filled(count, on("{day} 08:00")))
+  sales = List.filled_by(times.size, i => sale(i + 1, times[i]))
+  expect upload(north, on(through), sales).status() == 200
+}
+
+// The named fields of the first station's list, as JSON.
+fn listed(names: Str, next_visit: Str = "2027-03-11") -> Text {
+  list = packing_list(admin(), next_visit)
+  names.words().map(name => list.json_at(name)).join(" ")
+}
+
+test "a list allows for each weekend day that's switched on" {
+  with_server(() => {
+    sell_on(last_weekend)
+    expect listed("refill lasts weekend_days_replayed") == `{"20":8} true 0`
+    with_no_settings = packing_list(admin(), "2027-03-11").body
+
+    for (settings, expected) in [
+      (`{"saturdays":true}`, `{"20":18} 1`),
+      (`{"sundays":true}`, `{"20":11} 1`),
+      (both_days, `{"20":21} 2`),
+    ] {
+      _ = set_planning(settings)
+      expect listed("refill weekend_days_replayed") == expected
+      expect listed("lasts weekdays_ahead weekdays_replayed") == "true 6 1"
+    }
+
+    _ = set_planning(`{}`)
+    expect packing_list(admin(), "2027-03-11").body == with_no_settings
+  })
+}
+
+test "a weekend that hasn't been uploaded is played too" {
+  (capacity, expected) = each((100, `{"20":49} true`), (40, `{"20":18} false`))
+  with_server(() => {
+    sell_on(weekend_before, capacity, through: "02-27 12:00")
+    _ = set_planning(both_days)
+    expect listed("refill lasts") == expected and listed("weekdays_missing") == "3"
+  })
+}
+
+test "nothing is replayed if a run would reach a kind of day that has no history" {
+  with_server(() => {
+    sell_on([("02-27", 10), ("03-01", 5)])
+    _ = set_planning(both_days)
+    names = "refill lasts weekdays_replayed weekend_days_replayed"
+    expect listed(names) == `{"20":75} null 0 0`
+    expect listed(names, "2027-03-05") == `{} true 1 1`
+  })
+}
+
+test "each Saturday starts a run, even with fewer weekdays to replay" {
+  with_server(() => {
+    sell_on([("02-20", 2)] + last_weekend)
+    _ = set_planning(`{"saturdays":true}`)
+    expect listed("refill weekend_days_replayed") == `{"20":20} 2`
+    expect listed("refill", "2027-03-18") == `{"20":47}`
+  })
+}
+
+test "weekends don't count toward the ten weekdays that may be missing" {
+  (through, expected) = each(("02-18 12:00", "10 true 1"), ("02-17 23:00", "11 null 0"))
+  with_server(() => {
+    sell_on([("02-07", 1), ("02-15", 1)], through: through)
+    _ = set_planning(`{"sundays":true}`)
+    expect listed("weekdays_missing lasts weekend_days_replayed") == expected
   })
 }
 
@@ -1758,7 +1840,8 @@ test "the replay has the model's days and customers, in order" (arrivals: Arriva
     days = days_to_replay(paid, uploaded_hour)
     expect replayed_days(now) == days
 
-    (plan, list) = (planner.plan(now, days, missing + 5), packing_list(admin(), "2027-03-05"))
+    plan = planner.plan(now, History { weekdays: days }, calendar.weekdays(missing + 5))
+    list = packing_list(admin(), "2027-03-05")
     expect list.json_at("refill") == as_json([plan.refill[0], plan.refill[1], 0])
     expect list.json_at("lasts") == json.encode(plan.lasts)
   })

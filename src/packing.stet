@@ -6,11 +6,13 @@ import server/db
 import server/http
 import server/verbs { Verbs }
 import ./access { Person }
+import ./calendar { Kind }
 import ./cash { Cash }
 import ./history
 import ./ledger
 import ./planner
-import ./replay { Day }
+import ./planning { Settings }
+import ./replay { History }
 import ./stations
 import ./tubes { SortedTubes, Tube }
 
@@ -33,6 +35,7 @@ type PackingList {
   weekdays_missing: Int?,
   weekdays_ahead: Int,
   weekdays_replayed: Int,
+  weekend_days_replayed: Int,
   uploaded_through: Moment?,
   tubes: List<Tube>,
 }
@@ -47,11 +50,12 @@ type PackingList {
 PackingList is Json { writes_null = true }
 
 fn show_packing_list(_: Person, request: http.Request, id: Int, wanted: Wanted) -> PackingList {
-  (station, levels, days) = db.snapshot(tx => {
+  (station, settings, levels, past) = db.snapshot(tx => {
     found = stations.find(edit tx, id)
+    chosen = planning.find(edit tx, id)
     current = ledger.levels(edit tx, found)
-    recent = history.recent_weekdays(edit tx, found, current)
-    (found, current, recent)
+    recent = history.load(edit tx, found, chosen, current)
+    (found, chosen, current, recent)
   })
 
   today = station.zone().to_local(Clock.now()).date
@@ -59,52 +63,51 @@ fn show_packing_list(_: Person, request: http.Request, id: Int, wanted: Wanted) 
   dates = Dates { unfinished: station.unfinished_day(), today, next_visit: wanted.next_visit }
 
   // For the busiest stations the replay takes seconds, which it spends behind other requests.
-  request.compute(() => PackingList(levels, days, dates, station.uploaded_through))
+  request.compute(() => PackingList(levels, settings, past, dates, station.uploaded_through))
 }
 
 fn PackingList.new(
   levels: SortedTubes,
-  days: [Day],
+  settings: Settings,
+  past: History,
   dates: Dates,
   uploaded_through: Moment?,
 ) -> PackingList {
-  // It says whether it lasts unless it has nothing to replay, or too much is missing.
+  // It says whether it lasts unless it lacks days to replay, or too much is missing.
   claim (result.lasts is not none)
-    == (not days.is_empty()
-      and dates.unfinished is some(first)
-      and weekdays_in(first.day_number(), dates.today.day_number()) <= 10)
+    == (not past.weekdays.is_empty()
+      and dates.to_play(settings) is some(played)
+      and every date in played { not past.days(Kind.of(date)).is_empty() })
 
-  // The coins that are listed were replayed, from the last upload's day to the next visit.
-  claim if result.lasts is some(lasts) and dates.unfinished is some(first) {
-    start = min(first.day_number(), dates.today.day_number())
-    length = weekdays_in(start, dates.next_visit.day_number() + 1)
-    planned = planner.plan(levels, days, length)
-    lasts == replay.always_has_change(replay.topped_up(levels, planned.refill), days, length)
+  // The coins that are listed were replayed, on each of those dates.
+  claim if result.lasts is some(lasts) and dates.to_play(settings) is some(played) {
+    planned = planner.plan(levels, past, played)
+    lasts == replay.always_has_change(replay.topped_up(levels, planned.refill), past, played)
       and every i, tube in levels { result.refill.count(tube.denomination) == planned.refill[i] }
   }
 
   // Otherwise it fills every tube.
   claim if result.lasts is none {
     result.weekdays_replayed == 0
+      and result.weekend_days_replayed == 0
       and every tube in levels { result.refill.count(tube.denomination) == tube.room() }
   }
 
   claim result.tubes == levels
 
-  (missing, ahead) = (dates.weekdays_missing(), dates.weekdays_ahead())
-  (replayed, length) = if missing is some(count) and count <= max_weekdays_missing {
-    (days, count + ahead)
-  } else {
-    (days[..0], ahead)
+  plan = match dates.to_play(settings) {
+    some(played) => planner.plan(levels, past, played)
+    none => planner.without_replay(levels)
   }
 
-  plan = planner.plan(levels, replayed, length)
+  was_replayed = plan.lasts is not none
   PackingList {
     refill: as_cash(levels, plan.refill),
     lasts: plan.lasts,
-    weekdays_missing: missing,
-    weekdays_ahead: ahead,
-    weekdays_replayed: replayed.size,
+    weekdays_missing: dates.weekdays_missing(),
+    weekdays_ahead: dates.weekdays_ahead(),
+    weekdays_replayed: if was_replayed { past.weekdays.size } else { 0 },
+    weekend_days_replayed: if was_replayed { past.saturdays.size + past.sundays.size } else { 0 },
     uploaded_through,
     tubes: levels,
   }
@@ -144,6 +147,31 @@ fn Dates.weekdays_missing(self) -> Size? {
 // Both days count in full, since either visit may be at any hour.
 fn Dates.weekdays_ahead(self) -> Size {
   count_weekdays(@today, time.days_between(@today, @next_visit) + 1)
+}
+
+// The dates that a run plays, in order. It's none if too little has been uploaded for a replay.
+fn Dates.to_play(self, settings: Settings) -> List<Date>? {
+  claim (result is not none)
+    == (@unfinished is some(first) and weekdays_in(first.day_number(), @today.day_number()) <= 10)
+
+  // They reach from the last upload's day to the next visit, and skip only what's switched off.
+  claim if result is some(played) and @unfinished is some(first) {
+    start = min(first.day_number(), @today.day_number())
+    every date: Date {
+      played.has(date)
+        == (start <= date.day_number() <= @next_visit.day_number()
+          and (settings.saturdays or date.weekday() != 6)
+          and (settings.sundays or date.weekday() != 7))
+    }
+  }
+
+  claim if result is some(played) {
+    every i in 1..played.size { played[i - 1].day_number() < played[i].day_number() }
+  }
+
+  (unfinished, missing) = (try @unfinished, try @weekdays_missing())
+  if missing > max_weekdays_missing { return none }
+  min(unfinished, @today).through(@next_visit).filter(date => settings.plays(Kind.of(date)))
 }
 
 fn count_weekdays(first: Date, days: Int) -> Size {

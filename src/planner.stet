@@ -1,9 +1,10 @@
 // Chooses a refill, by replaying past days against each candidate.
-import ./replay { Day, topped_up, turned_away }
+import time { Date }
+import ./replay { History, topped_up, turned_away }
 import ./tubes { Tube }
 
 // `refill` has a count for each tube. `lasts` says whether every replayed customer got change, and
-// is none if there were no days to replay.
+// is none if nothing was replayed.
 pub data Plan { refill: List<Size>, lasts: Bool? }
 
 pub spec fn fits(tubes: [Tube], refill: [Size]) -> Bool {
@@ -11,25 +12,27 @@ pub spec fn fits(tubes: [Tube], refill: [Size]) -> Bool {
 }
 
 // Returns a small refill that does at least as well as filling every tube. A fuller tube would only
-// overflow sooner. With no history to go by, it fills them all.
-pub fn plan(tubes: [Tube], history: [Day], days_ahead: Size) -> Plan {
-  spec failures = turned_away(topped_up(tubes, result.refill), history, days_ahead)
+// overflow sooner. With too little history to go by, it fills them all.
+pub fn plan(tubes: [Tube], history: History, dates: [Date]) -> Plan {
   claim fits(tubes, result.refill)
-  claim result.lasts == if history.is_empty() { none } else { some(failures == 0) }
-  claim failures <= turned_away(topped_up(tubes, to_the_brim(tubes)), history, days_ahead)
+  claim (result.lasts is not none) == history.can_play(dates)
 
   // It's said to last exactly when every replayed customer gets the change that they're owed.
   claim if result.lasts is some(lasts) {
-    lasts == replay.always_has_change(topped_up(tubes, result.refill), history, days_ahead)
+    lasts == replay.always_has_change(topped_up(tubes, result.refill), history, dates)
   }
 
-  // A refill never makes things worse than leaving the station alone.
-  claim failures <= turned_away(topped_up(tubes, nothing(tubes)), history, days_ahead)
+  // It's never worse than filling every tube, or than leaving the station alone.
+  claim if history.can_play(dates) {
+    failures = turned_away(topped_up(tubes, result.refill), history, dates)
+    failures <= turned_away(topped_up(tubes, to_the_brim(tubes)), history, dates)
+      and failures <= turned_away(topped_up(tubes, nothing(tubes)), history, dates)
+  }
 
-  if history.is_empty() { return Plan { refill: to_the_brim(tubes), lasts: none } }
+  if not history.can_play(dates) { return without_replay(tubes) }
 
-  untouched = try_refill(tubes, nothing(tubes), history, days_ahead)
-  var best = try_refill(tubes, to_the_brim(tubes), history, days_ahead)
+  untouched = try_refill(tubes, nothing(tubes), history, dates)
+  var best = try_refill(tubes, to_the_brim(tubes), history, dates)
   if untouched.failures <= best.failures {
     return Plan { refill: untouched.refill, lasts: untouched.failures == 0 }
   }
@@ -44,7 +47,7 @@ pub fn plan(tubes: [Tube], history: [Day], days_ahead: Size) -> Plan {
     while best.refill[i] - too_few > 1 {
       var refill = copy best.refill
       refill[i] = (too_few + refill[i]) / 2
-      candidate = try_refill(tubes, refill, history, days_ahead)
+      candidate = try_refill(tubes, refill, history, dates)
       if candidate.failures <= best.failures { best = candidate } else { too_few = refill[i] }
     }
   }
@@ -52,13 +55,13 @@ pub fn plan(tubes: [Tube], history: [Day], days_ahead: Size) -> Plan {
   Plan { refill: best.refill, lasts: best.failures == 0 }
 }
 
+// Fills every tube, and promises nothing.
+pub fn without_replay(tubes: [Tube]) -> Plan { Plan { refill: to_the_brim(tubes), lasts: none } }
+
 type Candidate { refill: List<Size>, failures: Size }
 
-fn try_refill(tubes: [Tube], refill: [Size], history: [Day], days_ahead: Size) -> Candidate {
-  Candidate {
-    refill: copy refill,
-    failures: turned_away(topped_up(tubes, refill), history, days_ahead),
-  }
+fn try_refill(tubes: [Tube], refill: [Size], history: History, dates: [Date]) -> Candidate {
+  Candidate { refill: copy refill, failures: turned_away(topped_up(tubes, refill), history, dates) }
 }
 
 fn nothing(tubes: [Tube]) -> List<Size> {

@@ -6,6 +6,7 @@ import server/http
 import server/row_ids
 import server/verbs { Verbs }
 import ./access { Manager, Person }
+import ./calendar { Kind }
 import ./cash { Cash }
 import ./stations
 import ./tubes { TubeSize }
@@ -21,6 +22,14 @@ pub Settings is Json { is_saved = true }
 
 // The only text in a reserve is its denominations.
 pub Settings is row_ids.Searchable { skip reserve }
+
+pub fn Settings.plays(self, kind: Kind) -> Bool {
+  match kind {
+    :weekday => true
+    :saturday => @saturdays
+    :sunday => @sundays
+  }
+}
 
 // Fails with 404 if there's no such station.
 pub fn find(edit tx: Tx, station_id: Int) -> Settings {

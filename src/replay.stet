@@ -1,4 +1,6 @@
 // Replays past customers against a station's tubes, to see who would go without change.
+import time { Date }
+import ./calendar { Kind }
 import ./cash { Cash, Denomination }
 import ./change
 import ./tubes { Tube }
@@ -8,6 +10,25 @@ pub data Customer { coins: List<Size>, change_due: Size }
 
 // One day's customers, in order.
 pub type Day = List<Customer>
+
+// The past days of each kind, oldest first.
+pub data History { weekdays: List<Day> = [], saturdays: List<Day> = [], sundays: List<Day> = [] }
+
+pub fn History.days(self, kind: Kind) -> [Day] {
+  match kind {
+    :weekday => @weekdays
+    :saturday => @saturdays
+    :sunday => @sundays
+  }
+}
+
+// There are enough for each past day to be the first of its kind in one of them.
+fn History.runs(self) -> Size { max(@weekdays.size, max(@saturdays.size, @sundays.size)) }
+
+// It needs weekdays even if none of the dates is one.
+pub fn History.can_play(self, dates: [Date]) -> Bool {
+  not @weekdays.is_empty() and dates.all(date => not @days(Kind.of(date)).is_empty())
+}
 
 // The change goes by the price and not by the coins that were returned, so a customer who was
 // short-changed in real life is owed all of it here.
@@ -131,11 +152,17 @@ spec fn without_change(tubes: [Tube], customers: [Customer]) -> Int {
   without_change(tubes, earlier) + if can_get_change(left_by(tubes, earlier), last) { 0 } else { 1 }
 }
 
-// The customers of `length` days from `start` on, going round to the first day after the last.
-spec fn run(history: [Day], start: Int, length: Int) -> [Customer] {
-  if length <= 0 or start < 0 or history.is_empty() { return [] }
-  run(history, start, length - 1) + history[(start + length - 1) % history.size]
+// The customers of one run. Each date has the next past day of its kind, beginning `start` days
+// after the oldest, and going round to the oldest after the newest.
+spec fn run(history: History, start: Int, dates: [Date]) -> [Customer] {
+  last = dates.last() else return []
+  earlier = dates[..dates.size - 1]
+  days = history.days(Kind.of(last))
+  if start < 0 or days.is_empty() { return run(history, start, earlier) }
+  run(history, start, earlier) + days[(start + count_of(Kind.of(last), earlier)) % days.size]
 }
+
+spec fn count_of(kind: Kind, dates: [Date]) -> Int { dates.count(date => Kind.of(date) == kind) }
 
 spec fn all_get_change(tubes: [Tube], customers: [Customer]) -> Bool {
   require tubes.size <= Size.max_items()
@@ -143,36 +170,42 @@ spec fn all_get_change(tubes: [Tube], customers: [Customer]) -> Bool {
   every i, customer in customers { can_get_change(left_by(tubes, customers[..i]), customer) }
 }
 
-// Whether these tubes have change for every customer, whichever past day the run starts from.
-pub spec fn always_has_change(tubes: [Tube], history: [Day], length: Int) -> Bool {
+// Whether these tubes have change for every customer of every run.
+pub spec fn always_has_change(tubes: [Tube], history: History, dates: [Date]) -> Bool {
   require tubes.size <= Size.max_items()
 
-  every start in 0..history.size { all_get_change(tubes, run(history, start, length)) }
+  every start in 0..history.runs() { all_get_change(tubes, run(history, start, dates)) }
 }
 
-// Starts once from each past day, and plays `length` days from there, going round to the first
-// after the last. Returns how many customers went without change in all of those runs.
-pub fn turned_away(tubes: [Tube], history: [Day], length: Size) -> Size {
+// Plays the dates once for each run, and starts each kind one past day further on each time.
+// Returns how many customers went without change in all of those runs.
+pub fn turned_away(tubes: [Tube], history: History, dates: [Date]) -> Size {
+  require history.can_play(dates)
   claim result
-    == range_list(0, history.size).sum(start => without_change(tubes, run(history, start, length)))
+    == range_list(0, history.runs()).sum(start => without_change(tubes, run(history, start, dates)))
 
-  claim (result == 0) == always_has_change(tubes, history, length)
+  claim (result == 0) == always_has_change(tubes, history, dates)
 
   var count: Size = 0
-  for start in 0..history.size {
+  for start in 0..history.runs() {
     // The runs so far have been counted. The loops inside count this one, a customer at a time.
     invariant count
-      == range_list(0, start).sum(first => without_change(tubes, run(history, first, length)))
+      == range_list(0, start).sum(first => without_change(tubes, run(history, first, dates)))
 
     spec before = count
-    var running = copy tubes
-    for day in start..start + length {
-      spec done = run(history, start, day - start)
+    var running = copy tubes, next = [start; 3]
+    for played, date in dates {
+      spec done = run(history, start, dates[..played])
 
       invariant running == left_by(tubes, done) and count == before + without_change(tubes, done)
+      invariant every kind: Kind { next[Int(kind)] == start + count_of(kind, dates[..played]) }
 
-      for at, customer in history[day % history.size] {
-        spec so_far = done + history[day % history.size][..at]
+      kind = Kind.of(date)
+      days = history.days(kind)
+      day = days[next[Int(kind)] % days.size]
+      next[Int(kind)] += 1
+      for at, customer in day {
+        spec so_far = done + day[..at]
 
         invariant running == left_by(tubes, so_far)
           and count == before + without_change(tubes, so_far)

@@ -1,3 +1,4 @@
+import ./calendar { march, weekdays }
 import ./cash
 import ./tubes { holding }
 
@@ -27,9 +28,28 @@ test "a coin that overflows can't be given as change" {
 test "each past day starts a run, which goes round to the first day" {
   (brings, needs) = (paying(`{"50":1}`, 50), paying(`{"200":1}`, 150))
   empty = holding([(20, 0), (50, 0)])
-  history: List<Day> = [[brings], [needs, needs]]
-  expect turned_away(empty, history, 1) == 0 + 2
-  expect turned_away(empty, history, 2) == 1 + 2
-  expect turned_away(empty, history, 3) == 1 + 3
-  expect turned_away(empty, [], 3) == 0
+  history = History { weekdays: [[brings], [needs, needs]] }
+  expect turned_away(empty, history, weekdays(1)) == 0 + 2
+  expect turned_away(empty, history, weekdays(2)) == 1 + 2
+  expect turned_away(empty, history, weekdays(3)) == 1 + 3
+  expect not History {}.can_play(weekdays(3))
+}
+
+// Days on which that many customers each need a 50.
+fn needing(counts: [Size]) -> List<Day> {
+  counts.map(count => List.filled(count, paying(`{"200":1}`, 150)))
+}
+
+test "each kind of day goes round its own history, and the longest says how many runs there are" {
+  empty = holding([(20, 0), (50, 0)])
+  history = History {
+    weekdays: needing([1, 2]),
+    saturdays: needing([10, 20, 40]),
+    sundays: needing([100, 200]),
+  }
+
+  expect turned_away(empty, history, [march(5)]) == 1 + 2 + 1
+  expect turned_away(empty, history, [march(5), march(6), march(7)]) == 111 + 222 + 141
+  expect turned_away(empty, history, [march(5), march(7), march(8)]) == 103 + 203 + 103
+  expect turned_away(empty, history, [march(7), march(8), march(14)]) == 301 + 302 + 301
 }

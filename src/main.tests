@@ -774,17 +774,18 @@ fn listed(names: Str, next_visit: Str = "2027-03-11") -> Text {
 test "a list allows for each weekend day that's switched on" {
   with_server(() => {
     sell_on(last_weekend)
-    expect listed("refill lasts weekend_days_replayed") == `{"20":8} true 0`
+    expect listed("refill lasts keeps_reserve weekend_days_replayed") == `{"20":8} true true 0`
     with_no_settings = packing_list(admin(), "2027-03-11").body
 
     for (settings, expected) in [
       (`{"saturdays":true}`, `{"20":18} 1`),
       (`{"sundays":true}`, `{"20":11} 1`),
       (both_days, `{"20":21} 2`),
+      (with_reserve, `{"20":31} 2`),
     ] {
       _ = set_planning(settings)
       expect listed("refill weekend_days_replayed") == expected
-      expect listed("lasts weekdays_ahead weekdays_replayed") == "true 6 1"
+      expect listed("lasts keeps_reserve weekdays_ahead weekdays_replayed") == "true true 6 1"
     }
 
     _ = set_planning(`{}`)
@@ -805,9 +806,9 @@ test "nothing is replayed if a run would reach a kind of day that has no history
   with_server(() => {
     sell_on([("02-27", 10), ("03-01", 5)])
     _ = set_planning(both_days)
-    names = "refill lasts weekdays_replayed weekend_days_replayed"
-    expect listed(names) == `{"20":75} null 0 0`
-    expect listed(names, "2027-03-05") == `{} true 1 1`
+    names = "refill lasts keeps_reserve weekdays_replayed weekend_days_replayed"
+    expect listed(names) == `{"20":75} null null 0 0`
+    expect listed(names, "2027-03-05") == `{} true true 1 1`
   })
 }
 
@@ -826,6 +827,52 @@ test "weekends don't count toward the ten weekdays that may be missing" {
     sell_on([("02-07", 1), ("02-15", 1)], through: through)
     _ = set_planning(`{"sundays":true}`)
     expect listed("weekdays_missing lasts weekend_days_replayed") == expected
+  })
+}
+
+// ## The reserve
+
+const with_reserve: Str = `{"saturdays":true,"sundays":true,"reserve":{"20":10}}`
+
+test "a list packs the reserve too, and says whether the tube had room for it" {
+  (capacity, next_visit, expected) = each(
+    (100, "2027-03-11", `{"20":31} true true`),
+    (50, "2027-03-11", `{"20":28} true false`),
+    (40, "2027-03-18", `{"20":18} false false`),
+  )
+
+  with_server(() => {
+    sell_on(last_weekend, capacity)
+    _ = set_planning(with_reserve)
+    expect listed("refill lasts keeps_reserve", next_visit) == expected
+  })
+}
+
+test "the reserve is kept at a tube's lowest, and in a tube that's never used" {
+  with_server(() => {
+    move_clock(72h)
+    north =
+      add_station(layout: `[{"denomination":20,"capacity":100},{"denomination":50,"capacity":30}]`)
+    _ = visit(add_account("ann", "collector"), on("02-14 08:00"), `{"20":10}`)
+    sales = List.filled_by(5, i => sale(i + 1, on("03-01 08:00")))
+    in_twenties = payment(6, on("03-01 20:00"), `{"20":5}`, price: 100)
+    _ = upload(north, on("03-04 00:00"), sales + [in_twenties])
+    _ = set_planning(`{"reserve":{"20":8,"50":4}}`)
+    expect listed("refill keeps_reserve") == `{"20":3,"50":4} true`
+  })
+}
+
+test "settings change no other station's list, and no tube or box" {
+  with_server(() => {
+    sell_on(last_weekend)
+    (south, auditor) = (add_station("South", layout: one_tube(100)), add_account("aud", "auditor"))
+    _ = upload(south, on("03-04 00:00"), five_sales())
+    _ = visit(add_account("cy", "collector"), on("03-02 08:00"), `{}`, "A")
+
+    pages = ["/stations/2/packing-list?next_visit=2027-03-11", "/stations/1/tubes", "/boxes"]
+    before = pages.map(page => (200, auditor.get(page).body))
+    expect set_planning(with_reserve).status() == 200
+    expect pages.map(page => auditor.get(page)).map(reply => (reply.status(), reply.body)) == before
   })
 }
 
@@ -1840,7 +1887,8 @@ test "the replay has the model's days and customers, in order" (arrivals: Arriva
     days = days_to_replay(paid, uploaded_hour)
     expect replayed_days(now) == days
 
-    plan = planner.plan(now, History { weekdays: days }, calendar.weekdays(missing + 5))
+    plan =
+      planner.plan(now, Cash.none(), History { weekdays: days }, calendar.weekdays(missing + 5))
     list = packing_list(admin(), "2027-03-05")
     expect list.json_at("refill") == as_json([plan.refill[0], plan.refill[1], 0])
     expect list.json_at("lasts") == json.encode(plan.lasts)

@@ -32,6 +32,7 @@ data Wanted is http.Query { next_visit: Date }
 type PackingList {
   refill: Cash,
   lasts: Bool?,
+  keeps_reserve: Bool?,
   weekdays_missing: Int?,
   weekdays_ahead: Int,
   weekdays_replayed: Int,
@@ -81,14 +82,18 @@ fn PackingList.new(
 
   // The coins that are listed were replayed, on each of those dates.
   claim if result.lasts is some(lasts) and dates.to_play(settings) is some(played) {
-    planned = planner.plan(levels, past, played)
-    lasts == replay.always_has_change(replay.topped_up(levels, planned.refill), past, played)
+    planned = planner.plan(levels, settings.reserve, past, played)
+    refilled = replay.topped_up(levels, planned.refill)
+    lasts == replay.always_has_change(refilled, past, played)
+      and result.keeps_reserve
+        == replay.always_keeps_reserve(refilled, settings.reserve, past, played)
       and every i, tube in levels { result.refill.count(tube.denomination) == planned.refill[i] }
   }
 
   // Otherwise it fills every tube.
   claim if result.lasts is none {
-    result.weekdays_replayed == 0
+    result.keeps_reserve is none
+      and result.weekdays_replayed == 0
       and result.weekend_days_replayed == 0
       and every tube in levels { result.refill.count(tube.denomination) == tube.room() }
   }
@@ -96,7 +101,7 @@ fn PackingList.new(
   claim result.tubes == levels
 
   plan = match dates.to_play(settings) {
-    some(played) => planner.plan(levels, past, played)
+    some(played) => planner.plan(levels, settings.reserve, past, played)
     none => planner.without_replay(levels)
   }
 
@@ -104,6 +109,7 @@ fn PackingList.new(
   PackingList {
     refill: as_cash(levels, plan.refill),
     lasts: plan.lasts,
+    keeps_reserve: plan.keeps_reserve,
     weekdays_missing: dates.weekdays_missing(),
     weekdays_ahead: dates.weekdays_ahead(),
     weekdays_replayed: if was_replayed { past.weekdays.size } else { 0 },

@@ -1,11 +1,12 @@
 // Chooses a refill, by replaying past days against each candidate.
 import time { Date }
-import ./replay { History, topped_up, turned_away }
+import ./cash { Cash }
+import ./replay { History, Outcome, topped_up }
 import ./tubes { Tube }
 
-// `refill` has a count for each tube. `lasts` says whether every replayed customer got change, and
-// is none if nothing was replayed.
-pub data Plan { refill: List<Size>, lasts: Bool? }
+// `refill` has a count for each tube. `lasts` says whether every replayed customer got change. It
+// and the rest are none if nothing was replayed.
+pub data Plan { refill: List<Size>, lasts: Bool?, keeps_reserve: Bool? }
 
 pub spec fn fits(tubes: [Tube], refill: [Size]) -> Bool {
   refill.size == tubes.size and every i, tube in tubes { tube.coins + refill[i] <= tube.capacity }
@@ -13,55 +14,91 @@ pub spec fn fits(tubes: [Tube], refill: [Size]) -> Bool {
 
 // Returns a small refill that does at least as well as filling every tube. A fuller tube would only
 // overflow sooner. With too little history to go by, it fills them all.
-pub fn plan(tubes: [Tube], history: History, dates: [Date]) -> Plan {
+pub fn plan(tubes: [Tube], reserve: Cash, history: History, dates: [Date]) -> Plan {
+  spec refilled = topped_up(tubes, result.refill)
   claim fits(tubes, result.refill)
   claim (result.lasts is not none) == history.can_play(dates)
+  claim (result.keeps_reserve is not none) == history.can_play(dates)
 
   // It's said to last exactly when every replayed customer gets the change that they're owed.
   claim if result.lasts is some(lasts) {
-    lasts == replay.always_has_change(topped_up(tubes, result.refill), history, dates)
+    lasts == replay.always_has_change(refilled, history, dates)
+  }
+
+  claim if result.keeps_reserve is some(keeps) {
+    keeps == replay.always_keeps_reserve(refilled, reserve, history, dates)
   }
 
   // It's never worse than filling every tube, or than leaving the station alone.
   claim if history.can_play(dates) {
-    failures = turned_away(topped_up(tubes, result.refill), history, dates)
-    failures <= turned_away(topped_up(tubes, to_the_brim(tubes)), history, dates)
-      and failures <= turned_away(topped_up(tubes, nothing(tubes)), history, dates)
+    outcome = replay.play(refilled, reserve, history, dates)
+    when_full = replay.play(topped_up(tubes, to_the_brim(tubes)), reserve, history, dates)
+    untouched = replay.play(topped_up(tubes, nothing(tubes)), reserve, history, dates)
+    is_no_worse(outcome, when_full) and is_no_worse(outcome, untouched)
   }
 
   if not history.can_play(dates) { return without_replay(tubes) }
 
-  untouched = try_refill(tubes, nothing(tubes), history, dates)
-  var best = try_refill(tubes, to_the_brim(tubes), history, dates)
-  if untouched.failures <= best.failures {
-    return Plan { refill: untouched.refill, lasts: untouched.failures == 0 }
-  }
+  untouched = try_refill(tubes, nothing(tubes), reserve, history, dates)
+  var best = try_refill(tubes, to_the_brim(tubes), reserve, history, dates)
+  if is_no_worse(untouched.outcome, best.outcome) { return untouched.to_plan() }
 
   // The smallest coins are cut first, while the larger tubes are still full. The other way round,
   // handfuls of small coins would stand in for the large ones.
-  spec when_full = best.failures
+  spec when_full = best.outcome
   for i in 0..tubes.size {
-    invariant best.failures <= when_full
+    invariant is_no_worse(best.outcome, when_full)
 
     var too_few = -1
     while best.refill[i] - too_few > 1 {
       var refill = copy best.refill
       refill[i] = (too_few + refill[i]) / 2
-      candidate = try_refill(tubes, refill, history, dates)
-      if candidate.failures <= best.failures { best = candidate } else { too_few = refill[i] }
+      candidate = try_refill(tubes, refill, reserve, history, dates)
+      if is_no_worse(candidate.outcome, best.outcome) {
+        best = candidate
+      } else {
+        too_few = refill[i]
+      }
     }
   }
 
-  Plan { refill: best.refill, lasts: best.failures == 0 }
+  best.to_plan()
 }
 
 // Fills every tube, and promises nothing.
-pub fn without_replay(tubes: [Tube]) -> Plan { Plan { refill: to_the_brim(tubes), lasts: none } }
+pub fn without_replay(tubes: [Tube]) -> Plan {
+  Plan { refill: to_the_brim(tubes), lasts: none, keeps_reserve: none }
+}
 
-type Candidate { refill: List<Size>, failures: Size }
+fn is_no_worse(one: Outcome, other: Outcome) -> Bool {
+  // No amount of reserve is worth turning a customer away for.
+  claim result
+    == if one.turned_away == other.turned_away {
+      one.shortfall <= other.shortfall
+    } else {
+      one.turned_away < other.turned_away
+    }
 
-fn try_refill(tubes: [Tube], refill: [Size], history: History, dates: [Date]) -> Candidate {
-  Candidate { refill: copy refill, failures: turned_away(topped_up(tubes, refill), history, dates) }
+  (one.turned_away, one.shortfall) <= (other.turned_away, other.shortfall)
+}
+
+type Candidate { refill: List<Size>, outcome: Outcome }
+
+fn try_refill(
+  tubes: [Tube],
+  refill: [Size],
+  reserve: Cash,
+  history: History,
+  dates: [Date],
+) -> Candidate {
+  Candidate {
+    refill: copy refill,
+    outcome: replay.play(topped_up(tubes, refill), reserve, history, dates),
+  }
+}
+
+fn Candidate.to_plan(self) -> Plan {
+  Plan { refill: @refill, lasts: @outcome.turned_away == 0, keeps_reserve: @outcome.shortfall == 0 }
 }
 
 fn nothing(tubes: [Tube]) -> List<Size> {

@@ -177,43 +177,108 @@ pub spec fn always_has_change(tubes: [Tube], history: History, dates: [Date]) ->
   every start in 0..history.runs() { all_get_change(tubes, run(history, start, dates)) }
 }
 
-// Plays the dates once for each run, and starts each kind one past day further on each time.
-// Returns how many customers went without change in all of those runs.
-pub fn turned_away(tubes: [Tube], history: History, dates: [Date]) -> Size {
+// The fewest coins that `tubes[i]` has, at the start or after any of these customers.
+spec fn lowest(tubes: [Tube], customers: [Customer], i: Int) -> Int {
+  require tubes.size <= Size.max_items()
+  claim every n in 0..=customers.size { result <= coins_in(left_by(tubes, customers[..n]), i) }
+  claim any n in 0..=customers.size { result == coins_in(left_by(tubes, customers[..n]), i) }
+
+  now = coins_in(left_by(tubes, customers), i)
+  if customers.is_empty() { return now }
+  min(lowest(tubes, customers[..customers.size - 1], i), now)
+}
+
+spec fn coins_in(tubes: [Tube], i: Int) -> Int { tubes.get(i)?.coins else 0 }
+
+// How far below its reserve each tube is at its lowest, added up.
+spec fn below_reserve(tubes: [Tube], reserve: Cash, customers: [Customer]) -> Int {
+  require tubes.size <= Size.max_items()
+  claim result >= 0 and (result == 0) == keeps_reserve(tubes, reserve, customers)
+
+  range_list(0, tubes.size)
+    .sum(i => max(reserve.count(tubes[i].denomination) - lowest(tubes, customers, i), 0))
+}
+
+spec fn keeps_reserve(tubes: [Tube], reserve: Cash, customers: [Customer]) -> Bool {
+  require tubes.size <= Size.max_items()
+
+  every i, tube in tubes {
+    every n in 0..=customers.size {
+      coins_in(left_by(tubes, customers[..n]), i) >= reserve.count(tube.denomination)
+    }
+  }
+}
+
+// Whether each tube has its reserve at the start of every run, and after each of its customers.
+pub spec fn always_keeps_reserve(
+  tubes: [Tube],
+  reserve: Cash,
+  history: History,
+  dates: [Date],
+) -> Bool {
+  require tubes.size <= Size.max_items()
+
+  every start in 0..history.runs() { keeps_reserve(tubes, reserve, run(history, start, dates)) }
+}
+
+// `turned_away` counts customers who got no change, and `shortfall` counts coins below the reserve.
+pub data Outcome { turned_away: Size, shortfall: Size }
+
+// Plays the dates once for each run, starting each kind one past day further on, and adds them up.
+pub fn play(tubes: [Tube], reserve: Cash, history: History, dates: [Date]) -> Outcome {
   require history.can_play(dates)
-  claim result
-    == range_list(0, history.runs()).sum(start => without_change(tubes, run(history, start, dates)))
+  spec starts = range_list(0, history.runs())
+  claim result.turned_away == starts.sum(start => without_change(tubes, run(history, start, dates)))
+  claim result.shortfall
+    == starts.sum(start => below_reserve(tubes, reserve, run(history, start, dates)))
 
-  claim (result == 0) == always_has_change(tubes, history, dates)
+  // Who gets change doesn't depend on the reserve, so it's never held back.
+  claim (result.turned_away == 0) == always_has_change(tubes, history, dates)
+  claim (result.shortfall == 0) == always_keeps_reserve(tubes, reserve, history, dates)
 
-  var count: Size = 0
+  var total = Outcome { turned_away: 0, shortfall: 0 }
   for start in 0..history.runs() {
-    // The runs so far have been counted. The loops inside count this one, a customer at a time.
-    invariant count
-      == range_list(0, start).sum(first => without_change(tubes, run(history, first, dates)))
+    outcome = play_run(tubes, reserve, history, start, dates)
+    total.turned_away += outcome.turned_away
+    total.shortfall += outcome.shortfall
+  }
 
-    spec before = count
-    var running = copy tubes, next = [start; 3]
-    for played, date in dates {
-      spec done = run(history, start, dates[..played])
+  total
+}
 
-      invariant running == left_by(tubes, done) and count == before + without_change(tubes, done)
-      invariant every kind: Kind { next[Int(kind)] == start + count_of(kind, dates[..played]) }
+fn play_run(tubes: [Tube], reserve: Cash, history: History, start: Size, dates: [Date]) -> Outcome {
+  require history.can_play(dates)
+  claim result.turned_away == without_change(tubes, run(history, start, dates))
+  claim result.shortfall == below_reserve(tubes, reserve, run(history, start, dates))
 
-      kind = Kind.of(date)
-      days = history.days(kind)
-      day = days[next[Int(kind)] % days.size]
-      next[Int(kind)] += 1
-      for at, customer in day {
-        spec so_far = done + day[..at]
+  var running = copy tubes, fewest = tubes.map(tube => tube.coins), turned_away: Size = 0
+  var next = [start; 3]
+  for played, date in dates {
+    spec done = run(history, start, dates[..played])
 
-        invariant running == left_by(tubes, so_far)
-          and count == before + without_change(tubes, so_far)
+    invariant running == left_by(tubes, done) and turned_away == without_change(tubes, done)
+    invariant every i, count in fewest { count == lowest(tubes, done, i) }
+    invariant every kind: Kind { next[Int(kind)] == start + count_of(kind, dates[..played]) }
 
-        if not serve(edit running, customer) { count += 1 }
-      }
+    kind = Kind.of(date)
+    days = history.days(kind)
+    day = days[next[Int(kind)] % days.size]
+    next[Int(kind)] += 1
+    for at, customer in day {
+      spec so_far = done + day[..at]
+
+      invariant running == left_by(tubes, so_far) and turned_away == without_change(tubes, so_far)
+      invariant every i, count in fewest { count == lowest(tubes, so_far, i) }
+
+      if not serve(edit running, customer) { turned_away += 1 }
+      for i, tube in running { fewest[i] = min(fewest[i], tube.coins) }
     }
   }
 
-  count
+  var shortfall: Size = 0
+  for i, tube in tubes {
+    shortfall += max(reserve.count(tube.denomination) - fewest[i], 0)
+  }
+
+  Outcome { turned_away, shortfall }
 }

@@ -25,6 +25,10 @@ test "a coin that overflows can't be given as change" {
   expect running == holding([(20, 2), (50, 1)], capacity: 2)
 }
 
+fn turned_away(tubes: [Tube], history: History, dates: [Date]) -> Size {
+  play(tubes, Cash.none(), history, dates).turned_away
+}
+
 test "each past day starts a run, which goes round to the first day" {
   (brings, needs) = (paying(`{"50":1}`, 50), paying(`{"200":1}`, 150))
   empty = holding([(20, 0), (50, 0)])
@@ -52,4 +56,10 @@ test "each kind of day goes round its own history, and the longest says how many
   expect turned_away(empty, history, [march(5), march(6), march(7)]) == 111 + 222 + 141
   expect turned_away(empty, history, [march(5), march(7), march(8)]) == 103 + 203 + 103
   expect turned_away(empty, history, [march(7), march(8), march(14)]) == 301 + 302 + 301
+}
+
+test "the reserve is paid out, and the shortfall adds up each tube's lowest in each run" {
+  history = History { weekdays: needing([3]) + [[paying(`{"20":5,"50":5}`, 350)]] }
+  outcome = play(holding([(20, 1), (50, 3)]), cash.of(`{"20":2,"50":3}`), history, weekdays(2))
+  expect outcome.turned_away == 0 and outcome.shortfall == (1 + 3) + (1 + 0)
 }

@@ -774,7 +774,8 @@ fn listed(names: Str, next_visit: Str = "2027-03-11") -> Text {
 test "a list allows for each weekend day that's switched on" {
   with_server(() => {
     sell_on(last_weekend)
-    expect listed("refill lasts keeps_reserve weekend_days_replayed") == `{"20":8} true true 0`
+    expect listed("refill lasts keeps_reserve runs_out_on") == `{"20":8} true true null`
+    expect listed("weekend_days_replayed") == "0"
     with_no_settings = packing_list(admin(), "2027-03-11").body
 
     for (settings, expected) in [
@@ -794,11 +795,19 @@ test "a list allows for each weekend day that's switched on" {
 }
 
 test "a weekend that hasn't been uploaded is played too" {
-  (capacity, expected) = each((100, `{"20":49} true`), (40, `{"20":18} false`))
+  (capacity, expected) = each((100, `{"20":49} true null`), (40, `{"20":18} false "2027-03-06"`))
   with_server(() => {
     sell_on(weekend_before, capacity, through: "02-27 12:00")
     _ = set_planning(both_days)
-    expect listed("refill lasts") == expected and listed("weekdays_missing") == "3"
+    expect listed("refill lasts runs_out_on") == expected and listed("weekdays_missing") == "3"
+  })
+}
+
+test "a list can say that a station has run out already" {
+  with_server(() => {
+    sell_on([("02-20", 30), ("02-22", 10)], capacity: 40, through: "02-27 12:00")
+    _ = set_planning(`{"saturdays":true}`)
+    expect listed("refill lasts runs_out_on") == `{"20":40} false "2027-03-02"`
   })
 }
 
@@ -806,9 +815,9 @@ test "nothing is replayed if a run would reach a kind of day that has no history
   with_server(() => {
     sell_on([("02-27", 10), ("03-01", 5)])
     _ = set_planning(both_days)
-    names = "refill lasts keeps_reserve weekdays_replayed weekend_days_replayed"
-    expect listed(names) == `{"20":75} null null 0 0`
-    expect listed(names, "2027-03-05") == `{} true true 1 1`
+    names = "refill lasts keeps_reserve runs_out_on weekdays_replayed weekend_days_replayed"
+    expect listed(names) == `{"20":75} null null null 0 0`
+    expect listed(names, "2027-03-05") == `{} true true null 1 1`
   })
 }
 
@@ -836,15 +845,15 @@ const with_reserve: Str = `{"saturdays":true,"sundays":true,"reserve":{"20":10}}
 
 test "a list packs the reserve too, and says whether the tube had room for it" {
   (capacity, next_visit, expected) = each(
-    (100, "2027-03-11", `{"20":31} true true`),
-    (50, "2027-03-11", `{"20":28} true false`),
-    (40, "2027-03-18", `{"20":18} false false`),
+    (100, "2027-03-11", `{"20":31} true true null`),
+    (50, "2027-03-11", `{"20":28} true false null`),
+    (40, "2027-03-18", `{"20":18} false false "2027-03-11"`),
   )
 
   with_server(() => {
     sell_on(last_weekend, capacity)
     _ = set_planning(with_reserve)
-    expect listed("refill lasts keeps_reserve", next_visit) == expected
+    expect listed("refill lasts keeps_reserve runs_out_on", next_visit) == expected
   })
 }
 

@@ -33,6 +33,7 @@ type PackingList {
   refill: Cash,
   lasts: Bool?,
   keeps_reserve: Bool?,
+  runs_out_on: Date?,
   weekdays_missing: Int?,
   weekdays_ahead: Int,
   weekdays_replayed: Int,
@@ -87,6 +88,9 @@ fn PackingList.new(
     lasts == replay.always_has_change(refilled, past, played)
       and result.keeps_reserve
         == replay.always_keeps_reserve(refilled, settings.reserve, past, played)
+      and (if result.runs_out_on is some(date) {
+        replay.first_runs_out_on(date, refilled, past, played)
+      })
       and every i, tube in levels { result.refill.count(tube.denomination) == planned.refill[i] }
   }
 
@@ -98,6 +102,7 @@ fn PackingList.new(
       and every tube in levels { result.refill.count(tube.denomination) == tube.room() }
   }
 
+  claim (result.runs_out_on is not none) == (result.lasts == false)
   claim result.tubes == levels
 
   plan = match dates.to_play(settings) {
@@ -110,6 +115,7 @@ fn PackingList.new(
     refill: as_cash(levels, plan.refill),
     lasts: plan.lasts,
     keeps_reserve: plan.keeps_reserve,
+    runs_out_on: plan.runs_out_on,
     weekdays_missing: dates.weekdays_missing(),
     weekdays_ahead: dates.weekdays_ahead(),
     weekdays_replayed: if was_replayed { past.weekdays.size } else { 0 },

@@ -6,7 +6,7 @@ import ./tubes { Tube }
 
 // `refill` has a count for each tube. `lasts` says whether every replayed customer got change. It
 // and the rest are none if nothing was replayed.
-pub data Plan { refill: List<Size>, lasts: Bool?, keeps_reserve: Bool? }
+pub data Plan { refill: List<Size>, lasts: Bool?, keeps_reserve: Bool?, runs_out_on: Date? }
 
 pub spec fn fits(tubes: [Tube], refill: [Size]) -> Bool {
   refill.size == tubes.size and every i, tube in tubes { tube.coins + refill[i] <= tube.capacity }
@@ -29,6 +29,11 @@ pub fn plan(tubes: [Tube], reserve: Cash, history: History, dates: [Date]) -> Pl
     keeps == replay.always_keeps_reserve(refilled, reserve, history, dates)
   }
 
+  claim (result.runs_out_on is not none) == (result.lasts == false)
+  claim if result.runs_out_on is some(date) {
+    replay.first_runs_out_on(date, refilled, history, dates)
+  }
+
   // It's never worse than filling every tube, or than leaving the station alone.
   claim if history.can_play(dates) {
     outcome = replay.play(refilled, reserve, history, dates)
@@ -41,7 +46,7 @@ pub fn plan(tubes: [Tube], reserve: Cash, history: History, dates: [Date]) -> Pl
 
   untouched = try_refill(tubes, nothing(tubes), reserve, history, dates)
   var best = try_refill(tubes, to_the_brim(tubes), reserve, history, dates)
-  if is_no_worse(untouched.outcome, best.outcome) { return untouched.to_plan() }
+  if is_no_worse(untouched.outcome, best.outcome) { return untouched.to_plan(dates) }
 
   // The smallest coins are cut first, while the larger tubes are still full. The other way round,
   // handfuls of small coins would stand in for the large ones.
@@ -62,12 +67,12 @@ pub fn plan(tubes: [Tube], reserve: Cash, history: History, dates: [Date]) -> Pl
     }
   }
 
-  best.to_plan()
+  best.to_plan(dates)
 }
 
 // Fills every tube, and promises nothing.
 pub fn without_replay(tubes: [Tube]) -> Plan {
-  Plan { refill: to_the_brim(tubes), lasts: none, keeps_reserve: none }
+  Plan { refill: to_the_brim(tubes), lasts: none, keeps_reserve: none, runs_out_on: none }
 }
 
 fn is_no_worse(one: Outcome, other: Outcome) -> Bool {
@@ -97,8 +102,13 @@ fn try_refill(
   }
 }
 
-fn Candidate.to_plan(self) -> Plan {
-  Plan { refill: @refill, lasts: @outcome.turned_away == 0, keeps_reserve: @outcome.shortfall == 0 }
+fn Candidate.to_plan(self, dates: [Date]) -> Plan {
+  Plan {
+    refill: @refill,
+    lasts: @outcome.turned_away == 0,
+    keeps_reserve: @outcome.shortfall == 0,
+    runs_out_on: dates.get(@outcome.days_lasted),
+  }
 }
 
 fn nothing(tubes: [Tube]) -> List<Size> {

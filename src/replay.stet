@@ -177,6 +177,17 @@ pub spec fn always_has_change(tubes: [Tube], history: History, dates: [Date]) ->
   every start in 0..history.runs() { all_get_change(tubes, run(history, start, dates)) }
 }
 
+// Whether some run turns a customer away on that date, and none does on the dates before it.
+pub spec fn first_runs_out_on(date: Date, tubes: [Tube], history: History, dates: [Date]) -> Bool {
+  require tubes.size <= Size.max_items()
+
+  any n in 0..dates.size {
+    dates[n] == date
+      and always_has_change(tubes, history, dates[..n])
+      and not always_has_change(tubes, history, dates[..n + 1])
+  }
+}
+
 // The fewest coins that `tubes[i]` has, at the start or after any of these customers.
 spec fn lowest(tubes: [Tube], customers: [Customer], i: Int) -> Int {
   require tubes.size <= Size.max_items()
@@ -222,7 +233,8 @@ pub spec fn always_keeps_reserve(
 }
 
 // `turned_away` counts customers who got no change, and `shortfall` counts coins below the reserve.
-pub data Outcome { turned_away: Size, shortfall: Size }
+// `days_lasted` counts the dates that were played before the first on which anyone got no change.
+pub data Outcome { turned_away: Size, shortfall: Size, days_lasted: Size }
 
 // Plays the dates once for each run, starting each kind one past day further on, and adds them up.
 pub fn play(tubes: [Tube], reserve: Cash, history: History, dates: [Date]) -> Outcome {
@@ -235,12 +247,17 @@ pub fn play(tubes: [Tube], reserve: Cash, history: History, dates: [Date]) -> Ou
   // Who gets change doesn't depend on the reserve, so it's never held back.
   claim (result.turned_away == 0) == always_has_change(tubes, history, dates)
   claim (result.shortfall == 0) == always_keeps_reserve(tubes, reserve, history, dates)
+  claim result.days_lasted <= dates.size
+  claim every n in 0..=dates.size {
+    (n <= result.days_lasted) == always_has_change(tubes, history, dates[..n])
+  }
 
-  var total = Outcome { turned_away: 0, shortfall: 0 }
+  var total = Outcome { turned_away: 0, shortfall: 0, days_lasted: dates.size }
   for start in 0..history.runs() {
     outcome = play_run(tubes, reserve, history, start, dates)
     total.turned_away += outcome.turned_away
     total.shortfall += outcome.shortfall
+    total.days_lasted = min(total.days_lasted, outcome.days_lasted)
   }
 
   total
@@ -250,9 +267,13 @@ fn play_run(tubes: [Tube], reserve: Cash, history: History, start: Size, dates: 
   require history.can_play(dates)
   claim result.turned_away == without_change(tubes, run(history, start, dates))
   claim result.shortfall == below_reserve(tubes, reserve, run(history, start, dates))
+  claim result.days_lasted <= dates.size
+  claim every n in 0..=dates.size {
+    (n <= result.days_lasted) == (without_change(tubes, run(history, start, dates[..n])) == 0)
+  }
 
-  var running = copy tubes, fewest = tubes.map(tube => tube.coins), turned_away: Size = 0
-  var next = [start; 3]
+  var running = copy tubes, fewest = tubes.map(tube => tube.coins), next = [start; 3]
+  var turned_away: Size = 0, days_lasted: Size = 0
   for played, date in dates {
     spec done = run(history, start, dates[..played])
 
@@ -273,6 +294,8 @@ fn play_run(tubes: [Tube], reserve: Cash, history: History, start: Size, dates: 
       if not serve(edit running, customer) { turned_away += 1 }
       for i, tube in running { fewest[i] = min(fewest[i], tube.coins) }
     }
+
+    if turned_away == 0 { days_lasted += 1 }
   }
 
   var shortfall: Size = 0
@@ -280,5 +303,5 @@ fn play_run(tubes: [Tube], reserve: Cash, history: History, start: Size, dates: 
     shortfall += max(reserve.count(tube.denomination) - fewest[i], 0)
   }
 
-  Outcome { turned_away, shortfall }
+  Outcome { turned_away, shortfall, days_lasted }
 }

@@ -63,3 +63,10 @@ test "the reserve is paid out, and the shortfall adds up each tube's lowest in e
   outcome = play(holding([(20, 1), (50, 3)]), cash.of(`{"20":2,"50":3}`), history, weekdays(2))
   expect outcome.turned_away == 0 and outcome.shortfall == (1 + 3) + (1 + 0)
 }
+
+test "the tubes last only as long as they do in the worst run" {
+  (fifties, days_lasted) = each((4, 0), (5, 1), (6, 2), (7, 3))
+  history = History { weekdays: needing([1, 5, 1]) }
+  outcome = play(holding([(20, 0), (50, fifties)]), Cash.none(), history, weekdays(3))
+  expect outcome.days_lasted == days_lasted
+}

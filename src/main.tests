@@ -7,12 +7,10 @@ import server/db { Schema }
 import server/scenarios { Reply, TestClient, anonymous, as_user, kill, move_clock, start, wait }
 import server/test_db
 import server/two_worlds
-import ./calendar
 import ./cash { Cash }
 import ./history
 import ./ledger
 import ./planner
-import ./planning { Settings }
 import ./replay { Customer, Day, History }
 import ./tubes
 
@@ -565,11 +563,16 @@ test "a day that's too long for one read is replayed whole, and in order" {
   })
 }
 
-fn replayed_days(now: [tubes.Tube]) -> List<Day> {
+fn replayed_history(now: [tubes.Tube]) -> History {
   with db.Pool = db.new_pool(), db.Db = test_db.of_scene() {
-    db.snapshot(tx => history.load(edit tx, stations.find(edit tx, 1), Settings {}, now).weekdays)
+    db.snapshot(tx => {
+      (station, settings) = (stations.find(edit tx, 1), planning.find(edit tx, 1))
+      history.load(edit tx, station, settings, now)
+    })
   }
 }
+
+fn replayed_days(now: [tubes.Tube]) -> List<Day> { replayed_history(now).weekdays }
 
 // ## Stations that have been offline
 
@@ -686,6 +689,17 @@ const default_settings: Str = `{"saturdays":false,"sundays":false,"reserve":{}}`
 
 fn set_planning(body: Str, station_id: Int = 1) -> Reply {
   admin().put("/stations/{station_id}/planning", body)
+}
+
+// Settings for a test to draw, with a reserve of 20s and 50s.
+data Choices { saturdays: Bool = false, sundays: Bool = false, reserve: [Few; 2] = [0, 0] }
+
+fn Choices.save(self, station_id: Int = 1) {
+  body = json.object()
+    .put("saturdays", @saturdays)
+    .put("sundays", @sundays)
+    .object("reserve", json.object().put("20", @reserve[0]).put("50", @reserve[1]))
+  expect set_planning(body.finish(), station_id).status() == 200
 }
 
 test "settings are replaced whole, belong to one station, and outlast a restart" {
@@ -827,6 +841,21 @@ test "each Saturday starts a run, even with fewer weekdays to replay" {
     _ = set_planning(`{"saturdays":true}`)
     expect listed("refill weekend_days_replayed") == `{"20":20} 2`
     expect listed("refill", "2027-03-18") == `{"20":47}`
+  })
+}
+
+test "only the latest 4 Saturdays and Sundays that are fully uploaded are replayed" {
+  with_server(() => {
+    (north, _) = station_on_thursday()
+
+    // There's a customer on each day from Saturday, January 23, who's owed that day's number.
+    batch = List.filled_by(37, i => short_changed(i + 1, on("01-23 08:00") + 24h * i, i))
+    expect upload(north, on("02-28 12:00"), batch).status() == 200
+    _ = set_planning(both_days)
+    past = replayed_history([])
+    expect past.saturdays.map(day => day[0].change_due) == [14, 21, 28, 35]
+    expect past.sundays.map(day => day[0].change_due) == [8, 15, 22, 29]
+    expect listed("weekdays_replayed weekend_days_replayed") == "20 8"
   })
 }
 
@@ -1705,7 +1734,7 @@ fn worth(coins: Coins) -> Int { 20 * coins[0] + 50 * coins[1] + 500 * coins[2] }
 
 // Both stations have the same sales, and keep the same coins. But only South has cancellations, and
 // only South hands any notes back.
-test "money that's handed back changes no packing list" (passersby: Passersby) {
+test "money that's handed back changes no packing list" (passersby: Passersby, drawn: Choices) {
   set_time_limit(5m)
   with_server(() => {
     north = add_station("North", layout: three_tubes)
@@ -1735,7 +1764,12 @@ test "money that's handed back changes no packing list" (passersby: Passersby) {
 
     expect upload(north, minute(0), plain).status() == 200
     expect upload(south, minute(0), noisy).status() == 200
-    for next_visit in ["2027-03-01", "2027-03-08"] {
+    for (choices, next_visit) in [
+      (Choices {}, "2027-03-01"),
+      (Choices {}, "2027-03-08"),
+      (drawn, "2027-03-08"),
+    ] {
+      for id in [1, 2] { choices.save(id) }
       list = packing_list(admin(), next_visit, station_id: 1)
       expect list.status() == 200
       expect packing_list(admin(), next_visit, station_id: 2).body == list.body
@@ -1755,6 +1789,7 @@ type Errands = List<Errand> where it.size <= 14
 // South charges more for each sale, and has customers who pay exactly. All of that goes to its box.
 test "a collector is told the same of two stations, whatever more one has taken" (
   errands: Errands,
+  drawn: Choices,
 ) {
   set_time_limit(5m)
   with_server(() => {
@@ -1802,11 +1837,14 @@ test "a collector is told the same of two stations, whatever more one has taken"
 
     expect upload(north, minute(0), []).status() == 200
       and upload(south, minute(0), []).status() == 200
-    for page in [
-      "tubes", "packing-list?next_visit=2027-03-01", "packing-list?next_visit=2027-03-08",
-    ] {
-      reply = ann.get("/stations/1/{page}")
-      expect reply.status() == 200 and ann.get("/stations/2/{page}").body == reply.body
+    for choices in [Choices {}, drawn] {
+      for id in [1, 2] { choices.save(id) }
+      for page in [
+        "tubes", "packing-list?next_visit=2027-03-01", "packing-list?next_visit=2027-03-08",
+      ] {
+        reply = ann.get("/stations/1/{page}")
+        expect reply.status() == 200 and ann.get("/stations/2/{page}").body == reply.body
+      }
     }
   })
 }
@@ -1829,12 +1867,19 @@ data ModelPayment { hour: Int, taken: Coins, returned: Coins, price: Size }
 // Counts from some weeks before the scene, in Honolulu, which is always ten hours behind UTC.
 fn honolulu_hour(weeks_ago: Int, hour: Int) -> Moment { days_ago(7 * weeks_ago, 120) + 1h * hour }
 
+fn honolulu_date(weeks_ago: Int, day: Int) -> time.Date {
+  time.date(honolulu_hour(weeks_ago, 24 * day))
+}
+
 // The same cash as `as_json` gives, but largest first and with its zeros.
 fn as_other_json(counts: [Int]) -> Text {
   json.object().put("500", counts[2]).put("50", counts[1]).put("20", counts[0]).finish()
 }
 
-fn days_to_replay(paid: [ModelPayment], uploaded_hour: Int) -> List<Day> {
+// It's 0 for a weekday, 1 for a Saturday and 2 for a Sunday. Day 0 is a Monday.
+fn kind_of(day: Int) -> Int { max(day % 7 - 4, 0) }
+
+fn days_to_replay(paid: [ModelPayment], uploaded_hour: Int, kind: Int) -> List<Day> {
   var days = List<Day>()
   for day in 0..uploaded_hour / 24 {
     var customers = List<Customer>()
@@ -1848,13 +1893,90 @@ fn days_to_replay(paid: [ModelPayment], uploaded_hour: Int) -> List<Day> {
       customers.push(Customer { coins: [one.taken[0], one.taken[1]], change_due })
     }
 
-    if day % 7 < 5 and not customers.is_empty() { days.push(customers) }
+    if kind_of(day) == kind and not customers.is_empty() { days.push(customers) }
   }
 
-  copy days.last_items(20)
+  copy days.last_items(if kind == 0 { 20 } else { 4 })
 }
 
-test "the replay has the model's days and customers, in order" (arrivals: Arrivals, lag: Few) {
+// `refusals` has the day of each customer who got no change.
+data ModelRuns { refusals: List<Int> = [], shortfall: Int = 0 }
+
+fn ModelRuns.rank(self) -> (Int, Int) { (@refusals.size, @shortfall) }
+
+// `start` has the 20s and 50s in tubes that hold 10, and `past` has the days of each kind.
+fn play_runs(start: [Int; 2], reserve: [Few; 2], past: [List<Day>], days: [Int]) -> ModelRuns {
+  var runs = ModelRuns {}
+  for run in 0..(past.map(kind => kind.size).max() else 0) {
+    var held = start, seen: List<[Int; 2]> = [start]
+    for i, day in days {
+      choices = past[kind_of(day)]
+      turn = run + days[..i].count(earlier => kind_of(earlier) == kind_of(day))
+      for customer in choices[turn % choices.size] {
+        match after_change(held, customer) {
+          some(left) => held = left
+          none => runs.refusals.push(day)
+        }
+
+        seen.push(held)
+      }
+    }
+
+    for tube in 0..2 {
+      for coin in 1..=reserve[tube] {
+        if seen.any(level => level[tube] < coin) { runs.shortfall += 1 }
+      }
+    }
+  }
+
+  runs
+}
+
+// Gives as many 50s as work out.
+fn after_change(held: [Int; 2], customer: Customer) -> [Int; 2]? {
+  (twenties, fifties) = (min(held[0] + customer.coins[0], 10), min(held[1] + customer.coins[1], 10))
+  for given in reverse 0..=fifties {
+    rest = customer.change_due - 50 * given
+    if 0 <= rest <= 20 * twenties and rest % 20 == 0 {
+      return [twenties - rest / 20, fifties - given]
+    }
+  }
+
+  none
+}
+
+fn expect_list(
+  list: Reply,
+  reserve: [Few; 2],
+  past: [List<Day>],
+  days: [Int],
+  date_of: fn(Int) -> time.Date,
+) {
+  (twenties, fifties) = levels()
+  refill = json.decode<Cash>(list.json_at("refill"))
+  refilled = [twenties + refill.count(20), fifties + refill.count(50)]
+  verdict = ["lasts", "keeps_reserve", "runs_out_on"].map(name => list.json_at(name))
+  replayed = (list.int_at("weekdays_replayed"), list.int_at("weekend_days_replayed"))
+  if past[0].is_empty() or days.any(day => past[kind_of(day)].is_empty()) {
+    expect refilled == [10, 10] and verdict == ["null", "null", "null"] and replayed == (0, 0)
+    return
+  }
+
+  runs = play_runs(refilled, reserve, past, days)
+  runs_out_on = json.encode(runs.refusals.min().map(day => date_of(day)))
+  expect verdict == ["{runs.refusals.is_empty()}", "{runs.shortfall == 0}", runs_out_on]
+  expect replayed == (past[0].size, past[1].size + past[2].size)
+  for other in [[10, 10], [twenties, fifties]] {
+    expect runs.rank() <= play_runs(other, reserve, past, days).rank()
+  }
+}
+
+test "the replay has the model's days and customers, in order, and the list has its verdict" (
+  arrivals: Arrivals,
+  lag: Few,
+  drawn: Choices,
+  days_ahead: DayCount,
+) {
   set_time_limit(5m)
   var paid = List<ModelPayment>(), hour = 0
   for arrival in arrivals {
@@ -1883,7 +2005,7 @@ test "the replay has the model's days and customers, in order" (arrivals: Arriva
 
     // The last upload is in the week that's just ending there.
     weeks_ago = uploaded_hour / (7 * 24) + 1
-    missing = max(5 - uploaded_hour / 24 % 7, 0)
+    today = 7 * weeks_ago - 1
 
     batch = List.filled_by(paid.size, i => {
       ModelPayment { hour: at, taken, returned, price } = paid[i]
@@ -1893,13 +2015,27 @@ test "the replay has the model's days and customers, in order" (arrivals: Arriva
     expect upload(north, honolulu_hour(weeks_ago, uploaded_hour), batch).status() == 200
     (twenties, fifties) = levels()
     now = tubes.holding([(20, twenties), (50, fifties)], capacity: 10)
-    days = days_to_replay(paid, uploaded_hour)
-    expect replayed_days(now) == days
+    for (choices, ahead) in [(Choices {}, 5), (drawn, days_ahead)] {
+      choices.save()
+      is_played = [true, choices.saturdays, choices.sundays]
+      past: List<List<Day>> = [0, 1, 2].map(kind => {
+        if is_played[kind] { days_to_replay(paid, uploaded_hour, kind) } else { [] }
+      })
 
-    plan =
-      planner.plan(now, Cash.none(), History { weekdays: days }, calendar.weekdays(missing + 5))
-    list = packing_list(admin(), "2027-03-05")
-    expect list.json_at("refill") == as_json([plan.refill[0], plan.refill[1], 0])
-    expect list.json_at("lasts") == json.encode(plan.lasts)
+      model = History { weekdays: past[0], saturdays: past[1], sundays: past[2] }
+      expect replayed_history(now) == model
+
+      var days = List<Int>()
+      for day in uploaded_hour / 24..=today + ahead {
+        if is_played[kind_of(day)] { days.push(day) }
+      }
+
+      list = packing_list(admin(), "{honolulu_date(weeks_ago, today + ahead)}")
+      expect_list(list, choices.reserve, past, days, day => honolulu_date(weeks_ago, day))
+
+      reserve = json.decode<Cash>(as_json([choices.reserve[0], choices.reserve[1], 0]))
+      plan = planner.plan(now, reserve, model, days.map(day => honolulu_date(weeks_ago, day)))
+      expect list.json_at("refill") == as_json([plan.refill[0], plan.refill[1], 0])
+    }
   })
 }

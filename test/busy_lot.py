@@ -163,6 +163,29 @@ def run_unvisited(name, station):
     upload(now, [station.sell(now, rng)])
 
 
+def run_longest_list(name, station):
+    """Every day is played, from two weeks ago to a month ahead, and every tube has a reserve."""
+    path, uploader = add_station(name)
+    today = datetime.now(timezone.utc).replace(hour=0, minute=0, second=0, microsecond=0)
+    for days_ago in range(14 + DAYS, 14, -1):
+        at = today - timedelta(days=days_ago)
+        rng = random.Random(days_ago)
+        payments = [station.sell(at, rng) for _ in range(PAYMENTS_PER_DAY)]
+        call(uploader, "/payments", {"through": at.isoformat(), "payments": payments})
+
+    settings = {"saturdays": True, "sundays": True, "reserve": {str(coin): 100 for coin in COINS}}
+    assert call(ADMIN, f"{path}/planning", settings, PORTS[1], "PUT") == settings
+
+    # The clock is read again in case midnight has passed, which could leave 11 weekdays missing.
+    now = datetime.now(timezone.utc)
+    call(uploader, "/payments", {"through": (now - timedelta(days=14)).isoformat(), "payments": []})
+    wanted = f"{path}/packing-list?next_visit={now.date() + timedelta(days=31)}"
+    packing = timed("the longest packing list", ADMIN, wanted)
+    days = [packing[field] for field in ["weekdays_missing", "weekdays_replayed", "weekend_days_replayed"]]
+    assert days == [10, 20, 8], packing
+    assert packing["lasts"] is False and packing["keeps_reserve"] is False and packing["runs_out_on"], packing
+
+
 with serving(PORTS):
     run("North", Station([149, 250, 380, 420, 675], [20, 50, 100, 100, 200, 200, 200, 500, 1000]))
 
@@ -171,3 +194,4 @@ with serving(PORTS):
 
     run("East", FickleStation([149, 250, 380], [20, 50, 100, 200, 200, 500, 2000]))
     run_unvisited("West", Station([149, 250, 380], [20, 50, 100, 200, 200, 500]))
+    run_longest_list("Far", Station([147, 149, 350, 390], [20, 50, 100, 2000, 5000] + [200] * 50))

@@ -11,11 +11,12 @@ ADMIN = "the-admin-token-for-this-script"
 PORTS = [int(os.environ["PORT"]), int(os.environ["PORT"]) + 1]
 
 
-def call(token, path, body=None, port=PORTS[0]):
+def call(token, path, body=None, port=PORTS[0], method=None):
     request = urllib.request.Request(
         f"http://127.0.0.1:{port}{path}",
         data=None if body is None else json.dumps(body).encode(),
         headers={"authorization": f"Bearer {token}", "content-type": "application/json"},
+        method=method,
     )
     try:
         with urllib.request.urlopen(request, timeout=90) as reply:

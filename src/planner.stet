@@ -19,6 +19,9 @@ pub fn plan(tubes: [Tube], reserve: Cash, history: History, dates: [Date]) -> Pl
   claim fits(tubes, result.refill)
   claim (result.lasts is not none) == history.can_play(dates)
   claim (result.keeps_reserve is not none) == history.can_play(dates)
+  claim if result.lasts is none {
+    every i, tube in tubes { result.refill[i] == tube.room() }
+  }
 
   // It's said to last exactly when every replayed customer gets the change that they're owed.
   claim if result.lasts is some(lasts) {
@@ -53,6 +56,7 @@ pub fn plan(tubes: [Tube], reserve: Cash, history: History, dates: [Date]) -> Pl
   spec when_full = best.outcome
   for i in 0..tubes.size {
     invariant is_no_worse(best.outcome, when_full)
+    invariant best.outcome == replay.play(topped_up(tubes, best.refill), reserve, history, dates)
 
     var too_few = -1
     while best.refill[i] - too_few > 1 {
@@ -72,6 +76,8 @@ pub fn plan(tubes: [Tube], reserve: Cash, history: History, dates: [Date]) -> Pl
 
 // Fills every tube, and promises nothing.
 pub fn without_replay(tubes: [Tube]) -> Plan {
+  claim every i, tube in tubes { result.refill[i] == tube.room() }
+
   Plan { refill: to_the_brim(tubes), lasts: none, keeps_reserve: none, runs_out_on: none }
 }
 

@@ -23,7 +23,12 @@ pub fn History.days(self, kind: Kind) -> [Day] {
 }
 
 // There are enough for each past day to be the first of its kind in one of them.
-fn History.runs(self) -> Size { max(@weekdays.size, max(@saturdays.size, @sundays.size)) }
+fn History.runs(self) -> Size {
+  claim every kind: Kind { @days(kind).size <= result }
+  claim [@weekdays.size, @saturdays.size, @sundays.size].has(result)
+
+  max(@weekdays.size, max(@saturdays.size, @sundays.size))
+}
 
 // It needs weekdays even if none of the dates is one.
 pub fn History.can_play(self, dates: [Date]) -> Bool {
@@ -246,7 +251,9 @@ pub fn play(tubes: [Tube], reserve: Cash, history: History, dates: [Date]) -> Ou
 
   // Who gets change doesn't depend on the reserve, so it's never held back.
   claim (result.turned_away == 0) == always_has_change(tubes, history, dates)
+
   claim (result.shortfall == 0) == always_keeps_reserve(tubes, reserve, history, dates)
+  claim (result.days_lasted == dates.size) == (result.turned_away == 0)
   claim result.days_lasted <= dates.size
   claim every n in 0..=dates.size {
     (n <= result.days_lasted) == always_has_change(tubes, history, dates[..n])
@@ -272,6 +279,7 @@ fn play_run(tubes: [Tube], reserve: Cash, history: History, start: Size, dates: 
     (n <= result.days_lasted) == (without_change(tubes, run(history, start, dates[..n])) == 0)
   }
 
+  // `next` has each kind's place in its own history.
   var running = copy tubes, fewest = tubes.map(tube => tube.coins), next = [start; 3]
   var turned_away: Size = 0, days_lasted: Size = 0
   for played, date in dates {

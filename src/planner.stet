@@ -55,6 +55,7 @@ pub fn plan(tubes: [Tube], reserve: Cash, history: History, dates: [Date]) -> Pl
   // handfuls of small coins would stand in for the large ones.
   spec when_full = best.outcome
   for i in 0..tubes.size {
+    // A cut is only kept if it's no worse, so the best is always as good as full tubes.
     invariant is_no_worse(best.outcome, when_full)
     invariant best.outcome == replay.play(topped_up(tubes, best.refill), reserve, history, dates)
 

@@ -1,7 +1,8 @@
 # Notes
 
 ## Open questions
-None.
+- What should a list ask for when a tube has no room for the whole rolls? The ticket rounds every count up, but rule 4 outranks it. For now the list fills that tube, so with room for 28 and rolls of 25, a count of 26 becomes 28 and not 50. It could stay at 26 instead, but that has to be counted by hand.
+- Should a list be rounded even if that makes it worse? An extra coin can change which coins a customer gets, and leave a later one without change. For now it's rounded, as the ticket says, and by rule 10 it then says that it doesn't last, though the unrounded coins would have.
 
 ## Rules that must always hold
 1. Every denomination balances coin for coin: each coin that went into a station is in a tube, is in a box or was handed back. Money that was handed straight back is never also expected in a box.
@@ -15,6 +16,8 @@ None.
 9. A saved payment's coins are in the books exactly once, however wrong its date or price is.
 10. A list never says that it lasts, or keeps the reserve, unless just the coins that it lists did so in every run, with each played date replayed by a day of its own kind.
 11. The reserve is never held back from a replayed customer who needs it for change.
+12. Rounding to whole rolls never takes a coin off a list, and never adds as much as a whole roll.
+13. A station with no roll sizes gets just the coins that were chosen, and their verdicts.
 
 ## Other rules
 ### Accounts and stations
@@ -50,8 +53,9 @@ None.
 - The latest count is the one that's compared. A late record can change what's expected after a count, so each count keeps what was expected at its time.
 
 ### Planning settings
-- A `PUT` replaces all three settings. One that's left out is false or empty, as they all are for a station that's never been given any. They affect only that station's packing lists.
+- A `PUT` replaces all four settings. One that's left out is false or empty, as they all are for a station that's never been given any. They affect only that station's packing lists.
 - A reserve gets 400 if it's negative, is over its tube's capacity, or has no tube. As in any cash, a count of 0 is the same as leaving that denomination out, so it needs no tube and isn't shown.
+- `roll_sizes` says how many coins are in a roll of each denomination. It's checked as a reserve is, and its 400 names `roll_sizes`. It's empty in settings that were saved without it. A recorded refill needn't be whole rolls.
 
 ### Packing lists
 - There are three kinds of day: weekdays (Monday to Friday), Saturdays and Sundays. Weekdays are always played, and the others if they're switched on.
@@ -66,8 +70,9 @@ None.
 - A replayed customer is owed all the change from the price of the time. They get the largest coins that work out, or failing that, the change with the fewest of the smallest coins. If there's none, they get their money back.
 - A tube's shortfall in a run is how many coins below its reserve it is at its lowest, looking at the start, with the refill in, and after each customer. A refill's shortfall is the sum over all tubes and runs.
 - Of two refills, the better turns away fewer customers, or, if that's equal, has less shortfall.
-- The list tries full tubes, untouched ones, and cuts to one tube at a time, which it keeps if they're no worse. It looks no harder for a refill than that.
-- `lasts` is true if every customer of every run got change. If no refill that was tried manages that, it's false, and the list is the best of them.
+- The list tries full tubes, untouched ones, and cuts to one tube at a time, which it keeps if they're no worse. It chooses the best of those, whatever the roll sizes, and looks no harder for a refill than that.
+- Each chosen count that has a roll size is then rounded up to whole rolls, and is still listed in coins. One that's already whole rolls, such as 0, stays as it is. If the tube has no room for the whole rolls, the list fills it and no more, since rule 4 comes first.
+- `lasts` is true if every customer of every run got change with the listed refill, which is the rounded one.
 - `keeps_reserve` is true if the listed refill has no shortfall. So with no reserve it's true, even if the list doesn't last.
 - `runs_out_on` is the earliest date on which any run turns a customer away, with the listed refill, or null if none does. It may be before today.
-- Nothing is replayed if there are no weekdays to replay, more than 10 weekdays are missing, or a run would reach a played kind that has no history. The list then fills every tube, `lasts`, `keeps_reserve` and `runs_out_on` are null, and both counts of days replayed are 0.
+- Nothing is replayed if there are no weekdays to replay, more than 10 weekdays are missing, or a run would reach a played kind that has no history. The list then fills every tube, whatever the roll sizes, `lasts`, `keeps_reserve` and `runs_out_on` are null, and both counts of days replayed are 0.

@@ -685,7 +685,7 @@ test "a list says that it lasts exactly when a steady station won't run out" (
 
 // ## Planning settings
 
-const default_settings: Str = `{"saturdays":false,"sundays":false,"reserve":{}}`
+const default_settings: Str = `{"saturdays":false,"sundays":false,"reserve":{},"roll_sizes":{}}`
 
 fn set_planning(body: Str, station_id: Int = 1) -> Reply {
   admin().put("/stations/{station_id}/planning", body)
@@ -708,7 +708,7 @@ test "settings are replaced whole, belong to one station, and outlast a restart"
     all_stations = ann.get("/stations").body
     expect ann.get("/stations/1/planning").body == default_settings
 
-    chosen = `{"saturdays":true,"sundays":false,"reserve":{"20":10}}`
+    chosen = `{"saturdays":true,"sundays":false,"reserve":{"20":10},"roll_sizes":{"50":5}}`
     reply = set_planning(chosen)
     expect reply.status() == 200 and reply.body == chosen
 
@@ -719,9 +719,10 @@ test "settings are replaced whole, belong to one station, and outlast a restart"
     expect ann.get("/stations").body == all_stations
 
     for (sent, saved) in [
-      (`{"sundays":true}`, `{"saturdays":false,"sundays":true,"reserve":{}}`),
+      (`{"sundays":true}`, `{"saturdays":false,"sundays":true,"reserve":{},"roll_sizes":{}}`),
       (`{}`, default_settings),
       (`{"reserve":{"20":0,"500":0}}`, default_settings),
+      (`{"roll_sizes":{"20":0,"500":0}}`, default_settings),
     ] {
       expect set_planning(sent).body == saved and ann.get("/stations/1/planning").body == saved
     }
@@ -748,12 +749,45 @@ test "a reserve has to fit in a tube, or the settings stay as they were" {
   })
 }
 
+test "roll sizes are refused just as a reserve is, under their own name" {
+  with_server(() => {
+    _ = add_station(layout: one_tube(100))
+    accepted = set_planning(`{"roll_sizes":{"20":100}}`)
+    expect accepted.status() == 200
+    for coins in [`{"20":-1}`, `{"20":101}`, `{"50":25}`, `{"20":9223372036854775807}`, "null"] {
+      as_reserve = set_planning(`{"sundays":true,"reserve":` + coins + `}`)
+      refusal = set_planning(`{"sundays":true,"roll_sizes":` + coins + `}`)
+      expect refusal.status() == 400 and refusal.text_at("field") == "roll_sizes"
+      expect refusal.body == as_reserve.body.replace("reserve", "roll_sizes")
+      expect admin().get("/stations/1/planning").body == accepted.body
+    }
+  })
+}
+
+test "settings that were saved before there were roll sizes are kept, and have none" {
+  with_server(() => {
+    _ = add_station()
+    saved = `{"saturdays":true,"sundays":false,"reserve":{"20":10}}`
+    with db.Pool = db.new_pool(), db.Db = test_db.of_scene() {
+      expect db.execute("update station set planning = {saved}::text::jsonb") == 1
+    }
+
+    expect admin().get("/stations/1/planning").body
+      == `{"saturdays":true,"sundays":false,"reserve":{"20":10},"roll_sizes":{}}`
+  })
+}
+
 test "settings that are sent at once, beside an upload, aren't mixed" {
   with_server(() => {
     north = add_station()
-    sent = [`{"saturdays":true}`, `{"sundays":true}`, `{"reserve":{"50":3}}`]
+    sent = [
+      `{"saturdays":true}`,
+      `{"sundays":true}`,
+      `{"reserve":{"50":3}}`,
+      `{"roll_sizes":{"20":5}}`,
+    ]
     (replies, receipt) = tasks.all(
-      () => tasks.map_index(3, i => set_planning(sent[i])),
+      () => tasks.map_index(sent.size, i => set_planning(sent[i])),
       () => upload(north, minute(1), [twenty(1)]),
     )
 

@@ -173,7 +173,7 @@ def run_longest_list(name, station):
         payments = [station.sell(at, rng) for _ in range(PAYMENTS_PER_DAY)]
         call(uploader, "/payments", {"through": at.isoformat(), "payments": payments})
 
-    settings = {"saturdays": True, "sundays": True, "reserve": {str(coin): 100 for coin in COINS}}
+    settings = {"saturdays": True, "sundays": True, "reserve": {str(coin): 100 for coin in COINS}, "roll_sizes": {}}
     assert call(ADMIN, f"{path}/planning", settings, PORTS[1], "PUT") == settings
 
     # The clock is read again in case midnight has passed, which could leave 11 weekdays missing.

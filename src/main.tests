@@ -920,15 +920,21 @@ test "a list packs the reserve too, and says whether the tube had room for it" {
   })
 }
 
+// Moves on to Thursday, March 4, and adds a station that paid out five of its ten 20s on Monday,
+// and then got them back. Its tube of 50s is empty.
+fn dip_on_monday() {
+  move_clock(72h)
+  north =
+    add_station(layout: `[{"denomination":20,"capacity":100},{"denomination":50,"capacity":30}]`)
+  _ = visit(add_account("ann", "collector"), on("02-14 08:00"), `{"20":10}`)
+  sales = List.filled_by(5, i => sale(i + 1, on("03-01 08:00")))
+  in_twenties = payment(6, on("03-01 20:00"), `{"20":5}`, price: 100)
+  _ = upload(north, on("03-04 00:00"), sales + [in_twenties])
+}
+
 test "the reserve is kept at a tube's lowest, and in a tube that's never used" {
   with_server(() => {
-    move_clock(72h)
-    north =
-      add_station(layout: `[{"denomination":20,"capacity":100},{"denomination":50,"capacity":30}]`)
-    _ = visit(add_account("ann", "collector"), on("02-14 08:00"), `{"20":10}`)
-    sales = List.filled_by(5, i => sale(i + 1, on("03-01 08:00")))
-    in_twenties = payment(6, on("03-01 20:00"), `{"20":5}`, price: 100)
-    _ = upload(north, on("03-04 00:00"), sales + [in_twenties])
+    dip_on_monday()
     _ = set_planning(`{"reserve":{"20":8,"50":4}}`)
     expect listed("refill keeps_reserve") == `{"20":3,"50":4} true`
   })
@@ -943,8 +949,90 @@ test "settings change no other station's list, and no tube or box" {
 
     pages = ["/stations/2/packing-list?next_visit=2027-03-11", "/stations/1/tubes", "/boxes"]
     before = pages.map(page => (200, auditor.get(page).body))
-    expect set_planning(with_reserve).status() == 200
+    expect set_planning(each(with_reserve, rolls_of(25))).status() == 200
     expect pages.map(page => auditor.get(page)).map(reply => (reply.status(), reply.body)) == before
+  })
+}
+
+// ## Whole rolls
+
+fn rolls_of(size: Int) -> Text { `{"roll_sizes":{"20":` + "{size}" + `}}` }
+
+const with_reserve_and_rolls: Str = """
+  \{"saturdays":true,"sundays":true,"reserve":\{"20":10},"roll_sizes":\{"20":25}}
+  """
+
+test "a list is rounded up to whole rolls, and nothing else in it changes" {
+  with_server(() => {
+    sell_on(last_weekend)
+    unrounded = packing_list(admin(), "2027-03-11").body
+    for (size, count) in [(25, 25), (7, 14), (8, 8), (4, 8), (1, 8), (0, 8)] {
+      expect set_planning(rolls_of(size)).status() == 200
+      expect listed("refill.20 lasts keeps_reserve runs_out_on tubes.0.coins")
+        == "{count} true true null 22"
+      expect packing_list(admin(), "2027-03-11").body
+        == unrounded.replace(`{"20":8}`, `{"20":` + "{count}" + `}`)
+    }
+  })
+}
+
+test "weekends and the reserve are packed before the rounding" {
+  with_server(() => {
+    sell_on(last_weekend)
+    _ = set_planning(with_reserve_and_rolls)
+    expect listed("refill lasts keeps_reserve") == `{"20":50} true true`
+    _ = set_planning(with_reserve)
+    expect listed("refill lasts keeps_reserve") == `{"20":31} true true`
+  })
+}
+
+test "a tube that needs nothing gets no roll" {
+  with_server(() => {
+    sell_on(last_weekend)
+    _ = set_planning(rolls_of(25))
+    expect listed("refill lasts", "2027-03-05") == `{} true`
+  })
+}
+
+test "a denomination with no roll size is listed to the coin" {
+  with_server(() => {
+    dip_on_monday()
+    _ = set_planning(`{"reserve":{"20":8,"50":4},"roll_sizes":{"20":25}}`)
+    expect listed("refill") == `{"20":25,"50":4}`
+    _ = set_planning(`{"reserve":{"20":8,"50":4},"roll_sizes":{"20":25,"50":10}}`)
+    expect listed("refill") == `{"20":25,"50":10}`
+  })
+}
+
+test "a list that isn't replayed fills the tube, whether or not that's whole rolls" {
+  with_server(() => {
+    _ = add_station(layout: one_tube(100))
+    expect set_planning(rolls_of(each(25, 30))).status() == 200
+    expect listed("refill lasts") == `{"20":100} null`
+  })
+}
+
+// Each of these needs 31 coins, and has 22.
+test "a tube with no room for the whole rolls is filled, and that refill can be recorded" {
+  (capacity, expected) =
+    each((72, `{"20":50} true true`), (71, `{"20":49} true true`), (50, `{"20":28} true false`))
+
+  with_server(() => {
+    sell_on(last_weekend, capacity)
+    _ = set_planning(with_reserve_and_rolls)
+    expect listed("refill lasts keeps_reserve") == expected
+    expect visit(add_account("cy", "collector"), on("03-04 06:00"), listed("refill")).status()
+      == 201
+    expect twenties_left() == capacity
+  })
+}
+
+test "a collector may record a refill that isn't whole rolls" {
+  with_server(() => {
+    sell_on(last_weekend)
+    _ = set_planning(rolls_of(25))
+    expect visit(add_account("cy", "collector"), on("03-04 06:00"), `{"20":8}`).status() == 201
+    expect twenties_left() == 30 and listed("refill") == `{}`
   })
 }
 
@@ -2068,7 +2156,13 @@ test "the replay has the model's days and customers, in order, and the list has 
       expect_list(list, choices.reserve, past, days, day => honolulu_date(weeks_ago, day))
 
       reserve = json.decode<Cash>(as_json([choices.reserve[0], choices.reserve[1], 0]))
-      plan = planner.plan(now, reserve, model, days.map(day => honolulu_date(weeks_ago, day)))
+      plan = planner.plan(
+        now,
+        reserve,
+        Cash.none(),
+        model,
+        days.map(day => honolulu_date(weeks_ago, day)),
+      )
       expect list.json_at("refill") == as_json([plan.refill[0], plan.refill[1], 0])
     }
   })

@@ -83,7 +83,7 @@ fn PackingList.new(
 
   // The coins that are listed were replayed, on each of those dates.
   claim if result.lasts is some(lasts) and dates.to_play(settings) is some(played) {
-    planned = planner.plan(levels, settings.reserve, past, played)
+    planned = planner.plan(levels, settings.reserve, settings.roll_sizes, past, played)
     refilled = replay.topped_up(levels, planned.refill)
     lasts == replay.always_has_change(refilled, past, played)
       and result.keeps_reserve
@@ -106,7 +106,7 @@ fn PackingList.new(
   claim result.tubes == levels
 
   plan = match dates.to_play(settings) {
-    some(played) => planner.plan(levels, settings.reserve, past, played)
+    some(played) => planner.plan(levels, settings.reserve, settings.roll_sizes, past, played)
     none => planner.without_replay(levels)
   }
 

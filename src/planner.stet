@@ -1,7 +1,8 @@
-// Chooses a refill, by replaying past days against each candidate.
+// Chooses a refill, by replaying past days against each candidate, and packs it in whole rolls.
 import time { Date }
 import ./cash { Cash }
 import ./replay { History, Outcome, topped_up }
+import ./rolls
 import ./tubes { Tube }
 
 // `refill` has a count for each tube. `lasts` says whether every replayed customer got change. It
@@ -12,9 +13,14 @@ pub spec fn fits(tubes: [Tube], refill: [Size]) -> Bool {
   refill.size == tubes.size and every i, tube in tubes { tube.coins + refill[i] <= tube.capacity }
 }
 
-// Returns a small refill that does at least as well as filling every tube. A fuller tube would only
-// overflow sooner. With too little history to go by, it fills them all.
-pub fn plan(tubes: [Tube], reserve: Cash, history: History, dates: [Date]) -> Plan {
+// Returns the chosen refill in whole rolls. With too little history to go by, it fills every tube.
+pub fn plan(
+  tubes: [Tube],
+  reserve: Cash,
+  roll_sizes: Cash,
+  history: History,
+  dates: [Date],
+) -> Plan {
   spec refilled = topped_up(tubes, result.refill)
   claim fits(tubes, result.refill)
   claim (result.lasts is not none) == history.can_play(dates)
@@ -37,19 +43,40 @@ pub fn plan(tubes: [Tube], reserve: Cash, history: History, dates: [Date]) -> Pl
     replay.first_runs_out_on(date, refilled, history, dates)
   }
 
-  // It's never worse than filling every tube, or than leaving the station alone.
+  // Roll sizes play no part in the choice, and without any, that's what is listed.
   claim if history.can_play(dates) {
-    outcome = replay.play(refilled, reserve, history, dates)
-    when_full = replay.play(topped_up(tubes, to_the_brim(tubes)), reserve, history, dates)
-    untouched = replay.play(topped_up(tubes, nothing(tubes)), reserve, history, dates)
-    is_no_worse(outcome, when_full) and is_no_worse(outcome, untouched)
+    chosen = choose(tubes, reserve, history, dates).refill
+    result.refill == rolls.round_up(tubes, chosen, roll_sizes)
+      and (if roll_sizes.counts.is_empty() { result.refill == chosen })
   }
 
   if not history.can_play(dates) { return without_replay(tubes) }
 
+  chosen = choose(tubes, reserve, history, dates)
+  rounded = rolls.round_up(tubes, chosen.refill, roll_sizes)
+  if rounded == chosen.refill { return chosen.to_plan(dates) }
+
+  // More coins can do worse, since they change which ones each customer is given.
+  try_refill(tubes, rounded, reserve, history, dates).to_plan(dates)
+}
+
+// Returns a small refill that does at least as well as filling every tube. A fuller tube would only
+// overflow sooner.
+fn choose(tubes: [Tube], reserve: Cash, history: History, dates: [Date]) -> Candidate {
+  require history.can_play(dates)
+  claim fits(tubes, result.refill)
+  claim result.outcome == replay.play(topped_up(tubes, result.refill), reserve, history, dates)
+
+  // It's never worse than filling every tube, or than leaving the station alone.
+  claim {
+    when_full = replay.play(topped_up(tubes, to_the_brim(tubes)), reserve, history, dates)
+    untouched = replay.play(topped_up(tubes, nothing(tubes)), reserve, history, dates)
+    is_no_worse(result.outcome, when_full) and is_no_worse(result.outcome, untouched)
+  }
+
   untouched = try_refill(tubes, nothing(tubes), reserve, history, dates)
   var best = try_refill(tubes, to_the_brim(tubes), reserve, history, dates)
-  if is_no_worse(untouched.outcome, best.outcome) { return untouched.to_plan(dates) }
+  if is_no_worse(untouched.outcome, best.outcome) { return untouched }
 
   // The smallest coins are cut first, while the larger tubes are still full. The other way round,
   // handfuls of small coins would stand in for the large ones.
@@ -72,10 +99,10 @@ pub fn plan(tubes: [Tube], reserve: Cash, history: History, dates: [Date]) -> Pl
     }
   }
 
-  best.to_plan(dates)
+  best
 }
 
-// Fills every tube, and promises nothing.
+// Fills every tube, which leaves no room to round up, and promises nothing.
 pub fn without_replay(tubes: [Tube]) -> Plan {
   claim every i, tube in tubes { result.refill[i] == tube.room() }
 

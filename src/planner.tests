@@ -11,7 +11,7 @@ fn with_levels(tens: Int, twenties: Int, fifties: Int) -> List<Tube> {
 
 // The refill for a station with no reserve, and whether it lasts.
 fn plan_weekdays(tubes: [Tube], days: [Day], days_ahead: Size) -> (List<Size>, Bool?) {
-  planned = plan(tubes, Cash.none(), History { weekdays: days }, weekdays(days_ahead))
+  planned = plan(tubes, Cash.none(), Cash.none(), History { weekdays: days }, weekdays(days_ahead))
   (planned.refill, planned.lasts)
 }
 
@@ -44,15 +44,17 @@ test "with no history it fills every tube, and promises nothing" {
 test "it needs weekdays, and a history for each kind of date that it plays" {
   (empty, days): (List<Tube>, List<Day>) = (with_levels(0, 0, 0), [[owed(10)]])
   no_sundays = History { weekdays: days, saturdays: days }
-  expect plan(empty, Cash.none(), no_sundays, [march(6)]).refill == [1, 0, 0]
-  expect plan(empty, Cash.none(), no_sundays, [march(6), march(7)]) == without_replay(empty)
-  expect plan(empty, Cash.none(), History { saturdays: days }, [march(6)]) == without_replay(empty)
+  expect plan(empty, Cash.none(), Cash.none(), no_sundays, [march(6)]).refill == [1, 0, 0]
+  expect plan(empty, Cash.none(), Cash.none(), no_sundays, [march(6), march(7)])
+    == without_replay(empty)
+  expect plan(empty, Cash.none(), Cash.none(), History { saturdays: days }, [march(6)])
+    == without_replay(empty)
 }
 
 test "it gets as near to the reserve as it can, and packs nothing else" {
   (reserve, history) = (cash.of(`{"10":8}`), History { weekdays: [[owed(10)]] })
   for (days_ahead, tens, keeps) in [(0, 8, true), (5, 13, true), (12, 20, true), (13, 20, false)] {
-    planned = plan(with_levels(0, 0, 0), reserve, history, weekdays(days_ahead))
+    planned = plan(with_levels(0, 0, 0), reserve, Cash.none(), history, weekdays(days_ahead))
     expect planned.refill == [tens, 0, 0]
       and planned.lasts == true
       and planned.keeps_reserve == keeps
@@ -62,7 +64,32 @@ test "it gets as near to the reserve as it can, and packs nothing else" {
 // With a 50 in its tube, the first customer takes the only 10 as well, which the second one needs.
 test "it gives up the reserve where that would turn a customer away" {
   now = holding([(10, 1)], capacity: 1) + holding([(20, 3), (50, 0)], capacity: 3)
-  planned =
-    plan(now, cash.of(`{"50":1}`), History { weekdays: [[owed(60), owed(10)]] }, weekdays(1))
+  planned = plan(
+    now,
+    cash.of(`{"50":1}`),
+    Cash.none(),
+    History { weekdays: [[owed(60), owed(10)]] },
+    weekdays(1),
+  )
   expect planned.refill == [0, 0, 0] and planned.lasts == true and planned.keeps_reserve == false
+}
+
+// With a second 50, the customer who's owed 60 takes the only 10, which the last one needs.
+test "its verdicts are about the rounded coins, even if those do worse" {
+  now = holding([(10, 1)], capacity: 1) + holding([(20, 3), (50, 0)], capacity: 3)
+  history = History { weekdays: [[owed(50), owed(60), owed(10)]] }
+  expect plan(now, Cash.none(), Cash.none(), history, [march(1)])
+    == Plan { refill: [0, 0, 1], lasts: true, keeps_reserve: true, runs_out_on: none }
+  expect plan(now, Cash.none(), cash.of(`{"50":2}`), history, [march(1)])
+    == Plan { refill: [0, 0, 2], lasts: false, keeps_reserve: true, runs_out_on: march(1) }
+}
+
+// With a second 50, the customer who's owed 60 takes the 10 that's in reserve.
+test "rounding can cost a list its reserve" {
+  now = holding([(10, 1)], capacity: 1) + holding([(20, 3), (50, 0)], capacity: 3)
+  (reserve, history) = (cash.of(`{"10":1}`), History { weekdays: [[owed(50), owed(60)]] })
+  expect plan(now, reserve, Cash.none(), history, [march(1)])
+    == Plan { refill: [0, 0, 1], lasts: true, keeps_reserve: true, runs_out_on: none }
+  expect plan(now, reserve, cash.of(`{"50":2}`), history, [march(1)])
+    == Plan { refill: [0, 0, 2], lasts: true, keeps_reserve: false, runs_out_on: none }
 }

@@ -691,14 +691,20 @@ fn set_planning(body: Str, station_id: Int = 1) -> Reply {
   admin().put("/stations/{station_id}/planning", body)
 }
 
-// Settings for a test to draw, with a reserve of 20s and 50s.
-data Choices { saturdays: Bool = false, sundays: Bool = false, reserve: [Few; 2] = [0, 0] }
+// Settings for a test to draw, with a reserve and roll sizes for 20s and 50s.
+data Choices {
+  saturdays: Bool = false,
+  sundays: Bool = false,
+  reserve: [Few; 2] = [0, 0],
+  roll_sizes: [Few; 2] = [0, 0],
+}
 
 fn Choices.save(self, station_id: Int = 1) {
   body = json.object()
     .put("saturdays", @saturdays)
     .put("sundays", @sundays)
     .object("reserve", json.object().put("20", @reserve[0]).put("50", @reserve[1]))
+    .object("roll_sizes", json.object().put("20", @roll_sizes[0]).put("50", @roll_sizes[1]))
   expect set_planning(body.finish(), station_id).status() == 200
 }
 
@@ -2067,8 +2073,17 @@ fn after_change(held: [Int; 2], customer: Customer) -> [Int; 2]? {
   none
 }
 
+// Adds one coin at a time, until they make whole rolls or the tube is full.
+fn in_rolls(chosen: Int, roll_size: Few, held: Int) -> Int {
+  var count = chosen
+  while roll_size > 0 and count % roll_size != 0 and held + count < 10 { count += 1 }
+  count
+}
+
+// `chosen` has the 20s and 50s before they're rounded.
 fn expect_list(
   list: Reply,
+  chosen: [Size],
   reserve: [Few; 2],
   past: [List<Day>],
   days: [Int],
@@ -2088,8 +2103,10 @@ fn expect_list(
   runs_out_on = json.encode(runs.refusals.min().map(day => date_of(day)))
   expect verdict == ["{runs.refusals.is_empty()}", "{runs.shortfall == 0}", runs_out_on]
   expect replayed == (past[0].size, past[1].size + past[2].size)
+
+  unrounded = play_runs([twenties + chosen[0], fifties + chosen[1]], reserve, past, days)
   for other in [[10, 10], [twenties, fifties]] {
-    expect runs.rank() <= play_runs(other, reserve, past, days).rank()
+    expect unrounded.rank() <= play_runs(other, reserve, past, days).rank()
   }
 }
 
@@ -2137,7 +2154,11 @@ test "the replay has the model's days and customers, in order, and the list has 
     expect upload(north, honolulu_hour(weeks_ago, uploaded_hour), batch).status() == 200
     (twenties, fifties) = levels()
     now = tubes.holding([(20, twenties), (50, fifties)], capacity: 10)
-    for (choices, ahead) in [(Choices {}, 5), (drawn, days_ahead)] {
+    for (choices, ahead) in [
+      (Choices {}, 5),
+      (Choices { ..drawn, roll_sizes: [0, 0] }, days_ahead),
+      (drawn, days_ahead),
+    ] {
       choices.save()
       is_played = [true, choices.saturdays, choices.sundays]
       past: List<List<Day>> = [0, 1, 2].map(kind => {
@@ -2152,18 +2173,14 @@ test "the replay has the model's days and customers, in order, and the list has 
         if is_played[kind_of(day)] { days.push(day) }
       }
 
-      list = packing_list(admin(), "{honolulu_date(weeks_ago, today + ahead)}")
-      expect_list(list, choices.reserve, past, days, day => honolulu_date(weeks_ago, day))
-
       reserve = json.decode<Cash>(as_json([choices.reserve[0], choices.reserve[1], 0]))
-      plan = planner.plan(
-        now,
-        reserve,
-        Cash.none(),
-        model,
-        days.map(day => honolulu_date(weeks_ago, day)),
-      )
-      expect list.json_at("refill") == as_json([plan.refill[0], plan.refill[1], 0])
+      dates = days.map(day => honolulu_date(weeks_ago, day))
+      chosen = planner.plan(now, reserve, Cash.none(), model, dates).refill
+      rounded = [0, 1].map(i => in_rolls(chosen[i], choices.roll_sizes[i], now[i].coins))
+
+      list = packing_list(admin(), "{honolulu_date(weeks_ago, today + ahead)}")
+      expect list.json_at("refill") == as_json([rounded[0], rounded[1], 0])
+      expect_list(list, chosen, choices.reserve, past, days, day => honolulu_date(weeks_ago, day))
     }
   })
 }

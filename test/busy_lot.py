@@ -12,6 +12,7 @@ from service import ADMIN, PORTS, add_account, call, serving, timed
 
 COINS = [1, 2, 5, 10, 20, 50, 100, 200]
 CAPACITY = 1000
+ROLL_SIZE = 40
 PAYMENTS_PER_DAY = 1000
 DAYS = 30
 STOPPED_DAYS = 150
@@ -164,7 +165,7 @@ def run_unvisited(name, station):
 
 
 def run_longest_list(name, station):
-    """Every day is played, from two weeks ago to a month ahead, and every tube has a reserve."""
+    """Every day is played, from two weeks ago to a month ahead, and every tube has a reserve and rolls."""
     path, uploader = add_station(name)
     today = datetime.now(timezone.utc).replace(hour=0, minute=0, second=0, microsecond=0)
     for days_ago in range(14 + DAYS, 14, -1):
@@ -173,7 +174,12 @@ def run_longest_list(name, station):
         payments = [station.sell(at, rng) for _ in range(PAYMENTS_PER_DAY)]
         call(uploader, "/payments", {"through": at.isoformat(), "payments": payments})
 
-    settings = {"saturdays": True, "sundays": True, "reserve": {str(coin): 100 for coin in COINS}, "roll_sizes": {}}
+    settings = {
+        "saturdays": True,
+        "sundays": True,
+        "reserve": {str(coin): 100 for coin in COINS},
+        "roll_sizes": {str(coin): ROLL_SIZE for coin in COINS},
+    }
     assert call(ADMIN, f"{path}/planning", settings, PORTS[1], "PUT") == settings
 
     # The clock is read again in case midnight has passed, which could leave 11 weekdays missing.
@@ -184,6 +190,12 @@ def run_longest_list(name, station):
     days = [packing[field] for field in ["weekdays_missing", "weekdays_replayed", "weekend_days_replayed"]]
     assert days == [10, 20, 8], packing
     assert packing["lasts"] is False and packing["keeps_reserve"] is False and packing["runs_out_on"], packing
+
+    # Each tube gets whole rolls, or else is filled, and the list can be recorded as it is.
+    for tube in packing["tubes"]:
+        count = packing["refill"].get(str(tube["denomination"]), 0)
+        assert count % ROLL_SIZE == 0 or tube["coins"] + count == CAPACITY, packing
+    call(add_account("collector"), f"{path}/visits", {"at": now.isoformat(), "refill": packing["refill"]})
 
 
 with serving(PORTS):

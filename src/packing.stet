@@ -110,6 +110,7 @@ fn PackingList.new(
     none => planner.without_replay(levels)
   }
 
+  prove planner.fits(levels, plan.refill)
   was_replayed = plan.lasts is not none
   PackingList {
     refill: as_cash(levels, plan.refill),
@@ -129,8 +130,8 @@ fn PackingList.new(
 fn as_cash(levels: SortedTubes, refill: [Size]) -> Cash {
   require refill.size == levels.size
   claim every i, tube in levels { result.count(tube.denomination) == refill[i] }
-  claim every d, _ in result.counts {
-    any tube in levels { tube.denomination == d }
+  claim every d, count in result.counts {
+    any i, tube in levels { tube.denomination == d and count == refill[i] }
   }
 
   var cash = Cash.none()

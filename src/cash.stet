@@ -126,6 +126,8 @@ pub proof fn is_saved_in_one_way(a: Cash, b: Cash, x: Map<Text, Int>, y: Map<Tex
     }
 
     prove every d, held in a.counts { b.counts.get(d) == held }
+
+    // And the same the other way round.
     prove every d, held in b.counts {
       any name, count in x { name == signed_decimal(d) and count == held }
     }

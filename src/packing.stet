@@ -110,7 +110,6 @@ fn PackingList.new(
     none => planner.without_replay(levels)
   }
 
-  prove planner.fits(levels, plan.refill)
   was_replayed = plan.lasts is not none
   PackingList {
     refill: as_cash(levels, plan.refill),

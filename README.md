@@ -44,9 +44,9 @@ An account is a `station`, a `collector`, an `auditor` or a `manager`, and ADMIN
 | `POST /payments` | Station | Uploads up to 1000 payments, numbered from 1 with no gaps. `through` says that none up to that time is left to send. Repeats are harmless, and the reply has the `next_number` |
 | `GET /stations` | Any person | Lists the stations |
 | `GET /stations/:id/tubes` | Any person | Shows what's in each tube |
-| `GET /stations/:id/packing-list?next_visit=DATE` | Any person | Gives the `refill` to take today, whether it `lasts` and `keeps_reserve`, and any date that it `runs_out_on`. It replays the `weekdays_missing`, the `weekdays_ahead` and any weekend days that are switched on. `weekdays_replayed` and `weekend_days_replayed` count the past days that it had for that |
+| `GET /stations/:id/packing-list?next_visit=DATE` | Any person | Gives the `refill` to take today, in coins and rounded up to any `roll_sizes`, whether it `lasts` and `keeps_reserve`, and any date that it `runs_out_on`. It replays the `weekdays_missing`, the `weekdays_ahead` and any weekend days that are switched on. `weekdays_replayed` and `weekend_days_replayed` count the past days that it had for that |
 | `GET /stations/:id/planning` | Any person | Shows what the station's lists allow for |
-| `PUT /stations/:id/planning` | Manager | Replaces that, as in `{"saturdays": true, "sundays": false, "reserve": {"20": 10}}`. A field that's left out is false or empty |
+| `PUT /stations/:id/planning` | Manager | Replaces that, as in `{"saturdays": true, "sundays": false, "reserve": {"20": 10}, "roll_sizes": {"20": 25}}`. A field that's left out is false or empty |
 | `GET /stations/:id/visits` | Any person | Lists the visits |
 | `POST /stations/:id/visits` | Collector | Records a `refill`, the `box_seal` of a box that was taken away, or both |
 | `DELETE /stations/:id/visits/:visit_id` | Manager | Withdraws a mistaken visit |
@@ -57,7 +57,9 @@ An account is a `station`, a `collector`, an `auditor` or a `manager`, and ADMIN
 ## Limits
 - A list allows for up to 10 weekdays that a station hasn't uploaded, by replaying those too, with any weekend days that are switched on. That allowance is an estimate, since nobody knows yet what the station paid out on those days. With more missing, the list fills every tube and promises nothing.
 - A day with no payments isn't history. So if Sundays are switched on at a station that has never had a payment on one, every list that reaches a Sunday fills every tube and promises nothing. The same goes for Saturdays.
-- `lasts: false` means that none of the refills that were tried would last. Now and then another mix would. Likewise, `keeps_reserve` and `runs_out_on` are only about the listed refill.
+- `lasts`, `keeps_reserve` and `runs_out_on` are only about the listed refill. With no roll sizes, `lasts: false` means that none of the refills that were tried would last. Now and then another mix would.
+- If a tube has no room for the whole rolls, the list fills it, so part of a roll is left over.
+- Rounding can now and then make a list worse, since an extra coin changes which ones a customer gets. The list is still rounded, and its verdicts are those of the rounded coins.
 - A payment that's dated within an earlier `through`, but not before the last payment, is taken to be late and keeps its time. So a clock that's set back a little can put coins in the wrong box.
 - If the first payment of a station's first upload has an impossible date, it's booked at the start of 1970. That's before the first refill, so its change is unexplained and the tube shows those coins still there. Its day is also replayed, as a quiet weekday, until there are 20 later ones.
 - A payment whose price is negative or over 1000000, or that took more than 1000000, gets 400. Numbers can't be skipped, so that stops the station's uploads until it sends that payment with amounts in range.
@@ -74,8 +76,9 @@ Proved:
 - **A replayed customer gets exact change whenever the tubes allow it,** and just those coins leave the tubes (3). That includes the coins of the reserve (11). They're owed what they overpaid, less any money with no tube that came straight back, unless the sale was refused.
 - **A packing list says that it lasts exactly when** every customer of every run gets that change, with the coins that it lists (3, 10). Each run plays the dates from the first that isn't fully uploaded, or today if that's earlier, to the next visit (8). It skips only the kinds that are switched off, and plays each date with the next day in its own kind's history.
 - **It says that it keeps the reserve exactly when,** with those coins, each tube has its reserve at the start of every run and after each customer (10). It has a `runs_out_on` exactly when it doesn't last, and that's the first date on which any run turns a customer away.
-- **It's no worse than filling every tube, or than leaving them alone.** It turns away fewer customers, or as many with no more shortfall.
-- **A list is replayed exactly when** it has weekdays to replay, a history for each kind that it would play, and at most 10 weekdays missing. The three points above are about those lists. Any other fills every tube, and says nothing of lasting, the reserve or running out.
+- **The coins that it chooses, before rounding, are no worse than filling every tube, or than leaving them alone.** They turn away fewer customers, or as many with no more shortfall. Roll sizes play no part in that choice, and a station that has none is listed just those coins (13).
+- **Each chosen count is rounded up to the first that makes whole rolls or fills its tube.** That never takes a coin off, and never adds as much as a whole roll (12). A denomination with no roll size stays as it was chosen.
+- **A list is replayed exactly when** it has weekdays to replay, a history for each kind that it would play, and at most 10 weekdays missing. The four points above are about those lists. Any other fills every tube, and says nothing of lasting, the reserve or running out.
 - **No tube ever holds more than its capacity, and a packing list fits the tubes that it shows** (4). A visit is only accepted if, once it's in the books, neither its refill nor a later one spills more coins than before.
 - **An upload saves just the payments after the last one saved, numbered on from it** (6, 9). Their booked times never fall, and the visits from the first of them on are worked out again. One whose date is impossible, or before the payment before it, is booked at a time that doesn't depend on that date, and never moved to one that was already fully uploaded. One that took less than its price is saved for the replay at what it kept.
 - **Two heaps of cash are saved alike exactly when they have the same coins** (7), which is how the database finds cancellations.
@@ -94,10 +97,10 @@ Only tested:
 - Writes that overlap. Uploads, visits and withdrawals are raced in pairs, with one starting at 16 points in the other, and an upload with two visits in 37 ways. Three or more writes aren't tried in every order.
 - That collectors never see what a box should hold (5). Each route is tried with each role. A collector's replies are compared between worlds, and between drawn pairs of stations, that differ in their boxes, prices, customers and counts, on replayed days too. Collectors do see the tubes, the change that's needed, when it would run out and how many days were replayed.
 - Finding today's date and the last upload's in the station's time zone (8). Lists are compared with what a steady station has left to pay, in three zones.
-- Saving a station's settings, refusing a reserve that doesn't fit, and that settings change nothing but that station's lists.
+- Saving a station's settings, reading those that an older version saved, refusing a reserve or a roll size that doesn't fit, and that settings change nothing but that station's lists.
 - Choosing the past days of each kind, and leaving out cancellations and the kinds that are switched off (7, 10). The days and each list's verdict are compared with a plain model, under drawn settings, and packing lists between two stations that differ only in money that was handed back.
 - Whether a refused visit is told to wait for uploads, and that one account's calls can't hold up another station.
 - That auditors get every box once, however many kinds a station has reported. A script tries the largest boxes that there can be.
 - That the plan is small, which coins make up the change, and the JSON that carries each answer.
 
-A packing list is a forecast, so nothing proves that it lasts in real life. With 1000 payments a day and eight tubes of 1000 coins, one for a month ahead takes 4 to 7 seconds of one core, or 6 to 9 with 10 weekdays missing. Playing both weekend days adds about half as much again. Any request ends after 30 seconds, so four cores can't make more than about ten of those at once, or six with weekends.
+A packing list is a forecast, so nothing proves that it lasts in real life. With 1000 payments a day and eight tubes of 1000 coins, one for a month ahead takes 4 to 7 seconds of one core, or 6 to 9 with 10 weekdays missing. Playing both weekend days adds about half as much again, and roll sizes add one more replay, which is a few percent. Any request ends after 30 seconds, so four cores can't make more than about ten of those at once, or six with weekends.

@@ -67,21 +67,28 @@ An account is a `station`, a `collector`, an `auditor` or a `manager`, and ADMIN
 - Each count keeps a copy of what was expected. If a box of 100,000 kinds is counted more than about 40 times, `GET /boxes/:id` can't send them all, though the box is still listed.
 
 ## What's proved, and what's tested
-The numbers are those of the rules in NOTES.md. A proof covers every input on which the code returns. It can't see which rows a SQL statement finds or changes, so each one stops at the database.
+The numbers are those of the rules in NOTES.md. A proof covers every input on which the code returns. It can't see which rows a SQL statement finds or changes, so each one stops at the database. The proofs are about a station's *books*, which are its tubes and box as worked out from the records so far. The real station may differ.
 
-Proved:
-- **Every denomination balances coin for coin, over any run of payments and visits** (1). Each coin that was there or went in is still in the station, was handed back, or is in the saved books of a box that has left. The box gets only what a tube has no room for, and change that the tube lacked is kept as unexplained. Starting again from a visit's books is the same as carrying on.
-- **Money that's handed straight back is never put in the box** (1, 7). A payment that returns just what it took changes nothing in the books. In any other, the box gets only as much of the money with no tube as wasn't returned, and only what's returned beyond what was taken is unexplained.
-- **An auditor is told that a box is balanced exactly when** it's been counted, its payments are uploaded, its visit stands, and every denomination agrees with its saved books (2).
-- **A replayed customer gets exact change whenever the tubes allow it,** and just those coins leave the tubes (3). That includes the coins of the reserve (11). They're owed what they overpaid, less any money with no tube that came straight back, unless the sale was refused.
-- **A packing list says that it lasts exactly when** every customer of every run gets that change, with the coins that it lists (3, 10). Each run plays the dates from the first that isn't fully uploaded, or today if that's earlier, to the next visit (8). It skips only the kinds that are switched off, and plays each date with the next day in its own kind's history.
-- **It says that it keeps the reserve exactly when,** with those coins, each tube has its reserve at the start of every run and after each customer (10). It has a `runs_out_on` exactly when it doesn't last, and that's the first date on which any run turns a customer away.
-- **The coins that it chooses, before rounding, are no worse than filling every tube, or than leaving them alone.** They turn away fewer customers, or as many with no more shortfall. Roll sizes play no part in that choice, and a station that has none is listed just those coins (13).
-- **Each chosen count is rounded up to the first that makes whole rolls or fills its tube.** That never takes a coin off, and never adds as much as a whole roll (12). A denomination with no roll size stays as it was chosen.
-- **A list is replayed exactly when** it has weekdays to replay, a history for each kind that it would play, and at most 10 weekdays missing. The four points above are about those lists. Any other fills every tube, and says nothing of lasting, the reserve or running out.
-- **No tube ever holds more than its capacity, and a packing list fits the tubes that it shows** (4). A visit is only accepted if, once it's in the books, neither its refill nor a later one spills more coins than before.
-- **An upload saves just the payments after the last one saved, numbered on from it** (6, 9). Their booked times never fall, and the visits from the first of them on are worked out again. One whose date is impossible, or before the payment before it, is booked at a time that doesn't depend on that date, and never moved to one that was already fully uploaded. One that took less than its price is saved for the replay at what it kept.
-- **Two heaps of cash are saved alike exactly when they have the same coins** (7), which is how the database finds cancellations.
+Proved of the books and audits:
+- **Every denomination balances coin for coin, over any series of payments and visits** (1). Each coin that was there or went in is still in the station, was handed back, or is in the books of a box that has left. The box gets only what a tube has no room for, and change that the tube lacked is kept as unexplained. Starting again from a visit's books is the same as carrying on.
+- **Money that's handed straight back is never put in the box** (1, 7). A payment that returns just what it took changes nothing in the books. In any other, money with no tube goes in the box only if it wasn't returned, and is unexplained only if more was returned than taken.
+- **An auditor is told that a box is balanced exactly when** it's been counted, its payments are uploaded, its visit isn't withdrawn, and every denomination agrees with its books (2).
+- **No tube in the books holds more than its capacity** (4). A visit is accepted only if, by the books at the time, its refill fits, and so does every later one that fitted before. An upload can still show afterward that it didn't fit. That a refill which fits is accepted is only tested.
+- **An accepted upload saves just the payments that are new, with no gap in their numbers** (6, 9). They're booked in that order, and the visits from the first of them on are worked out again. One that took less than its price is saved for the replay at what it kept.
+- **A payment is booked at its own date, unless that's impossible or before the previous payment's booked time.** Then it's booked at the previous payment's time, or just after the last upload's `through` if that's later. That isn't always the right box, so rule 6 is only partly proved: moving one payment can move correctly dated ones after it.
+- **The same coins are always saved in the same way, and different coins never are** (7). The database relies on that to find cancellations.
+
+A packing list is tested by a replay, which has several *runs*. Each run puts the refill in the tubes, and then plays the customers of a past day on each date up to the next visit.
+
+Proved of packing lists:
+- **A list fits the tubes that it shows** (4).
+- **A list is replayed exactly when** there are past weekdays to replay, there's a past Saturday or Sunday if it would play one, and at most 10 weekdays are missing. Any other list fills every tube, and says nothing of lasting, the reserve or running out. The rest of these points are about lists that are replayed.
+- **Each run starts on the first date that isn't fully uploaded,** or today if that's earlier (8). It skips only weekend days that are switched off, and plays each date with the next past day of its own kind: weekday, Saturday or Sunday (10). The refill is in the tubes on the missing days too, though it really arrives today. So with days missing, a list that lasts in the replay may not at the station, even if its customers pay just as before.
+- **A replayed customer gets exact change whenever the tubes allow it,** even from the reserve, and just those coins leave the tubes (3, 11). They're owed what they overpaid, less any money with no tube that came straight back, unless the sale was refused.
+- **A list says that it lasts exactly when** every customer of every run gets that change, with the coins that it lists (3, 10). Otherwise `runs_out_on` is the first date on which any run turns a customer away.
+- **A list says that it keeps the reserve exactly when,** with those coins, each tube has its reserve at the start of every run and after each customer (10).
+- **Before rounding, the coins are no worse than filling every tube, or than taking nothing.** They turn away fewer customers, or as many and fall no further below the reserve. After rounding they can be worse. Roll sizes play no part in choosing them, and a station that has none gets just those coins (13).
+- **Each count is rounded up to whole rolls, or to a full tube if that comes first.** That never takes a coin off, and never adds as much as a whole roll (12). A denomination with no roll size isn't rounded.
 
 Checked by the database at each commit:
 - A new visit is saved with nothing spilled (4).

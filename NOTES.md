@@ -1,9 +1,5 @@
 # Notes
 
-## Open questions
-- What should a list ask for when a tube has no room for the whole rolls? The ticket rounds every count up, but rule 4 outranks it. For now the list fills that tube, so with room for 28 and rolls of 25, a count of 26 becomes 28 and not 50. It could stay at 26 instead, but that has to be counted by hand.
-- Should a list be rounded even if that makes it worse? An extra coin can change which coins a customer gets, and leave a later one without change. For now it's rounded, as the ticket says, and by rule 10 it then says that it doesn't last, though the unrounded coins would have.
-
 ## Rules that must always hold
 1. Every denomination balances coin for coin: each coin that went into a station is in a tube, is in a box or was handed back. Money that was handed straight back is never also expected in a box.
 2. A box passes its audit only if every denomination agrees, even when the total value already does.
@@ -72,6 +68,7 @@
 - Of two refills, the better turns away fewer customers, or, if that's equal, has less shortfall.
 - The list tries full tubes, untouched ones, and cuts to one tube at a time, which it keeps if they're no worse. It chooses the best of those, whatever the roll sizes, and looks no harder for a refill than that.
 - Each chosen count that has a roll size is then rounded up to whole rolls, and is still listed in coins. One that's already whole rolls, such as 0, stays as it is. If the tube has no room for the whole rolls, the list fills it and no more, since rule 4 comes first.
+- A list is rounded even if that makes it worse, and its verdicts then say so.
 - `lasts` is true if every customer of every run got change with the listed refill, which is the rounded one.
 - `keeps_reserve` is true if the listed refill has no shortfall. So with no reserve it's true, even if the list doesn't last.
 - `runs_out_on` is the earliest date on which any run turns a customer away, with the listed refill, or null if none does. It may be before today.

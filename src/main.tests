@@ -683,6 +683,58 @@ test "a list says that it lasts exactly when a steady station won't run out" (
   })
 }
 
+// ## Days that are partly uploaded
+
+// Moves on to 13:00 on Thursday, March 4, and adds a station that began with this refill.
+fn station_after_noon(refill: Str, time_zone: Str = "UTC") -> TestClient {
+  move_clock(76h)
+  north = add_station(time_zone: time_zone, layout: one_tube(100))
+  expect visit(add_account("ann", "collector"), on("02-01 08:00"), refill).status() == 201
+  north
+}
+
+fn in_twenties(number: Int, at: Moment, count: Int) -> Text {
+  payment(number, at, as_json([count, 0, 0]), price: 20 * count)
+}
+
+// From Monday on, ten 20s come in at 07:00, and there are 15 sales from 18:00.
+fn mornings_and_evenings(through: Moment) -> List<Text> {
+  var log = List<Text>()
+  for day in 1..=4 {
+    (morning, evening) = (on("03-0{day} 07:00"), on("03-0{day} 18:00"))
+    if morning <= through { log.push(in_twenties(log.size + 1, morning, 10)) }
+    if evening > through { break }
+    for i in 0..15 { log.push(sale(log.size + 1, evening + 1m * i)) }
+  }
+
+  log
+}
+
+test "uploading the morning's coins doesn't take them off the list" {
+  (through, coins, missing) = each(
+    (on("03-04 00:00"), 0, 0),
+    (on("03-04 07:00"), 10, 0),
+    (on("03-04 12:00"), 10, 0),
+    (on("03-03 12:00"), 15, 1),
+  )
+
+  with_server(() => {
+    north = station_after_noon(`{"20":15}`)
+    expect upload(north, through, mornings_and_evenings(through)).status() == 200
+    expect listed("tubes.0.coins weekdays_missing", "2027-03-05") == "{coins} {missing}"
+    expect listed("refill lasts", "2027-03-05") == `{"20":10} true`
+  })
+}
+
+test "the change that was paid in the uploaded hours is still played again" {
+  with_server(() => {
+    north = station_after_noon(`{"20":40}`)
+    sales = List.filled_by(10, i => sale(i + 1, on("03-01 08:00") + 1m * i))
+    expect upload(north, on("03-04 12:00"), sales).status() == 200
+    expect listed("refill lasts") == `{"20":30} true`
+  })
+}
+
 // ## Planning settings
 
 const default_settings: Str = `{"saturdays":false,"sundays":false,"reserve":{},"roll_sizes":{}}`
@@ -934,8 +986,7 @@ fn dip_on_monday() {
     add_station(layout: `[{"denomination":20,"capacity":100},{"denomination":50,"capacity":30}]`)
   _ = visit(add_account("ann", "collector"), on("02-14 08:00"), `{"20":10}`)
   sales = List.filled_by(5, i => sale(i + 1, on("03-01 08:00")))
-  in_twenties = payment(6, on("03-01 20:00"), `{"20":5}`, price: 100)
-  _ = upload(north, on("03-04 00:00"), sales + [in_twenties])
+  _ = upload(north, on("03-04 00:00"), sales + [in_twenties(6, on("03-01 20:00"), 5)])
 }
 
 test "the reserve is kept at a tube's lowest, and in a tube that's never used" {

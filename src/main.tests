@@ -7,6 +7,7 @@ import server/db { Schema }
 import server/scenarios { Reply, TestClient, anonymous, as_user, kill, move_clock, start, wait }
 import server/test_db
 import server/two_worlds
+import ./calendar { march }
 import ./cash { Cash }
 import ./history
 import ./ledger
@@ -732,6 +733,51 @@ test "the change that was paid in the uploaded hours is still played again" {
     sales = List.filled_by(10, i => sale(i + 1, on("03-01 08:00") + 1m * i))
     expect upload(north, on("03-04 12:00"), sales).status() == 200
     expect listed("refill lasts") == `{"20":30} true`
+  })
+}
+
+// A customer who comes at the same time on each weekday, with some 20s or to be given some.
+data Regular { hour: Hour, twenties: Few, brings_them: Bool }
+
+fn Regular.payment(self, number: Int, midnight: Moment) -> Text {
+  at = midnight + 1h * @hour
+  if @brings_them { return in_twenties(number, at, @twenties) }
+  payment(number, at, `{"200":1}`, as_json([@twenties, 0, 0]), 200 - 20 * @twenties)
+}
+
+// This knows nothing of runs. It follows the station itself from the moment of each upload.
+test "a steady station doesn't run out after a list that lasts, at whatever hour it's made" (
+  place: Place,
+  drawn: [Regular; 6],
+) {
+  set_time_limit(5m)
+  regulars = drawn.sorted_by(regular => regular.hour)
+  tuesday = on("03-09 00:00") - 1h * place.hours_ahead
+  log = List.filled_by(12, i => regulars[i % 6].payment(i + 1, tuesday + 24h * (i / 6 - 1)))
+  with_server(() => {
+    move_clock(tuesday + 23h - minute(60))
+    north = add_station(time_zone: place.time_zone, layout: one_tube(20))
+    for hour in regulars.map(regular => regular.hour) {
+      so_far = regulars.count(regular => regular.hour <= hour)
+      expect upload(north, tuesday + 1h * hour, log[..6 + so_far]).status() == 200
+      for (next_visit, to_come) in [
+        (9, copy regulars[so_far..]),
+        (10, regulars[so_far..] + regulars),
+      ] {
+        list = packing_list(admin(), "{march(next_visit)}")
+        var held =
+          list.int_at("tubes.0.coins") + json.decode<Cash>(list.json_at("refill")).count(20)
+        for regular in to_come {
+          held = if regular.brings_them {
+            min(held + regular.twenties, 20)
+          } else {
+            held - regular.twenties
+          }
+
+          expect held >= 0 or list.json_at("lasts") == "false"
+        }
+      }
+    }
   })
 }
 

@@ -14,6 +14,7 @@
 11. The reserve is never held back from a replayed customer who needs it for change.
 12. Rounding to whole rolls never takes a coin off a list, and never adds as much as a whole roll.
 13. A station with no roll sizes gets just the coins that were chosen, and their verdicts.
+14. A list never counts on the same hours' incoming coins twice.
 
 ## Other rules
 ### Accounts and stations
@@ -58,6 +59,7 @@
 - The next visit is at most 31 days ahead. Each played date from today to that day counts in full, by the station's time zone.
 - The weekdays from the day of `uploaded_through` up to yesterday are missing, by the station's time zone. A partly uploaded one counts in full. `weekdays_missing` is null if the station has never uploaded.
 - Each run of the replay goes from the day of `uploaded_through`, or today if that's earlier, to the day of the next visit, and skips the kinds that are switched off. It starts from the tubes that the list shows, with the refill in, and the refill has to fit those tubes.
+- When a run reaches the moment of `uploaded_through`, any tube that holds more than at the run's start, with the refill in, goes back to that many. The others stay as they are. It reaches that moment just before that date's first customer whose booked time of day is later, by the station's time zone, or else at that date's end, even if that date is skipped.
 - Each played kind has its own history: the station's latest 20 weekdays, 4 Saturdays or 4 Sundays that have payments and are fully uploaded, however old they are. A run plays each date with the next past day of its kind, and goes round to the oldest after the newest.
 - There are as many runs as the longest of those histories has days. The first starts each kind at its oldest day, and each later one starts each kind one further on. A kind that's switched on counts here, and in `weekend_days_replayed`, even if no run reaches it. The three `weekdays_` fields count only weekdays.
 - If a payment took less than its price, its price in the replay is what it kept: the value taken less the value returned, or 0 if that's negative.

@@ -4,7 +4,7 @@ import sql { Row }
 import time { Date }
 import server/db { Tx }
 import ./access { Payments }
-import ./calendar { Kind }
+import ./calendar { Kind, WallTime }
 import ./cash { Cash }
 import ./ledger
 import ./planning { Settings }
@@ -22,11 +22,20 @@ table days_of_week(kind: Kind) -> (Int, Int) {
   :sunday   => (7, 7)
 }
 
-data Sale is Row { taken: json.AsText<Cash>, returned: json.AsText<Cash>, price: Size }
+data Sale is Row {
+  booked_at: Moment,
+  taken: json.AsText<Cash>,
+  returned: json.AsText<Cash>,
+  price: Size,
+}
 
 // A kind that's switched off gets no days.
 pub fn load(edit tx: Tx, station: Station, settings: Settings, levels: [Tube]) -> History {
-  var history = History { weekdays: recent(edit tx, station, :weekday, levels) }
+  var history = History {
+    weekdays: recent(edit tx, station, :weekday, levels),
+    uploaded_through: station.uploaded_through.map(through => WallTime(station.zone(), through)),
+  }
+
   if settings.saturdays {
     history.saturdays = recent(edit tx, station, :saturday, levels)
   }
@@ -57,13 +66,17 @@ fn customers_on(edit tx: Tx, station: Station, day: Date, levels: [Tube]) -> Day
   numbers =
     tx.all<Int>("select number from {replayed_payments(station)} where day = {day} order by number")
 
+  local = station.zone()
   var customers = List<Customer>()
   for chunk in numbers.chunks(ledger.payments_per_read) {
     for sale in tx.all<Sale>("""
-      select taken, returned, price from {replayed_payments(station)}
+      select booked_at, taken, returned, price from {replayed_payments(station)}
       where number = any({chunk}) order by number
       """) {
-      customers.push(Customer(levels, sale.taken.value, sale.returned.value, sale.price))
+      time_of_day = WallTime(local, sale.booked_at).time_of_day
+      customers.push(
+        Customer(levels, time_of_day, sale.taken.value, sale.returned.value, sale.price)
+      )
     }
   }
 

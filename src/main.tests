@@ -7,7 +7,7 @@ import server/db { Schema }
 import server/scenarios { Reply, TestClient, anonymous, as_user, kill, move_clock, start, wait }
 import server/test_db
 import server/two_worlds
-import ./calendar { march }
+import ./calendar { WallTime, march }
 import ./cash { Cash }
 import ./history
 import ./ledger
@@ -560,7 +560,8 @@ test "a day that's too long for one read is replayed whole, and in order" {
     batch = List.filled_by(owed.size, i => short_changed(i + 1, days_ago(3), owed[i]))
     for chunk in batch.chunks(1000) { expect upload(north, days_ago(3), chunk).status() == 200 }
     _ = upload(north, minute(0), [])
-    expect replayed_days([]) == [owed.map(change_due => Customer { coins: [], change_due })]
+    expect replayed_days([])
+      == [owed.map(change_due => Customer { coins: [], change_due, time_of_day: 8h })]
   })
 }
 
@@ -733,6 +734,30 @@ test "the change that was paid in the uploaded hours is still played again" {
     sales = List.filled_by(10, i => sale(i + 1, on("03-01 08:00") + 1m * i))
     expect upload(north, on("03-04 12:00"), sales).status() == 200
     expect listed("refill lasts") == `{"20":30} true`
+  })
+}
+
+// The tube is empty, and on the one past day ten 20s come in, and then there's a sale. So the list
+// needs a coin just if the run reaches the upload's moment between those two.
+test "a run reaches the last upload's moment by the station's own clock, to the microsecond" {
+  (time_zone, through, refill) = each(
+    ("UTC", on("03-04 07:00") - 1us, `{}`),
+    ("UTC", on("03-04 07:00"), `{"20":1}`),
+    ("UTC", on("03-04 10:00"), `{"20":1}`),
+    ("UTC", on("03-04 10:00") + 1us, `{}`),
+
+    // Summer time has begun there since, so the coins came at 02:00, and this is 02:30.
+    ("America/New_York", on("03-18 06:30"), `{"20":1}`),
+    ("America/New_York", on("03-18 09:30"), `{}`),
+  )
+
+  with_server(() => {
+    move_clock(through - minute(60))
+    north = add_station(time_zone: time_zone, layout: one_tube(100))
+    emptying = payment(3, on("02-27 12:00"), `{}`, `{"20":9}`)
+    log = [in_twenties(1, on("02-26 07:00"), 10), sale(2, on("02-26 10:00") + 1us), emptying]
+    expect upload(north, through, log).status() == 200
+    expect listed("refill lasts", "{time.date(through)}") == refill + " true"
   })
 }
 
@@ -1232,7 +1257,8 @@ test "a payment that took less than its price is booked, and is replayed at what
     list = packing_list(ann, "2027-03-11")
     expect list.json_at("refill") == `{}` and list.json_at("lasts") == "true"
     expect list.int_at("weekdays_replayed") == replayed
-    expect replayed_days([])[1..].all(day => day == [Customer { coins: [], change_due: 0 }])
+    expect replayed_days([])[1..]
+      .all(day => day == [Customer { coins: [], change_due: 0, time_of_day: 8h }])
 
     for price in [0, 100, 251] {
       changed = payment(6, on("02-16 08:00"), `{"100":1}`, returned, price)
@@ -2115,7 +2141,11 @@ fn days_to_replay(paid: [ModelPayment], uploaded_hour: Int, kind: Int) -> List<D
       if one.hour / 24 != day or is_canceled { continue }
       kept = worth(one.taken) - 500 * min(one.taken[2], one.returned[2])
       change_due = if kept >= price { kept - price } else { worth(one.taken) - price }
-      customers.push(Customer { coins: [one.taken[0], one.taken[1]], change_due })
+      customers.push(Customer {
+        coins: [one.taken[0], one.taken[1]],
+        change_due,
+        time_of_day: 1h * (one.hour % 24),
+      })
     }
 
     if kind_of(day) == kind and not customers.is_empty() { days.push(customers) }
@@ -2129,16 +2159,25 @@ data ModelRuns { refusals: List<Int> = [], shortfall: Int = 0 }
 
 fn ModelRuns.rank(self) -> (Int, Int) { (@refusals.size, @shortfall) }
 
-// `start` has the 20s and 50s in tubes that hold 10, and `past` has the days of each kind.
-fn play_runs(start: [Int; 2], reserve: [Few; 2], past: [List<Day>], days: [Int]) -> ModelRuns {
+// `past` has the days of each kind, and `days` are those that are played.
+data ModelPlan { past: List<List<Day>>, days: List<Int>, uploaded_hour: Int }
+
+// `start` has the 20s and 50s in tubes that hold 10.
+fn play_runs(start: [Int; 2], reserve: [Few; 2], plan: ModelPlan) -> ModelRuns {
   var runs = ModelRuns {}
-  for run in 0..(past.map(kind => kind.size).max() else 0) {
+  for run in 0..(plan.past.map(kind => kind.size).max() else 0) {
     var held = start, seen: List<[Int; 2]> = [start]
-    for i, day in days {
-      choices = past[kind_of(day)]
-      turn = run + days[..i].count(earlier => kind_of(earlier) == kind_of(day))
-      for customer in choices[turn % choices.size] {
-        match after_change(held, customer) {
+    for i, day in plan.days {
+      choices = plan.past[kind_of(day)]
+      turn = run + plan.days[..i].count(earlier => kind_of(earlier) == kind_of(day))
+      customers = choices[turn % choices.size]
+      first_later = customers.find_where(one => one.time_of_day > 1h * (plan.uploaded_hour % 24))
+      for n in 0..=customers.size {
+        if day == plan.uploaded_hour / 24 and n == (first_later else customers.size) {
+          held = [min(held[0], start[0]), min(held[1], start[1])]
+        }
+
+        match after_change(held, customers.get(n) else break) {
           some(left) => held = left
           none => runs.refusals.push(day)
         }
@@ -2182,10 +2221,10 @@ fn expect_list(
   list: Reply,
   chosen: [Size],
   reserve: [Few; 2],
-  past: [List<Day>],
-  days: [Int],
+  plan: ModelPlan,
   date_of: fn(Int) -> time.Date,
 ) {
+  ModelPlan { past, days, .. } = plan
   (twenties, fifties) = levels()
   refill = json.decode<Cash>(list.json_at("refill"))
   refilled = [twenties + refill.count(20), fifties + refill.count(50)]
@@ -2196,14 +2235,14 @@ fn expect_list(
     return
   }
 
-  runs = play_runs(refilled, reserve, past, days)
+  runs = play_runs(refilled, reserve, plan)
   runs_out_on = json.encode(runs.refusals.min().map(day => date_of(day)))
   expect verdict == ["{runs.refusals.is_empty()}", "{runs.shortfall == 0}", runs_out_on]
   expect replayed == (past[0].size, past[1].size + past[2].size)
 
-  unrounded = play_runs([twenties + chosen[0], fifties + chosen[1]], reserve, past, days)
+  unrounded = play_runs([twenties + chosen[0], fifties + chosen[1]], reserve, plan)
   for other in [[10, 10], [twenties, fifties]] {
-    expect unrounded.rank() <= play_runs(other, reserve, past, days).rank()
+    expect unrounded.rank() <= play_runs(other, reserve, plan).rank()
   }
 }
 
@@ -2262,7 +2301,16 @@ test "the replay has the model's days and customers, in order, and the list has 
         if is_played[kind] { days_to_replay(paid, uploaded_hour, kind) } else { [] }
       })
 
-      model = History { weekdays: past[0], saturdays: past[1], sundays: past[2] }
+      model = History {
+        weekdays: past[0],
+        saturdays: past[1],
+        sundays: past[2],
+        uploaded_through: WallTime {
+          date: honolulu_date(weeks_ago, uploaded_hour / 24),
+          time_of_day: 1h * (uploaded_hour % 24),
+        },
+      }
+
       expect replayed_history(now) == model
 
       var days = List<Int>()
@@ -2277,7 +2325,8 @@ test "the replay has the model's days and customers, in order, and the list has 
 
       list = packing_list(admin(), "{honolulu_date(weeks_ago, today + ahead)}")
       expect list.json_at("refill") == as_json([rounded[0], rounded[1], 0])
-      expect_list(list, chosen, choices.reserve, past, days, day => honolulu_date(weeks_ago, day))
+      plan = ModelPlan { past, days, uploaded_hour }
+      expect_list(list, chosen, choices.reserve, plan, day => honolulu_date(weeks_ago, day))
     }
   })
 }

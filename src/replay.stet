@@ -1,18 +1,23 @@
 // Replays past customers against a station's tubes, to see who would go without change.
 import time { Date }
-import ./calendar { Kind }
+import ./calendar { Kind, WallTime }
 import ./cash { Cash, Denomination }
 import ./change
 import ./tubes { Tube }
 
 // `coins` has a count for each tube. Other money goes to the box, so it plays no part.
-pub data Customer { coins: List<Size>, change_due: Size }
+pub data Customer { coins: List<Size>, change_due: Size, time_of_day: Duration = 0s }
 
 // One day's customers, in order.
 pub type Day = List<Customer>
 
-// The past days of each kind, oldest first.
-pub data History { weekdays: List<Day> = [], saturdays: List<Day> = [], sundays: List<Day> = [] }
+// The past days of each kind, oldest first, and the moment up to which the tubes are known.
+pub data History {
+  weekdays: List<Day> = [],
+  saturdays: List<Day> = [],
+  sundays: List<Day> = [],
+  uploaded_through: WallTime? = none,
+}
 
 pub fn History.days(self, kind: Kind) -> [Day] {
   match kind {
@@ -35,11 +40,23 @@ pub fn History.can_play(self, dates: [Date]) -> Bool {
   not @weekdays.is_empty() and dates.all(date => not @days(Kind.of(date)).is_empty())
 }
 
+// Whether a customer who's replayed on that date comes after the moment of the last upload.
+fn History.is_after_upload(self, date: Date, customer: Customer) -> Bool {
+  @uploaded_through is some(through)
+    and WallTime { date, time_of_day: customer.time_of_day }.is_later_than(through)
+}
+
 // The change goes by the price and not by the coins that were returned, so a customer who was
 // short-changed in real life is owed all of it here.
-pub fn Customer.new(tubes: [Tube], taken: Cash, returned: Cash, price: Size) -> Customer {
+pub fn Customer.new(
+  tubes: [Tube],
+  time_of_day: Duration,
+  taken: Cash,
+  returned: Cash,
+  price: Size,
+) -> Customer {
   require price <= taken.worth()
-  claim result.coins.size == tubes.size
+  claim result.time_of_day == time_of_day and result.coins.size == tubes.size
   claim every i, tube in tubes { result.coins[i] == taken.count(tube.denomination) }
 
   // They're owed what they put in beyond the price, less any notes that came straight back.
@@ -55,7 +72,11 @@ pub fn Customer.new(tubes: [Tube], taken: Cash, returned: Cash, price: Size) -> 
   // If the rest doesn't cover the price, the sale was refused, so it's tried again with everything.
   rest = taken.less_handed_back(returned, d => tubes.any(tube => tube.denomination == d)).worth()
   paid = if rest >= price { rest } else { taken.worth() }
-  Customer { coins: tubes.map(tube => taken.count(tube.denomination)), change_due: paid - price }
+  Customer {
+    coins: tubes.map(tube => taken.count(tube.denomination)),
+    change_due: paid - price,
+    time_of_day,
+  }
 }
 
 spec fn has_tube(tubes: [Tube], d: Denomination) -> Bool {
@@ -137,42 +158,87 @@ fn served(tubes: [Tube], customer: Customer) -> List<Tube>? {
   after
 }
 
+spec fn no_fuller(tubes: [Tube], start: [Tube]) -> [Tube] {
+  range_list(0, tubes.size).map(i => tubes[i].with_at_most(coins_in(start, i)))
+}
+
+// A run starts from tubes that already have the coins that came in up to the last upload, and then
+// plays those hours too. So what a tube has gained by then is taken out again.
+fn drop_gains(edit tubes: List<Tube>, start: [Tube]) {
+  require tubes.size == start.size
+  claim tubes == no_fuller(old tubes, start)
+  claim every i, tube in tubes { tube.coins == min((old tubes)[i].coins, start[i].coins) }
+
+  for i in 0..tubes.size {
+    _ = tubes[i].pay_out(max(tubes[i].coins - start[i].coins, 0))
+  }
+}
+
+// A customer's place in a run.
+spec data Turn { customer: Customer, is_after_upload: Bool }
+
+spec fn has_passed_upload(turns: [Turn]) -> Bool {
+  any turn in turns { turn.is_after_upload }
+}
+
+// What a customer finds, in a run that began with `start`, if the `earlier` ones have left `left`.
+spec fn found_by(turn: Turn, earlier: [Turn], start: [Tube], left: [Tube]) -> [Tube] {
+  if turn.is_after_upload and not has_passed_upload(earlier) {
+    no_fuller(left, start)
+  } else {
+    left
+  }
+}
+
 // The tubes once these customers have come, in order.
-spec fn left_by(tubes: [Tube], customers: [Customer]) -> [Tube] {
+spec fn left_by(tubes: [Tube], turns: [Turn]) -> [Tube] {
   require tubes.size <= Size.max_items()
   claim result.size <= Size.max_items()
 
-  last = customers.last() else return tubes
-  before = left_by(tubes, customers[..customers.size - 1])
-  served(before, last) else before
+  last = turns.last() else return tubes
+  earlier = turns[..turns.size - 1]
+  before = found_by(last, earlier, tubes, left_by(tubes, earlier))
+  served(before, last.customer) else before
+}
+
+// Whether there's a way to give a customer change, when they come after the `earlier` ones.
+spec fn gets_change(tubes: [Tube], earlier: [Turn], turn: Turn) -> Bool {
+  require tubes.size <= Size.max_items()
+
+  can_get_change(found_by(turn, earlier, tubes, left_by(tubes, earlier)), turn.customer)
 }
 
 // How many of them find no way to be given change when their turn comes.
-spec fn without_change(tubes: [Tube], customers: [Customer]) -> Int {
+spec fn without_change(tubes: [Tube], turns: [Turn]) -> Int {
   require tubes.size <= Size.max_items()
-  claim result >= 0 and (result == 0) == all_get_change(tubes, customers)
+  claim result >= 0 and (result == 0) == all_get_change(tubes, turns)
 
-  last = customers.last() else return 0
-  earlier = customers[..customers.size - 1]
-  without_change(tubes, earlier) + if can_get_change(left_by(tubes, earlier), last) { 0 } else { 1 }
+  last = turns.last() else return 0
+  earlier = turns[..turns.size - 1]
+  without_change(tubes, earlier) + if gets_change(tubes, earlier, last) { 0 } else { 1 }
 }
 
 // The customers of one run. Each date has the next past day of its kind, beginning `start` days
 // after the oldest, and going round to the oldest after the newest.
-spec fn run(history: History, start: Int, dates: [Date]) -> [Customer] {
+spec fn run(history: History, start: Int, dates: [Date]) -> [Turn] {
   last = dates.last() else return []
   earlier = dates[..dates.size - 1]
   days = history.days(Kind.of(last))
   if start < 0 or days.is_empty() { return run(history, start, earlier) }
-  run(history, start, earlier) + days[(start + count_of(Kind.of(last), earlier)) % days.size]
+  day = days[(start + count_of(Kind.of(last), earlier)) % days.size]
+  run(history, start, earlier) + turns_on(history, last, day)
+}
+
+spec fn turns_on(history: History, date: Date, day: [Customer]) -> [Turn] {
+  day.map(customer => Turn { customer, is_after_upload: history.is_after_upload(date, customer) })
 }
 
 spec fn count_of(kind: Kind, dates: [Date]) -> Int { dates.count(date => Kind.of(date) == kind) }
 
-spec fn all_get_change(tubes: [Tube], customers: [Customer]) -> Bool {
+spec fn all_get_change(tubes: [Tube], turns: [Turn]) -> Bool {
   require tubes.size <= Size.max_items()
 
-  every i, customer in customers { can_get_change(left_by(tubes, customers[..i]), customer) }
+  every i, turn in turns { gets_change(tubes, turns[..i], turn) }
 }
 
 // Whether these tubes have change for every customer of every run.
@@ -194,33 +260,33 @@ pub spec fn first_runs_out_on(date: Date, tubes: [Tube], history: History, dates
 }
 
 // The fewest coins that `tubes[i]` has, at the start or after any of these customers.
-spec fn lowest(tubes: [Tube], customers: [Customer], i: Int) -> Int {
+spec fn lowest(tubes: [Tube], turns: [Turn], i: Int) -> Int {
   require tubes.size <= Size.max_items()
-  claim every n in 0..=customers.size { result <= coins_in(left_by(tubes, customers[..n]), i) }
-  claim any n in 0..=customers.size { result == coins_in(left_by(tubes, customers[..n]), i) }
+  claim every n in 0..=turns.size { result <= coins_in(left_by(tubes, turns[..n]), i) }
+  claim any n in 0..=turns.size { result == coins_in(left_by(tubes, turns[..n]), i) }
 
-  now = coins_in(left_by(tubes, customers), i)
-  if customers.is_empty() { return now }
-  min(lowest(tubes, customers[..customers.size - 1], i), now)
+  now = coins_in(left_by(tubes, turns), i)
+  if turns.is_empty() { return now }
+  min(lowest(tubes, turns[..turns.size - 1], i), now)
 }
 
 spec fn coins_in(tubes: [Tube], i: Int) -> Int { tubes.get(i)?.coins else 0 }
 
 // How far below its reserve each tube is at its lowest, added up.
-spec fn below_reserve(tubes: [Tube], reserve: Cash, customers: [Customer]) -> Int {
+spec fn below_reserve(tubes: [Tube], reserve: Cash, turns: [Turn]) -> Int {
   require tubes.size <= Size.max_items()
-  claim result >= 0 and (result == 0) == keeps_reserve(tubes, reserve, customers)
+  claim result >= 0 and (result == 0) == keeps_reserve(tubes, reserve, turns)
 
   range_list(0, tubes.size)
-    .sum(i => max(reserve.count(tubes[i].denomination) - lowest(tubes, customers, i), 0))
+    .sum(i => max(reserve.count(tubes[i].denomination) - lowest(tubes, turns, i), 0))
 }
 
-spec fn keeps_reserve(tubes: [Tube], reserve: Cash, customers: [Customer]) -> Bool {
+spec fn keeps_reserve(tubes: [Tube], reserve: Cash, turns: [Turn]) -> Bool {
   require tubes.size <= Size.max_items()
 
   every i, tube in tubes {
-    every n in 0..=customers.size {
-      coins_in(left_by(tubes, customers[..n]), i) >= reserve.count(tube.denomination)
+    every n in 0..=turns.size {
+      coins_in(left_by(tubes, turns[..n]), i) >= reserve.count(tube.denomination)
     }
   }
 }
@@ -281,11 +347,12 @@ fn play_run(tubes: [Tube], reserve: Cash, history: History, start: Size, dates: 
 
   // `next` has each kind's place in its own history.
   var running = copy tubes, fewest = tubes.map(tube => tube.coins), next = [start; 3]
-  var turned_away: Size = 0, days_lasted: Size = 0
+  var turned_away: Size = 0, days_lasted: Size = 0, is_past_upload = false
   for played, date in dates {
     spec done = run(history, start, dates[..played])
 
     invariant running == left_by(tubes, done) and turned_away == without_change(tubes, done)
+    invariant is_past_upload == has_passed_upload(done)
     invariant every i, count in fewest { count == lowest(tubes, done, i) }
     invariant every kind: Kind { next[Int(kind)] == start + count_of(kind, dates[..played]) }
 
@@ -294,10 +361,18 @@ fn play_run(tubes: [Tube], reserve: Cash, history: History, start: Size, dates: 
     day = days[next[Int(kind)] % days.size]
     next[Int(kind)] += 1
     for at, customer in day {
-      spec so_far = done + day[..at]
+      spec so_far = done + turns_on(history, date, day)[..at]
 
       invariant running == left_by(tubes, so_far) and turned_away == without_change(tubes, so_far)
+      invariant is_past_upload == has_passed_upload(so_far)
       invariant every i, count in fewest { count == lowest(tubes, so_far, i) }
+
+      // If none is later on the upload's own date, this is the first customer after that date's
+      // end.
+      if not is_past_upload and history.is_after_upload(date, customer) {
+        drop_gains(edit running, tubes)
+        is_past_upload = true
+      }
 
       if not serve(edit running, customer) { turned_away += 1 }
       for i, tube in running { fewest[i] = min(fewest[i], tube.coins) }

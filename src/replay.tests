@@ -3,7 +3,7 @@ import ./cash
 import ./tubes { holding }
 
 fn paying(taken: Str, price: Size, returned: Str = `{}`) -> Customer {
-  Customer(holding([(20, 0), (50, 0)]), cash.of(taken), cash.of(returned), price)
+  Customer(holding([(20, 0), (50, 0)]), 0s, cash.of(taken), cash.of(returned), price)
 }
 
 test "notes that were handed back aren't paid with, unless the rest is short of the price" {
@@ -69,4 +69,36 @@ test "the tubes last only as long as they do in the worst run" {
   history = History { weekdays: needing([1, 5, 1]) }
   outcome = play(holding([(20, 0), (50, fifties)]), Cash.none(), history, weekdays(3))
   expect outcome.days_lasted == days_lasted
+}
+
+// Someone who brings or needs one 50, at that hour.
+fn bringing(hour: Int) -> Customer {
+  Customer { coins: [0, 1], change_due: 0, time_of_day: 1h * hour }
+}
+
+fn asking(hour: Int) -> Customer {
+  Customer { coins: [0, 0], change_due: 50, time_of_day: 1h * hour }
+}
+
+fn uploaded_until(date: Date, time_of_day: Duration, day: Day) -> History {
+  History { weekdays: [day], uploaded_through: WallTime { date, time_of_day } }
+}
+
+test "at the last upload's moment a tube loses what it has gained, and regains nothing" {
+  twenty = Customer { coins: [0, 0], change_due: 20, time_of_day: 7h }
+  day = [twenty, bringing(7), asking(18), asking(18), Customer { ..twenty, time_of_day: 18h }]
+  expect turned_away(holding([(20, 1), (50, 1)]), uploaded_until(march(1), 12h, day), [march(1)])
+    == 2
+}
+
+test "a run reaches the last upload's moment once, even if the clocks went back that day" {
+  history = uploaded_until(march(1), 90m, [bringing(2), bringing(1), asking(2), asking(3)])
+  expect turned_away(holding([(20, 0), (50, 0)]), history, [march(1)]) == 0
+}
+
+// An upload may be a few minutes ahead, and so reach into a Saturday that's switched off.
+test "with no later customer on the last upload's date, a run reaches that moment at its end" {
+  (date, time_of_day, refused) = each((march(5), 6h, 1), (march(5), 20h, 2), (march(6), 1m, 2))
+  history = uploaded_until(date, time_of_day, [asking(7), bringing(18)])
+  expect turned_away(holding([(20, 0), (50, 0)]), history, [march(5), march(8)]) == refused
 }

@@ -40,6 +40,10 @@ pub spec fn Tube.with_more(self, count: Size) -> Tube {
   Tube { ..self, coins: min(@coins + count, @capacity) }
 }
 
+pub spec fn Tube.with_at_most(self, count: Int) -> Tube {
+  Tube { ..self, coins: min(@coins, max(count, 0)) }
+}
+
 // Keeps as many of the coins as fit, and returns how many overflow.
 pub fn Tube.receive(edit self, count: Int) -> Int {
   require count >= 0

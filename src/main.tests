@@ -1463,6 +1463,34 @@ test "a backdated visit isn't blamed for a spill that an older version's books m
   })
 }
 
+// ## Notes that were refused
+
+// There are five sales a day from Monday to Wednesday, and then a note for a price of 180.
+test "a refused note is left out of a list only if full tubes couldn't have changed it" {
+  (taken, returned, next_visit, expected) = each(
+    (`{"5000":1}`, `{"5000":1}`, "2027-03-11", `{} true null 3`),
+    (`{"2000":1}`, `{"2000":1}`, "2027-03-04", `{"20":11} true null 3`),
+    (`{"5000":1}`, `{}`, "2027-03-11", `{} false "2027-03-04" 3`),
+  )
+
+  with_server(() => {
+    north = station_after_noon(`{"20":100}`)
+    sales = List.filled_by(15, i => sale(i + 1, on("03-01 08:00") + 24h * (i / 5) + 1m * (i % 5)))
+    note = payment(16, on("03-03 12:00"), taken, returned, 180)
+    expect upload(north, on("03-04 00:00"), sales + [note]).status() == 200
+    expect listed("refill lasts runs_out_on weekdays_replayed", next_visit) == expected
+  })
+}
+
+test "a day with only a note that nothing could change is still a day to replay" {
+  with_server(() => {
+    north = station_after_noon(`{"20":1}`)
+    note = payment(2, on("03-02 12:00"), `{"5000":1}`, `{"5000":1}`, 180)
+    expect upload(north, on("03-04 00:00"), [sale(1, on("03-01 08:00")), note]).status() == 200
+    expect listed("refill lasts weekdays_replayed") == `{"20":3} true 2`
+  })
+}
+
 // ## Pages of boxes
 
 // Gives a box this many kinds of unexplained change. Uploading them would take thousands of

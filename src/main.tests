@@ -1491,6 +1491,32 @@ test "a day with only a note that nothing could change is still a day to replay"
   })
 }
 
+// Full tubes of 20s and 50s hold 700.
+type Tens = Int where 0 <= it <= 80
+
+// Each has a day to themselves, so each run has one of them. The tubes are empty.
+test "refused customers never make a list fail, and it has change for all who could be given any" (
+  refused: [(Coins, Tens); 4],
+) {
+  set_time_limit(5m)
+  var log = List<Text>(), customers = List<Customer>()
+  for (coins, tens) in refused {
+    (held, price) =
+      (as_json([coins[0], coins[1], 2]), 1000 + worth([coins[0], coins[1], 0]) - 10 * tens)
+    log.push(payment(log.size + 1, days_ago(7 - log.size), held, held, price))
+    customers.push(Customer { coins: [coins[0], coins[1]], change_due: 10 * tens })
+  }
+
+  with_server(() => {
+    expect upload(add_station(), on("03-01 00:00"), log).status() == 200
+    expect listed("lasts weekdays_replayed", "2027-03-01") == "true 4"
+    refill = json.decode<Cash>(listed("refill", "2027-03-01"))
+    for customer in customers.filter(one => after_change([10, 10], one) is not none) {
+      expect after_change([refill.count(20), refill.count(50)], customer) is not none
+    }
+  })
+}
+
 // ## Pages of boxes
 
 // Gives a box this many kinds of unexplained change. Uploading them would take thousands of
@@ -2134,6 +2160,7 @@ type Arrival =
   | pays(taken: Coins, returned: Coins, tens_owed: Few)
   | falls_short(taken: Coins, returned: Coins, short: Few)
   | gets_all_back(Coins, price: Few)  // a cancellation, if the price is 0 or more than the coins
+  | is_refused(Coins, tens_owed: Tens)
   | hours_pass(Few)
   | days_pass(Few)
   | steady_fortnight
@@ -2161,22 +2188,25 @@ fn kind_of(day: Int) -> Int { max(day % 7 - 4, 0) }
 fn days_to_replay(paid: [ModelPayment], uploaded_hour: Int, kind: Int) -> List<Day> {
   var days = List<Day>()
   for day in 0..uploaded_hour / 24 {
-    var customers = List<Customer>()
+    var customers = List<Customer>(), has_payments = false
     for one in paid {
       is_short = worth(one.taken) < one.price
       price = if is_short { max(worth(one.taken) - worth(one.returned), 0) } else { one.price }
       is_canceled = price == 0 and one.taken == one.returned
       if one.hour / 24 != day or is_canceled { continue }
+      has_payments = true
       kept = worth(one.taken) - 500 * min(one.taken[2], one.returned[2])
-      change_due = if kept >= price { kept - price } else { worth(one.taken) - price }
-      customers.push(Customer {
+      customer = Customer {
         coins: [one.taken[0], one.taken[1]],
-        change_due,
+        change_due: if kept >= price { kept - price } else { worth(one.taken) - price },
         time_of_day: 1h * (one.hour % 24),
-      })
+      }
+
+      if one.taken == one.returned and after_change([10, 10], customer) is none { continue }
+      customers.push(customer)
     }
 
-    if kind_of(day) == kind and not customers.is_empty() { days.push(customers) }
+    if kind_of(day) == kind and has_payments { days.push(customers) }
   }
 
   copy days.last_items(if kind == 0 { 20 } else { 4 })
@@ -2293,6 +2323,10 @@ test "the replay has the model's days and customers, in order, and the list has 
       }
       :gets_all_back(coins, price) => {
         paid.push(ModelPayment { hour, taken: coins, returned: coins, price: price.pow(4) })
+      }
+      :is_refused(coins, tens_owed) => {
+        price = max(worth(coins) - 10 * tens_owed, 0)
+        paid.push(ModelPayment { hour, taken: coins, returned: coins, price })
       }
       :hours_pass(hours) => hour += 4 * hours
       :days_pass(days) => hour += 24 * days

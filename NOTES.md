@@ -64,6 +64,7 @@
 - There are as many runs as the longest of those histories has days. The first starts each kind at its oldest day, and each later one starts each kind one further on. A kind that's switched on counts here, and in `weekend_days_replayed`, even if no run reaches it. The three `weekdays_` fields count only weekdays.
 - If a payment took less than its price, its price in the replay is what it kept: the value taken less the value returned, or 0 if that's negative.
 - A payment whose price in the replay is 0, and that returns exactly what it took, is left out of it. A day with only those is a day without payments.
+- A payment is also left out if it returned exactly what it took, and even full tubes couldn't make the change that it would be owed in the replay. Its day still counts as a day with payments.
 - A replayed customer pays with what they put in, less any money with no tube that was handed straight back. If that doesn't cover the price, the sale was refused, and they pay with all that they put in.
 - A replayed customer is owed all the change from the price of the time. They get the largest coins that work out, or failing that, the change with the fewest of the smallest coins. If there's none, they get their money back.
 - A tube's shortfall in a run is how many coins below its reserve it is at its lowest, looking at the start, with the refill in, and after each customer. A refill's shortfall is the sum over all tubes and runs.

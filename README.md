@@ -58,6 +58,7 @@ An account is a `station`, a `collector`, an `auditor` or a `manager`, and ADMIN
 - A list allows for up to 10 weekdays that a station hasn't uploaded, by replaying those too, with any weekend days that are switched on. That allowance is an estimate, since nobody knows yet what the station paid out on those days. With more missing, the list fills every tube and promises nothing.
 - A day with no payments isn't history. So if Sundays are switched on at a station that has never had a payment on one, every list that reaches a Sunday fills every tube and promises nothing. The same goes for Saturdays.
 - `lasts`, `keeps_reserve` and `runs_out_on` are only about the listed refill. With no roll sizes, `lasts: false` means that none of the refills that were tried would last. Now and then another mix would.
+- `lasts` doesn't cover customers who got back exactly what they put in, if even full tubes couldn't make their change. They're left out of the replay, so a station that keeps refusing large notes can still be said to last.
 - If a tube has no room for the whole rolls, the list fills it, so part of a roll is left over.
 - Rounding can now and then make a list worse, since an extra coin changes which ones a customer gets. The list is still rounded, and its verdicts are those of the rounded coins.
 - A payment that's dated within an earlier `through`, but not before the last payment, is taken to be late and keeps its time. So a clock that's set back a little can put coins in the wrong box.

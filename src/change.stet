@@ -121,6 +121,19 @@ fn is_out_of_reach(tubes: [Tube], amount: Size) -> Bool {
 
 // ## Proofs
 
+pub proof fn fuller_tubes_will_do(tubes: [Tube], fuller: [Tube], picked: [Int], amount: Int) {
+  require fuller.size == tubes.size
+  require every i, tube in tubes {
+    fuller[i].denomination == tube.denomination and fuller[i].coins >= tube.coins
+  }
+
+  claim if is_change(tubes, picked, amount) { is_change(fuller, picked, amount) }
+
+  if tubes.first() is some(tube) and picked.first() is some(count) {
+    fuller_tubes_will_do(tubes[1..], fuller[1..], picked[1..], amount - count * tube.denomination)
+  }
+}
+
 proof fn change_can_be_paid(tubes: [Tube], picked: [Int], amount: Int) {
   claim if is_change(tubes, picked, amount) { can_pay(tubes, amount) }
 

@@ -2200,6 +2200,7 @@ fn days_to_replay(paid: [ModelPayment], uploaded_hour: Int, kind: Int) -> List<D
         coins: [one.taken[0], one.taken[1]],
         change_due: if kept >= price { kept - price } else { worth(one.taken) - price },
         time_of_day: 1h * (one.hour % 24),
+        was_refused: one.taken == one.returned,
       }
 
       if one.taken == one.returned and after_change([10, 10], customer) is none { continue }
@@ -2373,7 +2374,7 @@ test "the replay has the model's days and customers, in order, and the list has 
         },
       }
 
-      expect replayed_history(now) == model
+      expect replayed_history(now).without_unservable(now) == model
 
       var days = List<Int>()
       for day in uploaded_hour / 24..=today + ahead {

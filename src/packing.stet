@@ -83,13 +83,14 @@ fn PackingList.new(
 
   // The coins that are listed were replayed, on each of those dates.
   claim if result.lasts is some(lasts) and dates.to_play(settings) is some(played) {
-    planned = planner.plan(levels, settings.reserve, settings.roll_sizes, past, played)
+    replayed = past.without_unservable(levels)
+    planned = planner.plan(levels, settings.reserve, settings.roll_sizes, replayed, played)
     refilled = replay.topped_up(levels, planned.refill)
-    lasts == replay.always_has_change(refilled, past, played)
+    lasts == replay.always_has_change(refilled, replayed, played)
       and result.keeps_reserve
-        == replay.always_keeps_reserve(refilled, settings.reserve, past, played)
+        == replay.always_keeps_reserve(refilled, settings.reserve, replayed, played)
       and (if result.runs_out_on is some(date) {
-        replay.first_runs_out_on(date, refilled, past, played)
+        replay.first_runs_out_on(date, refilled, replayed, played)
       })
       and every i, tube in levels { result.refill.count(tube.denomination) == planned.refill[i] }
   }
@@ -105,8 +106,9 @@ fn PackingList.new(
   claim (result.runs_out_on is not none) == (result.lasts == false)
   claim result.tubes == levels
 
+  servable = past.without_unservable(levels)
   plan = match dates.to_play(settings) {
-    some(played) => planner.plan(levels, settings.reserve, settings.roll_sizes, past, played)
+    some(played) => planner.plan(levels, settings.reserve, settings.roll_sizes, servable, played)
     none => planner.without_replay(levels)
   }
 

@@ -6,7 +6,13 @@ import ./change
 import ./tubes { Tube }
 
 // `coins` has a count for each tube. Other money goes to the box, so it plays no part.
-pub data Customer { coins: List<Size>, change_due: Size, time_of_day: Duration = 0s }
+// `was_refused` says that in real life they got back exactly what they put in.
+pub data Customer {
+  coins: List<Size>,
+  change_due: Size,
+  time_of_day: Duration = 0s,
+  was_refused: Bool = false,
+}
 
 // One day's customers, in order.
 pub type Day = List<Customer>
@@ -56,7 +62,8 @@ pub fn Customer.new(
   price: Size,
 ) -> Customer {
   require price <= taken.worth()
-  claim result.time_of_day == time_of_day and result.coins.size == tubes.size
+  claim result.time_of_day == time_of_day and result.was_refused == (taken == returned)
+  claim result.coins.size == tubes.size
   claim every i, tube in tubes { result.coins[i] == taken.count(tube.denomination) }
 
   // They're owed what they put in beyond the price, less any notes that came straight back.
@@ -76,6 +83,7 @@ pub fn Customer.new(
     coins: tubes.map(tube => taken.count(tube.denomination)),
     change_due: paid - price,
     time_of_day,
+    was_refused: taken == returned,
   }
 }
 
@@ -119,6 +127,53 @@ spec fn can_get_change(tubes: [Tube], customer: Customer) -> Bool {
   any picked: List<Int> {
     change.is_change(with_coins(tubes, customer.coins), picked, customer.change_due)
   }
+}
+
+// A customer who was refused, and whom no refill could serve, would only hide the real warnings. A
+// day that's left with nobody is still a day to replay.
+pub fn History.without_unservable(self, tubes: [Tube]) -> History {
+  claim result.uploaded_through == @uploaded_through
+  claim every kind: Kind {
+    result.days(kind).size == @days(kind).size and every i, day in @days(kind) {
+      result.days(kind)[i] == day.filter(customer => not is_unservable(tubes, customer))
+    }
+  }
+
+  History {
+    weekdays: servable_on(@weekdays, tubes),
+    saturdays: servable_on(@saturdays, tubes),
+    sundays: servable_on(@sundays, tubes),
+    uploaded_through: @uploaded_through,
+  }
+}
+
+fn servable_on(days: [Day], tubes: [Tube]) -> List<Day> {
+  days.map(day => day.filter(customer => not is_unservable(tubes, customer)))
+}
+
+fn is_unservable(tubes: [Tube], customer: Customer) -> Bool {
+  spec when_full = tubes.map(tube => tube.with_more(tube.capacity))
+  claim result
+    == (customer.was_refused
+      and not any picked: List<Int> { change.is_change(when_full, picked, customer.change_due) })
+
+  // Nobody is left out whom some refill would have served.
+  claim every refill: List<Size> {
+    if can_get_change(with_coins(tubes, refill), customer) { not result }
+  } by {
+    spec available = with_coins(with_coins(tubes, refill), customer.coins)
+    prove every picked: List<Int> {
+      if change.is_change(available, picked, customer.change_due) {
+        change.is_change(when_full, picked, customer.change_due)
+      }
+    } by {
+      change.fuller_tubes_will_do(available, when_full, picked, customer.change_due)
+    }
+  }
+
+  if not customer.was_refused { return false }
+  full = topped_up(tubes, tubes.map(tube => tube.room()))
+  change.make(full, customer.change_due) is none
 }
 
 // Returns whether the customer got exact change. One who can't gets their own money back.

@@ -1204,6 +1204,50 @@ test "a payment with an impossible date is booked like one from a clock that's s
   })
 }
 
+// Boxes are taken on Tuesday and Wednesday at 06:00, and the station has uploaded nothing through
+// Wednesday 00:00. Returns it, and an auditor.
+fn station_with_two_boxes() -> (TestClient, TestClient) {
+  ((north, ann), auditor) = (station_on_thursday(), add_account("aud", "auditor"))
+  for at in ["03-02 06:00", "03-03 06:00"] { expect visit(ann, on(at), `{}`, at).status() == 201 }
+  expect upload(north, on("03-03 00:00"), []).status() == 200
+  (north, auditor)
+}
+
+fn both_boxes(auditor: TestClient) -> Text { [2, 3].map(id => expected_in(auditor, id)).join(" ") }
+
+fn mondays_sales(second_date: Moment) -> List<Text> {
+  List.filled_by(5, i => sale(i + 1, if i == 1 { second_date } else { on("03-01 08:00") + 1h * i }))
+}
+
+test "late payments stay in their box after an impossible date, but not after one that's set back" {
+  (second_date, expected) = each(
+    (new_year("2099"), `{"200":5} {}`),
+    (new_year("1969"), `{"200":5} {}`),
+    (on("03-01 08:00") - 1s, `{"200":1} {"200":4}`),
+  )
+
+  with_server(() => {
+    (north, auditor) = station_with_two_boxes()
+    expect upload(north, on("03-04 00:00"), mondays_sales(second_date)).status() == 200
+    expect both_boxes(auditor) == expected and twenties_left() == 35
+  })
+}
+
+test "a payment with an impossible date moves back to the box and the day of one that follows it" {
+  with_server(() => {
+    ((north, auditor), sales) = (station_with_two_boxes(), mondays_sales(new_year("2099")))
+    expect upload(north, on("03-04 00:00"), sales[..2]).status() == 200
+    expect both_boxes(auditor) == `{"200":1} {"200":1}`
+
+    for batch in [copy sales[2..], sales] {
+      expect upload(north, on("03-04 00:00"), batch).int_at("next_number") == 6
+      expect both_boxes(auditor) == `{"200":5} {}` and twenties_left() == 35
+      expect replayed_days([]).map(day => day.map(customer => customer.time_of_day))
+        == [[8h, 10h, 10h, 11h, 12h]]
+    }
+  })
+}
+
 test "a repeat is harmless once its date has become possible, and is after `through`" {
   with_server(() => {
     (north, _) = station_on_thursday()

@@ -1316,42 +1316,81 @@ type Price = Int where 0 <= it <= 1_000_000
 type LogEntry = pays(Dating, Price) | uploads(through: Minute)
 type LogEntries = List<LogEntry> where it.size <= 14
 
-// Each payment takes a note of its own, so a box shows just which payments are in it. The station
-// sends its whole log each time, an hour apart, so some of its dates become possible later.
+fn Dating.date(self, now: Moment) -> Moment {
+  match self {
+    :at(n) => minute(n)
+    :before_1970(n) => Moment.epoch() - 1us - 24h * n.pow(6)
+    :ahead_of_server(n) => now + 6m + 1h * n.pow(8)
+  }
+}
+
+// Each payment takes a note of its own, so a box shows just which payments are in it.
+fn taking_note(number: Int, at: Moment, note: Int, price: Int = 0) -> Text {
+  payment(number, at, json.object().put("{note}", 1).finish(), `{}`, price)
+}
+
+const box_minutes: List<Int> = [0, 3, 6, 9, 13]
+
+fn take_boxes(collector: TestClient, station_id: Int = 1) -> List<Int> {
+  box_minutes.map(
+    at => visit(collector, minute(at), `{}`, "{station_id} {at}", station_id).int_at("id")
+  )
+}
+
+// `date` is none if it was impossible. `first_unsent` is just after the uploads before its own.
+data Logged { date: Moment?, first_unsent: Moment }
+
+fn booked_times(log: [Logged]) -> List<Moment> {
+  var times = List<Moment>()
+  for i, one in log {
+    last_possible = log[..i]
+        .find_last_where(earlier => earlier.date is not none)
+        .map(at => times[at])
+      else Moment.epoch()
+    times.push(match one.date {
+      some(date) if date >= last_possible => date
+      some(_) => max(last_possible, one.first_unsent)
+      none => max(times.last() else Moment.epoch(), one.first_unsent)
+    })
+  }
+
+  for i in reverse 1..log.size {
+    if log[i - 1].date is none { times[i - 1] = min(times[i - 1], times[i]) }
+  }
+
+  times
+}
+
+// The station sends its whole log each time, an hour apart, so some of its dates become possible
+// later.
 test "whatever its dates and prices, a log is accepted, and each payment is in one box" (
   entries: LogEntries,
 ) {
   set_time_limit(5m)
   with_server(() => {
     (north, (ann, auditor)) = (add_station(), add_people())
-    box_times = [0, 3, 6, 9, 13].map(at => minute(at))
-    ids = box_times.map(at => visit(ann, at, `{}`, "{at}").int_at("id"))
+    ids = take_boxes(ann)
 
-    var log = List<Text>(), boxes = List.filled(ids.size, Cash.none()), now = minute(60)
-    var booked_at = Moment.epoch(), first_unsent = Moment.epoch(), latest_date = Moment.epoch()
+    var log = List<Text>(), model = List<Logged>(), now = minute(60)
+    var first_unsent = Moment.epoch(), latest_date = Moment.epoch()
     for entry in entries + [:uploads(12)] {
       match entry {
         :pays(dating, price) => {
-          date = match dating {
-            :at(n) => minute(n)
-            :before_1970(n) => Moment.epoch() - 1us - 24h * n.pow(6)
-            :ahead_of_server(n) => now + 6m + 1h * n.pow(8)
-          }
-
-          keeps_date = dating is :at(_) and date >= booked_at
-          booked_at = if keeps_date { date } else { max(booked_at, first_unsent) }
+          date = dating.date(now)
           if dating is :at(_) { latest_date = max(latest_date, date) }
-
-          note = 1000 + log.size
-          log.push(
-            payment(log.size + 1, date, json.object().put("{note}", 1).finish(), `{}`, price)
-          )
-          boxes[box_times.count(at => at < booked_at)].add(note, 1)
+          model.push(Logged { date: if dating is :at(_) { date } else { none }, first_unsent })
+          log.push(taking_note(log.size + 1, date, 1000 + log.size, price))
         }
         :uploads(at) => {
           through = max(minute(at), latest_date)
           reply = upload(north, through, log)
           expect reply.status() == 200 and reply.int_at("next_number") == log.size + 1
+
+          var boxes = List.filled(ids.size, Cash.none())
+          for i, booked_at in booked_times(model) {
+            boxes[box_minutes.count(taken => minute(taken) < booked_at)].add(1000 + i, 1)
+          }
+
           expect ids.map(id => expected_in(auditor, id)) == boxes.map(box => json.encode(box))
 
           first_unsent = max(first_unsent, through + 1us)
@@ -1360,6 +1399,51 @@ test "whatever its dates and prices, a log is accepted, and each payment is in o
           now += 1h
         }
       }
+    }
+  })
+}
+
+fn notes_in(auditor: TestClient, box_id: Int) -> List<Int> {
+  json.decode<Cash>(expected_in(auditor, box_id)).counts.keys().map(note => Int(note)).sorted()
+}
+
+// A payment, and the `through` of any upload that's made just before it.
+data Sending { uploads_first: Minute?, dating: Dating }
+
+// South sends the same log, without some or all of the payments whose dates are impossible.
+test "a payment with an impossible date never moves another payment to a different box" (
+  sendings: [Sending; 8],
+  is_left_out: [Bool; 8],
+) {
+  set_time_limit(5m)
+  with_server(() => {
+    (senders, (ann, auditor)) = ([add_station(), add_station("South")], add_people())
+    (north_boxes, south_boxes) = (take_boxes(ann, 1), take_boxes(ann, 2))
+    var logs: [List<Text>; 2] = [[], []], latest_date = Moment.epoch(), left_out = List<Int>()
+    for i, sending in sendings {
+      if sending.uploads_first is some(at) {
+        for s in 0..2 {
+          expect upload(senders[s], max(minute(at), latest_date), logs[s]).status() == 200
+        }
+      }
+
+      date = sending.dating.date(minute(60))
+      if sending.dating is :at(_) { latest_date = max(latest_date, date) }
+      logs[0].push(taking_note(logs[0].size + 1, date, 1000 + i))
+      if is_left_out[i] and sending.dating is not :at(_) {
+        left_out.push(1000 + i)
+      } else {
+        logs[1].push(taking_note(logs[1].size + 1, date, 1000 + i))
+      }
+    }
+
+    for s in 0..2 {
+      expect upload(senders[s], minute(12), logs[s]).status() == 200
+    }
+
+    for i, id in north_boxes {
+      others = notes_in(auditor, id).filter(note => not left_out.has(note))
+      expect others == notes_in(auditor, south_boxes[i])
     }
   })
 }

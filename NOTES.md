@@ -15,6 +15,7 @@
 12. Rounding to whole rolls never takes a coin off a list, and never adds as much as a whole roll.
 13. A station with no roll sizes gets just the coins that were chosen, and their verdicts.
 14. A list never counts on the same hours' incoming coins twice.
+15. A payment with an impossible date never moves another payment to a different box.
 
 ## Other rules
 ### Accounts and stations
@@ -32,10 +33,12 @@
 - In any other payment, money that has no tube is handed straight back if it's both taken and returned, up to the smaller count. Any more that's returned is unexplained change.
 - In a sale, the customer's coins enter the tubes before their change is paid.
 - Change that the books didn't have leaves its tube at 0, and is shown with the box as `unexplained_change`.
-- A payment that's dated before the one before it is booked at that one's time, or just after the last upload's `through` if that's later. So it never goes in a box that was already fully uploaded. One with an impossible date is booked in the same way, and its date has no effect on the payments after it.
+- Payments with possible dates are booked just as if those with impossible dates weren't there. One that's dated before the last one's booked time is set back. It's booked at that time, or just after the last upload's `through` if that's later, so it never goes in a box that was already fully uploaded.
+- A payment with an impossible date is booked like one that's set back, but never later than the payment after it. If that comes in a later upload, it's moved back then, to that payment's box and day. Only in that way can it go in a box that was already fully uploaded.
+- A payment that an older version put in a later box, because of an impossible date before it, stays there.
 - If the first payment of a station's first upload has an impossible date, nothing dates it, so it's booked at the start of 1970.
 - A canceled payment's time may date the next one in that way, which can put it in a later box or day than if nobody had canceled. The right box comes first, so there rule 6 outranks rule 7.
-- A payment that's dated within an earlier `through`, but not before the last payment, is late and keeps its time.
+- A payment that's dated within an earlier `through`, and isn't set back, is late and keeps its time.
 - A payment is put before or after a visit by their times. Collectors' and stations' clocks are taken to be close enough for that.
 - Uploads and visits may arrive in any order. A payment at the very moment of a visit comes first, then the refill, and then the box is taken.
 - A visit gets 409 `recorded` if its station already has one at that time, or its seal has been used at any station.

@@ -103,5 +103,21 @@ pub Migrations is db.Schema {
     db.step("add_unmet_price", "alter table payment add column unmet_price bigint").ignorable(),
     db.step("add_planning", "alter table station add column planning jsonb not null default '\{}'")
       .ignorable(),
+    db.step("add_last_dated_at", "alter table payment add column last_dated_at timestamptz")
+      .ignorable(),
+
+    // It's only read from a station's latest payment. A possible date was never booked any earlier.
+    db.step(
+      "fill_last_dated_at",
+      """
+        update payment set last_dated_at = coalesce(
+          (select dated.booked_at from payment dated
+            where dated.station_id = payment.station_id and dated.at between 'epoch' and dated.booked_at
+            order by dated.number desc limit 1),
+          'epoch')
+        where (station_id, number) in
+          (select id, (select max(number) from payment where station_id = station.id) from station)
+        """,
+    ).ignorable(),
   ]
 }

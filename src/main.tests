@@ -1248,6 +1248,31 @@ test "a payment with an impossible date moves back to the box and the day of one
   })
 }
 
+test "an impossible date that an older version saved doesn't move the payments that follow it" {
+  (second_date, expected) = each(
+    (new_year("2099"), `{"200":5} {}`),
+    (new_year("1969"), `{"200":5} {}`),
+    // One that's set back takes the rest past both.
+    (on("03-01 08:00") - 1s, `{"200":1} {"200":1}`),
+  )
+
+  with_server(() => {
+    ((north, auditor), sales) = (station_with_two_boxes(), mondays_sales(second_date))
+    expect upload(north, on("03-04 00:00"), sales[..2]).status() == 200
+
+    // This leaves what that version saved, so the server migrates it as it starts.
+    kill()
+    with db.Pool = db.new_pool(), db.Db = test_db.of_scene() {
+      _ = db.execute("alter table payment drop column last_dated_at")
+      expect db.execute("delete from st_step where name like '%last_dated_at'") == 2
+    }
+
+    start([])
+    expect upload(north, on("03-04 00:00"), sales).status() == 200
+    expect both_boxes(auditor) == expected
+  })
+}
+
 test "a repeat is harmless once its date has become possible, and is after `through`" {
   with_server(() => {
     (north, _) = station_on_thursday()

@@ -39,12 +39,14 @@ data Upload is Json { through: Moment, payments: Batch }
 data Receipt is Json { next_number: Int }
 
 // `price` is the one that's replayed. If the payment took less than the price that was sent, that
-// one is kept as `unmet_price`, to compare with a repeat.
+// one is kept as `unmet_price`, to compare with a repeat. `last_dated_at` is the booked time of the
+// last payment up to this one whose date was possible, and is none in rows from older versions.
 data Stored is Row {
   station_id: Int,
   number: Int,
   at: Moment,
   booked_at: Moment,
+  last_dated_at: Moment?,
   day: Date,
   price: Int,
   unmet_price: Int?,
@@ -52,7 +54,7 @@ data Stored is Row {
   returned: json.AsText<Cash>,
 }
 
-data Latest is Row { number: Int, booked_at: Moment }
+data Latest is Row { number: Int, booked_at: Moment, last_dated_at: Moment }
 
 fn upload(caller: PayStation, edit tx: Tx, sent: Upload) -> Receipt {
   // Under the lock, it saves just the payments that are new, numbered on from the last one saved.
@@ -67,7 +69,23 @@ fn upload(caller: PayStation, edit tx: Tx, sent: Upload) -> Receipt {
 
   // Their times never fall as their numbers rise, which the ledger relies on.
   claim before save(_, _, rows) {
-    last latest_payment returned latest and are_in_order(latest.booked_at, rows)
+    last latest_payment returned latest
+      and are_in_order(latest.last_dated_at, rows)
+      and if rows.first() is some(first) and first.booked_at < latest.booked_at {
+        move_back(to: first.booked_at) returned _
+      }
+  }
+
+  // They're booked on from the last possible date, and not from any impossible one since.
+  claim before save(_, _, rows) {
+    last latest_payment returned latest
+      and last to_rows(last_dated_at: latest.last_dated_at) returned made
+      and identical(made, rows)
+  }
+
+  // Only those that came after the last possible date are ever moved, and no further than that.
+  claim before move_back(_, _, _, to) {
+    last latest_payment returned latest and latest.last_dated_at <= to
   }
 
   claim if succeeds { save.calls.size == 1 }
@@ -98,7 +116,11 @@ fn upload(caller: PayStation, edit tx: Tx, sent: Upload) -> Receipt {
 
   check_repeats(edit tx, lock.station_id, sent.payments[..repeats])
 
-  new = to_rows(station, sent.payments[repeats..], latest.booked_at, now)
+  new = to_rows(station, sent.payments[repeats..], latest.last_dated_at, now)
+  if new.first() is some(first) and first.booked_at < latest.booked_at {
+    move_back(edit tx, lock, station, first.booked_at)
+  }
+
   save(edit tx, lock, new)
 
   // A payment has happened, so it's kept even if it shows that a later refill can't have fitted.
@@ -114,10 +136,18 @@ fn upload(caller: PayStation, edit tx: Tx, sent: Upload) -> Receipt {
 
 fn latest_payment(edit tx: Tx, lock: StationLock) -> Latest {
   tx.one<Latest>("""
-    select number, booked_at from {access.payments()} where station_id = {lock.station_id}
-    order by number desc limit 1
+    select number, booked_at, coalesce(last_dated_at, booked_at) as last_dated_at
+    from {access.payments()} where station_id = {lock.station_id} order by number desc limit 1
     """)
-    else Latest { number: 0, booked_at: Moment.epoch() }
+    else Latest { number: 0, booked_at: Moment.epoch(), last_dated_at: Moment.epoch() }
+}
+
+// Saved payments with impossible dates can't have been made later than the one that follows them.
+fn move_back(edit tx: Tx, lock: StationLock, station: Station, to: Moment) {
+  tx.execute("""
+    update {access.payments_to_change(lock)}
+    set booked_at = {to}, day = {station.zone().to_local(to).date} where booked_at > {to}
+    """)
 }
 
 fn save(edit tx: Tx, lock: StationLock, rows: [Stored]) {
@@ -177,69 +207,137 @@ fn Stored.is_same_as(self, payment: Payment) -> Bool {
     and @returned.value == payment.returned
 }
 
-spec fn are_in_order(last_booked_at: Moment, rows: [Stored]) -> Bool {
+spec fn are_in_order(last_dated_at: Moment, rows: [Stored]) -> Bool {
   every j, row in rows {
-    last_booked_at <= row.booked_at and every i in 0..j { rows[i].booked_at <= row.booked_at }
+    last_dated_at <= row.booked_at and every i in 0..j { rows[i].booked_at <= row.booked_at }
   }
 }
 
-// The numbers give the true order, so a payment that's dated before the last one shows that the
-// station's clock was wrong, as an impossible date does. It's booked at the earliest time that it
-// can really have been made.
-fn to_rows(station: Station, new: [Payment], last_booked_at: Moment, now: Moment) -> List<Stored> {
-  claim result.size == new.size and are_in_order(last_booked_at, result)
+fn to_rows(station: Station, new: [Payment], last_dated_at: Moment, now: Moment) -> List<Stored> {
+  claim result.size == new.size and are_in_order(last_dated_at, result)
   claim every i, row in result { row.number == new[i].number and row.is_same_as(new[i]) }
   claim every i, row in result { row.price == new[i].replayed_price() }
-
-  // A payment keeps its own time, unless that's impossible or before the last one's.
-  claim every i, row in result {
-    previous = if i == 0 { last_booked_at } else { result[i - 1].booked_at }
-    if is_believed(row.at, now) and row.at >= previous {
-      row.booked_at == row.at
-    } else if station.uploaded_through is some(through) {
-      row.booked_at == max(previous, through + 1us)
-    } else {
-      row.booked_at == previous
-    }
+  claim every i, booking in book(station, new, last_dated_at, now) {
+    result[i].booked_at == booking.at and result[i].last_dated_at == booking.last_dated_at
   }
 
-  // No date can push a payment into the future, where it would take every later one with it.
-  claim every row in result {
-    row.booked_at <= max(last_booked_at, now + 5m)
-      or (station.uploaded_through is some(through) and row.booked_at <= through + 1us)
-  }
-
-  // One whose time had to be moved never goes in a box that was already fully uploaded. Nothing
-  // comes after the last Moment, some 18,000 years from now, but no upload may be dated that late.
-  claim if not station.has_uploaded(Moment.from_ms(time.max_millis)) {
-    every row in result {
-      row.booked_at == row.at or not station.has_uploaded(row.booked_at)
-    }
-  }
-
-  // `through` covers its own moment too, and times are kept to the microsecond.
-  first_unsent = station.uploaded_through.map(through => through + 1us) else last_booked_at
   local = station.zone()
-  var rows = List<Stored>(), booked_at = last_booked_at
-  for payment in new {
-    earliest = max(booked_at, first_unsent)
-    keeps_time = stations.is_possible_time(payment.at, now) and payment.at >= booked_at
-    booked_at = if keeps_time { payment.at } else { earliest }
+  bookings = book(station, new, last_dated_at, now)
+  List.filled_by(new.size, i => {
+    (payment, booking) = (new[i], bookings[i])
     price = payment.replayed_price()
-    rows.push(Stored {
+    Stored {
       station_id: station.id.value,
       number: payment.number,
       at: payment.at,
-      booked_at,
-      day: local.to_local(booked_at).date,
+      booked_at: booking.at,
+      last_dated_at: booking.last_dated_at,
+      day: local.to_local(booking.at).date,
       price,
       unmet_price: if price == payment.price { none } else { payment.price },
       taken: json.AsText(payment.taken),
       returned: json.AsText(payment.returned),
-    })
+    }
+  })
+}
+
+data Booking { at: Moment, last_dated_at: Moment }
+
+// The numbers give the true order, so a date that's before the last possible one shows that the
+// station's clock was wrong, as an impossible date does. Such a payment is booked at the earliest
+// time that the uploads allow. A clock that was set back may still be behind, so it takes later
+// payments along. An impossible date says nothing about them, and gives way instead.
+fn book(station: Station, new: [Payment], last_dated_at: Moment, now: Moment) -> List<Booking> {
+  claim result.size == new.size
+  claim every j, booking in result {
+    last_dated_at <= booking.at and every i in 0..j { result[i].at <= booking.at }
   }
 
-  rows
+  // A payment with a possible date is booked by the last such payment, whatever came in between.
+  claim every i, booking in result {
+    previous = if i == 0 { last_dated_at } else { result[i - 1].last_dated_at }
+    earliest = if station.uploaded_through is some(through) {
+      max(previous, through + 1us)
+    } else {
+      previous
+    }
+
+    if is_believed(new[i].at, now) {
+      booking.at == (if new[i].at >= previous { new[i].at } else { earliest })
+        and booking.last_dated_at == booking.at
+    } else {
+      booking.at == (if i + 1 < result.size { min(earliest, result[i + 1].at) } else { earliest })
+        and booking.last_dated_at == previous
+    }
+  }
+
+  // No date can push a payment into the future, where it would take every later one with it.
+  claim every booking in result {
+    booking.at <= max(last_dated_at, now + 5m)
+      or (station.uploaded_through is some(through) and booking.at <= through + 1us)
+  }
+
+  // One whose time had to be moved only goes in a box that was already fully uploaded if its date
+  // is impossible, and the next payment goes there. Nothing comes after the last Moment, some
+  // 18,000 years from now, but no upload may be dated that late.
+  claim if not station.has_uploaded(Moment.from_ms(time.max_millis)) {
+    every i, booking in result {
+      booking.at == new[i].at
+        or not station.has_uploaded(booking.at)
+        or (not is_believed(new[i].at, now)
+          and i + 1 < result.size
+          and booking.at == result[i + 1].at)
+    }
+  }
+
+  // `through` covers its own moment too, and times are kept to the microsecond.
+  first_unsent = station.uploaded_through.map(through => through + 1us) else last_dated_at
+  var bookings = List<Booking>(), dated_at = last_dated_at
+  for done, payment in new {
+    invariant bookings.size == done
+    invariant dated_at == if done == 0 { last_dated_at } else { bookings[done - 1].last_dated_at }
+    invariant every i, booking in bookings {
+      previous = if i == 0 { last_dated_at } else { bookings[i - 1].last_dated_at }
+      is_dated = is_believed(new[i].at, now)
+      booking.at
+          == (if is_dated and new[i].at >= previous {
+            new[i].at
+          } else {
+            max(previous, first_unsent)
+          })
+        and booking.last_dated_at == (if is_dated { booking.at } else { previous })
+        and last_dated_at <= previous
+    }
+
+    is_possible = stations.is_possible_time(payment.at, now)
+    at = if is_possible and payment.at >= dated_at {
+      payment.at
+    } else {
+      max(dated_at, first_unsent)
+    }
+
+    if is_possible { dated_at = at }
+    bookings.push(Booking { at, last_dated_at: dated_at })
+  }
+
+  spec unmoved = bookings
+  for next in reverse 1..bookings.size {
+    invariant bookings.size == unmoved.size
+    invariant every i, booking in bookings {
+      booking.at
+          == (if next <= i + 1 < bookings.size {
+            min(unmoved[i].at, bookings[i + 1].at)
+          } else {
+            unmoved[i].at
+          })
+        and booking.last_dated_at == unmoved[i].last_dated_at
+        and booking.last_dated_at <= booking.at
+    }
+
+    bookings[next - 1].at = min(bookings[next - 1].at, bookings[next].at)
+  }
+
+  bookings
 }
 
 // A payment that took less than its price is replayed at what it kept.

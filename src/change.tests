@@ -39,3 +39,29 @@ test "an amount that can't be paid doesn't try every combination" {
   awkward = holding([(2, 40), (4, 40), (6, 40), (8, 40), (10, 40), (12, 40), (14, 40), (99_999, 1)])
   expect make(awkward, 1001) is none
 }
+
+// How many amounts the search has to give up on, which is what its time grows with.
+fn dead_ends_met(tubes: [Tube], amount: Size) -> Size {
+  var dead_ends = Set<(Size, Size)>()
+  _ = search(tubes, 0, amount, edit dead_ends)
+  dead_ends.size
+}
+
+// A replay asks for the same change from nearly empty tubes millions of times, so that has to be
+// quick. Here the small coins are running out, and there are plenty of large ones.
+test "no gap between a station's coins makes the search try every mix of the small ones" (
+  is_fitted: [Bool; 8],
+  small_counts: [u8; 4],
+) {
+  coins = each(
+    [1, 2, 5, 10, 50, 100, 500, 1000],
+    [1, 5, 10, 25, 100, 200, 1000, 2000],
+    [1, 5, 10, 20, 200, 500, 2000, 5000],
+  )
+  fitted = [0, 1, 2, 3, 4, 5, 6, 7].filter(i => is_fitted[i])
+  tubes =
+    holding(fitted.map(i => (coins[i], if i < 4 { small_counts[i] / coins[i] } else { 1000 })))
+  for amount in [90, 99, 450, 600, 640, 900, 1999, 8900] {
+    expect dead_ends_met(tubes, amount) <= 2 * tubes.size
+  }
+}

@@ -1,9 +1,10 @@
 #!/usr/bin/env python3
 """Asks for month-ahead lists at busy stations that have a wide gap between two of their coins."""
+import time
 from collections import Counter
 from datetime import datetime, timedelta, timezone
 
-from service import ADMIN, PORTS, add_account, call, serving, timed
+from service import ADMIN, PORTS, add_account, call, serving
 
 CAPACITY = 1000
 PAYMENTS_PER_DAY = 1000
@@ -40,11 +41,24 @@ def add_station(coins, price, notes):
     return f"{path}/packing-list?next_visit={TODAY.date() + timedelta(days=31)}"
 
 
+def make_list(coins, price, notes):
+    """Returns the list, and how many seconds it took."""
+    wanted = add_station(coins, price, notes)
+    started = time.monotonic()
+    packing = call(ADMIN, wanted)
+    seconds = time.monotonic() - started
+    print(f"tubes of {coins}, and a price of {price}: {seconds:.2f} s")
+    return packing, seconds
+
+
 with serving(PORTS[:1]):
     for price, notes, refill in [
         (550, 1, {"1": 750, "5": 1000, "10": 1000}),
         (1100, 2, {"1": 1000, "5": 1000, "10": 1000, "500": 40}),
     ]:
-        packing = timed(f"four tubes at {price}", ADMIN, add_station([1, 5, 10, 500], price, notes))
+        packing, with_gap = make_list([1, 5, 10, 500], price, notes)
         verdict = (packing["refill"], packing["lasts"], packing["runs_out_on"])
         assert verdict == (refill, False, str(TODAY.date())), packing
+
+        _, with_eight = make_list([1, 2, 5, 10, 20, 50, 100, 200], price, notes)
+        assert with_gap <= with_eight, (with_gap, with_eight)

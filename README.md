@@ -61,6 +61,7 @@ An account is a `station`, a `collector`, an `auditor` or a `manager`, and ADMIN
 - `lasts` doesn't cover customers who got back exactly what they put in, if even full tubes couldn't make their change. They're left out of the replay, so a station that keeps refusing large notes can still be said to last.
 - If a tube has no room for the whole rolls, the list fills it, so part of a roll is left over.
 - Rounding can now and then make a list worse, since an extra coin changes which ones a customer gets. The list is still rounded, and its verdicts are those of the rounded coins.
+- A busy station can still get 504 for a list if its tubes are unlike any real coins, with values that share no large divisor, such as 97, 101 and 103, or 499, 500 and 501. With 1000 payments a day, eight such tubes can run out of time even for today's list.
 - A payment that's dated within an earlier `through`, but not before the last payment with a possible date, is taken to be late and keeps its time. So a clock that's set back a little can put coins in the wrong box. Any payments with impossible dates that came just before it go there too.
 - A possible date that's set back, even by a second, can take the late payments after it to a later box, since the clock may still be behind. So can a date that's too late, but has passed by the time of the upload.
 - If the first payment of a station's first upload has an impossible date, it's booked at the start of 1970. That's before the first refill, so its change is unexplained and the tube shows those coins still there. Its day is also replayed, as a quiet weekday, until there are 20 later ones.

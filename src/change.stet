@@ -31,6 +31,8 @@ pub fn make(tubes: [Tube], amount: Size) -> List<Int>? {
     change_can_be_paid(tubes, picked, amount)
   }
 
+  if reach(tubes, amount) < amount { return none }
+
   var dead_ends = Set<(Size, Size)>()
   search(tubes, 0, amount, edit dead_ends)
 }
@@ -55,6 +57,15 @@ spec fn can_pay(tubes: [Tube], amount: Int) -> Bool {
   any count in 0..=tube.coins { can_pay(tubes[1..], amount - count * tube.denomination) }
 }
 
+// Whether no fewer of each tube's coins would do, given those that are picked from the smaller
+// ones.
+spec fn has_fewest_small_coins(tubes: [Tube], picked: [Int], amount: Int) -> Bool {
+  tube = tubes.first() else return true
+  count = picked.first() else return true
+  (every fewer in 0..count { not can_pay(tubes[1..], amount - fewer * tube.denomination) })
+    and has_fewest_small_coins(tubes[1..], picked[1..], amount - count * tube.denomination)
+}
+
 spec fn cannot_be_paid(tubes: [Tube], dead_ends: Set<(Size, Size)>) -> Bool {
   every (first, amount) in dead_ends { first <= tubes.size and not can_pay(tubes[first..], amount) }
 }
@@ -74,49 +85,77 @@ fn search(
   claim terminates
   claim cannot_be_paid(tubes, dead_ends)
   claim if result is some(picked) { is_change(tubes[first..], picked, amount) }
+  claim if result is some(picked) { has_fewest_small_coins(tubes[first..], picked, amount) }
   claim if result is none { not can_pay(tubes[first..], amount) }
 
   if first == tubes.size {
     return if amount == 0 { List<Int>() } else { none }
   }
 
-  if is_out_of_reach(tubes[first..], amount) or dead_ends.has((first, amount)) { return none }
+  if dead_ends.has((first, amount)) { return none }
 
   tube = tubes[first]
   most = min(tube.coins, amount / tube.denomination)
-  for count in 0..most + 1 {
+  var count = 0
+  while count <= most {
     invariant every tried in 0..count {
       not can_pay(tubes[first + 1..], amount - tried * tube.denomination)
     }
 
-    if search(tubes, first + 1, amount - count * tube.denomination, edit dead_ends) is some(rest) {
-      return [count] + rest
+    // This tube has to make up whatever the larger ones can't reach.
+    left = amount - count * tube.denomination
+    lacking = left - reach(tubes[first + 1..], left)
+    if lacking > 0 {
+      count += lacking.ceil_div(tube.denomination)
+      continue
     }
+
+    if search(tubes, first + 1, left, edit dead_ends) is some(rest) { return [count] + rest }
+    count += 1
   }
 
-  prove every count in most + 1..=tube.coins {
-    not can_pay(tubes[first + 1..], amount - count * tube.denomination)
+  prove every more in most + 1..=tube.coins {
+    not can_pay(tubes[first + 1..], amount - more * tube.denomination)
   } by {
-    payable_is_in_range(tubes[first + 1..], amount - count * tube.denomination)
+    payable_is_not_negative(tubes[first + 1..], amount - more * tube.denomination)
   }
 
   dead_ends.add((first, amount))
   none
 }
 
-// Spots the usual reasons for failing: too little money, or an amount such as 130 from 20s and
-// 100s.
-fn is_out_of_reach(tubes: [Tube], amount: Size) -> Bool {
-  claim if result { not can_pay(tubes, amount) }
+// A quick limit on how much of `amount` the tubes can pay. From the largest down, they pay no more
+// than they hold, and only in multiples of their common divisor. So 500s are no help with 450, and
+// leave 400 of 900 to the smaller coins.
+fn reach(tubes: [Tube], amount: Size) -> Size {
+  claim result <= amount
+  claim every part in 0..=amount {
+    if can_pay(tubes, part) { part <= result }
+  }
 
-  proof payable_is_in_range(tubes, amount)
-  if amount > tubes.sum(tube => tube.coins * tube.denomination) { return true }
+  var most: Size = 0, step: Size = 0
+  for at, tube in reverse tubes {
+    invariant most <= amount and is_limit(tubes[at..], amount, most, step)
 
-  step = common_divisor(tubes)
-  if step == 0 { return false }
+    proof unusable_tube_keeps_limit(tubes[at..], amount, most, step)
+    if tube.coins == 0 or tube.denomination > amount { continue }
 
-  proof payable_is_multiple(tubes, amount, step)
-  amount % step != 0
+    proof tube_widens_limit(tubes[at..], amount, most, step, step.gcd(tube.denomination))
+    step = step.gcd(tube.denomination)
+    most = min(most + tube.coins * tube.denomination, amount)
+    most -= most % step
+  }
+
+  most
+}
+
+// Whatever the tubes can pay of `amount` is at most `most`, and is a multiple of `step`.
+spec fn is_limit(tubes: [Tube], amount: Int, most: Int, step: Int) -> Bool {
+  every part in 0..=amount {
+    if can_pay(tubes, part) {
+      part <= most and if step == 0 { part == 0 } else { part % step == 0 }
+    }
+  }
 }
 
 // ## Proofs
@@ -142,53 +181,49 @@ proof fn change_can_be_paid(tubes: [Tube], picked: [Int], amount: Int) {
   }
 }
 
-proof fn payable_is_in_range(tubes: [Tube], amount: Int) {
-  claim if can_pay(tubes, amount) {
-    0 <= amount <= tubes.sum(tube => tube.coins * tube.denomination)
-  }
+proof fn payable_is_not_negative(tubes: [Tube], amount: Int) {
+  claim if can_pay(tubes, amount) { amount >= 0 }
 
   if tubes.first() is some(first) {
-    rest = tubes[1..]
     prove every count in 0..=first.coins {
-      if can_pay(rest, amount - count * first.denomination) {
-        0 <= amount <= tubes.sum(tube => tube.coins * tube.denomination)
+      if can_pay(tubes[1..], amount - count * first.denomination) { amount >= 0 }
+    } by {
+      payable_is_not_negative(tubes[1..], amount - count * first.denomination)
+    }
+  }
+}
+
+proof fn unusable_tube_keeps_limit(tubes: [Tube], amount: Int, most: Int, step: Int) {
+  require not tubes.is_empty() and is_limit(tubes[1..], amount, most, step)
+  claim if tubes[0].coins == 0 or tubes[0].denomination > amount {
+    is_limit(tubes, amount, most, step)
+  }
+
+  prove every rest: Int {
+    if can_pay(tubes[1..], rest) { rest >= 0 }
+  } by {
+    payable_is_not_negative(tubes[1..], rest)
+  }
+}
+
+proof fn tube_widens_limit(tubes: [Tube], amount: Int, most: Int, step: Int, divisor: Int) {
+  require not tubes.is_empty() and is_limit(tubes[1..], amount, most, step)
+  require step >= 0 and divisor > 0 and step % divisor == 0 and tubes[0].denomination % divisor == 0
+
+  spec held = min(most + tubes[0].coins * tubes[0].denomination, amount)
+  claim is_limit(tubes, amount, held - held % divisor, divisor)
+
+  prove every rest: Int {
+    if can_pay(tubes[1..], rest) { rest >= 0 }
+  } by {
+    payable_is_not_negative(tubes[1..], rest)
+  }
+
+  prove every part in 0..=amount {
+    every count in 0..=tubes[0].coins {
+      if can_pay(tubes[1..], part - count * tubes[0].denomination) {
+        part <= held and part % divisor == 0
       }
-    } by {
-      payable_is_in_range(rest, amount - count * first.denomination)
-    }
-  }
-}
-
-spec fn divides_all(step: Int, tubes: [Tube]) -> Bool {
-  step > 0 and every tube in tubes { tube.coins == 0 or tube.denomination % step == 0 }
-}
-
-// The greatest number that divides every coin in the tubes, or 0 if they're empty.
-fn common_divisor(tubes: [Tube]) -> Size {
-  claim if result > 0 { divides_all(result, tubes) }
-
-  var step: Size = 0
-  for at, tube in tubes {
-    invariant every earlier in tubes[..at] {
-      earlier.coins == 0 or (step > 0 and earlier.denomination % step == 0)
-    }
-
-    if tube.coins > 0 { step = step.gcd(tube.denomination) }
-  }
-
-  step
-}
-
-proof fn payable_is_multiple(tubes: [Tube], amount: Int, step: Int) {
-  require divides_all(step, tubes)
-  claim if can_pay(tubes, amount) { amount % step == 0 }
-
-  if tubes.first() is some(first) {
-    rest = tubes[1..]
-    prove every count in 0..=first.coins {
-      if can_pay(rest, amount - count * first.denomination) { amount % step == 0 }
-    } by {
-      payable_is_multiple(rest, amount - count * first.denomination, step)
     }
   }
 }

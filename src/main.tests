@@ -1173,7 +1173,7 @@ fn expected_in(auditor: TestClient, box_id: Int) -> Text {
 fn twenties_left() -> Int { admin().get("/stations/1/tubes").int_at("tubes.0.coins") }
 
 fn new_year(year: Str) -> Moment {
-  time.parse("{year}-01-01T00:00:00Z") else panic("it's a year")
+  time.parse_moment("{year}-01-01T00:00:00Z") else panic("it's a year")
 }
 
 test "a payment with an impossible date is booked like one from a clock that's set back" {
@@ -1270,6 +1270,29 @@ test "an impossible date that an older version saved doesn't move the payments t
     start([])
     expect upload(north, on("03-04 00:00"), sales).status() == 200
     expect both_boxes(auditor) == expected
+  })
+}
+
+test "a date that's thousands of years ago is saved, and a repeat is compared with it" {
+  ancient = sale(1, new_year(each("-005000", "-016000")))
+  with_server(() => {
+    (north, _) = station_on_thursday()
+    for _ in 0..2 {
+      reply = upload(north, on("03-04 00:00"), [ancient])
+      expect reply.status() == 200 and reply.int_at("next_number") == 2
+    }
+
+    changed = upload(north, on("03-04 00:00"), [sale(1, new_year("-006000"))])
+    expect changed.status() == 409 and changed.text_at("code") == "number_reused"
+    expect upload(north, on("03-04 00:00"), [sale(2, on("03-01 08:00"))]).int_at("next_number") == 3
+  })
+}
+
+test "a date that can't be read is refused, by its field" {
+  unreadable = each("0000-00-00T00:00:00Z", "-030000-01-01T00:00:00Z", "+030000-01-01T00:00:00Z")
+  with_server(() => {
+    reply = upload(add_station(), minute(9), [twenty(1).replace("{minute(1)}", unreadable)])
+    expect reply.status() == 400 and reply.text_at("field") == "payments[0].at"
   })
 }
 

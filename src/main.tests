@@ -1288,6 +1288,36 @@ test "a date that's thousands of years ago is saved, and a repeat is compared wi
   })
 }
 
+// Each is accepted and can be sent again, but not with a date that's a microsecond away.
+fn expect_saved_exactly(impossible_dates: [Moment]) {
+  with_server(() => {
+    north = add_station()
+    log = List.filled_by(impossible_dates.size, i => sale(i + 1, impossible_dates[i]))
+    for _ in 0..2 { expect upload(north, minute(0), log).status() == 200 }
+    for i, date in impossible_dates {
+      for other in [date - 1us, date + 1us].filter(near => near != date) {
+        expect upload(north, minute(0), [sale(i + 1, other)]).text_at("code") == "number_reused"
+      }
+    }
+  })
+}
+
+test "any impossible date that can be read is saved exactly" (dates: [Moment; 4]) {
+  set_time_limit(5m)
+  expect_saved_exactly(dates.filter(date => not (Moment.epoch() <= date <= minute(120))))
+}
+
+test "so are the first and last that can be read, and those around the first that Postgres has" {
+  first_in_postgres = time.parse_moment("-004713-11-24T00:00:00Z") else panic("it's a time")
+  expect_saved_exactly([
+    Moment.epoch() - forever,
+    first_in_postgres - 1us,
+    first_in_postgres,
+    first_in_postgres + 1us,
+    Moment.epoch() + forever,
+  ])
+}
+
 test "a date that can't be read is refused, by its field" {
   unreadable = each("0000-00-00T00:00:00Z", "-030000-01-01T00:00:00Z", "+030000-01-01T00:00:00Z")
   with_server(() => {

@@ -66,6 +66,7 @@ An account is a `station`, a `collector`, an `auditor` or a `manager`, and ADMIN
 - A possible date that's set back, even by a second, can take the late payments after it to a later box, since the clock may still be behind. So can a date that's too late, but has passed by the time of the upload.
 - If the first payment of a station's first upload has an impossible date, it's booked at the start of 1970. That's before the first refill, so its change is unexplained and the tube shows those coins still there. Its day is also replayed, as a quiet weekday, until there are 20 later ones.
 - A payment whose price is negative or over 1000000, or that took more than 1000000, gets 400. Numbers can't be skipped, so that stops the station's uploads until it sends that payment with amounts in range.
+- A payment whose date can't be read, such as `0000-00-00T00:00:00Z` or one that's more than about 18,000 years from 1970, gets 400, which names the field. That too stops the station's uploads, until it sends that payment with a date that can be read.
 - A station may report any denomination, but a count has at most 32. So a box with over 32 kinds can't be counted in full.
 - Each count keeps a copy of what was expected. If a box of 100,000 kinds is counted more than about 40 times, `GET /boxes/:id` can't send them all, though the box is still listed.
 

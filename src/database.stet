@@ -119,5 +119,6 @@ pub Migrations is db.Schema {
           (select id, (select max(number) from payment where station_id = station.id) from station)
         """,
     ).ignorable(),
+    db.step("add_ancient_at", "alter table payment add column ancient_at bigint").ignorable(),
   ]
 }

@@ -38,13 +38,20 @@ type Batch = List<Payment> where it.size <= 1000, "must have at most 1000 paymen
 data Upload is Json { through: Moment, payments: Batch }
 data Receipt is Json { next_number: Int }
 
-// `price` is the one that's replayed. If the payment took less than the price that was sent, that
-// one is kept as `unmet_price`, to compare with a repeat. `last_dated_at` is the booked time of the
-// last payment up to this one whose date was possible, and is none in rows from older versions.
+// Postgres has no time before this one, in 4714 BC.
+const first_storable = Moment.from_seconds(-210_866_803_200)
+
+// - If the date that was sent is before `first_storable`, `at` is that, and `ancient_at` keeps the
+//   date in microseconds from 1970, to compare with a repeat.
+// - `last_dated_at` is the booked time of the last payment up to this one whose date was possible.
+//   It's none in rows from older versions.
+// - `price` is the one that's replayed. If the payment took less than the price that was sent, that
+//   one is kept as `unmet_price`, to compare with a repeat.
 data Stored is Row {
   station_id: Int,
   number: Int,
   at: Moment,
+  ancient_at: Int?,
   booked_at: Moment,
   last_dated_at: Moment?,
   day: Date,
@@ -201,7 +208,7 @@ fn check_repeats(edit tx: Tx, station_id: Int, repeats: [Payment]) {
 }
 
 fn Stored.is_same_as(self, payment: Payment) -> Bool {
-  @at == payment.at
+  (@ancient_at else @at.micros()) == payment.at.micros()
     and (@unmet_price else @price) == payment.price
     and @taken.value == payment.taken
     and @returned.value == payment.returned
@@ -216,6 +223,7 @@ spec fn are_in_order(last_dated_at: Moment, rows: [Stored]) -> Bool {
 fn to_rows(station: Station, new: [Payment], last_dated_at: Moment, now: Moment) -> List<Stored> {
   claim result.size == new.size and are_in_order(last_dated_at, result)
   claim every i, row in result { row.number == new[i].number and row.is_same_as(new[i]) }
+  claim every row in result { row.at >= first_storable }
   claim every i, row in result { row.price == new[i].replayed_price() }
   claim every i, booking in book(station, new, last_dated_at, now) {
     result[i].booked_at == booking.at and result[i].last_dated_at == booking.last_dated_at
@@ -229,7 +237,8 @@ fn to_rows(station: Station, new: [Payment], last_dated_at: Moment, now: Moment)
     Stored {
       station_id: station.id.value,
       number: payment.number,
-      at: payment.at,
+      at: max(payment.at, first_storable),
+      ancient_at: if payment.at < first_storable { payment.at.micros() } else { none },
       booked_at: booking.at,
       last_dated_at: booking.last_dated_at,
       day: local.to_local(booking.at).date,

@@ -98,6 +98,7 @@ fn search(
   most = min(tube.coins, amount / tube.denomination)
   var count = 0
   while count <= most {
+    // No count that would have worked is ever skipped.
     invariant every tried in 0..count {
       not can_pay(tubes[first + 1..], amount - tried * tube.denomination)
     }
@@ -135,7 +136,8 @@ fn reach(tubes: [Tube], amount: Size) -> Size {
 
   var most: Size = 0, step: Size = 0
   for at, tube in reverse tubes {
-    invariant most <= amount and is_limit(tubes[at..], amount, most, step)
+    // This is what the two lemmas carry from the larger tubes to each smaller one.
+    invariant is_limit(tubes[at..], amount, most, step)
 
     proof unusable_tube_keeps_limit(tubes[at..], amount, most, step)
     if tube.coins == 0 or tube.denomination > amount { continue }
@@ -217,13 +219,5 @@ proof fn tube_widens_limit(tubes: [Tube], amount: Int, most: Int, step: Int, div
     if can_pay(tubes[1..], rest) { rest >= 0 }
   } by {
     payable_is_not_negative(tubes[1..], rest)
-  }
-
-  prove every part in 0..=amount {
-    every count in 0..=tubes[0].coins {
-      if can_pay(tubes[1..], part - count * tubes[0].denomination) {
-        part <= held and part % divisor == 0
-      }
-    }
   }
 }

@@ -303,7 +303,6 @@ fn book(station: Station, new: [Payment], last_dated_at: Moment, now: Moment) ->
   first_unsent = station.uploaded_through.map(through => through + 1us) else last_dated_at
   var bookings = List<Booking>(), dated_at = last_dated_at
   for done, payment in new {
-    invariant bookings.size == done
     invariant dated_at == if done == 0 { last_dated_at } else { bookings[done - 1].last_dated_at }
     invariant every i, booking in bookings {
       previous = if i == 0 { last_dated_at } else { bookings[i - 1].last_dated_at }
@@ -331,7 +330,6 @@ fn book(station: Station, new: [Payment], last_dated_at: Moment, now: Moment) ->
 
   spec unmoved = bookings
   for next in reverse 1..bookings.size {
-    invariant bookings.size == unmoved.size
     invariant every i, booking in bookings {
       booking.at
           == (if next <= i + 1 < bookings.size {

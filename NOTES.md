@@ -37,7 +37,7 @@
 - A payment with an impossible date is booked like one that's set back, but never later than the payment after it. If that comes in a later upload, it's moved back then, to that payment's box and day. Only in that way can it go in a box that was already fully uploaded.
 - A payment that an older version put in a later box, because of an impossible date before it, stays there.
 - If the first payment of a station's first upload has an impossible date, nothing dates it, so it's booked at the start of 1970.
-- A canceled payment's time may date the next one in that way, which can put it in a later box or day than if nobody had canceled. The right box comes first, so there rule 6 outranks rule 7.
+- A canceled payment's date counts like any other. So it can put the next payment in a later box or day than if nobody had canceled, or one with an impossible date before it in an earlier one. The right box comes first, so there rule 6 outranks rule 7.
 - A payment that's dated within an earlier `through`, and isn't set back, is late and keeps its time.
 - A payment is put before or after a visit by their times. Collectors' and stations' clocks are taken to be close enough for that.
 - Uploads and visits may arrive in any order. A payment at the very moment of a visit comes first, then the refill, and then the box is taken.

@@ -61,7 +61,7 @@ An account is a `station`, a `collector`, an `auditor` or a `manager`, and ADMIN
 - `lasts` doesn't cover customers who got back exactly what they put in, if even full tubes couldn't make their change. They're left out of the replay, so a station that keeps refusing large notes can still be said to last.
 - If a tube has no room for the whole rolls, the list fills it, so part of a roll is left over.
 - Rounding can now and then make a list worse, since an extra coin changes which ones a customer gets. The list is still rounded, and its verdicts are those of the rounded coins.
-- A busy station can still get 504 for a list if its tubes are unlike any real coins, with values that share no large divisor, such as 97, 101 and 103, or 499, 500 and 501. With 1000 payments a day, eight such tubes can run out of time even for today's list.
+- A busy station can still get 504 for a list if its tubes are unlike any real coins, such as eight from 97 to 131, or 499, 500 and 501 beside a few small ones. At 1000 payments a day, eight tubes from 1001 to 1008 get it even if the next visit is today. No choice of real coins that was tried came near that.
 - A payment that's dated within an earlier `through`, but not before the last payment with a possible date, is taken to be late and keeps its time. So a clock that's set back a little can put coins in the wrong box. Any payments with impossible dates that came just before it go there too.
 - A possible date that's set back, even by a second, can take the late payments after it to a later box, since the clock may still be behind. So can a date that's too late, but has passed by the time of the upload.
 - If the first payment of a station's first upload has an impossible date, it's booked at the start of 1970. That's before the first refill, so its change is unexplained and the tube shows those coins still there. Its day is also replayed, as a quiet weekday, until there are 20 later ones.
@@ -79,7 +79,8 @@ Proved of the books and audits:
 - **An auditor is told that a box is balanced exactly when** it's been counted, its payments are uploaded, its visit isn't withdrawn, and every denomination agrees with its books (2).
 - **No tube in the books holds more than its capacity** (4). A visit is accepted only if, by the books at the time, its refill fits, and so does every later one that fitted before. An upload can still show afterward that it didn't fit. That a refill which fits is accepted is only tested.
 - **An accepted upload saves just the payments that are new, with no gap in their numbers** (6, 9). They're booked in that order, and the visits from the first of them on are worked out again. One that took less than its price is saved for the replay at what it kept.
-- **A payment is booked at its own date, unless that's impossible or before the previous payment's booked time.** Then it's booked at the previous payment's time, or just after the last upload's `through` if that's later. That isn't always the right box, so rule 6 is only partly proved: moving one payment can move correctly dated ones after it.
+- **A payment with a possible date is booked by the last such payment, whatever impossible dates came between** (15). It keeps its own date, unless that's before that one's booked time. Then it's booked at that time, or just after the last upload's `through` if that's later. That isn't always the right box, so rule 6 is only partly proved: a date that's set back can move correctly dated ones after it.
+- **A payment with an impossible date is booked like one that's set back, but no later than the next in its upload.** Carrying the last possible date from one upload to the next, and moving a saved payment back for a later upload, are only tested.
 - **The same coins are always saved in the same way, and different coins never are** (7). The database relies on that to find cancellations.
 
 A packing list is tested by a replay, which has several *runs*. Each run puts the refill in the tubes, and then plays the customers of a past day on each date up to the next visit.
@@ -88,6 +89,8 @@ Proved of packing lists:
 - **A list fits the tubes that it shows** (4).
 - **A list is replayed exactly when** there are past weekdays to replay, there's a past Saturday or Sunday if it would play one, and at most 10 weekdays are missing. Any other list fills every tube, and says nothing of lasting, the reserve or running out. The rest of these points are about lists that are replayed.
 - **Each run starts on the first date that isn't fully uploaded,** or today if that's earlier (8). It skips only weekend days that are switched off, and plays each date with the next past day of its own kind: weekday, Saturday or Sunday (10). The refill is in the tubes on the missing days too, though it really arrives today. So with days missing, a list that lasts in the replay may not at the station, even if its customers pay just as before.
+- **A run gives up its tubes' gains once, just before its first customer who's later than the last upload** (14). Each tube then holds no more than at the run's start, with the refill in, and a tube that has less is left alone. Working out those times in the station's time zone is only tested.
+- **Of the customers on the past days, just those are left out who got back exactly what they put in, and whose change full tubes couldn't make.** No refill would have served any of them, and no day is dropped with them. The points below are about the other customers.
 - **A replayed customer gets exact change whenever the tubes allow it,** even from the reserve, and just those coins leave the tubes (3, 11). They're owed what they overpaid, less any money with no tube that came straight back, unless the sale was refused.
 - **A list says that it lasts exactly when** every customer of every run gets that change, with the coins that it lists (3, 10). Otherwise `runs_out_on` is the first date on which any run turns a customer away.
 - **A list says that it keeps the reserve exactly when,** with those coins, each tube has its reserve at the start of every run and after each customer (10).
@@ -104,14 +107,16 @@ Checked by the compiler:
 
 Only tested:
 - That the SQL finds the right payments, visits and counts, that the ledger passes each payment on as it was, and so that a payment lands in the right box, that saved books read back, and that a withdrawal or a changed repeat is handled (1, 4, 6). The server is compared with a coin-by-coin model, and tried with crashes and lost replies. The database doesn't add up the payments itself, since that would double a visit's time.
-- That dates are judged by the server's present time, that an odd date or price doesn't stop a station's uploads, and that such a payment is in one box, however often it's sent (9). Logs are drawn with dates from centuries ago to centuries ahead, and with any price.
+- That dates are judged by the server's present time, that an odd date or price doesn't stop a station's uploads, and that such a payment is in one box, however often it's sent (9). Logs are drawn with dates from centuries ago to centuries ahead, and with any price. Dates from the whole range that can be read are saved and sent again.
+- That an impossible date moves no other payment to a different box, across uploads and after an upgrade (15). Drawn logs are sent to two stations, with and without such payments, and their boxes are compared.
 - Writes that overlap. Uploads, visits and withdrawals are raced in pairs, with one starting at 16 points in the other, and an upload with two visits in 37 ways. Three or more writes aren't tried in every order.
 - That collectors never see what a box should hold (5). Each route is tried with each role. A collector's replies are compared between worlds, and between drawn pairs of stations, that differ in their boxes, prices, customers and counts, on replayed days too. Collectors do see the tubes, the change that's needed, when it would run out and how many days were replayed.
-- Finding today's date and the last upload's in the station's time zone (8). Lists are compared with what a steady station has left to pay, in three zones.
+- Finding today's date and the last upload's in the station's time zone (8). Lists are compared with what a steady station has left to pay, in three zones. Drawn stations that also take coins in are followed from each upload, and mustn't run out after a list that lasts (14).
 - Saving a station's settings, reading those that an older version saved, refusing a reserve or a roll size that doesn't fit, and that settings change nothing but that station's lists.
 - Choosing the past days of each kind, and leaving out cancellations and the kinds that are switched off (7, 10). The days and each list's verdict are compared with a plain model, under drawn settings, and packing lists between two stations that differ only in money that was handed back.
 - Whether a refused visit is told to wait for uploads, and that one account's calls can't hold up another station.
 - That auditors get every box once, however many kinds a station has reported. A script tries the largest boxes that there can be.
+- That a gap between a station's coins doesn't slow its lists. The search for change is counted for drawn choices of real coins, and a script times tubes of 1, 5, 10 and 500 against eight tubes.
 - That the plan is small, which coins make up the change, and the JSON that carries each answer.
 
-A packing list is a forecast, so nothing proves that it lasts in real life. With 1000 payments a day and eight tubes of 1000 coins, one for a month ahead takes 4 to 7 seconds of one core, or 6 to 9 with 10 weekdays missing. Playing both weekend days adds about half as much again, and roll sizes add one more replay, which is a few percent. Any request ends after 30 seconds, so four cores can't make more than about ten of those at once, or six with weekends.
+A packing list is a forecast, so nothing proves that it lasts in real life. With 1000 payments a day and eight tubes of 1000 coins, one for a month ahead takes up to 7 seconds of one core, or 9 with 10 weekdays missing. With tubes of 1, 5, 10 and 500 it takes about a third as long. Playing both weekend days adds about half as much again, and roll sizes add one more replay, which is a few percent. Any request ends after 30 seconds, so four cores may make no more than about ten of the slowest at once, or six with weekends.

@@ -71,49 +71,49 @@ An account is a `station`, a `collector`, an `auditor` or a `manager`, and ADMIN
 - Each count keeps a copy of what was expected. If a box of 100,000 kinds is counted more than about 40 times, `GET /boxes/:id` can't send them all, though the box is still listed.
 
 ## What's proved, and what's tested
-The numbers are those of the rules in NOTES.md. A proof covers every input on which the code returns. It can't see which rows a SQL statement finds or changes, so each one stops at the database. The proofs are about a station's *books*, which are its tubes and box as worked out from the records so far. The real station may differ.
+A proof covers every input on which the code returns. It can't see which rows a SQL statement finds or changes, so each one stops at the database. The proofs are about a station's *books*, which are its tubes and box as worked out from the records so far. The real station may differ.
 
 Proved of the books and audits:
-- **Every denomination balances coin for coin, over any series of payments and visits** (1). Each coin that was there or went in is still in the station, was handed back, or is in the books of a box that has left. The box gets only what a tube has no room for, and change that the tube lacked is kept as unexplained. Starting again from a visit's books is the same as carrying on.
-- **Money that's handed straight back is never put in the box** (1, 7). A payment that returns just what it took changes nothing in the books. In any other, money with no tube goes in the box only if it wasn't returned, and is unexplained only if more was returned than taken.
-- **An auditor is told that a box is balanced exactly when** it's been counted, its payments are uploaded, its visit isn't withdrawn, and every denomination agrees with its books (2).
-- **No tube in the books holds more than its capacity** (4). A visit is accepted only if, by the books at the time, its refill fits, and so does every later one that fitted before. An upload can still show afterward that it didn't fit. That a refill which fits is accepted is only tested.
-- **An accepted upload saves just the payments that are new, with no gap in their numbers** (6, 9). They're booked in that order, and the visits from the first of them on are worked out again. One that took less than its price is saved for the replay at what it kept.
-- **A payment with a possible date is booked by the last such payment, whatever impossible dates came between** (15). It keeps its own date, unless that's before that one's booked time. Then it's booked at that time, or just after the last upload's `through` if that's later. That isn't always the right box, so rule 6 is only partly proved: a date that's set back can move correctly dated ones after it.
+- **Every denomination balances coin for coin, over any series of payments and visits**. Each coin that was there or went in is still in the station, was handed back, or is in the books of a box that has left. The box gets only what a tube has no room for, and change that the tube lacked is kept as unexplained. Starting again from a visit's books is the same as carrying on.
+- **Money that's handed straight back is never put in the box**. A payment that returns just what it took changes nothing in the books. In any other, money with no tube goes in the box only if it wasn't returned, and is unexplained only if more was returned than taken.
+- **An auditor is told that a box is balanced exactly when** it's been counted, its payments are uploaded, its visit isn't withdrawn, and every denomination agrees with its books.
+- **No tube in the books holds more than its capacity**. A visit is accepted only if, by the books at the time, its refill fits, and so does every later one that fitted before. An upload can still show afterward that it didn't fit. That a refill which fits is accepted is only tested.
+- **An accepted upload saves just the payments that are new, with no gap in their numbers**. They're booked in that order, and the visits from the first of them on are worked out again. One that took less than its price is saved for the replay at what it kept.
+- **A payment with a possible date is booked by the last such payment, whatever impossible dates came between**. It keeps its own date, unless that's before that one's booked time. Then it's booked at that time, or just after the last upload's `through` if that's later. That isn't always the right box, so rule 6 is only partly proved: a date that's set back can move correctly dated ones after it.
 - **A payment with an impossible date is booked like one that's set back, but no later than the next in its upload.** Carrying the last possible date from one upload to the next, and moving a saved payment back for a later upload, are only tested.
-- **The same coins are always saved in the same way, and different coins never are** (7). The database relies on that to find cancellations.
+- **The same coins are always saved in the same way, and different coins never are**. The database relies on that to find cancellations.
 
 A packing list is tested by a replay, which has several *runs*. Each run puts the refill in the tubes, and then plays the customers of a past day on each date up to the next visit.
 
 Proved of packing lists:
-- **A list fits the tubes that it shows** (4).
+- **A list fits the tubes that it shows**.
 - **A list is replayed exactly when** there are past weekdays to replay, there's a past Saturday or Sunday if it would play one, and at most 10 weekdays are missing. Any other list fills every tube, and says nothing of lasting, the reserve or running out. The rest of these points are about lists that are replayed.
-- **Each run starts on the first date that isn't fully uploaded,** or today if that's earlier (8). It skips only weekend days that are switched off, and plays each date with the next past day of its own kind: weekday, Saturday or Sunday (10). The refill is in the tubes on the missing days too, though it really arrives today. So with days missing, a list that lasts in the replay may not at the station, even if its customers pay just as before.
-- **A run gives up its tubes' gains once, just before its first customer who's later than the last upload** (14). Each tube then holds no more than at the run's start, with the refill in, and a tube that has less is left alone. Working out those times in the station's time zone is only tested.
+- **Each run starts on the first date that isn't fully uploaded,** or today if that's earlier. It skips only weekend days that are switched off, and plays each date with the next past day of its own kind: weekday, Saturday or Sunday. The refill is in the tubes on the missing days too, though it really arrives today. So with days missing, a list that lasts in the replay may not at the station, even if its customers pay just as before.
+- **A run gives up its tubes' gains once, just before its first customer who's later than the last upload**. Each tube then holds no more than at the run's start, with the refill in, and a tube that has less is left alone. Working out those times in the station's time zone is only tested.
 - **Of the customers on the past days, just those are left out who got back exactly what they put in, and whose change full tubes couldn't make.** No refill would have served any of them, and no day is dropped with them. The points below are about the other customers.
-- **A replayed customer gets exact change whenever the tubes allow it,** even from the reserve, and just those coins leave the tubes (3, 11). They're owed what they overpaid, less any money with no tube that came straight back, unless the sale was refused.
-- **A list says that it lasts exactly when** every customer of every run gets that change, with the coins that it lists (3, 10). Otherwise `runs_out_on` is the first date on which any run turns a customer away.
-- **A list says that it keeps the reserve exactly when,** with those coins, each tube has its reserve at the start of every run and after each customer (10).
-- **Before rounding, the coins are no worse than filling every tube, or than taking nothing.** They turn away fewer customers, or as many and fall no further below the reserve. After rounding they can be worse. Roll sizes play no part in choosing them, and a station that has none gets just those coins (13).
-- **Each count is rounded up to whole rolls, or to a full tube if that comes first.** That never takes a coin off, and never adds as much as a whole roll (12). A denomination with no roll size isn't rounded.
+- **A replayed customer gets exact change whenever the tubes allow it,** even from the reserve, and just those coins leave the tubes. They're owed what they overpaid, less any money with no tube that came straight back, unless the sale was refused.
+- **A list says that it lasts exactly when** every customer of every run gets that change, with the coins that it lists. Otherwise `runs_out_on` is the first date on which any run turns a customer away.
+- **A list says that it keeps the reserve exactly when,** with those coins, each tube has its reserve at the start of every run and after each customer.
+- **Before rounding, the coins are no worse than filling every tube, or than taking nothing.** They turn away fewer customers, or as many and fall no further below the reserve. After rounding they can be worse. Roll sizes play no part in choosing them, and a station that has none gets just those coins.
+- **Each count is rounded up to whole rolls, or to a full tube if that comes first.** That never takes a coin off, and never adds as much as a whole roll. A denomination with no roll size isn't rounded.
 
 Checked by the database at each commit:
-- A new visit is saved with nothing spilled (4).
-- No two of a station's payments have one number, and no two standing visits have one seal, or one station and time (6).
+- A new visit is saved with nothing spilled.
+- No two of a station's payments have one number, and no two standing visits have one seal, or one station and time.
 
 Checked by the compiler:
-- Only the auditors' module can ask the books for a box, and only it and the ledger can read the books that are saved (5).
+- Only the auditors' module can ask the books for a box, and only it and the ledger can read the books that are saved.
 - Payments and visits can only be written under their station's lock, and only the module with the proof of balance can change the books.
 
 Only tested:
-- That the SQL finds the right payments, visits and counts, that the ledger passes each payment on as it was, and so that a payment lands in the right box, that saved books read back, and that a withdrawal or a changed repeat is handled (1, 4, 6). The server is compared with a coin-by-coin model, and tried with crashes and lost replies. The database doesn't add up the payments itself, since that would double a visit's time.
-- That dates are judged by the server's present time, that an odd date or price doesn't stop a station's uploads, and that such a payment is in one box, however often it's sent (9). Logs are drawn with dates from centuries ago to centuries ahead, and with any price. Dates from the whole range that can be read are saved and sent again.
-- That an impossible date moves no other payment to a different box, across uploads and after an upgrade (15). Drawn logs are sent to two stations, with and without such payments, and their boxes are compared.
+- That the SQL finds the right payments, visits and counts, that the ledger passes each payment on as it was, and so that a payment lands in the right box, that saved books read back, and that a withdrawal or a changed repeat is handled. The server is compared with a coin-by-coin model, and tried with crashes and lost replies. The database doesn't add up the payments itself, since that would double a visit's time.
+- That dates are judged by the server's present time, that an odd date or price doesn't stop a station's uploads, and that such a payment is in one box, however often it's sent. Logs are drawn with dates from centuries ago to centuries ahead, and with any price. Dates from the whole range that can be read are saved and sent again.
+- That an impossible date moves no other payment to a different box, across uploads and after an upgrade. Drawn logs are sent to two stations, with and without such payments, and their boxes are compared.
 - Writes that overlap. Uploads, visits and withdrawals are raced in pairs, with one starting at 16 points in the other, and an upload with two visits in 37 ways. Three or more writes aren't tried in every order.
-- That collectors never see what a box should hold (5). Each route is tried with each role. A collector's replies are compared between worlds, and between drawn pairs of stations, that differ in their boxes, prices, customers and counts, on replayed days too. Collectors do see the tubes, the change that's needed, when it would run out and how many days were replayed.
-- Finding today's date and the last upload's in the station's time zone (8). Lists are compared with what a steady station has left to pay, in three zones. Drawn stations that also take coins in are followed from each upload, and mustn't run out after a list that lasts (14).
+- That collectors never see what a box should hold. Each route is tried with each role. A collector's replies are compared between worlds, and between drawn pairs of stations, that differ in their boxes, prices, customers and counts, on replayed days too. Collectors do see the tubes, the change that's needed, when it would run out and how many days were replayed.
+- Finding today's date and the last upload's in the station's time zone. Lists are compared with what a steady station has left to pay, in three zones. Drawn stations that also take coins in are followed from each upload, and mustn't run out after a list that lasts.
 - Saving a station's settings, reading those that an older version saved, refusing a reserve or a roll size that doesn't fit, and that settings change nothing but that station's lists.
-- Choosing the past days of each kind, and leaving out cancellations and the kinds that are switched off (7, 10). The days and each list's verdict are compared with a plain model, under drawn settings, and packing lists between two stations that differ only in money that was handed back.
+- Choosing the past days of each kind, and leaving out cancellations and the kinds that are switched off. The days and each list's verdict are compared with a plain model, under drawn settings, and packing lists between two stations that differ only in money that was handed back.
 - Whether a refused visit is told to wait for uploads, and that one account's calls can't hold up another station.
 - That auditors get every box once, however many kinds a station has reported. A script tries the largest boxes that there can be.
 - That a gap between a station's coins doesn't slow its lists. The search for change is counted for drawn choices of real coins, and a script times tubes of 1, 5, 10 and 500 against eight tubes.

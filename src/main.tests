@@ -4,7 +4,9 @@ import keys { FakeKeys }
 import tasks
 import time
 import server/db { Schema }
-import server/scenarios { Reply, TestClient, anonymous, as_user, kill, move_clock, start, wait }
+import server/scenarios {
+  Reply, TestClient, anonymous, as_user, checkpoint, kill, move_clock, start, wait,
+}
 import server/test_db
 import server/two_worlds
 import ./calendar { WallTime, march }
@@ -215,24 +217,24 @@ fn visit(
   )
 }
 
-// How many 20s and 50s the first station's tubes hold.
-fn levels() -> (Int, Int) {
+// How many coins each of the first station's tubes holds, from the smallest denomination up.
+fn levels() -> List<Int> {
   reply = admin().get("/stations/1/tubes")
-  (reply.int_at("tubes.0.coins"), reply.int_at("tubes.1.coins"))
+  List.filled_by(reply.int_at("tubes.size"), i => reply.int_at("tubes.{i}.coins"))
 }
 
 test "the tubes follow refills and payments, and a refill that doesn't fit is refused" {
   with_server(() => {
     (north, ann) = (add_station(), add_account("ann", "collector"))
-    expect levels() == (0, 0)
+    expect levels() == [0, 0]
     expect visit(ann, minute(0), `{"20":8,"50":10}`).status() == 201
     _ = upload(north, minute(9), [payment(1, minute(1), `{"20":1,"200":1}`, `{"50":2}`, 120)])
-    expect levels() == (9, 8)
+    expect levels() == [9, 8]
 
     expect visit(ann, minute(5), `{"20":2}`).text_at("code") == "over_capacity"
     expect visit(ann, minute(5), `{"10":1}`).text_at("code") == "over_capacity"
     expect visit(ann, minute(5), `{"20":1,"50":2}`).status() == 201
-    expect levels() == (10, 10)
+    expect levels() == [10, 10]
   })
 }
 
@@ -287,7 +289,7 @@ test "a backdated refill can't take the room that a later one used" {
     _ = upload(north, minute(9), [])
     _ = visit(ann, minute(5), `{"20":6}`)
     expect visit(ann, minute(1), `{"20":5}`).text_at("code") == "over_capacity"
-    expect visit(ann, minute(1), `{"20":4}`).status() == 201 and levels() == (10, 0)
+    expect visit(ann, minute(1), `{"20":4}`).status() == 201 and levels() == [10, 0]
   })
 }
 
@@ -295,7 +297,7 @@ test "when collectors refill one tube at once, only what fits is accepted" {
   with_server(() => {
     (_, ann) = (add_station(), add_account("ann", "collector"))
     statuses = tasks.map_index(3, i => visit(ann, minute(i), `{"20":4}`).status())
-    expect statuses.sorted() == [201, 201, 409] and levels() == (8, 0)
+    expect statuses.sorted() == [201, 201, 409] and levels() == [8, 0]
   })
 }
 
@@ -324,7 +326,7 @@ test "a visit is recorded once, and has to make sense" {
   with_server(() => {
     (_, ann) = (add_station(), add_account("ann", "collector"))
     _ = simulate(only: [:lost_reply], () => visit(ann, minute(0), `{"20":1}`, "A"))
-    was_saved = levels() == (1, 0)
+    was_saved = levels() == [1, 0]
     expect visit(ann, minute(0), `{"20":1}`, "A").status() == if was_saved { 409 } else { 201 }
     expect visit(ann, minute(0), `{"20":1}`).text_at("code") == "recorded"
     expect visit(ann, minute(1), `{}`, "A").text_at("code") == "recorded"
@@ -333,7 +335,7 @@ test "a visit is recorded once, and has to make sense" {
     expect too_late.status() == 400
     expect too_late.text_at("error") == "at: must be a time from 1970 to now"
     expect visit(ann, minute(1), `{"20":1}`, station_id: 2).status() == 404
-    expect levels() == (1, 0)
+    expect levels() == [1, 0]
   })
 }
 
@@ -454,7 +456,7 @@ test "if a late upload shows that a refill can't have fitted, the rest is expect
     (north, (ann, auditor)) = (add_station(), add_people())
     id = visit(ann, minute(5), `{"20":10}`, "A").int_at("id")
     expect upload(north, minute(9), [twenty(1), twenty(2)]).status() == 200
-    expect levels() == (10, 0) and auditor.get("/boxes/{id}").json_at("expected") == `{"20":2}`
+    expect levels() == [10, 0] and auditor.get("/boxes/{id}").json_at("expected") == `{"20":2}`
   })
 }
 
@@ -589,11 +591,23 @@ fn sale(number: Int, at: Moment) -> Text { payment(number, at, `{"200":1}`, `{"2
 
 fn five_sales() -> List<Text> { List.filled_by(5, i => sale(i + 1, on("02-15 08:00"))) }
 
-// Moves on to Thursday, March 4. Returns a station that began with 40 coins, and its collector.
-fn station_on_thursday(capacity: Int = 100) -> (TestClient, TestClient) {
-  move_clock(72h)
-  (north, ann) = (add_station(layout: one_tube(capacity)), add_account("ann", "collector"))
-  expect visit(ann, on("02-14 08:00"), `{"20":40}`).status() == 201
+const thursday = on("03-04 09:00")
+const thursday_afternoon = on("03-04 13:00")
+
+// Moves the clock on from the start of a scene.
+fn begin_at(now: Moment) { move_clock(now - minute(60)) }
+
+// Begins the scene at `now`, with a station that was given some 20s on February 1. Returns the
+// station and its collector.
+fn stocked_station(
+  now: Moment,
+  twenties: Int = 40,
+  layout: Text = one_tube(100),
+  time_zone: Str = "UTC",
+) -> (TestClient, TestClient) {
+  begin_at(now)
+  (north, ann) = (add_station("North", time_zone, layout), add_account("ann", "collector"))
+  expect visit(ann, on("02-01 08:00"), as_json([twenties, 0, 0])).status() == 201
   (north, ann)
 }
 
@@ -609,7 +623,7 @@ test "a list allows for the weekdays that a station hasn't uploaded, up to ten o
   )
 
   with_server(() => {
-    (north, ann) = station_on_thursday(capacity)
+    (north, ann) = stocked_station(thursday, layout: one_tube(capacity))
     expect upload(north, through, five_sales()).status() == 200
     list = packing_list(ann, "2027-03-11")
     expect list.json_at("refill") == as_json([refill, 0, 0])
@@ -621,7 +635,7 @@ test "a list allows for the weekdays that a station hasn't uploaded, up to ten o
 
 test "no weekday is missing after an upload through tomorrow, and thousands are after one in 1970" {
   with_server(() => {
-    (north, ann) = station_on_thursday()
+    (north, ann) = stocked_station(thursday)
     _ = upload(north, Moment.epoch(), [])
     expect packing_list(ann, "2027-03-04").int_at("weekdays_missing") == 14_915
 
@@ -666,10 +680,7 @@ test "a list says that it lasts exactly when a steady station won't run out" (
   }
 
   with_server(() => {
-    move_clock(now - minute(60))
-    north = add_station(time_zone: place.time_zone, layout: one_tube(100))
-    ann = add_account("ann", "collector")
-    _ = visit(ann, on("02-01 08:00"), `{"20":40}`)
+    (north, ann) = stocked_station(now, time_zone: place.time_zone)
     sales = List.filled_by(5, i => sale(i + 1, on("02-10 12:00")))
     expect upload(north, through, sales).status() == 200
 
@@ -686,14 +697,6 @@ test "a list says that it lasts exactly when a steady station won't run out" (
 }
 
 // ## Days that are partly uploaded
-
-// Moves on to 13:00 on Thursday, March 4, and adds a station that began with this refill.
-fn station_after_noon(refill: Str, time_zone: Str = "UTC") -> TestClient {
-  move_clock(76h)
-  north = add_station(time_zone: time_zone, layout: one_tube(100))
-  expect visit(add_account("ann", "collector"), on("02-01 08:00"), refill).status() == 201
-  north
-}
 
 fn in_twenties(number: Int, at: Moment, count: Int) -> Text {
   payment(number, at, as_json([count, 0, 0]), price: 20 * count)
@@ -721,7 +724,7 @@ test "uploading the morning's coins doesn't take them off the list" {
   )
 
   with_server(() => {
-    north = station_after_noon(`{"20":15}`)
+    (north, _) = stocked_station(thursday_afternoon, twenties: 15)
     expect upload(north, through, mornings_and_evenings(through)).status() == 200
     expect listed("tubes.0.coins weekdays_missing", "2027-03-05") == "{coins} {missing}"
     expect listed("refill lasts", "2027-03-05") == `{"20":10} true`
@@ -730,7 +733,7 @@ test "uploading the morning's coins doesn't take them off the list" {
 
 test "the change that was paid in the uploaded hours is still played again" {
   with_server(() => {
-    north = station_after_noon(`{"20":40}`)
+    (north, _) = stocked_station(thursday_afternoon)
     sales = List.filled_by(10, i => sale(i + 1, on("03-01 08:00") + 1m * i))
     expect upload(north, on("03-04 12:00"), sales).status() == 200
     expect listed("refill lasts") == `{"20":30} true`
@@ -752,7 +755,7 @@ test "a run reaches the last upload's moment by the station's own clock, to the 
   )
 
   with_server(() => {
-    move_clock(through - minute(60))
+    begin_at(through)
     north = add_station(time_zone: time_zone, layout: one_tube(100))
     emptying = payment(3, on("02-27 12:00"), `{}`, `{"20":9}`)
     log = [in_twenties(1, on("02-26 07:00"), 10), sale(2, on("02-26 10:00") + 1us), emptying]
@@ -780,7 +783,7 @@ test "a steady station doesn't run out after a list that lasts, at whatever hour
   tuesday = on("03-09 00:00") - 1h * place.hours_ahead
   log = List.filled_by(12, i => regulars[i % 6].payment(i + 1, tuesday + 24h * (i / 6 - 1)))
   with_server(() => {
-    move_clock(tuesday + 23h - minute(60))
+    begin_at(tuesday + 23h)
     north = add_station(time_zone: place.time_zone, layout: one_tube(20))
     for hour in regulars.map(regular => regular.hour) {
       so_far = regulars.count(regular => regular.hour <= hour)
@@ -922,7 +925,7 @@ test "settings that are sent at once, beside an upload, aren't mixed" {
 
     saved = admin().get("/stations/1/planning").body
     expect replies.all(reply => reply.status() == 200) and replies.any(reply => reply.body == saved)
-    expect receipt.status() == 200 and levels() == (1, 0)
+    expect receipt.status() == 200 and levels() == [1, 0]
   })
 }
 
@@ -934,17 +937,19 @@ const both_days: Str = `{"saturdays":true,"sundays":true}`
 const last_weekend: List<(Text, Int)> = [("02-27", 10), ("02-28", 3), ("03-01", 5)]
 const weekend_before: List<(Text, Int)> = [("02-20", 10), ("02-21", 3), ("02-22", 5)]
 
-// Moves on to Thursday, March 4, and adds a station that began with 40 coins and made these sales.
+// Begins on Thursday, with a stocked station that made this many sales on each of these days.
 fn sell_on(days: [(Text, Int)], capacity: Int = 100, through: Str = "03-04 00:00") {
-  (north, _) = station_on_thursday(capacity)
+  (north, _) = stocked_station(thursday, layout: one_tube(capacity))
   times = days.flat_map(((day, count)) => List.filled(count, on("{day} 08:00")))
   sales = List.filled_by(times.size, i => sale(i + 1, times[i]))
   expect upload(north, on(through), sales).status() == 200
 }
 
-// The named fields of the first station's list, as JSON.
-fn listed(names: Str, next_visit: Str = "2027-03-11") -> Text {
-  list = packing_list(admin(), next_visit)
+// The named fields of the first station's list, as JSON. Unless another date is given, the next
+// visit is in seven days.
+fn listed(names: Str, next_visit: Text? = none) -> Text {
+  in_a_week = time.date(Moment.from_ms(checkpoint().at) + 24h * 7)
+  list = packing_list(admin(), next_visit else "{in_a_week}")
   names.words().map(name => list.json_at(name)).join(" ")
 }
 
@@ -1009,7 +1014,7 @@ test "each Saturday starts a run, even with fewer weekdays to replay" {
 
 test "only the latest 4 Saturdays and Sundays that are fully uploaded are replayed" {
   with_server(() => {
-    (north, _) = station_on_thursday()
+    (north, _) = stocked_station(thursday)
 
     // There's a customer on each day from Saturday, January 23, who's owed that day's number.
     batch = List.filled_by(37, i => short_changed(i + 1, on("01-23 08:00") + 24h * i, i))
@@ -1049,13 +1054,11 @@ test "a list packs the reserve too, and says whether the tube had room for it" {
   })
 }
 
-// Moves on to Thursday, March 4, and adds a station that paid out five of its ten 20s on Monday,
-// and then got them back. Its tube of 50s is empty.
+// Begins on Thursday, with a station that paid out five of its ten 20s on Monday, and then got them
+// back. Its tube of 50s is empty.
 fn dip_on_monday() {
-  move_clock(72h)
-  north =
-    add_station(layout: `[{"denomination":20,"capacity":100},{"denomination":50,"capacity":30}]`)
-  _ = visit(add_account("ann", "collector"), on("02-14 08:00"), `{"20":10}`)
+  layout = `[{"denomination":20,"capacity":100},{"denomination":50,"capacity":30}]`
+  (north, _) = stocked_station(thursday, twenties: 10, layout: layout)
   sales = List.filled_by(5, i => sale(i + 1, on("03-01 08:00")))
   _ = upload(north, on("03-04 00:00"), sales + [in_twenties(6, on("03-01 20:00"), 5)])
 }
@@ -1151,7 +1154,7 @@ test "a tube with no room for the whole rolls is filled, and that refill can be 
     expect listed("refill lasts keeps_reserve") == expected
     expect visit(add_account("cy", "collector"), on("03-04 06:00"), listed("refill")).status()
       == 201
-    expect twenties_left() == capacity
+    expect levels() == [capacity]
   })
 }
 
@@ -1160,7 +1163,7 @@ test "a collector may record a refill that isn't whole rolls" {
     sell_on(last_weekend)
     _ = set_planning(rolls_of(25))
     expect visit(add_account("cy", "collector"), on("03-04 06:00"), `{"20":8}`).status() == 201
-    expect twenties_left() == 30 and listed("refill") == `{}`
+    expect levels() == [30] and listed("refill") == `{}`
   })
 }
 
@@ -1169,8 +1172,6 @@ test "a collector may record a refill that isn't whole rolls" {
 fn expected_in(auditor: TestClient, box_id: Int) -> Text {
   auditor.get("/boxes/{box_id}").json_at("expected")
 }
-
-fn twenties_left() -> Int { admin().get("/stations/1/tubes").int_at("tubes.0.coins") }
 
 fn new_year(year: Str) -> Moment {
   time.parse_moment("{year}-01-01T00:00:00Z") else panic("it's a year")
@@ -1187,7 +1188,7 @@ test "a payment with an impossible date is booked like one from a clock that's s
   )
 
   with_server(() => {
-    ((north, ann), auditor) = (station_on_thursday(), add_account("aud", "auditor"))
+    ((north, ann), auditor) = (stocked_station(thursday), add_account("aud", "auditor"))
     _ = upload(north, on("03-01 12:00"), [sale(1, on("03-01 08:00"))])
     boxes = ["03-01 12:00", "03-01 18:00", "03-02 18:00"].map(
       at => visit(ann, on(at), `{}`, at).int_at("id")
@@ -1196,7 +1197,7 @@ test "a payment with an impossible date is booked like one from a clock that's s
     for _ in 0..2 {
       reply = upload(north, on("03-03 00:00"), [sale(2, odd_date), sale(3, on("03-02 08:00"))])
       expect reply.status() == 200 and reply.int_at("next_number") == 4
-      expect twenties_left() == 37 and boxes.all(id => expected_in(auditor, id) == `{"200":1}`)
+      expect levels() == [37] and boxes.all(id => expected_in(auditor, id) == `{"200":1}`)
     }
 
     changed = upload(north, on("03-03 00:00"), [sale(2, new_year("2098"))])
@@ -1207,7 +1208,7 @@ test "a payment with an impossible date is booked like one from a clock that's s
 // Boxes are taken on Tuesday and Wednesday at 06:00, and the station has uploaded nothing through
 // Wednesday 00:00. Returns it, and an auditor.
 fn station_with_two_boxes() -> (TestClient, TestClient) {
-  ((north, ann), auditor) = (station_on_thursday(), add_account("aud", "auditor"))
+  ((north, ann), auditor) = (stocked_station(thursday), add_account("aud", "auditor"))
   for at in ["03-02 06:00", "03-03 06:00"] { expect visit(ann, on(at), `{}`, at).status() == 201 }
   expect upload(north, on("03-03 00:00"), []).status() == 200
   (north, auditor)
@@ -1229,7 +1230,7 @@ test "late payments stay in their box after an impossible date, but not after on
   with_server(() => {
     (north, auditor) = station_with_two_boxes()
     expect upload(north, on("03-04 00:00"), mondays_sales(second_date)).status() == 200
-    expect both_boxes(auditor) == expected and twenties_left() == 35
+    expect both_boxes(auditor) == expected and levels() == [35]
   })
 }
 
@@ -1241,7 +1242,7 @@ test "a payment with an impossible date moves back to the box and the day of one
 
     for batch in [copy sales[2..], sales] {
       expect upload(north, on("03-04 00:00"), batch).int_at("next_number") == 6
-      expect both_boxes(auditor) == `{"200":5} {}` and twenties_left() == 35
+      expect both_boxes(auditor) == `{"200":5} {}` and levels() == [35]
       expect replayed_days([]).map(day => day.map(customer => customer.time_of_day))
         == [[8h, 10h, 10h, 11h, 12h]]
     }
@@ -1276,7 +1277,7 @@ test "an impossible date that an older version saved doesn't move the payments t
 test "a date that's thousands of years ago is saved, and a repeat is compared with it" {
   ancient = sale(1, new_year(each("-005000", "-016000")))
   with_server(() => {
-    (north, _) = station_on_thursday()
+    (north, _) = stocked_station(thursday)
     for _ in 0..2 {
       reply = upload(north, on("03-04 00:00"), [ancient])
       expect reply.status() == 200 and reply.int_at("next_number") == 2
@@ -1328,10 +1329,10 @@ test "a date that can't be read is refused, by its field" {
 
 test "a repeat is harmless once its date has become possible, and is after `through`" {
   with_server(() => {
-    (north, _) = station_on_thursday()
+    (north, _) = stocked_station(thursday)
     log = [sale(1, on("03-04 08:00")), sale(2, on("03-04 09:06"))]
     for _ in 0..2 {
-      expect upload(north, on("03-04 09:00"), log).status() == 200 and twenties_left() == 38
+      expect upload(north, on("03-04 09:00"), log).status() == 200 and levels() == [38]
       move_clock(1h)
     }
   })
@@ -1339,10 +1340,10 @@ test "a repeat is harmless once its date has become possible, and is after `thro
 
 test "an impossible date at the very start of a station's uploads is booked before its first refill" {
   with_server(() => {
-    ((north, ann), auditor) = (station_on_thursday(), add_account("aud", "auditor"))
+    ((north, ann), auditor) = (stocked_station(thursday), add_account("aud", "auditor"))
     expect upload(north, on("03-04 09:00"), [sale(1, new_year("2099"))]).status() == 200
     box = auditor.get("/boxes/{visit(ann, on("03-01 08:00"), `{}`, "A").int_at("id")}")
-    expect box.json_at("expected") == `{"200":1}` and twenties_left() == 40
+    expect box.json_at("expected") == `{"200":1}` and levels() == [40]
     expect box.json_at("unexplained_change") == `{"20":1}`
   })
 }
@@ -1357,7 +1358,7 @@ test "a new payment with a possible date can't be after `through`, which has to 
   )
 
   with_server(() => {
-    (north, _) = station_on_thursday()
+    (north, _) = stocked_station(thursday)
     for number in [1, 2] {
       expect upload(north, through, [sale(number, at)]).status() == 400
     }
@@ -1369,7 +1370,7 @@ test "a new payment with a possible date can't be after `through`, which has to 
 test "a payment that took less than its price is booked, and is replayed at what it kept" {
   (returned, box, replayed) = each((`{"100":1}`, `{"200":5}`, 1), (`{}`, `{"100":1,"200":5}`, 2))
   with_server(() => {
-    ((north, ann), auditor) = (station_on_thursday(), add_account("aud", "auditor"))
+    ((north, ann), auditor) = (stocked_station(thursday), add_account("aud", "auditor"))
     short = payment(6, on("02-16 08:00"), `{"100":1}`, returned, 250)
     for _ in 0..2 {
       expect upload(north, on("03-04 00:00"), five_sales() + [short]).status() == 200
@@ -1534,7 +1535,7 @@ const three_tubes: Str = """
   """
 
 // The coins in the three tubes, and the box as an auditor sees it.
-data AfterFriday { tubes: [Int; 3], box: Text = `{}`, unexplained: Text = `{}` }
+data AfterFriday { tubes: List<Int>, box: Text = `{}`, unexplained: Text = `{}` }
 
 // A new station is refilled, has these payments on Friday, and then has its box taken.
 // A payment is its price, what it took and what it returned.
@@ -1548,26 +1549,20 @@ fn play_friday(refill: Str, paid: [(Int, Str, Str)]) -> AfterFriday {
 
   expect upload(north, minute(0), batch).int_at("next_number") == paid.size + 1
   id = visit(ann, days_ago(2), `{}`, "A").int_at("id")
-  (report, now) = (auditor.get("/boxes/{id}"), ann.get("/stations/1/tubes"))
+  report = auditor.get("/boxes/{id}")
   AfterFriday {
-    tubes: [now.int_at("tubes.0.coins"), now.int_at("tubes.1.coins"), now.int_at("tubes.2.coins")],
+    tubes: levels(),
     box: report.json_at("expected"),
     unexplained: report.json_at("unexplained_change"),
   }
-}
-
-// The refill for six weekdays, and whether it lasts.
-fn week_ahead() -> (Text, Text) {
-  list = packing_list(admin(), "2027-03-08")
-  (list.json_at("refill"), list.json_at("lasts"))
 }
 
 test "a canceled note isn't expected in the box, and makes no day to replay" {
   with_server(() => {
     expect play_friday(`{}`, [(0, `{"500":1}`, `{"500":1}`)]) == AfterFriday { tubes: [0, 0, 0] }
     expect count_box(add_account("bo", "auditor"), 1, `{}`).text_at("status") == "balanced"
-    expect week_ahead() == (`{"20":10,"50":10,"200":100}`, "null")
-    expect packing_list(admin(), "2027-03-08").int_at("weekdays_replayed") == 0
+    expect listed("refill lasts") == `{"20":10,"50":10,"200":100} null`
+    expect listed("weekdays_replayed") == "0"
   })
 }
 
@@ -1583,7 +1578,7 @@ test "a canceled note beside a sale leaves just the sale" {
   with_server(() => {
     after = play_friday(`{"20":1}`, [(0, `{"2000":1}`, `{"2000":1}`), (30, `{"50":1}`, `{"20":1}`)])
     expect after == AfterFriday { tubes: [0, 1, 0] }
-    expect week_ahead() == (`{"20":6}`, "true")
+    expect listed("refill lasts") == `{"20":6} true`
   })
 }
 
@@ -1591,14 +1586,14 @@ test "a spare note that's handed back in a sale isn't kept" {
   with_server(() => {
     after = play_friday(`{"200":1}`, [(300, `{"500":2}`, `{"500":1,"200":1}`)])
     expect after == AfterFriday { tubes: [0, 0, 0], box: `{"500":1}` }
-    expect week_ahead() == (`{"200":6}`, "true")
+    expect listed("refill lasts") == `{"200":6} true`
   })
 }
 
 test "a refused sale keeps nothing, and is replayed with all that was put in" {
   with_server(() => {
     expect play_friday(`{}`, [(300, `{"500":1}`, `{"500":1}`)]) == AfterFriday { tubes: [0, 0, 0] }
-    expect week_ahead() == (`{"200":6}`, "true")
+    expect listed("refill lasts") == `{"200":6} true`
   })
 }
 
@@ -1606,7 +1601,7 @@ test "a note that's refunded in coins is kept" {
   with_server(() => {
     after = play_friday(`{"50":2,"200":2}`, [(0, `{"500":1}`, `{"50":2,"200":2}`)])
     expect after == AfterFriday { tubes: [0, 0, 0], box: `{"500":1}` }
-    expect week_ahead() == (`{"20":5,"50":10,"200":12}`, "true")
+    expect listed("refill lasts") == `{"20":5,"50":10,"200":12} true`
   })
 }
 
@@ -1614,7 +1609,7 @@ test "a note that's returned beyond those taken is unexplained, and doesn't come
   with_server(() => {
     after = play_friday(`{}`, [(500, `{"500":1}`, `{}`), (0, `{"500":1}`, `{"500":2}`)])
     expect after == AfterFriday { tubes: [0, 0, 0], box: `{"500":1}`, unexplained: `{"500":1}` }
-    expect week_ahead() == (`{}`, "true")
+    expect listed("refill lasts") == `{} true`
   })
 }
 
@@ -1635,8 +1630,8 @@ test "days with only cancellations don't push real ones out of the latest 20" {
       i => payment(i + 2, days_ago(30 - i), `{"20":1,"500":1}`, `{"500":1,"50":0,"20":1}`),
     )
     _ = upload(north, minute(0), [short_changed(1, days_ago(31), 50)] + cancellations)
-    expect packing_list(admin(), "2027-03-08").int_at("weekdays_replayed") == 1
-    expect week_ahead() == (`{"50":6}`, "true")
+    expect listed("weekdays_replayed") == "1"
+    expect listed("refill lasts") == `{"50":6} true`
   })
 }
 
@@ -1665,7 +1660,7 @@ test "a backdated visit isn't blamed for a spill that an older version's books m
     }
 
     expect visit(ann, minute(1), `{"50":7}`).text_at("code") == "over_capacity"
-    expect visit(ann, minute(1), `{"50":6}`, "A").status() == 201 and levels() == (10, 10)
+    expect visit(ann, minute(1), `{"50":6}`, "A").status() == 201 and levels() == [10, 10]
   })
 }
 
@@ -1680,7 +1675,7 @@ test "a refused note is left out of a list only if full tubes couldn't have chan
   )
 
   with_server(() => {
-    north = station_after_noon(`{"20":100}`)
+    (north, _) = stocked_station(thursday_afternoon, twenties: 100)
     sales = List.filled_by(15, i => sale(i + 1, on("03-01 08:00") + 24h * (i / 5) + 1m * (i % 5)))
     note = payment(16, on("03-03 12:00"), taken, returned, 180)
     expect upload(north, on("03-04 00:00"), sales + [note]).status() == 200
@@ -1690,7 +1685,7 @@ test "a refused note is left out of a list only if full tubes couldn't have chan
 
 test "a day with only a note that nothing could change is still a day to replay" {
   with_server(() => {
-    north = station_after_noon(`{"20":1}`)
+    (north, _) = stocked_station(thursday_afternoon, twenties: 1)
     note = payment(2, on("03-02 12:00"), `{"5000":1}`, `{"5000":1}`, 180)
     expect upload(north, on("03-04 00:00"), [sale(1, on("03-01 08:00")), note]).status() == 200
     expect listed("refill lasts weekdays_replayed") == `{"20":3} true 2`
@@ -1812,7 +1807,7 @@ test "a manager withdraws a mistaken visit, and it's recorded again" {
     expect admin().delete("/stations/2/visits/{wrong}").status() == 404
     expect admin().delete("/stations/1/visits/{wrong}").status() == 204
     expect admin().delete("/stations/1/visits/{wrong}").status() == 404
-    expect levels() == (0, 0) and auditor.get("/boxes/{later}").json_at("expected") == `{"500":3}`
+    expect levels() == [0, 0] and auditor.get("/boxes/{later}").json_at("expected") == `{"500":3}`
 
     // The first count isn't hidden.
     expect ann.get("/stations/1/visits").int_at("items.1.withdrawn_by") == 1
@@ -1822,7 +1817,7 @@ test "a manager withdraws a mistaken visit, and it's recorded again" {
 
     right = visit(ann, minute(2), `{"20":6}`, "A").int_at("id")
     expect count_box(auditor, right, `{"500":2}`).text_at("status") == "balanced"
-    expect levels() == (6, 0) and auditor.get("/boxes/{later}").json_at("expected") == `{"500":1}`
+    expect levels() == [6, 0] and auditor.get("/boxes/{later}").json_at("expected") == `{"500":1}`
   })
 }
 
@@ -1864,8 +1859,8 @@ test "a station's uploads only reach its own books" {
   with_server(() => {
     (north, south) = (add_station(), add_station("South"))
     expect upload(south, minute(2), [twenty(1), twenty(2)]).int_at("next_number") == 3
-    expect levels() == (0, 0)
-    expect upload(north, minute(1), [twenty(1)]).int_at("next_number") == 2 and levels() == (1, 0)
+    expect levels() == [0, 0]
+    expect upload(north, minute(1), [twenty(1)]).int_at("next_number") == 2 and levels() == [1, 0]
   })
 }
 
@@ -2039,7 +2034,7 @@ fn as_json(counts: [Int]) -> Text {
 }
 
 fn expect_books(auditor: TestClient, model: Outcome) {
-  expect levels() == (model.in_tubes[0], model.in_tubes[1])
+  expect levels() == [model.in_tubes[0], model.in_tubes[1]]
   for id, (box, unexplained) in model.boxes {
     report = auditor.get("/boxes/{id}")
     expect report.json_at("expected") == as_json(box)
@@ -2490,7 +2485,7 @@ fn expect_list(
   date_of: fn(Int) -> time.Date,
 ) {
   ModelPlan { past, days, .. } = plan
-  (twenties, fifties) = levels()
+  [twenties, fifties] = levels() else panic("it has two tubes")
   refill = json.decode<Cash>(list.json_at("refill"))
   refilled = [twenties + refill.count(20), fifties + refill.count(50)]
   verdict = ["lasts", "keeps_reserve", "runs_out_on"].map(name => list.json_at(name))
@@ -2557,7 +2552,7 @@ test "the replay has the model's days and customers, in order, and the list has 
     })
 
     expect upload(north, honolulu_hour(weeks_ago, uploaded_hour), batch).status() == 200
-    (twenties, fifties) = levels()
+    [twenties, fifties] = levels() else panic("it has two tubes")
     now = tubes.holding([(20, twenties), (50, fifties)], capacity: 10)
     for (choices, ahead) in [
       (Choices {}, 5),

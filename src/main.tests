@@ -1,6 +1,7 @@
 // These tests run the real server beside an empty database, on a simulated network and clock.
 import json
 import keys { FakeKeys }
+import sql
 import tasks
 import time
 import server/db { Schema }
@@ -32,6 +33,46 @@ fn with_token(name: Str, token: Str) -> TestClient {
 }
 
 fn admin() -> TestClient { with_token("admin", admin_token) }
+
+// ## Reaching the database behind the server's back
+// A `with` doesn't apply to a closure that's passed in, so each job opens the database itself.
+
+// Runs the statements in one transaction, and returns how many rows they changed.
+fn run_together(statements: [sql.Statement]) -> Int {
+  with db.Pool = db.new_pool(), db.Db = test_db.of_scene() {
+    db.transaction(tx => {
+      var changed = 0
+      for statement in statements { changed += tx.execute_and_count(statement) }
+      changed
+    })
+  }
+}
+
+fn run_sql(statement: sql.Statement) -> Int { run_together([statement]) }
+
+// Holds the first station's lock for some seconds, as a visit does that's backdated by years.
+fn hold_lock() {
+  with db.Pool = db.new_pool(), db.Db = test_db.of_scene() {
+    db.transaction(tx => {
+      _ = access.lock_station(edit tx, 1)
+      for _ in 0..1000 { _ = tx.one<Int>("select 1") }
+    })
+  }
+}
+
+// The past days that the server would load for the first station, if it had these tubes.
+fn replayed_history(now: [tubes.Tube]) -> History {
+  with db.Pool = db.new_pool(), db.Db = test_db.of_scene() {
+    db.snapshot(tx => {
+      (station, settings) = (stations.find(edit tx, 1), planning.find(edit tx, 1))
+      history.load(edit tx, station, settings, now)
+    })
+  }
+}
+
+fn replayed_days(now: [tubes.Tube]) -> List<Day> { replayed_history(now).weekdays }
+
+fn stored_payments() -> Int { test_db.rows("select number from payment").size }
 
 // ## Stations
 
@@ -137,8 +178,6 @@ fn upload(station: TestClient, through: Moment, batch: [Text]) -> Reply {
 
 fn twenty(number: Int) -> Text { payment(number, minute(number), `{"20":1}`, price: 20) }
 
-fn stored_payments() -> Int { test_db.rows("select number from payment").size }
-
 test "an upload may repeat payments, but not skip or change one" {
   with_server(() => {
     north = add_station()
@@ -215,6 +254,10 @@ fn visit(
     "/stations/{station_id}/visits",
     `{"at":"` + "{at}" + `","refill":` + refill + `,"box_seal":` + box_seal + `}`,
   )
+}
+
+fn withdraw(visit_id: Int, station_id: Int = 1) -> Reply {
+  admin().delete("/stations/{station_id}/visits/{visit_id}")
 }
 
 // How many coins each of the first station's tubes holds, from the smallest denomination up.
@@ -306,16 +349,14 @@ test "the database itself refuses a new visit whose refill spills" {
   with_server(() => {
     (_, ann) = (add_station(), add_account("ann", "collector"))
     _ = visit(ann, minute(0), `{"20":1}`)
-    with db.Pool = db.new_pool(), db.Db = test_db.of_scene() {
-      db.transaction(tx => {
-        tx.execute("""
-          insert into visit (station_id, collector_id, at, refill, books)
-          select station_id, collector_id, {minute(1)}, refill, books from visit
-          """)
-        tx.execute("update visit set spilled = {spilled} where at = {minute(1)}")
-      }) catch e {
-        expect "{e}".contains("new_refill_fits")
-      }
+    _ = run_together([
+      """
+        insert into visit (station_id, collector_id, at, refill, books)
+        select station_id, collector_id, {minute(1)}, refill, books from visit
+        """,
+      "update visit set spilled = {spilled} where at = {minute(1)}",
+    ]) catch e {
+      expect "{e}".contains("new_refill_fits")
     }
 
     expect test_db.rows("select id from visit").size == if spilled == 0 { 2 } else { 1 }
@@ -343,6 +384,14 @@ test "a visit is recorded once, and has to make sense" {
 
 fn count_box(auditor: TestClient, box_id: Int, counted: Str) -> Reply {
   auditor.post("/boxes/{box_id}/counts", `{"counted":` + counted + `}`)
+}
+
+fn expected_in(auditor: TestClient, box_id: Int) -> Text {
+  auditor.get("/boxes/{box_id}").json_at("expected")
+}
+
+fn status_of(auditor: TestClient, box_id: Int) -> Text {
+  auditor.get("/boxes/{box_id}").text_at("status")
 }
 
 fn add_people() -> (TestClient, TestClient) {
@@ -394,9 +443,9 @@ test "payments that are uploaded late go in the box that was there at the time" 
     expect count_box(auditor, first, `{"500":2}`).text_at("status") == "awaiting_uploads"
 
     _ = upload(north, minute(5), List.filled_by(5, i => payment(i + 1, minute(i + 1), `{"500":1}`)))
-    expect auditor.get("/boxes/{first}").text_at("status") == "balanced"
+    expect status_of(auditor, first) == "balanced"
     expect auditor.get("/boxes/{first}").json_at("counts.0.expected_then") == `{}`
-    expect auditor.get("/boxes/{second}").json_at("expected") == `{"500":2}`
+    expect expected_in(auditor, second) == `{"500":2}`
   })
 }
 
@@ -407,8 +456,8 @@ test "a station whose clock is set back doesn't put payments in a box that has l
     first = visit(ann, minute(2), `{}`, "A").int_at("id")
     _ = upload(north, minute(9), [payment(2, Moment.epoch(), `{"200":1}`)])
     second = visit(ann, minute(8), `{}`, "B").int_at("id")
-    expect auditor.get("/boxes/{first}").json_at("expected") == `{"500":1}`
-    expect auditor.get("/boxes/{second}").json_at("expected") == `{"200":1}`
+    expect expected_in(auditor, first) == `{"500":1}`
+    expect expected_in(auditor, second) == `{"200":1}`
   })
 }
 
@@ -421,8 +470,8 @@ test "a clock that's set back doesn't reopen a box that left at the moment of th
 
     _ = upload(north, minute(9), [payment(2, Moment.epoch(), `{"200":1}`)])
     second = visit(ann, minute(8), `{}`, "B").int_at("id")
-    expect auditor.get("/boxes/{first}").text_at("status") == "balanced"
-    expect auditor.get("/boxes/{second}").json_at("expected") == `{"200":1}`
+    expect status_of(auditor, first) == "balanced"
+    expect expected_in(auditor, second) == `{"200":1}`
   })
 }
 
@@ -439,7 +488,7 @@ test "times that differ by a microsecond keep their order, and finer ones can be
     }
 
     id = visit(ann, minute(1), `{}`, "A").int_at("id")
-    expect auditor.get("/boxes/{id}").json_at("expected") == `{"500":1}`
+    expect expected_in(auditor, id) == `{"500":1}`
   })
 }
 
@@ -456,7 +505,7 @@ test "if a late upload shows that a refill can't have fitted, the rest is expect
     (north, (ann, auditor)) = (add_station(), add_people())
     id = visit(ann, minute(5), `{"20":10}`, "A").int_at("id")
     expect upload(north, minute(9), [twenty(1), twenty(2)]).status() == 200
-    expect levels() == [10, 0] and auditor.get("/boxes/{id}").json_at("expected") == `{"20":2}`
+    expect levels() == [10, 0] and expected_in(auditor, id) == `{"20":2}`
   })
 }
 
@@ -566,17 +615,6 @@ test "a day that's too long for one read is replayed whole, and in order" {
       == [owed.map(change_due => Customer { coins: [], change_due, time_of_day: 8h })]
   })
 }
-
-fn replayed_history(now: [tubes.Tube]) -> History {
-  with db.Pool = db.new_pool(), db.Db = test_db.of_scene() {
-    db.snapshot(tx => {
-      (station, settings) = (stations.find(edit tx, 1), planning.find(edit tx, 1))
-      history.load(edit tx, station, settings, now)
-    })
-  }
-}
-
-fn replayed_days(now: [tubes.Tube]) -> List<Day> { replayed_history(now).weekdays }
 
 // ## Stations that have been offline
 
@@ -900,9 +938,7 @@ test "settings that were saved before there were roll sizes are kept, and have n
   with_server(() => {
     _ = add_station()
     saved = `{"saturdays":true,"sundays":false,"reserve":{"20":10}}`
-    with db.Pool = db.new_pool(), db.Db = test_db.of_scene() {
-      expect db.execute("update station set planning = {saved}::text::jsonb") == 1
-    }
+    expect run_sql("update station set planning = {saved}::text::jsonb") == 1
 
     expect admin().get("/stations/1/planning").body
       == `{"saturdays":true,"sundays":false,"reserve":{"20":10},"roll_sizes":{}}`
@@ -1169,10 +1205,6 @@ test "a collector may record a refill that isn't whole rolls" {
 
 // ## Payments with an odd date or price
 
-fn expected_in(auditor: TestClient, box_id: Int) -> Text {
-  auditor.get("/boxes/{box_id}").json_at("expected")
-}
-
 fn new_year(year: Str) -> Moment {
   time.parse_moment("{year}-01-01T00:00:00Z") else panic("it's a year")
 }
@@ -1263,10 +1295,8 @@ test "an impossible date that an older version saved doesn't move the payments t
 
     // This leaves what that version saved, so the server migrates it as it starts.
     kill()
-    with db.Pool = db.new_pool(), db.Db = test_db.of_scene() {
-      _ = db.execute("alter table payment drop column last_dated_at")
-      expect db.execute("delete from st_step where name like '%last_dated_at'") == 2
-    }
+    _ = run_sql("alter table payment drop column last_dated_at")
+    expect run_sql("delete from st_step where name like '%last_dated_at'") == 2
 
     start([])
     expect upload(north, on("03-04 00:00"), sales).status() == 200
@@ -1642,8 +1672,8 @@ test "a cancellation's time still shows that the next payment came after a box h
     second = visit(ann, minute(8), `{}`, "B").int_at("id")
     canceled = payment(1, minute(3), `{"500":1}`, `{"500":1}`)
     _ = upload(north, minute(9), [canceled, payment(2, minute(1), `{"200":1}`, price: 200)])
-    expect auditor.get("/boxes/{first}").json_at("expected") == `{}`
-    expect auditor.get("/boxes/{second}").json_at("expected") == `{"200":1}`
+    expect expected_in(auditor, first) == `{}`
+    expect expected_in(auditor, second) == `{"200":1}`
   })
 }
 
@@ -1655,9 +1685,7 @@ test "a backdated visit isn't blamed for a spill that an older version's books m
     _ = visit(ann, minute(0), `{"20":10}`)
     _ = upload(north, minute(9), [payment(1, minute(2), `{}`, `{"20":3}`)])
     expect visit(ann, minute(5), `{"20":3,"50":4}`).status() == 201
-    with db.Pool = db.new_pool(), db.Db = test_db.of_scene() {
-      expect db.execute("update payment set taken = returned") == 1
-    }
+    expect run_sql("update payment set taken = returned") == 1
 
     expect visit(ann, minute(1), `{"50":7}`).text_at("code") == "over_capacity"
     expect visit(ann, minute(1), `{"50":6}`, "A").status() == 201 and levels() == [10, 10]
@@ -1723,14 +1751,12 @@ test "refused customers never make a list fail, and it has change for all who co
 // Gives a box this many kinds of unexplained change. Uploading them would take thousands of
 // payments.
 fn set_kinds(box_id: Int, kinds: Int) {
-  with db.Pool = db.new_pool(), db.Db = test_db.of_scene() {
-    expect db.execute("""
-      update visit set books = jsonb_set(books, array['unexplained'],
-        (select jsonb_object_agg(kind, 1) from generate_series(1, {kinds}) kind))
-      where id = {box_id}
-      """)
-      == 1
-  }
+  expect run_sql("""
+    update visit set books = jsonb_set(books, array['unexplained'],
+      (select jsonb_object_agg(kind, 1) from generate_series(1, {kinds}) kind))
+    where id = {box_id}
+    """)
+    == 1
 }
 
 // Follows `next` to the end, and returns the ids on each page.
@@ -1780,15 +1806,13 @@ test "boxes that can be counted still come 100 to a page" {
     (_, (ann, auditor)) = (add_station(layout: "[{eight.join(",")}]"), add_people())
     expect pages_of_boxes(auditor, "") == [[]]
     set_kinds(visit(ann, minute(0), `{}`, "A").int_at("id"), 32)
-    with db.Pool = db.new_pool(), db.Db = test_db.of_scene() {
-      expect db.execute("""
-        insert into visit (station_id, collector_id, at, refill, box_seal, books)
-        select station_id, collector_id, at + n * interval '1 second', refill, n,
-          jsonb_set(books, array['box'], books -> 'unexplained')
-        from visit, generate_series(1, 100) n
-        """)
-        == 100
-    }
+    expect run_sql("""
+      insert into visit (station_id, collector_id, at, refill, box_seal, books)
+      select station_id, collector_id, at + n * interval '1 second', refill, n,
+        jsonb_set(books, array['box'], books -> 'unexplained')
+      from visit, generate_series(1, 100) n
+      """)
+      == 100
 
     expect pages_of_boxes(auditor, "").map(page => page.size) == [100, 1]
   })
@@ -1804,20 +1828,20 @@ test "a manager withdraws a mistaken visit, and it's recorded again" {
     later = visit(ann, minute(5), `{}`, "B").int_at("id")
     expect count_box(auditor, wrong, `{"500":2}`).text_at("status") == "mismatched"
 
-    expect admin().delete("/stations/2/visits/{wrong}").status() == 404
-    expect admin().delete("/stations/1/visits/{wrong}").status() == 204
-    expect admin().delete("/stations/1/visits/{wrong}").status() == 404
-    expect levels() == [0, 0] and auditor.get("/boxes/{later}").json_at("expected") == `{"500":3}`
+    expect withdraw(wrong, station_id: 2).status() == 404
+    expect withdraw(wrong).status() == 204
+    expect withdraw(wrong).status() == 404
+    expect levels() == [0, 0] and expected_in(auditor, later) == `{"500":3}`
 
     // The first count isn't hidden.
     expect ann.get("/stations/1/visits").int_at("items.1.withdrawn_by") == 1
-    expect auditor.get("/boxes/{wrong}").text_at("status") == "withdrawn"
+    expect status_of(auditor, wrong) == "withdrawn"
     expect auditor.get("/boxes/{wrong}").int_at("counts.size") == 1
     expect count_box(auditor, wrong, `{}`).text_at("code") == "withdrawn"
 
     right = visit(ann, minute(2), `{"20":6}`, "A").int_at("id")
     expect count_box(auditor, right, `{"500":2}`).text_at("status") == "balanced"
-    expect levels() == [6, 0] and auditor.get("/boxes/{later}").json_at("expected") == `{"500":1}`
+    expect levels() == [6, 0] and expected_in(auditor, later) == `{"500":1}`
   })
 }
 
@@ -1880,7 +1904,7 @@ test "each station's tubes, boxes, visits and list come from its own records" {
       (2, `{"20":2}`, `{"1000":2}`, "balanced", `{"50":1}`, 2),
     ] {
       box_id = visit(ann, days_ago(3), refill, "seal {id}", id).int_at("id")
-      expect auditor.get("/boxes/{box_id}").json_at("expected") == box
+      expect expected_in(auditor, box_id) == box
       expect count_box(auditor, box_id, box).text_at("status") == status
       expect ann.get("/stations/{id}/tubes").int_at("tubes.0.coins") == id
       expect ann.get("/stations/{id}/visits").int_at("items.size") == 1
@@ -2104,7 +2128,7 @@ test "tubes and boxes agree with the model, whatever order records arrive in" (a
           counts.get_or_insert(box.key, []).push(counted)
         }
         :withdraw_oldest => if not visited.is_empty() {
-          expect admin().delete("/stations/1/visits/{visited.remove(0).id}").status() == 204
+          expect withdraw(visited.remove(0).id).status() == 204
         }
         :crash => {
           kill()
@@ -2151,7 +2175,7 @@ fn race(racers: [(Racer, Steps)]) {
         :uploads => expect upload(north, minute(9), batch).int_at("next_number") == 6
         :takes_early_box => return take_box(ann, 1)
         :takes_late_box => return take_box(ann, 3)
-        :withdraws => expect admin().delete("/stations/1/visits/{mistake.id}").status() == 204
+        :withdraws => expect withdraw(mistake.id).status() == 204
       }
 
       none
@@ -2185,16 +2209,11 @@ test "an upload and two visits give the same books, whenever each starts" {
 
 // ## One account that floods the server
 
-// Holds North's lock for some seconds, as a visit does that's backdated by years. Meanwhile one
-// account makes `count` calls that need it, and South uploads. Returns the statuses of those calls.
+// While North's lock is held, one account makes `count` calls that need it, and South uploads.
+// Returns the statuses of those calls.
 fn flood_north(south: TestClient, count: Size, call: fn(Int) -> Reply) -> List<Int> {
   (_, statuses, _) = tasks.all(
-    () => with db.Pool = db.new_pool(), db.Db = test_db.of_scene() {
-      db.transaction(tx => {
-        _ = access.lock_station(edit tx, 1)
-        for _ in 0..1000 { _ = tx.one<Int>("select 1") }
-      })
-    },
+    () => hold_lock(),
     () => {
       wait(1s)
       tasks.map_index(count, i => call(i).status())

@@ -304,7 +304,7 @@ data Refill { twenties: Count, fifties: Count, has_note: Bool }
 type Count = Int where 0 <= it <= 12
 
 fn Refill.json(self) -> Text {
-  as_json([@twenties, @fifties, if @has_note { 1 } else { 0 }])
+  cash_json(@twenties, @fifties, five_hundreds: if @has_note { 1 } else { 0 })
 }
 
 test "a refusal says to wait exactly when an upload could make room" (
@@ -645,7 +645,7 @@ fn stocked_station(
 ) -> (TestClient, TestClient) {
   begin_at(now)
   (north, ann) = (add_station("North", time_zone, layout), add_account("ann", "collector"))
-  expect visit(ann, on("02-01 08:00"), as_json([twenties, 0, 0])).status() == 201
+  expect visit(ann, on("02-01 08:00"), cash_json(twenties)).status() == 201
   (north, ann)
 }
 
@@ -664,7 +664,7 @@ test "a list allows for the weekdays that a station hasn't uploaded, up to ten o
     (north, ann) = stocked_station(thursday, layout: one_tube(capacity))
     expect upload(north, through, five_sales()).status() == 200
     list = packing_list(ann, "2027-03-11")
-    expect list.json_at("refill") == as_json([refill, 0, 0])
+    expect list.json_at("refill") == cash_json(twenties: refill)
     expect list.json_at("lasts") == lasts and list.int_at("weekdays_replayed") == replayed
     expect list.int_at("weekdays_missing") == missing and list.int_at("weekdays_ahead") == 6
     expect list.int_at("tubes.0.coins") == 35
@@ -727,7 +727,7 @@ test "a list says that it lasts exactly when a steady station won't run out" (
       expect list.json_at("lasts") == "null" and list.json_at("refill") == `{"20":65}`
     } else {
       expect list.json_at("lasts") == "{still_to_pay <= 100}"
-      expect list.json_at("refill") == as_json([still_to_pay.clamp(35, 100) - 35, 0, 0])
+      expect list.json_at("refill") == cash_json(twenties: still_to_pay.clamp(35, 100) - 35)
     }
 
     expect list.int_at("weekdays_missing") == missing
@@ -737,7 +737,7 @@ test "a list says that it lasts exactly when a steady station won't run out" (
 // ## Days that are partly uploaded
 
 fn in_twenties(number: Int, at: Moment, count: Int) -> Text {
-  payment(number, at, as_json([count, 0, 0]), price: 20 * count)
+  payment(number, at, cash_json(twenties: count), price: 20 * count)
 }
 
 // From Monday on, ten 20s come in at 07:00, and there are 15 sales from 18:00.
@@ -808,7 +808,7 @@ data Regular { hour: Hour, twenties: Few, brings_them: Bool }
 fn Regular.payment(self, number: Int, midnight: Moment) -> Text {
   at = midnight + 1h * @hour
   if @brings_them { return in_twenties(number, at, @twenties) }
-  payment(number, at, `{"200":1}`, as_json([@twenties, 0, 0]), 200 - 20 * @twenties)
+  payment(number, at, `{"200":1}`, cash_json(@twenties), 200 - 20 * @twenties)
 }
 
 // This knows nothing of runs. It follows the station itself from the moment of each upload.
@@ -831,8 +831,7 @@ test "a steady station doesn't run out after a list that lasts, at whatever hour
         (10, regulars[so_far..] + regulars),
       ] {
         list = packing_list(admin(), "{march(next_visit)}")
-        var held =
-          list.int_at("tubes.0.coins") + json.decode<Cash>(list.json_at("refill")).count(20)
+        var held = list.int_at("tubes.0.coins") + cash.of(list.json_at("refill")).count(20)
         for regular in to_come {
           held = if regular.brings_them {
             min(held + regular.twenties, 20)
@@ -1513,7 +1512,7 @@ test "whatever its dates and prices, a log is accepted, and each payment is in o
 }
 
 fn notes_in(auditor: TestClient, box_id: Int) -> List<Int> {
-  json.decode<Cash>(expected_in(auditor, box_id)).counts.keys().map(note => Int(note)).sorted()
+  cash.of(expected_in(auditor, box_id)).counts.keys().map(note => Int(note)).sorted()
 }
 
 // A payment, and the `through` of any upload that's made just before it.
@@ -1725,21 +1724,21 @@ type Tens = Int where 0 <= it <= 80
 
 // Each has a day to themselves, so each run has one of them. The tubes are empty.
 test "refused customers never make a list fail, and it has change for all who could be given any" (
-  refused: [(Coins, Tens); 4],
+  refused: [(Handful, Tens); 4],
 ) {
   set_time_limit(5m)
   var log = List<Text>(), customers = List<Customer>()
   for (coins, tens) in refused {
-    (held, price) =
-      (as_json([coins[0], coins[1], 2]), 1000 + worth([coins[0], coins[1], 0]) - 10 * tens)
-    log.push(payment(log.size + 1, days_ago(7 - log.size), held, held, price))
-    customers.push(Customer { coins: [coins[0], coins[1]], change_due: 10 * tens })
+    held = Handful { ..coins, five_hundreds: 2 }
+    price = held.worth() - 10 * tens
+    log.push(payment(log.size + 1, days_ago(7 - log.size), held.json(), held.json(), price))
+    customers.push(Customer { coins: [coins.twenties, coins.fifties], change_due: 10 * tens })
   }
 
   with_server(() => {
     expect upload(add_station(), on("03-01 00:00"), log).status() == 200
     expect listed("lasts weekdays_replayed", "2027-03-01") == "true 4"
-    refill = json.decode<Cash>(listed("refill", "2027-03-01"))
+    refill = cash.of(listed("refill", "2027-03-01"))
     for customer in customers.filter(one => after_change([10, 10], one) is not none) {
       expect after_change([refill.count(20), refill.count(50)], customer) is not none
     }
@@ -1985,16 +1984,32 @@ test "nothing that a collector is sent depends on the takings of past days" {
 }
 
 // ## The server against a plain model
-// The model keeps a list of what happened, and plays all of it again, one coin at a time.
+// The model keeps a list of what happened, and goes through all of it again, one coin at a time.
 
-// Counts of 20s, 50s and 500s. The first two have tubes that hold 10.
 type Few = Int where 0 <= it <= 7
-type Coins = [Few; 3]
+
+// Money for a test to draw. The usual tubes take the 20s and 50s, and a 500 is a note.
+data Handful { twenties: Few, fifties: Few, five_hundreds: Few }
+
+fn Handful.worth(self) -> Int { 20 * @twenties + 50 * @fifties + 500 * @five_hundreds }
+
+fn Handful.json(self) -> Text { cash_json(@twenties, @fifties, @five_hundreds) }
+
+// Writes cash as the server does, smallest first and without its zeros.
+fn cash_json(twenties: Int = 0, fifties: Int = 0, five_hundreds: Int = 0) -> Text {
+  var object = json.object()
+  for (name, count) in [("20", twenties), ("50", fifties), ("500", five_hundreds)] {
+    if count > 0 { object = object.put(name, count) }
+  }
+
+  object.finish()
+}
+
 type Minute = Int where 0 <= it <= 12
 
 type Action =
-  | pay(taken: Coins, returned: Coins)  // at the next minute, and not yet uploaded
-  | cancel(Coins)                       // likewise, and gets all of them back
+  | pay(taken: Handful, returned: Handful)  // at the next minute, and not yet uploaded
+  | cancel(Handful)                         // likewise, and gets all of them back
   | upload_all
   | record(at: Minute, twenties: Few, fifties: Few, takes_box: Bool)
   | count(which: Few, is_right: Bool)  // one of the boxes, with a 20 too many if it isn't right
@@ -2003,75 +2018,86 @@ type Action =
 
 type Actions = List<Action> where it.size <= 14
 
-data ModelVisit { id: Int, at: Int, refill: Coins, takes_box: Bool }
-data Outcome { in_tubes: [Int; 3], boxes: Map<Int, ([Int; 3], [Int; 3])>, spilled: Map<Int, Int> }
+// Counts of 20s, 50s and 500s. The first two have tubes that hold 10.
+type Counts = [Int; 3]
+
+fn counts_in(money: Handful) -> Counts { [money.twenties, money.fifties, money.five_hundreds] }
+
+fn counts_json(counts: Counts) -> Text {
+  cash_json(twenties: counts[0], fifties: counts[1], five_hundreds: counts[2])
+}
+
+// The payments to upload, given what each took and returned.
+fn one_each_minute(paid: [(Counts, Counts)]) -> List<Text> {
+  List.filled_by(paid.size, i => {
+    (taken, returned) = paid[i]
+    payment(i + 1, minute(i), counts_json(taken), counts_json(returned))
+  })
+}
+
+data ModelVisit { id: Int, at: Int, refill: Counts, takes_box: Bool }
+
+// `boxes` has each box's contents and unexplained change, by its id. `spilled` has the coins of
+// each refill that didn't fit, by its minute.
+data ModelBooks { in_tubes: Counts, boxes: Map<Int, (Counts, Counts)>, spilled: Map<Int, Int> }
 
 // The payment at index n is made at minute n.
-fn play(paid: [(Coins, Coins)], visited: [ModelVisit]) -> Outcome {
+fn derive_books(paid: [(Counts, Counts)], visited: [ModelVisit]) -> ModelBooks {
   capacity = [10, 10, 0]
-  var outcome = Outcome { in_tubes: [0; 3], boxes: Map(), spilled: Map() }
+  var model = ModelBooks { in_tubes: [0; 3], boxes: Map(), spilled: Map() }
   var box = [0; 3], unexplained = [0; 3]
   for now in 0..15 {
     if paid.get(now) is some((taken, returned)) and taken != returned {
       for d in 0..3 {
         handed_back = if capacity[d] == 0 { min(taken[d], returned[d]) } else { 0 }
         for _ in handed_back..taken[d] {
-          if outcome.in_tubes[d] < capacity[d] { outcome.in_tubes[d] += 1 } else { box[d] += 1 }
+          if model.in_tubes[d] < capacity[d] { model.in_tubes[d] += 1 } else { box[d] += 1 }
         }
 
         for _ in handed_back..returned[d] {
-          if outcome.in_tubes[d] > 0 { outcome.in_tubes[d] -= 1 } else { unexplained[d] += 1 }
+          if model.in_tubes[d] > 0 { model.in_tubes[d] -= 1 } else { unexplained[d] += 1 }
         }
       }
     }
 
     made = visited.first_where(each_visit => each_visit.at == now) else continue
-    outcome.spilled[made.at] = 0
+    model.spilled[made.at] = 0
     for d in 0..3 {
       for _ in 0..made.refill[d] {
-        if outcome.in_tubes[d] < capacity[d] {
-          outcome.in_tubes[d] += 1
+        if model.in_tubes[d] < capacity[d] {
+          model.in_tubes[d] += 1
         } else {
           box[d] += 1
-          outcome.spilled[made.at] += 1
+          model.spilled[made.at] += 1
         }
       }
     }
 
     if made.takes_box {
-      outcome.boxes[made.id] = (box, unexplained)
+      model.boxes[made.id] = (box, unexplained)
       box = [0; 3]
       unexplained = [0; 3]
     }
   }
 
-  outcome
+  model
 }
 
-fn as_json(counts: [Int]) -> Text {
-  var object = json.object()
-  for d, name in ["20", "50", "500"] {
-    if counts[d] > 0 { object = object.put(name, counts[d]) }
-  }
-
-  object.finish()
-}
-
-fn expect_books(auditor: TestClient, model: Outcome) {
+fn expect_books(auditor: TestClient, model: ModelBooks) {
   expect levels() == [model.in_tubes[0], model.in_tubes[1]]
   for id, (box, unexplained) in model.boxes {
     report = auditor.get("/boxes/{id}")
-    expect report.json_at("expected") == as_json(box)
-    expect report.json_at("unexplained_change") == as_json(unexplained)
+    expect report.json_at("expected") == counts_json(box)
+    expect report.json_at("unexplained_change") == counts_json(unexplained)
   }
 }
 
 // `counts` has each box's counts, oldest first. `through` is the minute of the last upload.
 fn expect_verdicts(
   auditor: TestClient,
-  model: Outcome,
+  model: ModelBooks,
   visited: [ModelVisit],
-  counts: Map<Int, List<[Int; 3]>>,
+  counts: Map<Int, List<Counts>>,
   through: Int,
 ) {
   for made in visited.filter(one => one.takes_box) {
@@ -2089,26 +2115,22 @@ test "tubes and boxes agree with the model, whatever order records arrive in" (a
   set_time_limit(5m)
   with_server(() => {
     (north, (ann, auditor)) = (add_station(), add_people())
-    var paid = List<(Coins, Coins)>(), uploaded = 0, visited = List<ModelVisit>()
-    var counts = Map<Int, List<[Int; 3]>>()
+    var paid = List<(Counts, Counts)>(), uploaded = 0, visited = List<ModelVisit>()
+    var counts = Map<Int, List<Counts>>()
     for step, action in actions + [:upload_all] {
       match action {
-        :pay(taken, returned) => paid.push((taken, returned))
-        :cancel(coins) => paid.push((coins, coins))
+        :pay(taken, returned) => paid.push((counts_in(taken), counts_in(returned)))
+        :cancel(coins) => paid.push((counts_in(coins), counts_in(coins)))
         :upload_all => {
-          batch = List.filled_by(
-            paid.size,
-            i => payment(i + 1, minute(i), as_json(paid[i].0), as_json(paid[i].1)),
-          )
-          expect upload(north, minute(paid.size - 1), batch).status() == 200
+          expect upload(north, minute(paid.size - 1), one_each_minute(paid)).status() == 200
           uploaded = paid.size
         }
         :record(at, twenties, fifties, takes_box) => {
           seal: Text? = if takes_box { "seal {step}" } else { none }
-          reply = visit(ann, minute(at), as_json([twenties, fifties, 0]), seal)
+          reply = visit(ann, minute(at), cash_json(twenties, fifties), seal)
           new = ModelVisit { id: 0, at, refill: [twenties, fifties, 0], takes_box }
-          before = play(paid[..uploaded], visited).spilled
-          after = play(paid[..uploaded], visited + [new]).spilled
+          before = derive_books(paid[..uploaded], visited).spilled
+          after = derive_books(paid[..uploaded], visited + [new]).spilled
           if twenties + fifties == 0 and not takes_box {
             expect reply.status() == 400
           } else if before.has(at)
@@ -2119,12 +2141,12 @@ test "tubes and boxes agree with the model, whatever order records arrive in" (a
           }
         }
         :count(which, is_right) => {
-          boxes = play(paid[..uploaded], visited).boxes.entry_list()
+          boxes = derive_books(paid[..uploaded], visited).boxes.entry_list()
           if boxes.is_empty() { continue }
           box = boxes[which % boxes.size]
           var counted = box.value.0
           if not is_right { counted[0] += 1 }
-          expect count_box(auditor, box.key, as_json(counted)).status() == 201
+          expect count_box(auditor, box.key, counts_json(counted)).status() == 201
           counts.get_or_insert(box.key, []).push(counted)
         }
         :withdraw_oldest => if not visited.is_empty() {
@@ -2136,7 +2158,7 @@ test "tubes and boxes agree with the model, whatever order records arrive in" (a
         }
       }
 
-      model = play(paid[..uploaded], visited)
+      model = derive_books(paid[..uploaded], visited)
       expect_books(auditor, model)
       expect_verdicts(auditor, model, visited, counts, through: uploaded - 1)
     }
@@ -2155,9 +2177,10 @@ const race_step = 8ms
 fn race(racers: [(Racer, Steps)]) {
   with_server(() => {
     (north, (ann, auditor)) = (add_station(), add_people())
-    paid: List<(Coins, Coins)> = List.filled(5, ([1, 0, 1], [0, 1, 0]))
-    batch =
-      List.filled_by(5, i => payment(i + 1, minute(i), as_json(paid[i].0), as_json(paid[i].1)))
+
+    // Each takes a 20 and a 500, and returns a 50.
+    paid: List<(Counts, Counts)> = List.filled(5, ([1, 0, 1], [0, 1, 0]))
+    batch = one_each_minute(paid)
     mistake = take_box(ann, 0)
 
     // Some later box has to show the result. But one that's there already is written by each racer,
@@ -2184,7 +2207,7 @@ fn race(racers: [(Racer, Steps)]) {
     visited.extend(added.filter_map(made => made))
     if not racers.any(one => one.0 == :withdraws) { visited.push(mistake) }
     uploaded = if racers.any(one => one.0 == :uploads) { paid.size } else { 0 }
-    expect_books(auditor, play(paid[..uploaded], visited))
+    expect_books(auditor, derive_books(paid[..uploaded], visited))
   })
 }
 
@@ -2248,14 +2271,12 @@ test "no account that floods one station holds up another, and eight calls at on
 // ## Packing lists with and without money that's handed back
 
 type Passerby =
-  | buys(paid: Coins, tens_owed: Few, spare_notes: Few)
-  | is_refused(paid: Coins)  // with one more note, which the price needs
-  | cancels(Coins, has_ticket_price: Bool)
+  | buys(paid: Handful, tens_owed: Few, spare_notes: Few)
+  | is_refused(paid: Handful)  // with one more note, which the price needs
+  | cancels(Handful, has_ticket_price: Bool)
   | next_day
 
 type Passersby = List<Passerby> where it.size <= 14
-
-fn worth(coins: Coins) -> Int { 20 * coins[0] + 50 * coins[1] + 500 * coins[2] }
 
 // Both stations have the same sales, and keep the same coins. But only South has cancellations, and
 // only South hands any notes back.
@@ -2268,20 +2289,22 @@ test "money that's handed back changes no packing list" (passersby: Passersby, d
     for passerby in passersby {
       match passerby {
         :buys(paid, tens_owed, spare_notes) => {
-          price = max(worth(paid) - 10 * tens_owed, 0)
-          taken = as_json([paid[0], paid[1], paid[2] + spare_notes])
-          plain.push(payment(plain.size + 1, at, as_json(paid), `{}`, price))
-          noisy.push(payment(noisy.size + 1, at, taken, as_json([0, 0, spare_notes]), price))
+          price = max(paid.worth() - 10 * tens_owed, 0)
+          taken = cash_json(paid.twenties, paid.fifties, paid.five_hundreds + spare_notes)
+          plain.push(payment(plain.size + 1, at, paid.json(), `{}`, price))
+          noisy.push(
+            payment(noisy.size + 1, at, taken, cash_json(five_hundreds: spare_notes), price)
+          )
         }
         :is_refused(paid) => {
-          (price, notes) = (worth(paid) + 300, paid[2] + 1)
-          taken = as_json([paid[0], paid[1], notes])
+          (price, notes) = (paid.worth() + 300, paid.five_hundreds + 1)
+          taken = cash_json(paid.twenties, paid.fifties, five_hundreds: notes)
           plain.push(payment(plain.size + 1, at, taken, `{}`, price))
-          noisy.push(payment(noisy.size + 1, at, taken, as_json([0, 0, notes]), price))
+          noisy.push(payment(noisy.size + 1, at, taken, cash_json(five_hundreds: notes), price))
         }
         :cancels(coins, has_ticket_price) => {
-          price = if has_ticket_price { worth(coins) + 10 } else { 0 }
-          noisy.push(payment(noisy.size + 1, at, as_json(coins), as_json(coins), price))
+          price = if has_ticket_price { coins.worth() + 10 } else { 0 }
+          noisy.push(payment(noisy.size + 1, at, coins.json(), coins.json(), price))
         }
         :next_day => at += 24h
       }
@@ -2305,7 +2328,7 @@ test "money that's handed back changes no packing list" (passersby: Passersby, d
 // ## Stations that differ only in their takings
 
 type Errand =
-  | sale(paid: Coins, tens_owed: Few, twenties_returned: Few, extra_notes: Few, extra_200s: Few)
+  | sale(paid: Handful, tens_owed: Few, twenties_returned: Few, extra_notes: Few, extra_200s: Few)
   | round(twenties: Few, fifties: Few, takes_box: Bool)
   | overnight
 
@@ -2331,13 +2354,13 @@ test "a collector is told the same of two stations, whatever more one has taken"
       match errand {
         :sale(paid, tens_owed, twenties_returned, extra_notes, extra_200s) => {
           (price, returned) =
-            (worth(paid) + 500 - 10 * tens_owed, as_json([twenties_returned, 0, 0]))
-          taken = as_json([paid[0], paid[1], paid[2] + 1])
+            (paid.worth() + 500 - 10 * tens_owed, cash_json(twenties: twenties_returned))
+          taken = cash_json(paid.twenties, paid.fifties, paid.five_hundreds + 1)
           more = json.object()
-            .put("20", paid[0])
-            .put("50", paid[1])
+            .put("20", paid.twenties)
+            .put("50", paid.fifties)
             .put("200", extra_200s)
-            .put("500", paid[2] + 1 + extra_notes)
+            .put("500", paid.five_hundreds + 1 + extra_notes)
             .finish()
           extra = 200 * extra_200s + 500 * extra_notes
           poor.push(payment(poor.size + 1, at, taken, returned, price))
@@ -2350,7 +2373,7 @@ test "a collector is told the same of two stations, whatever more one has taken"
           expect upload(north, at, poor).status() == 200 and upload(south, at, rich).status() == 200
           replies = [1, 2].map(id => {
             seal: Text? = if takes_box { "seal {step} of {id}" } else { none }
-            reply = visit(ann, at, as_json([twenties, fifties, 0]), seal, id)
+            reply = visit(ann, at, cash_json(twenties, fifties), seal, id)
             if reply.status() == 201 { "recorded" } else { reply.text_at("error") }
           })
 
@@ -2377,18 +2400,21 @@ test "a collector is told the same of two stations, whatever more one has taken"
 // ## The days to replay against a plain model
 
 type Arrival =
-  | pays(taken: Coins, returned: Coins, tens_owed: Few)
-  | falls_short(taken: Coins, returned: Coins, short: Few)
-  | gets_all_back(Coins, price: Few)  // a cancellation, if the price is 0 or more than the coins
-  | is_refused(Coins, tens_owed: Tens)
+  | pays(taken: Handful, returned: Handful, tens_owed: Few)
+  | falls_short(taken: Handful, returned: Handful, short: Few)
+  | gets_all_back(Handful, price: Few)  // a cancellation, if the price is 0 or more than the coins
+  | is_refused(Handful, tens_owed: Tens)
   | hours_pass(Few)
   | days_pass(Few)
   | steady_fortnight
 
 type Arrivals = List<Arrival> where it.size <= 14
 
+const no_money = Handful { twenties: 0, fifties: 0, five_hundreds: 0 }
+const one_note = Handful { ..no_money, five_hundreds: 1 }
+
 // `hour` counts from midnight on a Monday, by the station's clock.
-data ModelPayment { hour: Int, taken: Coins, returned: Coins, price: Size }
+data ModelPayment { hour: Int, taken: Handful, returned: Handful, price: Size }
 
 // Counts from some weeks before the scene, in Honolulu, which is always ten hours behind UTC.
 fn honolulu_hour(weeks_ago: Int, hour: Int) -> Moment { days_ago(7 * weeks_ago, 120) + 1h * hour }
@@ -2397,9 +2423,13 @@ fn honolulu_date(weeks_ago: Int, day: Int) -> time.Date {
   time.date(honolulu_hour(weeks_ago, 24 * day))
 }
 
-// The same cash as `as_json` gives, but largest first and with its zeros.
-fn as_other_json(counts: [Int]) -> Text {
-  json.object().put("500", counts[2]).put("50", counts[1]).put("20", counts[0]).finish()
+// The same cash as `Handful.json` gives, but largest first and with its zeros.
+fn respelled(money: Handful) -> Text {
+  json.object()
+    .put("500", money.five_hundreds)
+    .put("50", money.fifties)
+    .put("20", money.twenties)
+    .finish()
 }
 
 // It's 0 for a weekday, 1 for a Saturday and 2 for a Sunday. Day 0 is a Monday.
@@ -2410,15 +2440,15 @@ fn days_to_replay(paid: [ModelPayment], uploaded_hour: Int, kind: Int) -> List<D
   for day in 0..uploaded_hour / 24 {
     var customers = List<Customer>(), has_payments = false
     for one in paid {
-      is_short = worth(one.taken) < one.price
-      price = if is_short { max(worth(one.taken) - worth(one.returned), 0) } else { one.price }
+      is_short = one.taken.worth() < one.price
+      price = if is_short { max(one.taken.worth() - one.returned.worth(), 0) } else { one.price }
       is_canceled = price == 0 and one.taken == one.returned
       if one.hour / 24 != day or is_canceled { continue }
       has_payments = true
-      kept = worth(one.taken) - 500 * min(one.taken[2], one.returned[2])
+      kept = one.taken.worth() - 500 * min(one.taken.five_hundreds, one.returned.five_hundreds)
       customer = Customer {
-        coins: [one.taken[0], one.taken[1]],
-        change_due: if kept >= price { kept - price } else { worth(one.taken) - price },
+        coins: [one.taken.twenties, one.taken.fifties],
+        change_due: if kept >= price { kept - price } else { one.taken.worth() - price },
         time_of_day: 1h * (one.hour % 24),
         was_refused: one.taken == one.returned,
       }
@@ -2505,7 +2535,7 @@ fn expect_list(
 ) {
   ModelPlan { past, days, .. } = plan
   [twenties, fifties] = levels() else panic("it has two tubes")
-  refill = json.decode<Cash>(list.json_at("refill"))
+  refill = cash.of(list.json_at("refill"))
   refilled = [twenties + refill.count(20), fifties + refill.count(50)]
   verdict = ["lasts", "keeps_reserve", "runs_out_on"].map(name => list.json_at(name))
   replayed = (list.int_at("weekdays_replayed"), list.int_at("weekend_days_replayed"))
@@ -2536,23 +2566,23 @@ test "the replay has the model's days and customers, in order, and the list has 
   for arrival in arrivals {
     match arrival {
       :pays(taken, returned, tens_owed) => {
-        price = max(worth(taken) - 10 * tens_owed, 0)
+        price = max(taken.worth() - 10 * tens_owed, 0)
         paid.push(ModelPayment { hour, taken, returned, price })
       }
       :falls_short(taken, returned, short) => {
-        paid.push(ModelPayment { hour, taken, returned, price: worth(taken) + 1 + short })
+        paid.push(ModelPayment { hour, taken, returned, price: taken.worth() + 1 + short })
       }
       :gets_all_back(coins, price) => {
         paid.push(ModelPayment { hour, taken: coins, returned: coins, price: price.pow(4) })
       }
       :is_refused(coins, tens_owed) => {
-        price = max(worth(coins) - 10 * tens_owed, 0)
+        price = max(coins.worth() - 10 * tens_owed, 0)
         paid.push(ModelPayment { hour, taken: coins, returned: coins, price })
       }
       :hours_pass(hours) => hour += 4 * hours
       :days_pass(days) => hour += 24 * days
       :steady_fortnight => for day in 0..14 {
-        paid.push(ModelPayment { hour, taken: [0, 0, 1], returned: [0; 3], price: 500 - 10 * day })
+        paid.push(ModelPayment { hour, taken: one_note, returned: no_money, price: 500 - 10 * day })
         hour += 24
       }
     }
@@ -2567,7 +2597,7 @@ test "the replay has the model's days and customers, in order, and the list has 
 
     batch = List.filled_by(paid.size, i => {
       ModelPayment { hour: at, taken, returned, price } = paid[i]
-      payment(i + 1, honolulu_hour(weeks_ago, at), as_json(taken), as_other_json(returned), price)
+      payment(i + 1, honolulu_hour(weeks_ago, at), taken.json(), respelled(returned), price)
     })
 
     expect upload(north, honolulu_hour(weeks_ago, uploaded_hour), batch).status() == 200
@@ -2601,13 +2631,13 @@ test "the replay has the model's days and customers, in order, and the list has 
         if is_played[kind_of(day)] { days.push(day) }
       }
 
-      reserve = json.decode<Cash>(as_json([choices.reserve[0], choices.reserve[1], 0]))
+      reserve = cash.of(cash_json(twenties: choices.reserve[0], fifties: choices.reserve[1]))
       dates = days.map(day => honolulu_date(weeks_ago, day))
       chosen = planner.plan(now, reserve, Cash.none(), model, dates).refill
       rounded = [0, 1].map(i => in_rolls(chosen[i], choices.roll_sizes[i], now[i].coins))
 
       list = packing_list(admin(), "{honolulu_date(weeks_ago, today + ahead)}")
-      expect list.json_at("refill") == as_json([rounded[0], rounded[1], 0])
+      expect list.json_at("refill") == cash_json(twenties: rounded[0], fifties: rounded[1])
       plan = ModelPlan { past, days, uploaded_hour }
       expect_list(list, chosen, choices.reserve, plan, day => honolulu_date(weeks_ago, day))
     }

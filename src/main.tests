@@ -1,26 +1,37 @@
-// These tests run the real server beside an empty database, on a simulated network and clock.
+// Starts the real server beside an empty database, on a simulated network and clock. The tests that
+// call it are in scenes/, a file for each subject, and what they share is in scenes/helpers/.
 import json
 import keys { FakeKeys }
-import sql
 import tasks
 import time
 import server/db { Schema }
-import server/scenarios {
-  Reply, TestClient, anonymous, as_user, checkpoint, kill, move_clock, start, wait,
-}
+import server/scenarios { Reply, TestClient, anonymous, kill, move_clock, start, wait }
 import server/test_db
 import server/two_worlds
 import ./calendar { WallTime, march }
 import ./cash { Cash }
-import ./history
 import ./ledger
 import ./planner
 import ./replay { Customer, Day, History }
+import ./scenes/helpers/calls {
+  Choices, add_account, add_people, add_station, admin, count_box, expected_in, levels, listed,
+  new_station, one_tube, packing_list, set_planning, status_of, stocked_station, upload,
+  usual_tubes, visit, withdraw,
+}
+import ./scenes/helpers/money {
+  Few, Handful, Tens, cash_json, five_sales, in_twenties, payment, sale, short_changed, twenty,
+}
+import ./scenes/helpers/stored {
+  hold_lock, replayed_days, replayed_history, run_sql, run_together, stored_payments,
+}
+import ./scenes/helpers/times {
+  DayCount, Hour, Minute, begin_at, days_ago, minute, new_year, on, thursday, thursday_afternoon,
+}
 import ./tubes
 
 with scenarios
 
-const admin_token: Str = "the admin's token for tests"
+pub const admin_token: Str = "the admin's token for tests"
 
 // The test database accepts any client, so its password is empty.
 with Keys, KeyChecks =
@@ -28,59 +39,7 @@ with Keys, KeyChecks =
 
 fn with_server(scene: fn()) { test_db.run(main, database.Migrations.steps, scene) }
 
-fn with_token(name: Str, token: Str) -> TestClient {
-  as_user(name).with_header("authorization", "Bearer {token}")
-}
-
-fn admin() -> TestClient { with_token("admin", admin_token) }
-
-// ## Reaching the database behind the server's back
-// A `with` doesn't apply to a closure that's passed in, so each job opens the database itself.
-
-// Runs the statements in one transaction, and returns how many rows they changed.
-fn run_together(statements: [sql.Statement]) -> Int {
-  with db.Pool = db.new_pool(), db.Db = test_db.of_scene() {
-    db.transaction(tx => {
-      var changed = 0
-      for statement in statements { changed += tx.execute_and_count(statement) }
-      changed
-    })
-  }
-}
-
-fn run_sql(statement: sql.Statement) -> Int { run_together([statement]) }
-
-// Holds the first station's lock for some seconds, as a visit does that's backdated by years.
-fn hold_lock() {
-  with db.Pool = db.new_pool(), db.Db = test_db.of_scene() {
-    db.transaction(tx => {
-      _ = access.lock_station(edit tx, 1)
-      for _ in 0..1000 { _ = tx.one<Int>("select 1") }
-    })
-  }
-}
-
-// The past days that the server would load for the first station, if it had these tubes.
-fn replayed_history(now: [tubes.Tube]) -> History {
-  with db.Pool = db.new_pool(), db.Db = test_db.of_scene() {
-    db.snapshot(tx => {
-      (station, settings) = (stations.find(edit tx, 1), planning.find(edit tx, 1))
-      history.load(edit tx, station, settings, now)
-    })
-  }
-}
-
-fn replayed_days(now: [tubes.Tube]) -> List<Day> { replayed_history(now).weekdays }
-
-fn stored_payments() -> Int { test_db.rows("select number from payment").size }
-
 // ## Stations
-
-const usual_tubes: Str = `[{"denomination":20,"capacity":10},{"denomination":50,"capacity":10}]`
-
-fn new_station(name: Str, time_zone: Str = "UTC", layout: Str = usual_tubes) -> Text {
-  `{"name":"` + name + `","time_zone":"` + time_zone + `","tubes":` + layout + `}`
-}
 
 test "a manager adds a station, under a name of its own" {
   with_server(() => {
@@ -105,13 +64,6 @@ test "a station needs a real time zone, and one tube for each coin that it pays 
 }
 
 // ## Accounts
-
-fn add_account(name: Str, role: Str, station_id: Int? = none) -> TestClient {
-  var body = json.object().put("name", name).put("role", role)
-  if station_id is some(id) { body = body.put("station_id", id) }
-  id = admin().post("/accounts", body.finish()).int_at("id")
-  with_token(name, admin().post("/accounts/{id}/token", "").text_at("token"))
-}
 
 test "only managers hand out tokens, and a new token ends the last one" {
   with_server(() => {
@@ -140,43 +92,6 @@ test "a station's account names its station, and a person's doesn't" {
 
 // ## Uploads
 // A scene begins on Monday 2027-03-01 at 09:00 UTC. These times count minutes from 08:00 that day.
-
-fn minute(n: Int) -> Moment {
-  (time.parse("2027-03-01T08:00:00Z") else panic("it's a time")) + 1m * n
-}
-
-// Adds a station, and returns a client with its token.
-fn add_station(
-  name: Str = "North",
-  time_zone: Str = "UTC",
-  layout: Str = usual_tubes,
-) -> TestClient {
-  id = admin().post("/stations", new_station(name, time_zone, layout)).int_at("id")
-  add_account(name, "station", id)
-}
-
-fn payment(number: Int, at: Moment, taken: Str, returned: Str = `{}`, price: Int = 0) -> Text {
-  `{"number":`
-    + "{number}"
-    + `,"at":"`
-    + "{at}"
-    + `","price":`
-    + "{price}"
-    + `,"taken":`
-    + taken
-    + `,"returned":`
-    + returned
-    + `}`
-}
-
-fn upload(station: TestClient, through: Moment, batch: [Text]) -> Reply {
-  station.post(
-    "/payments",
-    `{"through":"` + "{through}" + `","payments":[` + batch.join(",") + `]}`,
-  )
-}
-
-fn twenty(number: Int) -> Text { payment(number, minute(number), `{"20":1}`, price: 20) }
 
 test "an upload may repeat payments, but not skip or change one" {
   with_server(() => {
@@ -241,30 +156,6 @@ test "an upload is all saved or not at all, whatever fails, and can be sent agai
 }
 
 // ## Visits
-
-fn visit(
-  collector: TestClient,
-  at: Moment,
-  refill: Str,
-  seal: Str? = none,
-  station_id: Int = 1,
-) -> Reply {
-  box_seal = if seal is some(text) { json.quote(text) } else { "null" }
-  collector.post(
-    "/stations/{station_id}/visits",
-    `{"at":"` + "{at}" + `","refill":` + refill + `,"box_seal":` + box_seal + `}`,
-  )
-}
-
-fn withdraw(visit_id: Int, station_id: Int = 1) -> Reply {
-  admin().delete("/stations/{station_id}/visits/{visit_id}")
-}
-
-// How many coins each of the first station's tubes holds, from the smallest denomination up.
-fn levels() -> List<Int> {
-  reply = admin().get("/stations/1/tubes")
-  List.filled_by(reply.int_at("tubes.size"), i => reply.int_at("tubes.{i}.coins"))
-}
 
 test "the tubes follow refills and payments, and a refill that doesn't fit is refused" {
   with_server(() => {
@@ -381,22 +272,6 @@ test "a visit is recorded once, and has to make sense" {
 }
 
 // ## Audits
-
-fn count_box(auditor: TestClient, box_id: Int, counted: Str) -> Reply {
-  auditor.post("/boxes/{box_id}/counts", `{"counted":` + counted + `}`)
-}
-
-fn expected_in(auditor: TestClient, box_id: Int) -> Text {
-  auditor.get("/boxes/{box_id}").json_at("expected")
-}
-
-fn status_of(auditor: TestClient, box_id: Int) -> Text {
-  auditor.get("/boxes/{box_id}").text_at("status")
-}
-
-fn add_people() -> (TestClient, TestClient) {
-  (add_account("ann", "collector"), add_account("aud", "auditor"))
-}
 
 test "a box is compared coin for coin, and a recount replaces the count" {
   with_server(() => {
@@ -527,18 +402,6 @@ test "an upload and visits that arrive at once give the same boxes in any order"
 
 // ## Packing lists
 
-// The same time of day, some days before the scene's Monday.
-fn days_ago(days: Int, at: Int = 0) -> Moment { minute(at) - 24h * days }
-
-// A customer who was owed this much from a note, and got none of it.
-fn short_changed(number: Int, at: Moment, change_due: Int) -> Text {
-  payment(number, at, `{"500":1}`, price: 500 - change_due)
-}
-
-fn packing_list(collector: TestClient, next_visit: Str, station_id: Int = 1) -> Reply {
-  collector.get("/stations/{station_id}/packing-list?next_visit={next_visit}")
-}
-
 test "a packing list covers each weekday to the next visit, and can be recorded as it is" {
   with_server(() => {
     (north, ann) = (add_station(), add_account("ann", "collector"))
@@ -618,37 +481,6 @@ test "a day that's too long for one read is replayed whole, and in order" {
 
 // ## Stations that have been offline
 
-// A time in 2027, such as "02-15 08:00". February 15 and March 1 are Mondays.
-fn on(day_and_time: Str) -> Moment {
-  time.parse("2027-{day_and_time.replace(" ", "T")}:00Z") else panic("it's a time")
-}
-
-fn one_tube(capacity: Int) -> Text { `[{"denomination":20,"capacity":` + "{capacity}" + `}]` }
-
-fn sale(number: Int, at: Moment) -> Text { payment(number, at, `{"200":1}`, `{"20":1}`, 180) }
-
-fn five_sales() -> List<Text> { List.filled_by(5, i => sale(i + 1, on("02-15 08:00"))) }
-
-const thursday = on("03-04 09:00")
-const thursday_afternoon = on("03-04 13:00")
-
-// Moves the clock on from the start of a scene.
-fn begin_at(now: Moment) { move_clock(now - minute(60)) }
-
-// Begins the scene at `now`, with a station that was given some 20s on February 1. Returns the
-// station and its collector.
-fn stocked_station(
-  now: Moment,
-  twenties: Int = 40,
-  layout: Text = one_tube(100),
-  time_zone: Str = "UTC",
-) -> (TestClient, TestClient) {
-  begin_at(now)
-  (north, ann) = (add_station("North", time_zone, layout), add_account("ann", "collector"))
-  expect visit(ann, on("02-01 08:00"), cash_json(twenties)).status() == 201
-  (north, ann)
-}
-
 test "a list allows for the weekdays that a station hasn't uploaded, up to ten of them" {
   (through, capacity, missing, refill, lasts, replayed) = each(
     (on("02-26 12:00"), 100, 4, 15, "true", 1),
@@ -691,9 +523,6 @@ table Place | time_zone: Str       | hours_ahead: Int {
   east      | "Pacific/Kiritimati" | 14
 }
 
-type Hour = Int where 0 <= it <= 23
-type DayCount = Int where 0 <= it <= 20
-
 // The station sells five times on every weekday, at any hour, whether or not it uploads. Days count
 // from Monday, March 1, by its own clock.
 test "a list says that it lasts exactly when a steady station won't run out" (
@@ -735,10 +564,6 @@ test "a list says that it lasts exactly when a steady station won't run out" (
 }
 
 // ## Days that are partly uploaded
-
-fn in_twenties(number: Int, at: Moment, count: Int) -> Text {
-  payment(number, at, cash_json(twenties: count), price: 20 * count)
-}
 
 // From Monday on, ten 20s come in at 07:00, and there are 15 sales from 18:00.
 fn mornings_and_evenings(through: Moment) -> List<Text> {
@@ -850,27 +675,6 @@ test "a steady station doesn't run out after a list that lasts, at whatever hour
 
 const default_settings: Str = `{"saturdays":false,"sundays":false,"reserve":{},"roll_sizes":{}}`
 
-fn set_planning(body: Str, station_id: Int = 1) -> Reply {
-  admin().put("/stations/{station_id}/planning", body)
-}
-
-// Settings for a test to draw, with a reserve and roll sizes for 20s and 50s.
-data Choices {
-  saturdays: Bool = false,
-  sundays: Bool = false,
-  reserve: [Few; 2] = [0, 0],
-  roll_sizes: [Few; 2] = [0, 0],
-}
-
-fn Choices.save(self, station_id: Int = 1) {
-  body = json.object()
-    .put("saturdays", @saturdays)
-    .put("sundays", @sundays)
-    .object("reserve", json.object().put("20", @reserve[0]).put("50", @reserve[1]))
-    .object("roll_sizes", json.object().put("20", @roll_sizes[0]).put("50", @roll_sizes[1]))
-  expect set_planning(body.finish(), station_id).status() == 200
-}
-
 test "settings are replaced whole, belong to one station, and outlast a restart" {
   with_server(() => {
     (_, _, ann) = (add_station(), add_station("South"), add_account("ann", "collector"))
@@ -978,14 +782,6 @@ fn sell_on(days: [(Text, Int)], capacity: Int = 100, through: Str = "03-04 00:00
   times = days.flat_map(((day, count)) => List.filled(count, on("{day} 08:00")))
   sales = List.filled_by(times.size, i => sale(i + 1, times[i]))
   expect upload(north, on(through), sales).status() == 200
-}
-
-// The named fields of the first station's list, as JSON. Unless another date is given, the next
-// visit is in seven days.
-fn listed(names: Str, next_visit: Text? = none) -> Text {
-  in_a_week = time.date(Moment.from_ms(checkpoint().at) + 24h * 7)
-  list = packing_list(admin(), next_visit else "{in_a_week}")
-  names.words().map(name => list.json_at(name)).join(" ")
 }
 
 test "a list allows for each weekend day that's switched on" {
@@ -1203,10 +999,6 @@ test "a collector may record a refill that isn't whole rolls" {
 }
 
 // ## Payments with an odd date or price
-
-fn new_year(year: Str) -> Moment {
-  time.parse_moment("{year}-01-01T00:00:00Z") else panic("it's a year")
-}
 
 test "a payment with an impossible date is booked like one from a clock that's set back" {
   odd_date = each(
@@ -1719,9 +1511,6 @@ test "a day with only a note that nothing could change is still a day to replay"
   })
 }
 
-// Full tubes of 20s and 50s hold 700.
-type Tens = Int where 0 <= it <= 80
-
 // Each has a day to themselves, so each run has one of them. The tubes are empty.
 test "refused customers never make a list fail, and it has change for all who could be given any" (
   refused: [(Handful, Tens); 4],
@@ -1985,27 +1774,6 @@ test "nothing that a collector is sent depends on the takings of past days" {
 
 // ## The server against a plain model
 // The model keeps a list of what happened, and goes through all of it again, one coin at a time.
-
-type Few = Int where 0 <= it <= 7
-
-// Money for a test to draw. The usual tubes take the 20s and 50s, and a 500 is a note.
-data Handful { twenties: Few, fifties: Few, five_hundreds: Few }
-
-fn Handful.worth(self) -> Int { 20 * @twenties + 50 * @fifties + 500 * @five_hundreds }
-
-fn Handful.json(self) -> Text { cash_json(@twenties, @fifties, @five_hundreds) }
-
-// Writes cash as the server does, smallest first and without its zeros.
-fn cash_json(twenties: Int = 0, fifties: Int = 0, five_hundreds: Int = 0) -> Text {
-  var object = json.object()
-  for (name, count) in [("20", twenties), ("50", fifties), ("500", five_hundreds)] {
-    if count > 0 { object = object.put(name, count) }
-  }
-
-  object.finish()
-}
-
-type Minute = Int where 0 <= it <= 12
 
 type Action =
   | pay(taken: Handful, returned: Handful)  // at the next minute, and not yet uploaded

@@ -1,13 +1,11 @@
 // Starts the real server beside an empty database, on a simulated network and clock. The tests that
 // call it are in scenes/, a file for each subject, and what they share is in scenes/helpers/.
 import json
-import keys { FakeKeys }
 import tasks
 import time
 import server/db { Schema }
-import server/scenarios { Reply, TestClient, anonymous, kill, move_clock, start, wait }
+import server/scenarios { Reply, TestClient, kill, move_clock, start, wait }
 import server/test_db
-import server/two_worlds
 import ./calendar { WallTime, march }
 import ./cash { Cash }
 import ./ledger
@@ -15,14 +13,13 @@ import ./planner
 import ./replay { Customer, Day, History }
 import ./scenes/helpers/calls {
   Choices, add_account, add_people, add_station, admin, count_box, expected_in, levels, listed,
-  new_station, one_tube, packing_list, set_planning, status_of, stocked_station, upload,
-  usual_tubes, visit, withdraw,
+  one_tube, packing_list, set_planning, status_of, stocked_station, upload, visit, withdraw,
 }
 import ./scenes/helpers/money {
   Few, Handful, Tens, cash_json, five_sales, in_twenties, payment, sale, short_changed, twenty,
 }
 import ./scenes/helpers/stored {
-  hold_lock, replayed_days, replayed_history, run_sql, run_together, stored_payments,
+  replayed_days, replayed_history, run_sql, run_together, stored_payments,
 }
 import ./scenes/helpers/times {
   DayCount, Hour, Minute, begin_at, days_ago, minute, new_year, on, thursday, thursday_afternoon,
@@ -33,61 +30,8 @@ with scenarios
 
 pub const admin_token: Str = "the admin's token for tests"
 
-// The test database accepts any client, so its password is empty.
-with Keys, KeyChecks =
-  FakeKeys.with_keys([("DATABASE_URL", "".bytes), ("ADMIN_TOKEN", admin_token.bytes)])
-
-fn with_server(scene: fn()) { test_db.run(main, database.Migrations.steps, scene) }
-
-// ## Stations
-
-test "a manager adds a station, under a name of its own" {
-  with_server(() => {
-    expect anonymous().post("/stations", new_station("North")).status() == 401
-    expect admin().post("/stations", new_station("North")).json_at("tubes") == usual_tubes
-    expect admin().post("/stations", new_station("North")).text_at("code") == "name_taken"
-  })
-}
-
-test "a station needs a real time zone, and one tube for each coin that it pays out" {
-  with_server(() => {
-    expect admin().post("/stations", new_station("North", "Mars")).text_at("field") == "time_zone"
-    for layout in [
-      "[]",
-      `[{"denomination":20,"capacity":10},{"denomination":20,"capacity":5}]`,
-      `[{"denomination":0,"capacity":10}]`,
-      `[{"denomination":20,"capacity":0}]`,
-    ] {
-      expect admin().post("/stations", new_station("North", layout: layout)).status() == 400
-    }
-  })
-}
-
-// ## Accounts
-
-test "only managers hand out tokens, and a new token ends the last one" {
-  with_server(() => {
-    ann = add_account("ann", "collector")
-    expect ann.get("/stations").status() == 200
-    expect admin().get("/accounts").json_at("items.1") == `{"id":2,"name":"ann","role":"collector"}`
-    expect ann.post("/accounts/2/token", "").status() == 403
-    expect add_account("max", "manager").post("/accounts/2/token", "").status() == 201
-    expect ann.get("/stations").status() == 401
-  })
-}
-
-test "a station's account names its station, and a person's doesn't" {
-  with_server(() => {
-    _ = admin().post("/stations", new_station("North"))
-    for (body, status) in [
-      (`{"name":"x","role":"station"}`, 400),
-      (`{"name":"x","role":"collector","station_id":1}`, 400),
-      (`{"name":"x","role":"station","station_id":2}`, 404),
-      (`{"name":"x","role":"station","station_id":1}`, 201),
-    ] {
-      expect admin().post("/accounts", body).status() == status
-    }
-  })
+pub fn with_server(scene: fn()) {
+  test_db.run(main, database.Migrations.steps, settings: ["ADMIN_TOKEN={admin_token}"], scene)
 }
 
 // ## Uploads
@@ -1633,145 +1577,6 @@ test "a manager withdraws a mistaken visit, and it's recorded again" {
   })
 }
 
-// ## Who may do what
-
-test "each route admits only its own roles" {
-  with_server(() => {
-    (north, (ann, auditor)) = (add_station(), add_people())
-    clients = [("station", north), ("collector", ann), ("auditor", auditor), ("manager", admin())]
-    people = "collector auditor manager"
-    for (method, path, allowed) in [
-      ("GET", "/accounts", "manager"),
-      ("POST", "/accounts", "manager"),
-      ("POST", "/accounts/9/token", "manager"),
-      ("GET", "/stations", people),
-      ("POST", "/stations", "manager"),
-      ("GET", "/stations/1/tubes", people),
-      ("GET", "/stations/1/packing-list", people),
-      ("GET", "/stations/1/planning", people),
-      ("PUT", "/stations/1/planning", "manager"),
-      ("GET", "/stations/1/visits", people),
-      ("POST", "/stations/1/visits", "collector"),
-      ("DELETE", "/stations/1/visits/9", "manager"),
-      ("POST", "/payments", "station"),
-      ("GET", "/boxes", "auditor"),
-      ("GET", "/boxes/9", "auditor"),
-      ("POST", "/boxes/9/counts", "auditor"),
-    ] {
-      body = if method is "POST" | "PUT" { `{}` } else { "" }
-      expect anonymous().call(method, path, body).status() == 401
-      for (role, client) in clients {
-        expect (client.call(method, path, body).status() == 403) == not allowed.contains(role)
-      }
-    }
-  })
-}
-
-test "a station's uploads only reach its own books" {
-  with_server(() => {
-    (north, south) = (add_station(), add_station("South"))
-    expect upload(south, minute(2), [twenty(1), twenty(2)]).int_at("next_number") == 3
-    expect levels() == [0, 0]
-    expect upload(north, minute(1), [twenty(1)]).int_at("next_number") == 2 and levels() == [1, 0]
-  })
-}
-
-test "each station's tubes, boxes, visits and list come from its own records" {
-  with_server(() => {
-    (north, south, (ann, auditor)) = (add_station(), add_station("South"), add_people())
-
-    // North's payments have the higher numbers and the earlier times, and it stops uploading first.
-    _ = upload(north, days_ago(4), List.filled_by(3, i => short_changed(i + 1, days_ago(5), 20)))
-    _ = upload(south, minute(0), [
-      payment(1, days_ago(6), `{"1000":1}`, price: 950),
-      payment(2, days_ago(4), `{"1000":1}`, price: 950),
-    ])
-
-    for (id, refill, box, status, needed, weekdays) in [
-      (1, `{"20":1}`, `{"500":3}`, "awaiting_uploads", `{"20":8}`, 1),
-      (2, `{"20":2}`, `{"1000":2}`, "balanced", `{"50":1}`, 2),
-    ] {
-      box_id = visit(ann, days_ago(3), refill, "seal {id}", id).int_at("id")
-      expect expected_in(auditor, box_id) == box
-      expect count_box(auditor, box_id, box).text_at("status") == status
-      expect ann.get("/stations/{id}/tubes").int_at("tubes.0.coins") == id
-      expect ann.get("/stations/{id}/visits").int_at("items.size") == 1
-
-      list = packing_list(ann, "2027-03-01", id)
-      expect list.json_at("refill") == needed and list.int_at("weekdays_replayed") == weekdays
-    }
-  })
-}
-
-// This finds each route by itself, including any that's added later. The two worlds have the same
-// tubes, and differ in the notes and the overflow that went to the box.
-test "nothing that a collector is sent depends on what's in a box" {
-  set_time_limit(5m)
-  two_worlds.run(with_server, worlds => {
-    (north, (ann, auditor)) = (add_station(), add_people())
-    _ = visit(ann, days_ago(9), `{"20":10}`)
-    _ = upload(north, days_ago(3), [short_changed(1, days_ago(3), 50)])
-    _ = worlds.secretly_either(
-      owner: auditor,
-      outsiders: [ann],
-      () => upload(north, minute(9), [payment(2, minute(1), `{"20":1}`, price: 20)]),
-      () => upload(north, minute(9), [
-        payment(2, minute(1), `{"20":4,"500":3}`, price: 1580),
-        payment(3, minute(7), `{"500":1}`, price: 500),
-      ]),
-    )
-
-    id = visit(ann, minute(5), `{"50":1}`, "A").int_at("id")
-    _ = count_box(auditor, id, `{"20":1}`)
-    worlds.also_get(["/stations/1/packing-list?next_visit=2027-03-08"])
-  })
-}
-
-// The 200s are never given as change in these tests, so once their tube is full, the rest overflow.
-const small_tubes: Str = """
-  [\{"denomination":20,"capacity":10},\{"denomination":50,"capacity":10},
-  \{"denomination":200,"capacity":2}]
-  """
-
-// Here the secret is in days that the packing list replays. The worlds need the same change, and
-// differ in their prices, their numbers of customers, each of their boxes and the auditor's count.
-test "nothing that a collector is sent depends on the takings of past days" {
-  set_time_limit(5m)
-  two_worlds.run(with_server, worlds => {
-    (north, (ann, auditor)) = (add_station(layout: small_tubes), add_people())
-    _ = visit(ann, days_ago(9), `{"20":2,"200":2}`)
-    id = visit(ann, days_ago(4, 30), `{}`, "A").int_at("id")
-    _ = worlds.secretly_either(
-      owner: auditor,
-      outsiders: [ann],
-      () => {
-        _ = upload(north, minute(0), [
-          payment(1, days_ago(4), `{"500":1}`, `{"20":1}`, 480),
-          payment(2, days_ago(3), `{"20":1,"500":1}`, `{"20":2}`, 480),
-        ])
-        count_box(auditor, id, `{"500":1}`)
-      },
-      () => {
-        _ = upload(north, minute(0), [
-          payment(1, days_ago(4), `{"200":3,"2000":1}`, `{"20":1}`, 2580),
-          payment(2, days_ago(4, 40), `{"500":2}`, price: 1000),
-          payment(3, days_ago(3), `{"20":1,"1000":1}`, `{"20":2}`, 980),
-          payment(4, days_ago(3, 1), `{"200":1}`, price: 200),
-          payment(5, days_ago(2), `{"500":1}`, price: 500),  // Saturday
-        ])
-        count_box(auditor, id, `{"200":2}`)
-      },
-    )
-
-    list = packing_list(ann, "2027-03-08")
-    expect list.int_at("weekdays_replayed") == 2 and list.json_at("refill") == `{"20":6}`
-    expect visit(ann, minute(5), `{"200":1}`, "B").text_at("code") == "awaiting_uploads"
-    expect visit(ann, minute(0), `{"200":1}`, "B").text_at("code") == "over_capacity"
-    expect visit(ann, minute(0), `{"20":6}`, "B").status() == 201
-    worlds.also_get(["/stations/1/packing-list?next_visit=2027-04-01"])
-  })
-}
-
 // ## The server against a plain model
 // The model keeps a list of what happened, and goes through all of it again, one coin at a time.
 
@@ -1998,44 +1803,6 @@ test "an upload and two visits give the same books, whenever each starts" {
   }
 }
 
-// ## One account that floods the server
-
-// While North's lock is held, one account makes `count` calls that need it, and South uploads.
-// Returns the statuses of those calls.
-fn flood_north(south: TestClient, count: Size, call: fn(Int) -> Reply) -> List<Int> {
-  (_, statuses, _) = tasks.all(
-    () => hold_lock(),
-    () => {
-      wait(1s)
-      tasks.map_index(count, i => call(i).status())
-    },
-    () => {
-      wait(2s)
-      started = Clock.monotonic()
-      expect upload(south, minute(1), [twenty(1)]).status() == 200
-      expect Clock.monotonic() - started < 1s
-    },
-  )
-
-  statuses
-}
-
-test "no account that floods one station holds up another, and eight calls at once all work" {
-  set_time_limit(2m)
-  (role, count) = (each(Role.collector, Role.station, Role.manager), each(8, 40))
-  with_server(() => {
-    (north, south, ann) = (add_station(), add_station("South"), add_account("ann", "collector"))
-    statuses = flood_north(south, count, i => match role {
-      :collector => visit(ann, minute(i), `{}`, "seal {i}")
-      :station => upload(north, minute(1), [twenty(1)])
-      else => admin().post("/accounts", `{"name":"x","role":"station","station_id":1}`)
-    })
-
-    worked = statuses.count(status => status == if role == :station { 200 } else { 201 })
-    expect worked == 8 and statuses.count(status => status == 429) == count - 8
-  })
-}
-
 // ## Packing lists with and without money that's handed back
 
 type Passerby =
@@ -2089,78 +1856,6 @@ test "money that's handed back changes no packing list" (passersby: Passersby, d
       list = packing_list(admin(), next_visit, station_id: 1)
       expect list.status() == 200
       expect packing_list(admin(), next_visit, station_id: 2).body == list.body
-    }
-  })
-}
-
-// ## Stations that differ only in their takings
-
-type Errand =
-  | sale(paid: Handful, tens_owed: Few, twenties_returned: Few, extra_notes: Few, extra_200s: Few)
-  | round(twenties: Few, fifties: Few, takes_box: Bool)
-  | overnight
-
-type Errands = List<Errand> where it.size <= 14
-
-// South charges more for each sale, and has customers who pay exactly. All of that goes to its box.
-test "a collector is told the same of two stations, whatever more one has taken" (
-  errands: Errands,
-  drawn: Choices,
-) {
-  set_time_limit(5m)
-  with_server(() => {
-    north = add_station("North", layout: small_tubes)
-    south = add_station("South", layout: small_tubes)
-    ann = add_account("ann", "collector")
-    var poor = List<Text>(), rich = List<Text>(), at = days_ago(21)
-    for id in [1, 2] {
-      expect visit(ann, at, `{"200":2}`, station_id: id).status() == 201
-    }
-
-    for step, errand in errands + [:round(1, 1, true)] {
-      at += 1m
-      match errand {
-        :sale(paid, tens_owed, twenties_returned, extra_notes, extra_200s) => {
-          (price, returned) =
-            (paid.worth() + 500 - 10 * tens_owed, cash_json(twenties: twenties_returned))
-          taken = cash_json(paid.twenties, paid.fifties, paid.five_hundreds + 1)
-          more = json.object()
-            .put("20", paid.twenties)
-            .put("50", paid.fifties)
-            .put("200", extra_200s)
-            .put("500", paid.five_hundreds + 1 + extra_notes)
-            .finish()
-          extra = 200 * extra_200s + 500 * extra_notes
-          poor.push(payment(poor.size + 1, at, taken, returned, price))
-          rich.push(payment(rich.size + 1, at, more, returned, price + extra))
-          for _ in 0..extra_notes {
-            rich.push(payment(rich.size + 1, at, `{"1000":1}`, price: 1000))
-          }
-        }
-        :round(twenties, fifties, takes_box) => {
-          expect upload(north, at, poor).status() == 200 and upload(south, at, rich).status() == 200
-          replies = [1, 2].map(id => {
-            seal: Text? = if takes_box { "seal {step} of {id}" } else { none }
-            reply = visit(ann, at, cash_json(twenties, fifties), seal, id)
-            if reply.status() == 201 { "recorded" } else { reply.text_at("error") }
-          })
-
-          expect replies[0] == replies[1]
-        }
-        :overnight => at += 24h
-      }
-    }
-
-    expect upload(north, minute(0), []).status() == 200
-      and upload(south, minute(0), []).status() == 200
-    for choices in [Choices {}, drawn] {
-      for id in [1, 2] { choices.save(id) }
-      for page in [
-        "tubes", "packing-list?next_visit=2027-03-01", "packing-list?next_visit=2027-03-08",
-      ] {
-        reply = ann.get("/stations/1/{page}")
-        expect reply.status() == 200 and ann.get("/stations/2/{page}").body == reply.body
-      }
     }
   })
 }

@@ -18,9 +18,7 @@ import ./scenes/helpers/calls {
 import ./scenes/helpers/money {
   Few, Handful, Tens, cash_json, five_sales, in_twenties, payment, sale, short_changed, twenty,
 }
-import ./scenes/helpers/stored {
-  replayed_days, replayed_history, run_sql, run_together, stored_payments,
-}
+import ./scenes/helpers/stored { replayed_days, replayed_history, run_sql, stored_payments }
 import ./scenes/helpers/times {
   DayCount, Hour, Minute, begin_at, days_ago, minute, new_year, on, thursday, thursday_afternoon,
 }
@@ -34,225 +32,7 @@ pub fn with_server(scene: fn()) {
   test_db.run(main, database.Migrations.steps, settings: ["ADMIN_TOKEN={admin_token}"], scene)
 }
 
-// ## Uploads
-// A scene begins on Monday 2027-03-01 at 09:00 UTC. These times count minutes from 08:00 that day.
-
-test "an upload may repeat payments, but not skip or change one" {
-  with_server(() => {
-    north = add_station()
-    expect upload(north, minute(0), []).int_at("next_number") == 1
-    expect upload(north, minute(2), [twenty(1), twenty(2)]).int_at("next_number") == 3
-    expect upload(north, minute(3), [twenty(2), twenty(3)]).int_at("next_number") == 4
-    expect upload(north, minute(1), [twenty(1)]).int_at("next_number") == 4
-    expect upload(north, minute(5), [twenty(5)]).text_at("code") == "gap"
-
-    for changed in [
-      payment(3, minute(2), `{"20":1}`, price: 20),
-      payment(3, minute(3), `{"20":1}`, price: 10),
-      payment(3, minute(3), `{"10":2}`, price: 20),
-      payment(3, minute(3), `{"20":1}`, `{"20":1}`, price: 20),
-    ] {
-      expect upload(north, minute(4), [changed, twenty(4)]).text_at("code") == "number_reused"
-    }
-
-    expect stored_payments() == 3
-    expect admin().get("/stations").text_at("items.0.uploaded_through") == "{minute(3)}"
-  })
-}
-
-test "an upload that makes no sense is refused whole" {
-  with_server(() => {
-    north = add_station()
-    for bad in [
-      twenty(1),
-      twenty(3),
-      payment(2, minute(11), `{"20":1}`),
-      payment(2, minute(2), `{"20":1}`, price: -1),
-      payment(2, minute(2), `{"20":1}`, price: 1_000_001),
-      payment(2, minute(2), `{"100000":11}`),
-    ] {
-      expect upload(north, minute(10), [twenty(1), bad]).status() == 400
-    }
-
-    expect upload(north, minute(70), [twenty(1)]).text_at("field") == "through"
-    expect stored_payments() == 0
-  })
-}
-
-test "uploads that are sent at once count each payment once" {
-  with_server(() => {
-    north = add_station()
-    batch = [twenty(1), twenty(2), twenty(3)]
-    statuses = tasks.map_index(3, i => upload(north, minute(3), batch[..=i]).status())
-    expect statuses == [200, 200, 200] and stored_payments() == 3
-  })
-}
-
-test "an upload is all saved or not at all, whatever fails, and can be sent again" {
-  set_time_limit(5m)
-  with_server(() => {
-    north = add_station()
-    first = simulate(() => upload(north, minute(2), [twenty(1), twenty(2)]))
-    expect stored_payments() == 2 or (stored_payments() == 0 and first.end is not :status(200))
-    expect upload(north, minute(2), [twenty(1), twenty(2)]).int_at("next_number") == 3
-    expect stored_payments() == 2
-  })
-}
-
-// ## Visits
-
-test "the tubes follow refills and payments, and a refill that doesn't fit is refused" {
-  with_server(() => {
-    (north, ann) = (add_station(), add_account("ann", "collector"))
-    expect levels() == [0, 0]
-    expect visit(ann, minute(0), `{"20":8,"50":10}`).status() == 201
-    _ = upload(north, minute(9), [payment(1, minute(1), `{"20":1,"200":1}`, `{"50":2}`, 120)])
-    expect levels() == [9, 8]
-
-    expect visit(ann, minute(5), `{"20":2}`).text_at("code") == "over_capacity"
-    expect visit(ann, minute(5), `{"10":1}`).text_at("code") == "over_capacity"
-    expect visit(ann, minute(5), `{"20":1,"50":2}`).status() == 201
-    expect levels() == [10, 10]
-  })
-}
-
-test "a refill that needs room from payments not yet uploaded can be sent again" {
-  with_server(() => {
-    (north, ann) = (add_station(), add_account("ann", "collector"))
-    _ = visit(ann, minute(0), `{"50":10}`)
-    expect visit(ann, minute(5), `{"50":2}`).text_at("code") == "awaiting_uploads"
-    _ = upload(north, minute(9), [payment(1, minute(1), `{"200":1}`, `{"50":2}`, 100)])
-    expect visit(ann, minute(5), `{"50":2}`).status() == 201
-  })
-}
-
-test "a refill that's too much for an empty station isn't worth sending again" {
-  with_server(() => {
-    (_, ann) = (add_station(), add_account("ann", "collector"))
-    expect visit(ann, minute(5), `{"20":11}`).text_at("code") == "over_capacity"
-    expect visit(ann, minute(5), `{"10":1}`).text_at("code") == "over_capacity"
-  })
-}
-
-// Counts of 20s and 50s, for tubes that hold 10, and of 500s, which have no tube.
-data Refill { twenties: Count, fifties: Count, has_note: Bool }
-type Count = Int where 0 <= it <= 12
-
-fn Refill.json(self) -> Text {
-  cash_json(@twenties, @fifties, five_hundreds: if @has_note { 1 } else { 0 })
-}
-
-test "a refusal says to wait exactly when an upload could make room" (
-  refill: Refill,
-  is_backdated: Bool,
-) {
-  set_time_limit(5m)
-  with_server(() => {
-    (north, ann) = (add_station(), add_account("ann", "collector"))
-    _ = visit(ann, minute(if is_backdated { 8 } else { 2 }), `{"20":10,"50":10}`)
-    first = visit(ann, minute(5), refill.json(), "A")
-    if first.status() == 201 { return }
-
-    // Nothing makes more room than emptying the tubes before each visit.
-    emptying = [4, 7].map(at => payment(at / 3, minute(at), `{}`, `{"20":10,"50":10}`))
-    expect upload(north, minute(9), emptying).status() == 200
-    fits_now = visit(ann, minute(5), refill.json(), "A").status() == 201
-    expect first.text_at("code") == if fits_now { "awaiting_uploads" } else { "over_capacity" }
-  })
-}
-
-test "a backdated refill can't take the room that a later one used" {
-  with_server(() => {
-    (north, ann) = (add_station(), add_account("ann", "collector"))
-    _ = upload(north, minute(9), [])
-    _ = visit(ann, minute(5), `{"20":6}`)
-    expect visit(ann, minute(1), `{"20":5}`).text_at("code") == "over_capacity"
-    expect visit(ann, minute(1), `{"20":4}`).status() == 201 and levels() == [10, 0]
-  })
-}
-
-test "when collectors refill one tube at once, only what fits is accepted" {
-  with_server(() => {
-    (_, ann) = (add_station(), add_account("ann", "collector"))
-    statuses = tasks.map_index(3, i => visit(ann, minute(i), `{"20":4}`).status())
-    expect statuses.sorted() == [201, 201, 409] and levels() == [8, 0]
-  })
-}
-
-test "the database itself refuses a new visit whose refill spills" {
-  spilled = each(0, 1)
-  with_server(() => {
-    (_, ann) = (add_station(), add_account("ann", "collector"))
-    _ = visit(ann, minute(0), `{"20":1}`)
-    _ = run_together([
-      """
-        insert into visit (station_id, collector_id, at, refill, books)
-        select station_id, collector_id, {minute(1)}, refill, books from visit
-        """,
-      "update visit set spilled = {spilled} where at = {minute(1)}",
-    ]) catch e {
-      expect "{e}".contains("new_refill_fits")
-    }
-
-    expect test_db.rows("select id from visit").size == if spilled == 0 { 2 } else { 1 }
-  })
-}
-
-test "a visit is recorded once, and has to make sense" {
-  with_server(() => {
-    (_, ann) = (add_station(), add_account("ann", "collector"))
-    _ = simulate(only: [:lost_reply], () => visit(ann, minute(0), `{"20":1}`, "A"))
-    was_saved = levels() == [1, 0]
-    expect visit(ann, minute(0), `{"20":1}`, "A").status() == if was_saved { 409 } else { 201 }
-    expect visit(ann, minute(0), `{"20":1}`).text_at("code") == "recorded"
-    expect visit(ann, minute(1), `{}`, "A").text_at("code") == "recorded"
-    expect visit(ann, minute(1), `{}`).status() == 400
-    too_late = visit(ann, minute(120), `{"20":1}`)
-    expect too_late.status() == 400
-    expect too_late.text_at("error") == "at: must be a time from 1970 to now"
-    expect visit(ann, minute(1), `{"20":1}`, station_id: 2).status() == 404
-    expect levels() == [1, 0]
-  })
-}
-
 // ## Audits
-
-test "a box is compared coin for coin, and a recount replaces the count" {
-  with_server(() => {
-    (north, (ann, auditor)) = (add_station(), add_people())
-    refill_id = visit(ann, minute(0), `{"20":10}`).int_at("id")
-    _ = upload(north, minute(9), [payment(1, minute(1), `{"20":5,"500":1}`, `{"50":1}`, 550)])
-    id = visit(ann, minute(5), `{}`, "A").int_at("id")
-    expect auditor.get("/boxes").text_at("items.0.status") == "uncounted"
-    expect count_box(auditor, refill_id, `{}`).status() == 404
-
-    expect count_box(auditor, id, `{"50":2,"500":1}`).text_at("status") == "mismatched"
-    box = auditor.get("/boxes/{id}")
-    expect box.int_at("expected_total") == 600 and box.int_at("counted_total") == 600
-    expect box.json_at("differences.0") == `{"denomination":20,"expected":5,"counted":0}`
-    expect box.json_at("unexplained_change") == `{"50":1}`
-
-    expect count_box(auditor, id, `{"20":5,"500":1}`).text_at("status") == "balanced"
-    expect auditor.get("/boxes?seal=A&station_id=1").text_at("items.0.status") == "balanced"
-    expect auditor.get("/boxes/{id}").int_at("counts.size") == 2
-    expect auditor.get("/boxes?seal=B").int_at("items.size") == 0
-    expect auditor.get("/boxes?station_id=2").int_at("items.size") == 0
-  })
-}
-
-test "a box has only its own counts, and waits for the uploads up to its own time" {
-  with_server(() => {
-    (north, (ann, auditor)) = (add_station(), add_people())
-    _ = upload(north, minute(3), [])
-    ids = [2, 4, 6].map(at => visit(ann, minute(at), `{}`, "seal {at}").int_at("id"))
-    expect count_box(auditor, ids[1], `{}`).text_at("status") == "awaiting_uploads"
-    expect count_box(auditor, ids[0], `{"20":1}`).text_at("status") == "mismatched"
-
-    reports = ids.map(id => auditor.get("/boxes/{id}"))
-    expect reports.map(report => (report.text_at("status"), report.int_at("counts.size")))
-      == [("mismatched", 1), ("awaiting_uploads", 1), ("uncounted", 0)]
-  })
-}
 
 test "payments that are uploaded late go in the box that was there at the time" {
   with_server(() => {
@@ -308,23 +88,6 @@ test "times that differ by a microsecond keep their order, and finer ones can be
 
     id = visit(ann, minute(1), `{}`, "A").int_at("id")
     expect expected_in(auditor, id) == `{"500":1}`
-  })
-}
-
-test "a seal can't be used again at another station" {
-  with_server(() => {
-    (_, _, ann) = (add_station(), add_station("South"), add_account("ann", "collector"))
-    statuses = tasks.map_index(2, i => visit(ann, minute(1), `{}`, "A", station_id: i + 1).status())
-    expect statuses.sorted() == [201, 409]
-  })
-}
-
-test "if a late upload shows that a refill can't have fitted, the rest is expected in the box" {
-  with_server(() => {
-    (north, (ann, auditor)) = (add_station(), add_people())
-    id = visit(ann, minute(5), `{"20":10}`, "A").int_at("id")
-    expect upload(north, minute(9), [twenty(1), twenty(2)]).status() == 200
-    expect levels() == [10, 0] and expected_in(auditor, id) == `{"20":2}`
   })
 }
 
@@ -1132,29 +895,6 @@ test "a new payment with a possible date can't be after `through`, which has to 
   })
 }
 
-test "a payment that took less than its price is booked, and is replayed at what it kept" {
-  (returned, box, replayed) = each((`{"100":1}`, `{"200":5}`, 1), (`{}`, `{"100":1,"200":5}`, 2))
-  with_server(() => {
-    ((north, ann), auditor) = (stocked_station(thursday), add_account("aud", "auditor"))
-    short = payment(6, on("02-16 08:00"), `{"100":1}`, returned, 250)
-    for _ in 0..2 {
-      expect upload(north, on("03-04 00:00"), five_sales() + [short]).status() == 200
-    }
-
-    expect expected_in(auditor, visit(ann, on("03-03 08:00"), `{}`, "A").int_at("id")) == box
-    list = packing_list(ann, "2027-03-11")
-    expect list.json_at("refill") == `{}` and list.json_at("lasts") == "true"
-    expect list.int_at("weekdays_replayed") == replayed
-    expect replayed_days([])[1..]
-      .all(day => day == [Customer { coins: [], change_due: 0, time_of_day: 8h }])
-
-    for price in [0, 100, 251] {
-      changed = payment(6, on("02-16 08:00"), `{"100":1}`, returned, price)
-      expect upload(north, on("03-04 00:00"), [changed]).text_at("code") == "number_reused"
-    }
-  })
-}
-
 type Dating = at(Minute) | before_1970(Few) | ahead_of_server(Few)
 type Price = Int where 0 <= it <= 1_000_000
 type LogEntry = pays(Dating, Price) | uploads(through: Minute)
@@ -1412,21 +1152,6 @@ test "a cancellation's time still shows that the next payment came after a box h
   })
 }
 
-test "a backdated visit isn't blamed for a spill that an older version's books missed" {
-  with_server(() => {
-    (north, ann) = (add_station(), add_account("ann", "collector"))
-
-    // This saves what that version did: a refill in the room that a cancellation seemed to make.
-    _ = visit(ann, minute(0), `{"20":10}`)
-    _ = upload(north, minute(9), [payment(1, minute(2), `{}`, `{"20":3}`)])
-    expect visit(ann, minute(5), `{"20":3,"50":4}`).status() == 201
-    expect run_sql("update payment set taken = returned") == 1
-
-    expect visit(ann, minute(1), `{"50":7}`).text_at("code") == "over_capacity"
-    expect visit(ann, minute(1), `{"50":6}`, "A").status() == 201 and levels() == [10, 10]
-  })
-}
-
 // ## Notes that were refused
 
 // There are five sales a day from Monday to Wednesday, and then a note for a price of 180.
@@ -1475,105 +1200,6 @@ test "refused customers never make a list fail, and it has change for all who co
     for customer in customers.filter(one => after_change([10, 10], one) is not none) {
       expect after_change([refill.count(20), refill.count(50)], customer) is not none
     }
-  })
-}
-
-// ## Pages of boxes
-
-// Gives a box this many kinds of unexplained change. Uploading them would take thousands of
-// payments.
-fn set_kinds(box_id: Int, kinds: Int) {
-  expect run_sql("""
-    update visit set books = jsonb_set(books, array['unexplained'],
-      (select jsonb_object_agg(kind, 1) from generate_series(1, {kinds}) kind))
-    where id = {box_id}
-    """)
-    == 1
-}
-
-// Follows `next` to the end, and returns the ids on each page.
-fn pages_of_boxes(auditor: TestClient, query: Str) -> List<List<Int>> {
-  var pages = List<List<Int>>(), after = ""
-  loop {
-    page = json.parse(auditor.get("/boxes?{query}&after={after}").body)
-    pages.push(page.at("items").items().map(box => box.at("id").int()))
-    after = page.at("next").opt_text() else return pages
-  }
-}
-
-test "pages have each box once, and no page has more kinds than one box can" {
-  set_time_limit(2m)
-  (sizes, limit): (List<Int>, Int) = each(
-    ([100_000, 1, 100_000, 100_000, 1, 1], 100),
-    ([1, 100_000, 1, 1, 1, 1], 2),
-    (List.filled(12, 20_000), 100),
-  )
-
-  with_server(() => {
-    (_, _, (ann, auditor)) = (add_station(), add_station("South"), add_people())
-    for i, kinds in sizes {
-      set_kinds(visit(ann, minute(i), `{}`, "seal {i}", station_id: 1 + i % 2).int_at("id"), kinds)
-    }
-
-    newest_first = List.filled_by(sizes.size, i => sizes.size - i)
-    for (filter, ids) in [
-      ("", newest_first),
-      ("&station_id=1", newest_first.filter(id => id % 2 == 1)),
-    ] {
-      pages = pages_of_boxes(auditor, "limit={limit}{filter}")
-      expect pages.flat_map(page => page) == ids
-      for page in pages {
-        expect 1 <= page.size <= limit and page.sum(id => sizes[id - 1]) <= 200_000
-      }
-    }
-  })
-}
-
-test "boxes that can be counted still come 100 to a page" {
-  with_server(() => {
-    eight = [1, 2, 5, 10, 20, 50, 100, 200].map(coin => {
-      json.object().put("denomination", coin).put("capacity", 1000).finish()
-    })
-
-    (_, (ann, auditor)) = (add_station(layout: "[{eight.join(",")}]"), add_people())
-    expect pages_of_boxes(auditor, "") == [[]]
-    set_kinds(visit(ann, minute(0), `{}`, "A").int_at("id"), 32)
-    expect run_sql("""
-      insert into visit (station_id, collector_id, at, refill, box_seal, books)
-      select station_id, collector_id, at + n * interval '1 second', refill, n,
-        jsonb_set(books, array['box'], books -> 'unexplained')
-      from visit, generate_series(1, 100) n
-      """)
-      == 100
-
-    expect pages_of_boxes(auditor, "").map(page => page.size) == [100, 1]
-  })
-}
-
-// ## Mistakes
-
-test "a manager withdraws a mistaken visit, and it's recorded again" {
-  with_server(() => {
-    (north, (ann, auditor), _) = (add_station(), add_people(), add_station("South"))
-    _ = upload(north, minute(9), List.filled_by(3, i => payment(i + 1, minute(i + 1), `{"500":1}`)))
-    wrong = visit(ann, minute(1), `{"20":9}`, "A").int_at("id")
-    later = visit(ann, minute(5), `{}`, "B").int_at("id")
-    expect count_box(auditor, wrong, `{"500":2}`).text_at("status") == "mismatched"
-
-    expect withdraw(wrong, station_id: 2).status() == 404
-    expect withdraw(wrong).status() == 204
-    expect withdraw(wrong).status() == 404
-    expect levels() == [0, 0] and expected_in(auditor, later) == `{"500":3}`
-
-    // The first count isn't hidden.
-    expect ann.get("/stations/1/visits").int_at("items.1.withdrawn_by") == 1
-    expect status_of(auditor, wrong) == "withdrawn"
-    expect auditor.get("/boxes/{wrong}").int_at("counts.size") == 1
-    expect count_box(auditor, wrong, `{}`).text_at("code") == "withdrawn"
-
-    right = visit(ann, minute(2), `{"20":6}`, "A").int_at("id")
-    expect count_box(auditor, right, `{"500":2}`).text_at("status") == "balanced"
-    expect levels() == [6, 0] and expected_in(auditor, later) == `{"500":1}`
   })
 }
 

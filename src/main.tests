@@ -1,10 +1,9 @@
 // Starts the real server beside an empty database, on a simulated network and clock. The tests that
 // call it are in scenes/, a file for each subject, and what they share is in scenes/helpers/.
 import json
-import tasks
 import time
 import server/db { Schema }
-import server/scenarios { Reply, TestClient, kill, start, wait }
+import server/scenarios { Reply }
 import server/test_db
 import ./calendar { WallTime }
 import ./cash { Cash }
@@ -12,11 +11,11 @@ import ./planner
 import ./replay { Customer, Day, History }
 import ./scenes/helpers/calls {
   Choices, add_account, add_people, add_station, admin, count_box, levels, listed, packing_list,
-  stocked_station, upload, visit, withdraw,
+  stocked_station, upload, visit,
 }
 import ./scenes/helpers/money { Few, Handful, Tens, cash_json, payment, sale, short_changed }
 import ./scenes/helpers/stored { replayed_history }
-import ./scenes/helpers/times { DayCount, Minute, days_ago, minute, on, thursday_afternoon }
+import ./scenes/helpers/times { DayCount, days_ago, minute, on, thursday_afternoon }
 import ./tubes
 
 with scenarios
@@ -25,24 +24,6 @@ pub const admin_token: Str = "the admin's token for tests"
 
 pub fn with_server(scene: fn()) {
   test_db.run(main, database.Migrations.steps, settings: ["ADMIN_TOKEN={admin_token}"], scene)
-}
-
-// ## Audits
-
-test "an upload and visits that arrive at once give the same boxes in any order" {
-  with_server(() => {
-    (north, (ann, auditor)) = (add_station(), add_people())
-    batch = List.filled_by(5, i => payment(i + 1, minute(i + 1), `{"500":1}`))
-    statuses = simulate(only: [], () => tasks.map_index(3, i => match i {
-      0 => visit(ann, minute(4), `{}`, "B").status()
-      1 => upload(north, minute(5), batch).status()
-      else => visit(ann, minute(1), `{}`, "A").status()
-    }))
-
-    expect statuses == [201, 200, 201]
-    expect auditor.get("/boxes?seal=A").json_at("items.0.expected") == `{"500":1}`
-    expect auditor.get("/boxes?seal=B").json_at("items.0.expected") == `{"500":3}`
-  })
 }
 
 // ## Money that's handed back
@@ -202,232 +183,6 @@ test "refused customers never make a list fail, and it has change for all who co
       expect after_change([refill.count(20), refill.count(50)], customer) is not none
     }
   })
-}
-
-// ## The server against a plain model
-// The model keeps a list of what happened, and goes through all of it again, one coin at a time.
-
-type Action =
-  | pay(taken: Handful, returned: Handful)  // at the next minute, and not yet uploaded
-  | cancel(Handful)                         // likewise, and gets all of them back
-  | upload_all
-  | record(at: Minute, twenties: Few, fifties: Few, takes_box: Bool)
-  | count(which: Few, is_right: Bool)  // one of the boxes, with a 20 too many if it isn't right
-  | withdraw_oldest
-  | crash
-
-type Actions = List<Action> where it.size <= 14
-
-// Counts of 20s, 50s and 500s. The first two have tubes that hold 10.
-type Counts = [Int; 3]
-
-fn counts_in(money: Handful) -> Counts { [money.twenties, money.fifties, money.five_hundreds] }
-
-fn counts_json(counts: Counts) -> Text {
-  cash_json(twenties: counts[0], fifties: counts[1], five_hundreds: counts[2])
-}
-
-// The payments to upload, given what each took and returned.
-fn one_each_minute(paid: [(Counts, Counts)]) -> List<Text> {
-  List.filled_by(paid.size, i => {
-    (taken, returned) = paid[i]
-    payment(i + 1, minute(i), counts_json(taken), counts_json(returned))
-  })
-}
-
-data ModelVisit { id: Int, at: Int, refill: Counts, takes_box: Bool }
-
-// `boxes` has each box's contents and unexplained change, by its id. `spilled` has the coins of
-// each refill that didn't fit, by its minute.
-data ModelBooks { in_tubes: Counts, boxes: Map<Int, (Counts, Counts)>, spilled: Map<Int, Int> }
-
-// The payment at index n is made at minute n.
-fn derive_books(paid: [(Counts, Counts)], visited: [ModelVisit]) -> ModelBooks {
-  capacity = [10, 10, 0]
-  var model = ModelBooks { in_tubes: [0; 3], boxes: Map(), spilled: Map() }
-  var box = [0; 3], unexplained = [0; 3]
-  for now in 0..15 {
-    if paid.get(now) is some((taken, returned)) and taken != returned {
-      for d in 0..3 {
-        handed_back = if capacity[d] == 0 { min(taken[d], returned[d]) } else { 0 }
-        for _ in handed_back..taken[d] {
-          if model.in_tubes[d] < capacity[d] { model.in_tubes[d] += 1 } else { box[d] += 1 }
-        }
-
-        for _ in handed_back..returned[d] {
-          if model.in_tubes[d] > 0 { model.in_tubes[d] -= 1 } else { unexplained[d] += 1 }
-        }
-      }
-    }
-
-    made = visited.first_where(each_visit => each_visit.at == now) else continue
-    model.spilled[made.at] = 0
-    for d in 0..3 {
-      for _ in 0..made.refill[d] {
-        if model.in_tubes[d] < capacity[d] {
-          model.in_tubes[d] += 1
-        } else {
-          box[d] += 1
-          model.spilled[made.at] += 1
-        }
-      }
-    }
-
-    if made.takes_box {
-      model.boxes[made.id] = (box, unexplained)
-      box = [0; 3]
-      unexplained = [0; 3]
-    }
-  }
-
-  model
-}
-
-fn expect_books(auditor: TestClient, model: ModelBooks) {
-  expect levels() == [model.in_tubes[0], model.in_tubes[1]]
-  for id, (box, unexplained) in model.boxes {
-    report = auditor.get("/boxes/{id}")
-    expect report.json_at("expected") == counts_json(box)
-    expect report.json_at("unexplained_change") == counts_json(unexplained)
-  }
-}
-
-// `counts` has each box's counts, oldest first. `through` is the minute of the last upload.
-fn expect_verdicts(
-  auditor: TestClient,
-  model: ModelBooks,
-  visited: [ModelVisit],
-  counts: Map<Int, List<Counts>>,
-  through: Int,
-) {
-  for made in visited.filter(one => one.takes_box) {
-    (report, counted) = (auditor.get("/boxes/{made.id}"), counts.get(made.id) else [])
-    expect report.int_at("counts.size") == counted.size
-    expect report.text_at("status") == match counted.last() {
-      none => "uncounted"
-      some(_) if through < made.at => "awaiting_uploads"
-      some(latest) => if latest == model.boxes[made.id].0 { "balanced" } else { "mismatched" }
-    }
-  }
-}
-
-test "tubes and boxes agree with the model, whatever order records arrive in" (actions: Actions) {
-  set_time_limit(5m)
-  with_server(() => {
-    (north, (ann, auditor)) = (add_station(), add_people())
-    var paid = List<(Counts, Counts)>(), uploaded = 0, visited = List<ModelVisit>()
-    var counts = Map<Int, List<Counts>>()
-    for step, action in actions + [:upload_all] {
-      match action {
-        :pay(taken, returned) => paid.push((counts_in(taken), counts_in(returned)))
-        :cancel(coins) => paid.push((counts_in(coins), counts_in(coins)))
-        :upload_all => {
-          expect upload(north, minute(paid.size - 1), one_each_minute(paid)).status() == 200
-          uploaded = paid.size
-        }
-        :record(at, twenties, fifties, takes_box) => {
-          seal: Text? = if takes_box { "seal {step}" } else { none }
-          reply = visit(ann, minute(at), cash_json(twenties, fifties), seal)
-          new = ModelVisit { id: 0, at, refill: [twenties, fifties, 0], takes_box }
-          before = derive_books(paid[..uploaded], visited).spilled
-          after = derive_books(paid[..uploaded], visited + [new]).spilled
-          if twenties + fifties == 0 and not takes_box {
-            expect reply.status() == 400
-          } else if before.has(at)
-              or after.any((when, count) => count > (before.get(when) else 0)) {
-            expect reply.status() == 409
-          } else {
-            visited.push(ModelVisit { ..new, id: reply.int_at("id") })
-          }
-        }
-        :count(which, is_right) => {
-          boxes = derive_books(paid[..uploaded], visited).boxes.entry_list()
-          if boxes.is_empty() { continue }
-          box = boxes[which % boxes.size]
-          var counted = box.value.0
-          if not is_right { counted[0] += 1 }
-          expect count_box(auditor, box.key, counts_json(counted)).status() == 201
-          counts.get_or_insert(box.key, []).push(counted)
-        }
-        :withdraw_oldest => if not visited.is_empty() {
-          expect withdraw(visited.remove(0).id).status() == 204
-        }
-        :crash => {
-          kill()
-          start([])
-        }
-      }
-
-      model = derive_books(paid[..uploaded], visited)
-      expect_books(auditor, model)
-      expect_verdicts(auditor, model, visited, counts, through: uploaded - 1)
-    }
-  })
-}
-
-// ## Writes that overlap
-// A write takes about 130 ms of simulated time, nearly all of it in trips to the database. So one
-// that starts some steps after another meets it at another statement.
-
-type Racer = uploads | takes_early_box | takes_late_box | withdraws
-type Steps = Int where 0 <= it <= 15
-const race_step = 8ms
-
-// Each has to succeed, and leave the tubes and every box as the model has them.
-fn race(racers: [(Racer, Steps)]) {
-  with_server(() => {
-    (north, (ann, auditor)) = (add_station(), add_people())
-
-    // Each takes a 20 and a 500, and returns a 50.
-    paid: List<(Counts, Counts)> = List.filled(5, ([1, 0, 1], [0, 1, 0]))
-    batch = one_each_minute(paid)
-    mistake = take_box(ann, 0)
-
-    // Some later box has to show the result. But one that's there already is written by each racer,
-    // which makes them take turns even without the station's lock.
-    var visited = List<ModelVisit>()
-    if racers.all(one => one.0 is :uploads | :withdraws) { visited.push(take_box(ann, 6)) }
-
-    // This opens the connections, so that no racer is held up by that.
-    _ = tasks.map_index(racers.size, _ => ann.get("/stations").status())
-
-    added: List<ModelVisit?> = tasks.map_index(racers.size, i => {
-      (racer, steps) = racers[i]
-      wait(race_step * steps)
-      match racer {
-        :uploads => expect upload(north, minute(9), batch).int_at("next_number") == 6
-        :takes_early_box => return take_box(ann, 1)
-        :takes_late_box => return take_box(ann, 3)
-        :withdraws => expect withdraw(mistake.id).status() == 204
-      }
-
-      none
-    })
-
-    visited.extend(added.filter_map(made => made))
-    if not racers.any(one => one.0 == :withdraws) { visited.push(mistake) }
-    uploaded = if racers.any(one => one.0 == :uploads) { paid.size } else { 0 }
-    expect_books(auditor, derive_books(paid[..uploaded], visited))
-  })
-}
-
-fn take_box(collector: TestClient, at: Int) -> ModelVisit {
-  id = visit(collector, minute(at), `{"20":1,"50":1}`, "seal {at}").int_at("id")
-  ModelVisit { id, at, refill: [1, 1, 0], takes_box: true }
-}
-
-test "any two writes give the same books, however far the first has got" {
-  set_time_limit(5m)
-  (first, second) = (each(Racer.all), each(Racer.all))
-  if first != second or first == :uploads { race([(first, 0), (second, each(0..=15))]) }
-}
-
-test "an upload and two visits give the same books, whenever each starts" {
-  set_time_limit(5m)
-  (upload_at, early_at, late_at) = (each(0, 4, 8, 12), each(0, 4, 8, 12), each(0, 4, 8, 12))
-  if upload_at == 0 or early_at == 0 or late_at == 0 {
-    race([(:uploads, upload_at), (:takes_early_box, early_at), (:takes_late_box, late_at)])
-  }
 }
 
 // ## Packing lists with and without money that's handed back

@@ -1,7 +1,6 @@
 // Starts the real server beside an empty database, on a simulated network and clock. The tests that
 // call it are in scenes/, a file for each subject, and what they share is in scenes/helpers/.
 import server/db { Schema }
-import server/scenarios
 import server/test_db
 
 pub const admin_token: Str = "the admin's token for tests"

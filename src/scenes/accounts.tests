@@ -3,7 +3,9 @@ import tasks
 import server/scenarios { Reply, TestClient, anonymous, wait }
 import ../access { Role }
 import ../main { with_server }
-import ./helpers/calls { add_account, add_people, add_station, admin, new_station, upload, visit }
+import ./helpers/calls {
+  add_account, add_people, add_station, admin, new_station, upload, visit, with_new_token,
+}
 import ./helpers/money { twenty }
 import ./helpers/stored { hold_lock }
 import ./helpers/times { minute }
@@ -18,6 +20,14 @@ test "only managers hand out tokens, and a new token ends the last one" {
     expect ann.post("/accounts/2/token", "").status() == 403
     expect add_account("max", "manager").post("/accounts/2/token", "").status() == 201
     expect ann.get("/stations").status() == 401
+  })
+}
+
+test "a new token for the first account ends the last one, but not ADMIN_TOKEN" {
+  with_server(() => {
+    (first, second) = (with_new_token("first", 1), with_new_token("second", 1))
+    expect [first, second, admin()].map(client => client.get("/accounts").status())
+      == [401, 200, 200]
   })
 }
 

@@ -2,10 +2,13 @@
 import json
 import server/scenarios { TestClient }
 import ../main { with_server }
-import ./helpers/calls { add_people, add_station, count_box, upload, visit }
-import ./helpers/money { payment }
+import ./helpers/calls {
+  add_account, add_people, add_station, count_box, expected_in, status_of, stocked_station,
+  tubes_for, upload, visit,
+}
+import ./helpers/money { payment, sale }
 import ./helpers/stored { run_sql }
-import ./helpers/times { minute }
+import ./helpers/times { friday, minute, on }
 
 with scenarios
 
@@ -43,6 +46,44 @@ test "a box has only its own counts, and waits for the uploads up to its own tim
     reports = ids.map(id => auditor.get("/boxes/{id}"))
     expect reports.map(report => (report.text_at("status"), report.int_at("counts.size")))
       == [("mismatched", 1), ("awaiting_uploads", 1), ("uncounted", 0)]
+  })
+}
+
+// One piece of each denomination from `first` to `last`.
+fn one_of_each(first: Int, last: Int) -> Text {
+  var object = json.object()
+  for denomination in first..=last { object = object.put("{denomination}", 1) }
+  object.finish()
+}
+
+test "a count has at most 32 denominations" {
+  with_server(() => {
+    ((north, ann), auditor) = (stocked_station(friday), add_account("aud", "auditor"))
+    paid = payment(1, on("03-01 08:00"), one_of_each(101, 132))
+    expect upload(north, on("03-05 00:00"), [paid]).status() == 200
+    id = visit(ann, on("03-02 06:00"), `{}`, "A").int_at("id")
+    expect count_box(auditor, id, one_of_each(101, 132)).text_at("status") == "balanced"
+
+    expect count_box(auditor, id, one_of_each(101, 133)).status() == 400
+    expect status_of(auditor, id) == "balanced"
+    expect auditor.get("/boxes/{id}").int_at("counts.size") == 1
+  })
+}
+
+test "a backdated box can take a shortage out of a counted one, whose count still shows it" {
+  with_server(() => {
+    ((north, ann), auditor) = (stocked_station(friday), add_account("aud", "auditor"))
+    sales =
+      List.filled_by(10, i => sale(i + 1, on(if i < 4 { "03-01 08:00" } else { "03-02 08:00" })))
+    expect upload(north, on("03-05 00:00"), sales).status() == 200
+    counted = visit(ann, on("03-03 06:00"), `{}`, "A").int_at("id")
+    expect count_box(auditor, counted, `{"200":6}`).text_at("status") == "mismatched"
+
+    backdated = visit(ann, on("03-02 06:00"), `{}`, "B").int_at("id")
+    expect status_of(auditor, counted) == "balanced"
+    expect auditor.get("/boxes/{counted}").json_at("counts.0.expected_then") == `{"200":10}`
+    expect status_of(auditor, backdated) == "uncounted"
+    expect expected_in(auditor, backdated) == `{"200":4}`
   })
 }
 
@@ -99,11 +140,8 @@ test "pages have each box once, and no page has more kinds than one box can" {
 
 test "boxes that can be counted still come 100 to a page" {
   with_server(() => {
-    eight = [1, 2, 5, 10, 20, 50, 100, 200].map(coin => {
-      json.object().put("denomination", coin).put("capacity", 1000).finish()
-    })
-
-    (_, (ann, auditor)) = (add_station(layout: "[{eight.join(",")}]"), add_people())
+    layout = tubes_for([1, 2, 5, 10, 20, 50, 100, 200], capacity: 1000)
+    (_, (ann, auditor)) = (add_station(layout: layout), add_people())
     expect pages_of_boxes(auditor, "") == [[]]
     set_kinds(visit(ann, minute(0), `{}`, "A").int_at("id"), 32)
     expect run_sql("""

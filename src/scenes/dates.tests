@@ -5,12 +5,12 @@ import server/scenarios { TestClient, kill, move_clock, start }
 import ../cash { Cash }
 import ../main { with_server }
 import ./helpers/calls {
-  add_account, add_people, add_station, admin, count_box, expected_in, levels, status_of,
+  add_account, add_people, add_station, admin, count_box, expected_in, levels, listed, status_of,
   stocked_station, upload, visit,
 }
 import ./helpers/money { Few, payment, sale, short_changed, twenty }
 import ./helpers/stored { replayed_days, run_sql, stored_payments }
-import ./helpers/times { Minute, days_ago, minute, new_year, on, thursday }
+import ./helpers/times { Minute, days_ago, friday, minute, new_year, on, thursday }
 
 with scenarios
 
@@ -150,6 +150,15 @@ test "an impossible date at the very start of a station's uploads is booked befo
     box = auditor.get("/boxes/{visit(ann, on("03-01 08:00"), `{}`, "A").int_at("id")}")
     expect box.json_at("expected") == `{"200":1}` and levels() == [40]
     expect box.json_at("unexplained_change") == `{"20":1}`
+  })
+}
+
+test "the day of an impossible date at the very start is replayed, as a quiet weekday" {
+  with_server(() => {
+    (north, _) = stocked_station(friday)
+    log = [sale(1, new_year("2096"))] + List.filled_by(10, i => sale(i + 2, on("03-01 08:00")))
+    expect upload(north, on("03-05 00:00"), log).status() == 200
+    expect levels() == [30] and listed("refill lasts weekdays_replayed") == `{"20":3} true 2`
   })
 }
 

@@ -1,4 +1,4 @@
-// Money that's handed straight back: cancellations, spare notes and refused sales.
+// Money that's handed back: cancellations, spare notes, refunds and refused sales.
 import server/scenarios
 import ../cash
 import ../main { with_server }
@@ -8,7 +8,7 @@ import ./helpers/calls {
   stocked_station, upload, visit,
 }
 import ./helpers/money { Few, Handful, Tens, cash_json, payment, sale, short_changed }
-import ./helpers/times { days_ago, minute, on, thursday_afternoon }
+import ./helpers/times { days_ago, friday, minute, on, thursday_afternoon }
 import ./replay_model { after_change }
 
 with scenarios
@@ -23,7 +23,7 @@ data AfterFriday { tubes: List<Int>, box: Text = `{}`, unexplained: Text = `{}` 
 
 // A new station is refilled, has these payments on Friday, and then has its box taken.
 // A payment is its price, what it took and what it returned.
-fn play_friday(refill: Str, paid: [(Int, Str, Str)]) -> AfterFriday {
+fn pay_last_friday(refill: Str, paid: [(Int, Str, Str)]) -> AfterFriday {
   (north, (ann, auditor)) = (add_station(layout: three_tubes), add_people())
   if refill != `{}` { expect visit(ann, days_ago(4), refill).status() == 201 }
   batch = List.filled_by(paid.size, i => {
@@ -43,7 +43,8 @@ fn play_friday(refill: Str, paid: [(Int, Str, Str)]) -> AfterFriday {
 
 test "a canceled note isn't expected in the box, and makes no day to replay" {
   with_server(() => {
-    expect play_friday(`{}`, [(0, `{"500":1}`, `{"500":1}`)]) == AfterFriday { tubes: [0, 0, 0] }
+    expect pay_last_friday(`{}`, [(0, `{"500":1}`, `{"500":1}`)])
+      == AfterFriday { tubes: [0, 0, 0] }
     expect count_box(add_account("bo", "auditor"), 1, `{}`).text_at("status") == "balanced"
     expect listed("refill lasts") == `{"20":10,"50":10,"200":100} null`
     expect listed("weekdays_replayed") == "0"
@@ -53,14 +54,15 @@ test "a canceled note isn't expected in the box, and makes no day to replay" {
 test "coins that are all handed back leave a full tube full, at any price" {
   price = each(0, 60)
   with_server(() => {
-    after = play_friday(`{"20":10}`, [(price, `{"20":3}`, `{"20":3}`)])
+    after = pay_last_friday(`{"20":10}`, [(price, `{"20":3}`, `{"20":3}`)])
     expect after == AfterFriday { tubes: [10, 0, 0] }
   })
 }
 
 test "a canceled note beside a sale leaves just the sale" {
   with_server(() => {
-    after = play_friday(`{"20":1}`, [(0, `{"2000":1}`, `{"2000":1}`), (30, `{"50":1}`, `{"20":1}`)])
+    after =
+      pay_last_friday(`{"20":1}`, [(0, `{"2000":1}`, `{"2000":1}`), (30, `{"50":1}`, `{"20":1}`)])
     expect after == AfterFriday { tubes: [0, 1, 0] }
     expect listed("refill lasts") == `{"20":6} true`
   })
@@ -68,7 +70,7 @@ test "a canceled note beside a sale leaves just the sale" {
 
 test "a spare note that's handed back in a sale isn't kept" {
   with_server(() => {
-    after = play_friday(`{"200":1}`, [(300, `{"500":2}`, `{"500":1,"200":1}`)])
+    after = pay_last_friday(`{"200":1}`, [(300, `{"500":2}`, `{"500":1,"200":1}`)])
     expect after == AfterFriday { tubes: [0, 0, 0], box: `{"500":1}` }
     expect listed("refill lasts") == `{"200":6} true`
   })
@@ -76,22 +78,37 @@ test "a spare note that's handed back in a sale isn't kept" {
 
 test "a refused sale keeps nothing, and is replayed with all that was put in" {
   with_server(() => {
-    expect play_friday(`{}`, [(300, `{"500":1}`, `{"500":1}`)]) == AfterFriday { tubes: [0, 0, 0] }
+    expect pay_last_friday(`{}`, [(300, `{"500":1}`, `{"500":1}`)])
+      == AfterFriday { tubes: [0, 0, 0] }
     expect listed("refill lasts") == `{"200":6} true`
   })
 }
 
 test "a note that's refunded in coins is kept" {
   with_server(() => {
-    after = play_friday(`{"50":2,"200":2}`, [(0, `{"500":1}`, `{"50":2,"200":2}`)])
+    after = pay_last_friday(`{"50":2,"200":2}`, [(0, `{"500":1}`, `{"50":2,"200":2}`)])
     expect after == AfterFriday { tubes: [0, 0, 0], box: `{"500":1}` }
     expect listed("refill lasts") == `{"20":5,"50":10,"200":12} true`
   })
 }
 
+test "a list doesn't plan for refunds that take nothing in" {
+  with_server(() => {
+    (north, _) = stocked_station(friday)
+    var log = List<Text>()
+    for day in ["03-01", "03-02", "03-03"] {
+      log.push(sale(log.size + 1, on("{day} 08:00")))
+      log.push(payment(log.size + 1, on("{day} 09:00"), `{}`, `{"20":10}`))
+    }
+
+    expect upload(north, on("03-05 00:00"), log).status() == 200
+    expect levels() == [7] and listed("refill lasts") == `{} true`
+  })
+}
+
 test "a note that's returned beyond those taken is unexplained, and doesn't come from the box" {
   with_server(() => {
-    after = play_friday(`{}`, [(500, `{"500":1}`, `{}`), (0, `{"500":1}`, `{"500":2}`)])
+    after = pay_last_friday(`{}`, [(500, `{"500":1}`, `{}`), (0, `{"500":1}`, `{"500":2}`)])
     expect after == AfterFriday { tubes: [0, 0, 0], box: `{"500":1}`, unexplained: `{"500":1}` }
     expect listed("refill lasts") == `{} true`
   })
@@ -99,7 +116,7 @@ test "a note that's returned beyond those taken is unexplained, and doesn't come
 
 test "in a sale, a coin overflows a full tube even if its like is given as change" {
   with_server(() => {
-    after = play_friday(`{"20":10}`, [(160, `{"20":1,"200":1}`, `{"20":3}`)])
+    after = pay_last_friday(`{"20":10}`, [(160, `{"20":1,"200":1}`, `{"20":3}`)])
     expect after == AfterFriday { tubes: [7, 0, 1], box: `{"20":1}` }
   })
 }

@@ -2,8 +2,8 @@
 import server/scenarios { anonymous }
 import ../main { with_server }
 import ./helpers/calls {
-  add_people, add_station, admin, count_box, expected_in, levels, new_station, packing_list, upload,
-  usual_tubes, visit,
+  add_people, add_station, admin, count_box, expected_in, levels, new_station, packing_list,
+  tubes_for, upload, usual_tubes, visit,
 }
 import ./helpers/money { payment, short_changed, twenty }
 import ./helpers/times { days_ago, minute }
@@ -29,6 +29,19 @@ test "a station needs a real time zone, and one tube for each coin that it pays 
     ] {
       expect admin().post("/stations", new_station("North", layout: layout)).status() == 400
     }
+  })
+}
+
+test "a station has up to 8 tubes, each for up to 1000 coins of up to 100000" {
+  (layout, status) = each(
+    (tubes_for([1, 2, 5, 10, 20, 50, 100, 200, 500], capacity: 100), 400),
+    (tubes_for([20], capacity: 1001), 400),
+    (tubes_for([100_001], capacity: 100), 400),
+    (tubes_for([100_000], capacity: 1000), 201),
+  )
+
+  with_server(() => {
+    expect admin().post("/stations", new_station("North", layout: layout)).status() == status
   })
 }
 

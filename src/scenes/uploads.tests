@@ -6,9 +6,9 @@ import ../replay { Customer }
 import ./helpers/calls {
   add_account, add_station, admin, expected_in, packing_list, stocked_station, upload, visit,
 }
-import ./helpers/money { five_sales, payment, twenty }
+import ./helpers/money { five_sales, payment, sale, twenty }
 import ./helpers/stored { replayed_days, stored_payments }
-import ./helpers/times { minute, on, thursday }
+import ./helpers/times { friday, minute, on, thursday }
 
 with scenarios
 
@@ -51,6 +51,19 @@ test "an upload that makes no sense is refused whole" {
 
     expect upload(north, minute(70), [twenty(1)]).text_at("field") == "through"
     expect stored_payments() == 0
+  })
+}
+
+test "an upload has at most 1000 payments" {
+  with_server(() => {
+    (north, _) = stocked_station(friday)
+    (through, sales) =
+      (on("03-05 00:00"), List.filled_by(1001, i => sale(i + 1, on("03-01 08:00"))))
+    expect upload(north, through, sales).status() == 400
+    expect upload(north, through, []).int_at("next_number") == 1
+
+    reply = upload(north, through, sales[..1000])
+    expect reply.status() == 200 and reply.int_at("next_number") == 1001
   })
 }
 

@@ -4,12 +4,12 @@ import server/scenarios
 import server/test_db
 import ../main { with_server }
 import ./helpers/calls {
-  add_account, add_people, add_station, count_box, expected_in, levels, status_of, upload, visit,
-  withdraw,
+  add_account, add_people, add_station, count_box, expected_in, levels, status_of, stocked_station,
+  upload, visit, withdraw,
 }
-import ./helpers/money { cash_json, payment, twenty }
+import ./helpers/money { cash_json, in_twenties, payment, twenty }
 import ./helpers/stored { run_sql, run_together }
-import ./helpers/times { minute }
+import ./helpers/times { friday, minute, on }
 
 with scenarios
 
@@ -186,5 +186,20 @@ test "a manager withdraws a mistaken visit, and it's recorded again" {
     right = visit(ann, minute(2), `{"20":6}`, "A").int_at("id")
     expect count_box(auditor, right, `{"500":2}`).text_at("status") == "balanced"
     expect levels() == [6, 0] and expected_in(auditor, later) == `{"500":1}`
+  })
+}
+
+test "after a late upload, a withdrawn visit may be refused when it's recorded again" {
+  with_server(() => {
+    (north, ann) = stocked_station(friday)
+    accepted = visit(ann, on("03-02 06:00"), `{"20":60}`, "A")
+    expect accepted.status() == 201
+    expect upload(north, on("03-05 00:00"), [in_twenties(1, on("03-01 08:00"), 5)]).status() == 200
+    expect levels() == [100]
+
+    expect withdraw(accepted.int_at("id")).status() == 204
+    again = visit(ann, on("03-02 06:00"), `{"20":60}`, "B")
+    expect again.status() == 409 and again.text_at("code") == "over_capacity"
+    expect levels() == [45]
   })
 }

@@ -14,11 +14,15 @@ fn with_token(name: Str, token: Str) -> TestClient {
 
 pub fn admin() -> TestClient { with_token("admin", admin_token) }
 
+pub fn with_new_token(name: Str, account_id: Int) -> TestClient {
+  with_token(name, admin().post("/accounts/{account_id}/token", "").text_at("token"))
+}
+
 pub fn add_account(name: Str, role: Str, station_id: Int? = none) -> TestClient {
   var body = json.object().put("name", name).put("role", role)
   if station_id is some(id) { body = body.put("station_id", id) }
   id = admin().post("/accounts", body.finish()).int_at("id")
-  with_token(name, admin().post("/accounts/{id}/token", "").text_at("token"))
+  with_new_token(name, id)
 }
 
 // Returns a collector and an auditor.
@@ -30,7 +34,15 @@ pub fn add_people() -> (TestClient, TestClient) {
 
 pub const usual_tubes: Str = `[{"denomination":20,"capacity":10},{"denomination":50,"capacity":10}]`
 
-pub fn one_tube(capacity: Int) -> Text { `[{"denomination":20,"capacity":` + "{capacity}" + `}]` }
+pub fn tubes_for(denominations: [Int], capacity: Int) -> Text {
+  sizes = denominations.map(denomination => {
+    json.object().put("denomination", denomination).put("capacity", capacity).finish()
+  })
+
+  "[{sizes.join(",")}]"
+}
+
+pub fn one_tube(capacity: Int) -> Text { tubes_for([20], capacity) }
 
 pub fn new_station(name: Str, time_zone: Str = "UTC", layout: Str = usual_tubes) -> Text {
   `{"name":"` + name + `","time_zone":"` + time_zone + `","tubes":` + layout + `}`

@@ -21,6 +21,7 @@ pub fn new_year(year: Str) -> Moment {
 
 pub const thursday = on("03-04 09:00")
 pub const thursday_afternoon = on("03-04 13:00")
+pub const friday = on("03-05 09:00")
 
 // Moves the clock on from the start of a scene.
 pub fn begin_at(now: Moment) { move_clock(now - minute(60)) }

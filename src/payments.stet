@@ -7,6 +7,7 @@ import server/db { Tx }
 import server/http
 import server/verbs { Verbs }
 import ./access { PayStation, StationLock }
+import ./booking
 import ./cash { Cash, SentCash }
 import ./ledger
 import ./stations { Station }
@@ -24,13 +25,15 @@ type Number = Int where 1 <= it <= 1_000_000_000_000
 type Amount = Int where 0 <= it <= max_amount
 
 // `returned` isn't held to the price, since a station that's out of coins returns too little.
-data Payment is Json {
+data Payment {
   number: Number,
-  at: Moment,
+  sent_date: Moment,
   price: Amount,
   taken: SentCash,
   returned: SentCash,
 }
+
+Payment is Json { sent_date as "at" }
 
 type Batch = List<Payment> where it.size <= 1000, "must have at most 1000 payments"
 
@@ -43,17 +46,17 @@ const first_storable = Moment.from_seconds(-210_866_803_200)
 
 // - If the date that was sent is before `first_storable`, `at` is that, and `ancient_at` keeps the
 //   date in microseconds from 1970, to compare with a repeat.
-// - `last_dated_at` is the booked time of the last payment up to this one whose date was possible.
-//   It's none in rows from older versions.
+// - `last_possible_at` is the booked time of the last payment up to this one whose date was
+//   possible. It's none in rows from older versions.
 // - `price` is the one that's replayed. If the payment took less than the price that was sent, that
 //   one is kept as `unmet_price`, to compare with a repeat.
-data Stored is Row {
+data Stored {
   station_id: Int,
   number: Int,
   at: Moment,
   ancient_at: Int?,
   booked_at: Moment,
-  last_dated_at: Moment?,
+  last_possible_at: Moment?,
   day: Date,
   price: Int,
   unmet_price: Int?,
@@ -61,7 +64,9 @@ data Stored is Row {
   returned: json.AsText<Cash>,
 }
 
-data Latest is Row { number: Int, booked_at: Moment, last_dated_at: Moment }
+Stored is Row { last_possible_at as "last_dated_at" }
+
+data Latest is Row { number: Int, booked_at: Moment, last_possible_at: Moment }
 
 fn upload(caller: PayStation, edit tx: Tx, sent: Upload) -> Receipt {
   // Under the lock, it saves just the payments that are new, numbered on from the last one saved.
@@ -77,7 +82,7 @@ fn upload(caller: PayStation, edit tx: Tx, sent: Upload) -> Receipt {
   // Their times never fall as their numbers rise, which the ledger relies on.
   claim before save(_, _, rows) {
     last latest_payment returned latest
-      and are_in_order(latest.last_dated_at, rows)
+      and are_in_order(latest.last_possible_at, rows)
       and if rows.first() is some(first) and first.booked_at < latest.booked_at {
         move_back(to: first.booked_at) returned _
       }
@@ -86,13 +91,13 @@ fn upload(caller: PayStation, edit tx: Tx, sent: Upload) -> Receipt {
   // They're booked on from the last possible date, and not from any impossible one since.
   claim before save(_, _, rows) {
     last latest_payment returned latest
-      and last to_rows(last_dated_at: latest.last_dated_at) returned made
+      and last to_rows(last_possible_at: latest.last_possible_at) returned made
       and identical(made, rows)
   }
 
   // Only those that came after the last possible date are ever moved, and no further than that.
   claim before move_back(_, _, _, to) {
-    last latest_payment returned latest and latest.last_dated_at <= to
+    last latest_payment returned latest and latest.last_possible_at <= to
   }
 
   claim if succeeds { save.calls.size == 1 }
@@ -123,7 +128,7 @@ fn upload(caller: PayStation, edit tx: Tx, sent: Upload) -> Receipt {
 
   check_repeats(edit tx, lock.station_id, sent.payments[..repeats])
 
-  new = to_rows(station, sent.payments[repeats..], latest.last_dated_at, now)
+  new = to_rows(station, sent.payments[repeats..], latest.last_possible_at, now)
   if new.first() is some(first) and first.booked_at < latest.booked_at {
     move_back(edit tx, lock, station, first.booked_at)
   }
@@ -143,10 +148,10 @@ fn upload(caller: PayStation, edit tx: Tx, sent: Upload) -> Receipt {
 
 fn latest_payment(edit tx: Tx, lock: StationLock) -> Latest {
   tx.one<Latest>("""
-    select number, booked_at, coalesce(last_dated_at, booked_at) as last_dated_at
+    select number, booked_at, coalesce(last_dated_at, booked_at) as last_possible_at
     from {access.payments()} where station_id = {lock.station_id} order by number desc limit 1
     """)
-    else Latest { number: 0, booked_at: Moment.epoch(), last_dated_at: Moment.epoch() }
+    else Latest { number: 0, booked_at: Moment.epoch(), last_possible_at: Moment.epoch() }
 }
 
 // Saved payments with impossible dates can't have been made later than the one that follows them.
@@ -181,16 +186,16 @@ fn check_upload(sent: Upload) {
 // A station can send a later `through`, but can't change a payment. So an impossible date isn't
 // refused, and nor is a repeat's, which may have become possible since it was saved.
 fn check_dates(new: [Payment], through: Moment, now: Moment) {
-  claim fails == any payment in new { is_believed(payment.at, now) and payment.at > through }
+  claim fails == any payment in new {
+    booking.is_possible(payment.sent_date, now) and payment.sent_date > through
+  }
 
   for payment in new {
-    if stations.is_possible_time(payment.at, now) and payment.at > through {
+    if stations.is_possible_time(payment.sent_date, now) and payment.sent_date > through {
       fail error.bad_request("payment {payment.number} is dated after `through`")
     }
   }
 }
-
-spec fn is_believed(at: Moment, now: Moment) -> Bool { Moment.epoch() <= at <= now + 5m }
 
 // A number that's reused for another payment is refused, since skipping it would lose its coins.
 fn check_repeats(edit tx: Tx, station_id: Int, repeats: [Payment]) {
@@ -208,143 +213,61 @@ fn check_repeats(edit tx: Tx, station_id: Int, repeats: [Payment]) {
 }
 
 fn Stored.is_same_as(self, payment: Payment) -> Bool {
-  (@ancient_at else @at.micros()) == payment.at.micros()
+  (@ancient_at else @at.micros()) == payment.sent_date.micros()
     and (@unmet_price else @price) == payment.price
     and @taken.value == payment.taken
     and @returned.value == payment.returned
 }
 
-spec fn are_in_order(last_dated_at: Moment, rows: [Stored]) -> Bool {
+spec fn are_in_order(last_possible_at: Moment, rows: [Stored]) -> Bool {
   every j, row in rows {
-    last_dated_at <= row.booked_at and every i in 0..j { rows[i].booked_at <= row.booked_at }
+    last_possible_at <= row.booked_at and every i in 0..j { rows[i].booked_at <= row.booked_at }
   }
 }
 
-fn to_rows(station: Station, new: [Payment], last_dated_at: Moment, now: Moment) -> List<Stored> {
-  claim result.size == new.size and are_in_order(last_dated_at, result)
+fn to_rows(
+  station: Station,
+  new: [Payment],
+  last_possible_at: Moment,
+  now: Moment,
+) -> List<Stored> {
+  claim result.size == new.size and are_in_order(last_possible_at, result)
   claim every i, row in result { row.number == new[i].number and row.is_same_as(new[i]) }
   claim every row in result { row.at >= first_storable }
   claim every i, row in result { row.price == new[i].replayed_price() }
-  claim every i, booking in book(station, new, last_dated_at, now) {
-    result[i].booked_at == booking.at and result[i].last_dated_at == booking.last_dated_at
+  claim every i, booked in booking.book(
+    station,
+    new.map(payment => payment.sent_date),
+    last_possible_at,
+    now,
+  ) {
+    result[i].booked_at == booked.booked_at
+      and result[i].last_possible_at == booked.last_possible_at
   }
 
   local = station.zone()
-  bookings = book(station, new, last_dated_at, now)
+  bookings = booking.book(station, new.map(payment => payment.sent_date), last_possible_at, now)
   List.filled_by(new.size, i => {
-    (payment, booking) = (new[i], bookings[i])
+    (payment, booked) = (new[i], bookings[i])
     price = payment.replayed_price()
     Stored {
       station_id: station.id.value,
       number: payment.number,
-      at: max(payment.at, first_storable),
-      ancient_at: if payment.at < first_storable { payment.at.micros() } else { none },
-      booked_at: booking.at,
-      last_dated_at: booking.last_dated_at,
-      day: local.to_local(booking.at).date,
+      at: max(payment.sent_date, first_storable),
+      ancient_at: if payment.sent_date < first_storable {
+        payment.sent_date.micros()
+      } else {
+        none
+      },
+      booked_at: booked.booked_at,
+      last_possible_at: booked.last_possible_at,
+      day: local.to_local(booked.booked_at).date,
       price,
       unmet_price: if price == payment.price { none } else { payment.price },
       taken: json.AsText(payment.taken),
       returned: json.AsText(payment.returned),
     }
   })
-}
-
-data Booking { at: Moment, last_dated_at: Moment }
-
-// The numbers give the true order, so a date that's before the last possible one shows that the
-// station's clock was wrong, as an impossible date does. Such a payment is booked at the earliest
-// time that the uploads allow. A clock that was set back may still be behind, so it takes later
-// payments along. An impossible date says nothing about them, and gives way instead.
-fn book(station: Station, new: [Payment], last_dated_at: Moment, now: Moment) -> List<Booking> {
-  claim result.size == new.size
-  claim every j, booking in result {
-    last_dated_at <= booking.at and every i in 0..j { result[i].at <= booking.at }
-  }
-
-  // A payment with a possible date is booked by the last such payment, whatever came in between.
-  claim every i, booking in result {
-    previous = if i == 0 { last_dated_at } else { result[i - 1].last_dated_at }
-    earliest = if station.uploaded_through is some(through) {
-      max(previous, through + 1us)
-    } else {
-      previous
-    }
-
-    if is_believed(new[i].at, now) {
-      booking.at == (if new[i].at >= previous { new[i].at } else { earliest })
-        and booking.last_dated_at == booking.at
-    } else {
-      booking.at == (if i + 1 < result.size { min(earliest, result[i + 1].at) } else { earliest })
-        and booking.last_dated_at == previous
-    }
-  }
-
-  // No date can push a payment into the future, where it would take every later one with it.
-  claim every booking in result {
-    booking.at <= max(last_dated_at, now + 5m)
-      or (station.uploaded_through is some(through) and booking.at <= through + 1us)
-  }
-
-  // One whose time had to be moved only goes in a box that was already fully uploaded if its date
-  // is impossible, and the next payment goes there. Nothing comes after the last Moment, some
-  // 18,000 years from now, but no upload may be dated that late.
-  claim if not station.has_uploaded(Moment.from_ms(time.max_millis)) {
-    every i, booking in result {
-      booking.at == new[i].at
-        or not station.has_uploaded(booking.at)
-        or (not is_believed(new[i].at, now)
-          and i + 1 < result.size
-          and booking.at == result[i + 1].at)
-    }
-  }
-
-  // `through` covers its own moment too, and times are kept to the microsecond.
-  first_unsent = station.uploaded_through.map(through => through + 1us) else last_dated_at
-  var bookings = List<Booking>(), dated_at = last_dated_at
-  for done, payment in new {
-    invariant dated_at == if done == 0 { last_dated_at } else { bookings[done - 1].last_dated_at }
-    invariant every i, booking in bookings {
-      previous = if i == 0 { last_dated_at } else { bookings[i - 1].last_dated_at }
-      is_dated = is_believed(new[i].at, now)
-      booking.at
-          == (if is_dated and new[i].at >= previous {
-            new[i].at
-          } else {
-            max(previous, first_unsent)
-          })
-        and booking.last_dated_at == (if is_dated { booking.at } else { previous })
-        and last_dated_at <= previous
-    }
-
-    is_possible = stations.is_possible_time(payment.at, now)
-    at = if is_possible and payment.at >= dated_at {
-      payment.at
-    } else {
-      max(dated_at, first_unsent)
-    }
-
-    if is_possible { dated_at = at }
-    bookings.push(Booking { at, last_dated_at: dated_at })
-  }
-
-  spec unmoved = bookings
-  for next in reverse 1..bookings.size {
-    invariant every i, booking in bookings {
-      booking.at
-          == (if next <= i + 1 < bookings.size {
-            min(unmoved[i].at, bookings[i + 1].at)
-          } else {
-            unmoved[i].at
-          })
-        and booking.last_dated_at == unmoved[i].last_dated_at
-        and booking.last_dated_at <= booking.at
-    }
-
-    bookings[next - 1].at = min(bookings[next - 1].at, bookings[next].at)
-  }
-
-  bookings
 }
 
 // A payment that took less than its price is replayed at what it kept.

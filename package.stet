@@ -18,5 +18,8 @@ limits src/main.stet
   only src/ledger may use src/access.visits_to_change
   only src/payments may use src/access.payments_to_change
 
+  // Every change to the payments is covered by the upload's claims.
+  only src/uploads may use src/payments.stet
+
   // Every change to the books is covered by the tally's proof.
   only src/tally may use src/books.Books.record_payment, src/books.Books.receive, src/books.Books.replace_box

@@ -13,9 +13,9 @@ import ./accounts
 import ./audits
 import ./database
 import ./packing
-import ./payments
 import ./planning
 import ./stations
+import ./uploads
 import ./visits
 
 fn add_routes(edit router: http.Router<Text>) {
@@ -27,7 +27,7 @@ fn add_routes(edit router: http.Router<Text>) {
   // These add up every payment since a visit, however many there are. With a time limit of their
   // own, the CPU limit only bounds each stretch between two waits, and not the total.
   router.with(http.Options { time_limit: 30s }, group => {
-    payments.add_routes(edit group)
+    uploads.add_routes(edit group)
     visits.add_routes(edit group)
     packing.add_routes(edit group)
   })

@@ -40,22 +40,56 @@ fn Payment.replayed_price(self) -> Int {
 // Postgres has no time before this one, in 4714 BC.
 const first_storable = Moment.from_seconds(-210_866_803_200)
 
-// - If the date that was sent is before `first_storable`, `at` is that, and `ancient_at` keeps the
-//   date in microseconds from 1970, to compare with a repeat.
-// - `last_possible_at` is the booked time of the last payment up to this one whose date was
-//   possible. It's none in rows from older versions.
-// - `price` is the one that's replayed. If the payment took less than the price that was sent, that
-//   one is kept as `unmet_price`, to compare with a repeat.
+// The date that was sent, which is only kept to compare with a repeat. If it's too old for
+// Postgres, `storable` just fills its column, and `ancient_micros` has the real date.
+pub data SavedDate { storable: Moment, ancient_micros: Int? }
+
+pub SavedDate is Row {
+  storable as "at"
+  ancient_micros as "ancient_at"
+}
+
+fn SavedDate.new(sent: Moment) -> SavedDate {
+  claim result.sent_micros() == sent.micros()
+
+  if sent < first_storable {
+    SavedDate { storable: first_storable, ancient_micros: sent.micros() }
+  } else {
+    SavedDate { storable: sent, ancient_micros: none }
+  }
+}
+
+// In microseconds from 1970.
+fn SavedDate.sent_micros(self) -> Int { @ancient_micros else @storable.micros() }
+
+// If the payment took less than the price that was sent, that's kept as `unmet`, to compare with a
+// repeat.
+pub data SavedPrice { replayed: Int, unmet: Int? }
+
+pub SavedPrice is Row {
+  replayed as "price"
+  unmet as "unmet_price"
+}
+
+fn SavedPrice.new(payment: Payment) -> SavedPrice {
+  claim result.as_sent() == payment.price
+
+  replayed = payment.replayed_price()
+  SavedPrice { replayed, unmet: if replayed == payment.price { none } else { payment.price } }
+}
+
+fn SavedPrice.as_sent(self) -> Int { @unmet else @replayed }
+
+// `booked_at` and `last_possible_at` are the payment's `Booking`. Rows from older versions lack the
+// second.
 pub data Stored {
   station_id: Int,
   number: Int,
-  at: Moment,
-  ancient_at: Int?,
+  sent_date: SavedDate,
   booked_at: Moment,
   last_possible_at: Moment?,
   day: Date,
-  price: Int,
-  unmet_price: Int?,
+  price: SavedPrice,
   taken: json.AsText<Cash>,
   returned: json.AsText<Cash>,
 }
@@ -63,8 +97,8 @@ pub data Stored {
 pub Stored is Row { last_possible_at as "last_dated_at" }
 
 pub fn Stored.is_same_as(self, payment: Payment) -> Bool {
-  (@ancient_at else @at.micros()) == payment.sent_date.micros()
-    and (@unmet_price else @price) == payment.price
+  @sent_date.sent_micros() == payment.sent_date.micros()
+    and @price.as_sent() == payment.price
     and @taken.value == payment.taken
     and @returned.value == payment.returned
 }
@@ -83,42 +117,32 @@ pub fn to_rows(
 ) -> List<Stored> {
   claim result.size == new.size and are_in_order(last_possible_at, result)
   claim every i, row in result { row.number == new[i].number and row.is_same_as(new[i]) }
-  claim every row in result { row.at >= first_storable }
-  claim every i, row in result { row.price == new[i].replayed_price() }
-  claim every i, booked in booking.book(
-    station,
-    new.map(payment => payment.sent_date),
-    last_possible_at,
-    now,
-  ) {
+  claim every row in result { row.sent_date.storable >= first_storable }
+  claim every i, row in result { row.price.replayed == new[i].replayed_price() }
+  claim every i, booked in booking.book(station, dates_of(new), last_possible_at, now) {
     result[i].booked_at == booked.booked_at
       and result[i].last_possible_at == booked.last_possible_at
   }
 
   local = station.zone()
-  bookings = booking.book(station, new.map(payment => payment.sent_date), last_possible_at, now)
+  bookings = booking.book(station, dates_of(new), last_possible_at, now)
   List.filled_by(new.size, i => {
     (payment, booked) = (new[i], bookings[i])
-    price = payment.replayed_price()
     Stored {
       station_id: station.id.value,
       number: payment.number,
-      at: max(payment.sent_date, first_storable),
-      ancient_at: if payment.sent_date < first_storable {
-        payment.sent_date.micros()
-      } else {
-        none
-      },
+      sent_date: SavedDate(payment.sent_date),
       booked_at: booked.booked_at,
       last_possible_at: booked.last_possible_at,
       day: local.to_local(booked.booked_at).date,
-      price,
-      unmet_price: if price == payment.price { none } else { payment.price },
+      price: SavedPrice(payment),
       taken: json.AsText(payment.taken),
       returned: json.AsText(payment.returned),
     }
   })
 }
+
+fn dates_of(sent: [Payment]) -> List<Moment> { sent.map(payment => payment.sent_date) }
 
 // ## The table
 

@@ -6,9 +6,10 @@ import server/db { Tx }
 import ./access { Payments }
 import ./calendar { Kind, WallTime }
 import ./cash { Cash }
+import ./customers { Customer }
 import ./ledger
 import ./planning { Settings }
-import ./replay { Customer, Day, History }
+import ./replay { Day, History }
 import ./stations { Station }
 import ./tubes { Tube }
 

@@ -1,18 +1,10 @@
 // Replays past customers against a station's tubes, to see who would go without change.
 import time { Date }
 import ./calendar { Kind, WallTime }
-import ./cash { Cash, Denomination }
+import ./cash { Cash }
 import ./change
+import ./customers { Customer }
 import ./tubes { Tube }
-
-// `coins` has a count for each tube. Other money goes to the box, so it plays no part.
-// `was_refused` says that in real life they got back exactly what they put in.
-pub data Customer {
-  coins: List<Size>,
-  change_due: Size,
-  time_of_day: Duration = 0s,
-  was_refused: Bool = false,
-}
 
 // One day's customers, in order.
 pub type Day = List<Customer>
@@ -50,56 +42,6 @@ pub fn History.can_play(self, dates: [Date]) -> Bool {
 fn History.is_after_upload(self, date: Date, customer: Customer) -> Bool {
   @uploaded_through is some(through)
     and WallTime { date, time_of_day: customer.time_of_day }.is_later_than(through)
-}
-
-// The change goes by the price and not by the coins that were returned, so a customer who was
-// short-changed in real life is owed all of it here.
-pub fn Customer.new(
-  tubes: [Tube],
-  time_of_day: Duration,
-  taken: Cash,
-  returned: Cash,
-  price: Size,
-) -> Customer {
-  require price <= taken.worth()
-  claim result.time_of_day == time_of_day and result.was_refused == (taken == returned)
-  claim result.coins.size == tubes.size
-  claim every i, tube in tubes { result.coins[i] == taken.count(tube.denomination) }
-
-  // They're owed what they put in beyond the price, less any notes that came straight back.
-  spec owed = taken.value() - price - worth_handed_back(tubes, taken, returned)
-  claim result.change_due == if owed >= 0 { owed } else { taken.value() - price }
-
-  // Nobody is owed more than they overpaid, or less because the station short-changed them.
-  claim result.change_due <= taken.value() - price
-  claim if every d, _ in returned.counts { has_tube(tubes, d) } {
-    result.change_due == taken.value() - price
-  }
-
-  // If the rest doesn't cover the price, the sale was refused, so it's tried again with everything.
-  rest = taken.less_handed_back(returned, d => tubes.any(tube => tube.denomination == d)).worth()
-  paid = if rest >= price { rest } else { taken.worth() }
-  Customer {
-    coins: tubes.map(tube => taken.count(tube.denomination)),
-    change_due: paid - price,
-    time_of_day,
-    was_refused: taken == returned,
-  }
-}
-
-spec fn has_tube(tubes: [Tube], d: Denomination) -> Bool {
-  any tube in tubes { tube.denomination == d }
-}
-
-// The value of the money that has no tube, and was both taken and returned.
-spec fn worth_handed_back(tubes: [Tube], taken: Cash, returned: Cash) -> Int {
-  taken.counts.entry_list().sum(entry => {
-    if has_tube(tubes, entry.key) {
-      0
-    } else {
-      entry.key * min(entry.value, returned.count(entry.key))
-    }
-  })
 }
 
 // The tubes once `coins[i]` have been put in each `tubes[i]`, and any overflow has left.
@@ -154,7 +96,7 @@ fn servable_on(days: [Day], tubes: [Tube]) -> List<Day> {
 fn is_unservable(tubes: [Tube], customer: Customer) -> Bool {
   spec when_full = tubes.map(tube => tube.with_more(tube.capacity))
   claim result
-    == (customer.was_refused
+    == (customer.got_all_back
       and not any picked: List<Int> { change.is_change(when_full, picked, customer.change_due) })
 
   // Nobody is left out whom some refill would have served.
@@ -171,7 +113,7 @@ fn is_unservable(tubes: [Tube], customer: Customer) -> Bool {
     }
   }
 
-  if not customer.was_refused { return false }
+  if not customer.got_all_back { return false }
   full = topped_up(tubes, tubes.map(tube => tube.room()))
   change.make(full, customer.change_due) is none
 }

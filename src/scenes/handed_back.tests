@@ -1,8 +1,8 @@
 // Money that's handed back: cancellations, spare notes, refunds and refused sales.
 import server/scenarios
 import ../cash
+import ../customers { Customer }
 import ../main { with_server }
-import ../replay { Customer }
 import ./helpers/calls {
   Choices, add_account, add_people, add_station, admin, count_box, levels, listed, packing_list,
   stocked_station, upload, visit,

@@ -3,9 +3,9 @@ import time
 import server/scenarios { move_clock }
 import ../calendar { march }
 import ../cash
+import ../customers { Customer }
 import ../ledger
 import ../main { with_server }
-import ../replay { Customer }
 import ./helpers/calls {
   add_account, add_station, admin, listed, one_tube, packing_list, stocked_station, upload, visit,
 }

@@ -5,9 +5,10 @@ import time
 import server/scenarios { Reply }
 import ../calendar { WallTime }
 import ../cash { Cash }
+import ../customers { Customer }
 import ../main { with_server }
 import ../planner
-import ../replay { Customer, Day, History }
+import ../replay { Day, History }
 import ../tubes
 import ./helpers/calls { Choices, add_station, admin, levels, packing_list, upload }
 import ./helpers/money { Few, Handful, Tens, cash_json, payment }
@@ -52,7 +53,7 @@ fn days_to_replay(paid: [ModelPayment], uploaded_hour: Int, kind: Int) -> List<D
         coins: [one.taken.twenties, one.taken.fifties],
         change_due: if kept >= price { kept - price } else { one.taken.worth() - price },
         time_of_day: 1h * (one.hour % 24),
-        was_refused: one.taken == one.returned,
+        got_all_back: one.taken == one.returned,
       }
 
       if one.taken == one.returned and after_change([10, 10], customer) is none { continue }

@@ -1,8 +1,8 @@
 // Which uploads are accepted, and that each payment is saved once. dates.tests covers their dates.
 import tasks
 import server/scenarios
+import ../customers { Customer }
 import ../main { with_server }
-import ../replay { Customer }
 import ./helpers/calls {
   add_account, add_station, admin, expected_in, packing_list, stocked_station, upload, visit,
 }

@@ -1,4 +1,4 @@
-// Reads the past days that a refill is tested against.
+// The past days that a refill is tested against.
 import json
 import sql { Row }
 import time { Date }
@@ -9,9 +9,48 @@ import ./cash { Cash }
 import ./customers { Customer }
 import ./ledger
 import ./planning { Settings }
-import ./replay { Day, History }
 import ./stations { Station }
 import ./tubes { Tube }
+
+// One day's customers, in order.
+pub type Day = List<Customer>
+
+// The past days of each kind, oldest first, and the moment up to which the tubes are known.
+pub data History {
+  weekdays: List<Day> = [],
+  saturdays: List<Day> = [],
+  sundays: List<Day> = [],
+  uploaded_through: WallTime? = none,
+}
+
+pub fn History.days(self, kind: Kind) -> [Day] {
+  match kind {
+    :weekday => @weekdays
+    :saturday => @saturdays
+    :sunday => @sundays
+  }
+}
+
+// The replay has enough runs for each past day to be the first of its kind in one of them.
+pub fn History.runs(self) -> Size {
+  claim every kind: Kind { @days(kind).size <= result }
+  claim [@weekdays.size, @saturdays.size, @sundays.size].has(result)
+
+  max(@weekdays.size, max(@saturdays.size, @sundays.size))
+}
+
+// It needs weekdays even if none of the dates is one.
+pub fn History.can_play(self, dates: [Date]) -> Bool {
+  not @weekdays.is_empty() and dates.all(date => not @days(Kind.of(date)).is_empty())
+}
+
+// Whether a customer who's replayed on that date comes after the moment of the last upload.
+pub fn History.is_after_upload(self, date: Date, customer: Customer) -> Bool {
+  @uploaded_through is some(through)
+    and WallTime { date, time_of_day: customer.time_of_day }.is_later_than(through)
+}
+
+// ## Reading it from the payments
 
 // That's 20 weekdays, 4 Saturdays and 4 Sundays.
 const max_weeks = 4

@@ -8,13 +8,14 @@ import server/verbs { Verbs }
 import ./access { Person }
 import ./calendar { Kind }
 import ./cash { Cash }
-import ./history
+import ./history { History }
 import ./ledger
 import ./planner
 import ./planning { Settings }
-import ./replay { History }
+import ./replay
 import ./stations
-import ./tubes { SortedTubes, Tube }
+import ./tubes { SortedTubes, Tube, topped_up }
+import ./unservable { without_unservable }
 
 pub fn add_routes(edit router: http.Router<Text>) {
   router.read("GET /stations/:id/packing-list", show_packing_list)
@@ -83,9 +84,9 @@ fn PackingList.new(
 
   // The coins that are listed were replayed, on each of those dates.
   claim if result.lasts is some(lasts) and dates.to_play(settings) is some(played) {
-    replayed = past.without_unservable(levels)
+    replayed = without_unservable(past, levels)
     planned = planner.plan(levels, settings.reserve, settings.roll_sizes, replayed, played)
-    refilled = replay.topped_up(levels, planned.refill)
+    refilled = topped_up(levels, planned.refill)
     lasts == replay.always_has_change(refilled, replayed, played)
       and result.keeps_reserve
         == replay.always_keeps_reserve(refilled, settings.reserve, replayed, played)
@@ -106,7 +107,7 @@ fn PackingList.new(
   claim (result.runs_out_on is not none) == (result.lasts == false)
   claim result.tubes == levels
 
-  servable = past.without_unservable(levels)
+  servable = without_unservable(past, levels)
   plan = match dates.to_play(settings) {
     some(played) => planner.plan(levels, settings.reserve, settings.roll_sizes, servable, played)
     none => planner.without_replay(levels)

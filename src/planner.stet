@@ -1,9 +1,10 @@
 // Chooses a refill, by replaying past days against each candidate, and packs it in whole rolls.
 import time { Date }
 import ./cash { Cash }
-import ./replay { History, Outcome, topped_up }
+import ./history { History }
+import ./replay { Outcome }
 import ./rolls
-import ./tubes { Tube }
+import ./tubes { Tube, topped_up }
 
 // `refill` has a count for each tube. `lasts` says whether every replayed customer got change. It
 // and the rest are none if nothing was replayed.

@@ -1,6 +1,6 @@
 import ./calendar { march, weekdays }
 import ./customers { Customer }
-import ./replay { Day }
+import ./history { Day }
 import ./tubes { holding }
 
 // Someone who pays with a note, at a station with tubes for 10s, 20s and 50s.

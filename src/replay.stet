@@ -1,121 +1,17 @@
 // Replays past customers against a station's tubes, to see who would go without change.
 import time { Date }
-import ./calendar { Kind, WallTime }
+import ./calendar { Kind }
 import ./cash { Cash }
 import ./change
 import ./customers { Customer }
-import ./tubes { Tube }
-
-// One day's customers, in order.
-pub type Day = List<Customer>
-
-// The past days of each kind, oldest first, and the moment up to which the tubes are known.
-pub data History {
-  weekdays: List<Day> = [],
-  saturdays: List<Day> = [],
-  sundays: List<Day> = [],
-  uploaded_through: WallTime? = none,
-}
-
-pub fn History.days(self, kind: Kind) -> [Day] {
-  match kind {
-    :weekday => @weekdays
-    :saturday => @saturdays
-    :sunday => @sundays
-  }
-}
-
-// There are enough for each past day to be the first of its kind in one of them.
-fn History.runs(self) -> Size {
-  claim every kind: Kind { @days(kind).size <= result }
-  claim [@weekdays.size, @saturdays.size, @sundays.size].has(result)
-
-  max(@weekdays.size, max(@saturdays.size, @sundays.size))
-}
-
-// It needs weekdays even if none of the dates is one.
-pub fn History.can_play(self, dates: [Date]) -> Bool {
-  not @weekdays.is_empty() and dates.all(date => not @days(Kind.of(date)).is_empty())
-}
-
-// Whether a customer who's replayed on that date comes after the moment of the last upload.
-fn History.is_after_upload(self, date: Date, customer: Customer) -> Bool {
-  @uploaded_through is some(through)
-    and WallTime { date, time_of_day: customer.time_of_day }.is_later_than(through)
-}
-
-// The tubes once `coins[i]` have been put in each `tubes[i]`, and any overflow has left.
-spec fn with_coins(tubes: [Tube], coins: [Size]) -> [Tube] {
-  range_list(0, tubes.size).map(i => tubes[i].with_more(coins.get(i) else 0))
-}
-
-pub fn topped_up(tubes: [Tube], coins: [Size]) -> List<Tube> {
-  require coins.size == tubes.size
-  claim result == with_coins(tubes, coins)
-  claim result.size == tubes.size
-  claim every i, tube in tubes {
-    result[i].denomination == tube.denomination
-      and result[i].capacity == tube.capacity
-      and result[i].coins == min(tube.coins + coins[i], tube.capacity)
-  }
-
-  var after = copy tubes
-  for i in 0..tubes.size { _ = after[i].receive(coins[i]) }
-  after
-}
+import ./history { History }
+import ./tubes { Tube, topped_up, with_coins }
 
 // Whether any of the coins that are there, with the customer's own, come to their exact change.
-spec fn can_get_change(tubes: [Tube], customer: Customer) -> Bool {
+pub spec fn can_get_change(tubes: [Tube], customer: Customer) -> Bool {
   any picked: List<Int> {
     change.is_change(with_coins(tubes, customer.coins), picked, customer.change_due)
   }
-}
-
-// A customer who was refused, and whom no refill could serve, would only hide the real warnings. A
-// day that's left with nobody is still a day to replay.
-pub fn History.without_unservable(self, tubes: [Tube]) -> History {
-  claim result.uploaded_through == @uploaded_through
-  claim every kind: Kind {
-    result.days(kind).size == @days(kind).size and every i, day in @days(kind) {
-      result.days(kind)[i] == day.filter(customer => not is_unservable(tubes, customer))
-    }
-  }
-
-  History {
-    weekdays: servable_on(@weekdays, tubes),
-    saturdays: servable_on(@saturdays, tubes),
-    sundays: servable_on(@sundays, tubes),
-    uploaded_through: @uploaded_through,
-  }
-}
-
-fn servable_on(days: [Day], tubes: [Tube]) -> List<Day> {
-  days.map(day => day.filter(customer => not is_unservable(tubes, customer)))
-}
-
-fn is_unservable(tubes: [Tube], customer: Customer) -> Bool {
-  spec when_full = tubes.map(tube => tube.with_more(tube.capacity))
-  claim result
-    == (customer.got_all_back
-      and not any picked: List<Int> { change.is_change(when_full, picked, customer.change_due) })
-
-  // Nobody is left out whom some refill would have served.
-  claim every refill: List<Size> {
-    if can_get_change(with_coins(tubes, refill), customer) { not result }
-  } by {
-    spec available = with_coins(with_coins(tubes, refill), customer.coins)
-    prove every picked: List<Int> {
-      if change.is_change(available, picked, customer.change_due) {
-        change.is_change(when_full, picked, customer.change_due)
-      }
-    } by {
-      change.fuller_tubes_will_do(available, when_full, picked, customer.change_due)
-    }
-  }
-
-  if not customer.got_all_back { return false }
-  full = topped_up(tubes, tubes.map(tube => tube.room()))
-  change.make(full, customer.change_due) is none
 }
 
 // Returns whether the customer got exact change. One who can't gets their own money back.

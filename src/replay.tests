@@ -1,6 +1,7 @@
-import ./calendar { march, weekdays }
+import ./calendar { WallTime, march, weekdays }
 import ./cash
 import ./customers { paying }
+import ./history { Day }
 import ./tubes { holding }
 
 test "a customer's coins go in the tubes, and can be part of their change" {

@@ -65,3 +65,23 @@ pub fn Tube.pay_out(edit self, count: Int) -> Int {
   @coins -= given
   count - given
 }
+
+// The tubes once `coins[i]` have been put in each `tubes[i]`, and any overflow has left.
+pub spec fn with_coins(tubes: [Tube], coins: [Size]) -> [Tube] {
+  range_list(0, tubes.size).map(i => tubes[i].with_more(coins.get(i) else 0))
+}
+
+pub fn topped_up(tubes: [Tube], coins: [Size]) -> List<Tube> {
+  require coins.size == tubes.size
+  claim result == with_coins(tubes, coins)
+  claim result.size == tubes.size
+  claim every i, tube in tubes {
+    result[i].denomination == tube.denomination
+      and result[i].capacity == tube.capacity
+      and result[i].coins == min(tube.coins + coins[i], tube.capacity)
+  }
+
+  var after = copy tubes
+  for i in 0..tubes.size { _ = after[i].receive(coins[i]) }
+  after
+}

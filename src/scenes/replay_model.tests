@@ -6,10 +6,11 @@ import server/scenarios { Reply }
 import ../calendar { WallTime }
 import ../cash { Cash }
 import ../customers { Customer }
+import ../history { Day, History }
 import ../main { with_server }
 import ../planner
-import ../replay { Day, History }
 import ../tubes
+import ../unservable { without_unservable }
 import ./helpers/calls { Choices, add_station, admin, levels, packing_list, upload }
 import ./helpers/money { Few, Handful, Tens, cash_json, payment }
 import ./helpers/stored { replayed_history }
@@ -246,7 +247,7 @@ test "the replay has the model's days and customers, in order, and the list has 
         },
       }
 
-      expect replayed_history(now).without_unservable(now) == model
+      expect without_unservable(replayed_history(now), now) == model
 
       var days = List<Int>()
       for day in uploaded_hour / 24..=today + ahead {

@@ -4,9 +4,8 @@ import sql
 import server/db
 import server/test_db
 import ../../access
-import ../../history
+import ../../history { Day, History }
 import ../../planning
-import ../../replay { Day, History }
 import ../../stations
 import ../../tubes
 

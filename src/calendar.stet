@@ -2,19 +2,27 @@
 import time { Date }
 import zone { Zone }
 
-// A date is only ever replayed by a past day of its own kind.
-pub type Kind = weekday | saturday | sunday
+// A date is only ever replayed by a past day of its own kind. Each kind covers a range of the days
+// of the week, where Monday is 1.
+pub table Kind | first_day: Int | last_day: Int {
+  weekday      | 1              | 5
+  saturday     | 6              | 6
+  sunday       | 7              | 7
+}
+
+pub fn Kind.days_per_week(self) -> Int { @last_day - @first_day + 1 }
+
+pub fn Kind.of_day(day_of_week: Int) -> Kind {
+  Kind.all.first_where(kind => kind.first_day <= day_of_week <= kind.last_day)
+    else panic("each day of the week has a kind")
+}
 
 pub fn Kind.of(date: Date) -> Kind {
   // Day 0 was a Thursday.
   claim (result == :saturday) == (date.day_number().floor_mod(7) == 2)
   claim (result == :sunday) == (date.day_number().floor_mod(7) == 3)
 
-  match date.weekday() {
-    6 => :saturday
-    7 => :sunday
-    else => :weekday
-  }
+  Kind.of_day(date.weekday())
 }
 
 // What a wall clock shows. Unlike a `zone.LocalTime`, it keeps the microseconds.

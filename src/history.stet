@@ -55,13 +55,6 @@ pub fn History.is_after_upload(self, date: Date, customer: Customer) -> Bool {
 // That's 20 weekdays, 4 Saturdays and 4 Sundays.
 const max_weeks = 4
 
-// The first and the last, where Monday is 1.
-table days_of_week(kind: Kind) -> (Int, Int) {
-  :weekday  => (1, 5)
-  :saturday => (6, 6)
-  :sunday   => (7, 7)
-}
-
 data Sale is Row {
   booked_at: Moment,
   taken: json.AsText<Cash>,
@@ -69,31 +62,32 @@ data Sale is Row {
   price: Size,
 }
 
-// A kind that's switched off gets no days.
 pub fn load(edit tx: Tx, station: Station, settings: Settings, levels: [Tube]) -> History {
-  var history = History {
-    weekdays: recent(edit tx, station, :weekday, levels),
+  History {
+    weekdays: recent(edit tx, station, settings, :weekday, levels),
+    saturdays: recent(edit tx, station, settings, :saturday, levels),
+    sundays: recent(edit tx, station, settings, :sunday, levels),
     uploaded_through: station.uploaded_through.map(through => WallTime(station.zone(), through)),
   }
-
-  if settings.saturdays {
-    history.saturdays = recent(edit tx, station, :saturday, levels)
-  }
-
-  if settings.sundays { history.sundays = recent(edit tx, station, :sunday, levels) }
-  history
 }
 
-// The station's latest days of one kind, oldest first. A day that's only partly uploaded would look
-// quieter than it was, so it's left out. So is one with no payments, such as a holiday or an
-// outage.
-fn recent(edit tx: Tx, station: Station, kind: Kind, levels: [Tube]) -> List<Day> {
+// The station's latest days of one kind, oldest first, or none if it's switched off. A day that's
+// only partly uploaded would look quieter than it was, so it's left out. So is one with no
+// payments, such as a holiday or an outage.
+fn recent(
+  edit tx: Tx,
+  station: Station,
+  settings: Settings,
+  kind: Kind,
+  levels: [Tube],
+) -> List<Day> {
+  if not settings.plays(kind) { return [] }
+
   unfinished = station.unfinished_day() else return []
-  (first, last) = days_of_week(kind)
   newest_first = tx.all<Date>("""
     select distinct day from {replayed_payments(station)}
-    where day < {unfinished} and extract(isodow from day) between {first} and {last}
-    order by day desc limit {max_weeks * (last - first + 1)}
+    where day < {unfinished} and extract(isodow from day) between {kind.first_day} and {kind.last_day}
+    order by day desc limit {max_weeks * kind.days_per_week()}
     """)
 
   var days = List<Day>()

@@ -194,7 +194,7 @@ fn count_weekdays(first: Date, days: Int) -> Size {
 
   var count: Size = 0
   for i in 0..days {
-    if (first.weekday() - 1 + i) % 7 < 5 { count += 1 }
+    if Kind.of_day((first.weekday() - 1 + i) % 7 + 1) == :weekday { count += 1 }
   }
 
   count

@@ -53,7 +53,7 @@ fn play_run(tubes: [Tube], reserve: Cash, history: History, start: Size, dates: 
   }
 
   // `next` has each kind's place in its own history.
-  var running = copy tubes, fewest = tubes.map(tube => tube.coins), next = [start; 3]
+  var running = copy tubes, fewest = tubes.map(tube => tube.coins), next = [start; Kind.all.size]
   var turned_away: Size = 0, days_lasted: Size = 0, is_past_upload = false
   for played, date in dates {
     spec done = run(history, start, dates[..played])

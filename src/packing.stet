@@ -6,7 +6,7 @@ import server/db
 import server/http
 import server/verbs { Verbs }
 import ./access { Person }
-import ./calendar { Kind }
+import ./calendar { Dates, Kind }
 import ./cash { Cash }
 import ./history { History }
 import ./ledger
@@ -79,11 +79,11 @@ fn PackingList.new(
   // It says whether it lasts unless it lacks days to replay, or too much is missing.
   claim (result.lasts is not none)
     == (not past.weekdays.is_empty()
-      and dates.to_play(settings) is some(played)
+      and dates_to_play(dates, settings) is some(played)
       and every date in played { not past.days(Kind.of(date)).is_empty() })
 
   // The coins that are listed were replayed, on each of those dates.
-  claim if result.lasts is some(lasts) and dates.to_play(settings) is some(played) {
+  claim if result.lasts is some(lasts) and dates_to_play(dates, settings) is some(played) {
     replayed = without_unservable(past, levels)
     planned = planner.plan(levels, settings.reserve, settings.roll_sizes, replayed, played)
     refilled = topped_up(levels, planned.refill)
@@ -108,7 +108,7 @@ fn PackingList.new(
   claim result.tubes == levels
 
   servable = without_unservable(past, levels)
-  plan = match dates.to_play(settings) {
+  plan = match dates_to_play(dates, settings) {
     some(played) => planner.plan(levels, settings.reserve, settings.roll_sizes, servable, played)
     none => planner.without_replay(levels)
   }
@@ -150,31 +150,18 @@ fn check_next_visit(today: Date, next_visit: Date) {
   }
 }
 
-// These are by the station's time zone. `unfinished` is none if it has never uploaded.
-data Dates { unfinished: Date?, today: Date, next_visit: Date }
-  where today.day_number() <= next_visit.day_number()
-
-// They end yesterday, and one that's partly uploaded counts in full.
-fn Dates.weekdays_missing(self) -> Size? {
-  @unfinished.map(first => count_weekdays(first, time.days_between(first, @today)))
-}
-
-// Both days count in full, since either visit may be at any hour.
-fn Dates.weekdays_ahead(self) -> Size {
-  count_weekdays(@today, time.days_between(@today, @next_visit) + 1)
-}
-
 // The dates that a run plays, in order. It's none if too little has been uploaded for a replay.
-fn Dates.to_play(self, settings: Settings) -> List<Date>? {
+fn dates_to_play(dates: Dates, settings: Settings) -> List<Date>? {
   claim (result is not none)
-    == (@unfinished is some(first) and weekdays_in(first.day_number(), @today.day_number()) <= 10)
+    == (dates.unfinished is some(first)
+      and calendar.weekdays_in(first.day_number(), dates.today.day_number()) <= 10)
 
   // They reach from the last upload's day to the next visit, and skip only what's switched off.
-  claim if result is some(played) and @unfinished is some(first) {
-    start = min(first.day_number(), @today.day_number())
+  claim if result is some(played) and dates.unfinished is some(first) {
+    start = min(first.day_number(), dates.today.day_number())
     every date: Date {
       played.has(date)
-        == (start <= date.day_number() <= @next_visit.day_number()
+        == (start <= date.day_number() <= dates.next_visit.day_number()
           and (settings.saturdays or date.weekday() != 6)
           and (settings.sundays or date.weekday() != 7))
     }
@@ -184,23 +171,9 @@ fn Dates.to_play(self, settings: Settings) -> List<Date>? {
     every i in 1..played.size { played[i - 1].day_number() < played[i].day_number() }
   }
 
-  (unfinished, missing) = (try @unfinished, try @weekdays_missing())
+  (unfinished, missing) = (try dates.unfinished, try dates.weekdays_missing())
   if missing > max_weekdays_missing { return none }
-  min(unfinished, @today).through(@next_visit).filter(date => settings.plays(Kind.of(date)))
-}
-
-fn count_weekdays(first: Date, days: Int) -> Size {
-  claim result == weekdays_in(first.day_number(), first.day_number() + days)
-
-  var count: Size = 0
-  for i in 0..days {
-    if Kind.of_day((first.weekday() - 1 + i) % 7 + 1) == :weekday { count += 1 }
-  }
-
-  count
-}
-
-// Among the days from `start` up to but not including `end`. Day 0 was a Thursday.
-spec fn weekdays_in(start: Int, end: Int) -> Int {
-  range_list(start, end).count(day => (day + 3).floor_mod(7) < 5)
+  min(unfinished, dates.today)
+    .through(dates.next_visit)
+    .filter(date => settings.plays(Kind.of(date)))
 }

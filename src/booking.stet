@@ -108,6 +108,14 @@ fn book_by_earlier_payments(
 // Moves back each payment that's booked after the one that follows it. Only one with an impossible
 // date can be.
 fn give_way_to_later_payments(edit bookings: List<Booking>) {
+  proved require every i, booking in bookings {
+    booking.last_possible_at <= booking.booked_at
+      and (i == 0 or bookings[i - 1].last_possible_at <= booking.last_possible_at)
+  }
+
+  // None moves back past the last possible date, so one with a possible date doesn't move at all.
+  claim every booking in bookings { booking.last_possible_at <= booking.booked_at }
+
   spec unmoved = bookings
   for next in reverse 1..bookings.size {
     invariant every i, booking in bookings {
@@ -118,6 +126,7 @@ fn give_way_to_later_payments(edit bookings: List<Booking>) {
             unmoved[i].booked_at
           })
         and booking.last_possible_at == unmoved[i].last_possible_at
+        and booking.last_possible_at <= booking.booked_at
     }
 
     bookings[next - 1].booked_at = min(bookings[next - 1].booked_at, bookings[next].booked_at)

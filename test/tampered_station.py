@@ -3,7 +3,7 @@
 from concurrent.futures import ThreadPoolExecutor
 from datetime import datetime, timedelta, timezone
 
-from service import ADMIN, PORTS, add_account, call, serving, timed
+from service import PORTS, Station, add_account, call, serving, timed
 
 EVERY_KIND = range(1, 100_001)
 RECOUNTS = 15
@@ -17,30 +17,21 @@ def in_chunks(items, size):
     return [items[start : start + size] for start in range(0, len(items), size)]
 
 
-class Station:
+class TamperedStation(Station):
     def __init__(self, name):
-        tubes = [{"denomination": 20, "capacity": 100}]
-        self.id = call(ADMIN, "/stations", {"name": name, "time_zone": "UTC", "tubes": tubes})["id"]
-        self.uploader, self.collector = add_account("station", station_id=self.id), add_account("collector")
+        super().__init__(name, coins=[20], capacity=100)
         self.at = datetime.now(timezone.utc) - timedelta(days=1)
-        self.next_number = 1
         self.boxes = []
 
-    def take_box(self, returned, taken=()):
+    def fill_box(self, returned, taken=()):
         """The station reports one of each of these kinds, and then its box is taken."""
         self.at += timedelta(minutes=1)
-        at = self.at.isoformat()
         moves = [({}, one_of_each(kinds)) for kinds in in_chunks(returned, 32)]
         moves += [(one_of_each(kinds), {}) for kinds in in_chunks(taken, 10)]
         for batch in in_chunks(moves, 1000):
-            payments = [
-                {"number": self.next_number + i, "at": at, "price": 0, "taken": went_in, "returned": came_out}
-                for i, (went_in, came_out) in enumerate(batch)
-            ]
-            self.next_number = call(self.uploader, "/payments", {"through": at, "payments": payments})["next_number"]
+            self.upload(self.at, [self.payment(self.at, 0, went_in, came_out) for went_in, came_out in batch])
 
-        visit = {"at": at, "box_seal": f"{self.id} at {at}"}
-        self.boxes.append(call(self.collector, f"/stations/{self.id}/visits", visit)["id"])
+        self.boxes.append(self.take_box(self.at))
 
 
 def listed_boxes(auditor, query=""):
@@ -53,21 +44,21 @@ def listed_boxes(auditor, query=""):
         after = page.get("next")
 
 
-def list_twelve_boxes(auditor):
-    station = Station("North")
+def check_that_each_large_box_is_listed_once(auditor):
+    station = TamperedStation("North")
     for _ in range(12):
-        station.take_box(returned=EVERY_KIND)
+        station.fill_box(returned=EVERY_KIND)
 
     for query in ["", f"station_id={station.id}"]:
         found = [(box["id"], len(box["unexplained_change"])) for box in listed_boxes(auditor, query)]
         assert found == [(box, len(EVERY_KIND)) for box in reversed(station.boxes)], found
 
 
-def audit_largest_boxes(auditor):
+def check_that_the_largest_boxes_can_be_audited(auditor):
     """Every kind is both expected and unexplained, and each count adds another copy of what was expected."""
-    station = Station("South")
+    station = TamperedStation("South")
     for _ in range(2):
-        station.take_box(returned=EVERY_KIND, taken=EVERY_KIND)
+        station.fill_box(returned=EVERY_KIND, taken=EVERY_KIND)
 
     older, newer = station.boxes
     for box in [older] + [newer] * RECOUNTS:
@@ -75,7 +66,8 @@ def audit_largest_boxes(auditor):
 
     # Only the 20 is missing, which went in its tube.
     assert len(verdict["differences"]) == len(EVERY_KIND) - 1
-    details = timed("the largest box", auditor, f"/boxes/{newer}")
+    with timed("the largest box"):
+        details = call(auditor, f"/boxes/{newer}")
     assert [count["expected_then"] for count in details["counts"]] == [details["expected"]] * RECOUNTS
 
     def list_differences(_):
@@ -87,5 +79,5 @@ def audit_largest_boxes(auditor):
 
 
 with serving(PORTS[:1]):
-    list_twelve_boxes(add_account("auditor"))
-    audit_largest_boxes(add_account("auditor"))
+    check_that_each_large_box_is_listed_once(add_account("auditor"))
+    check_that_the_largest_boxes_can_be_audited(add_account("auditor"))

@@ -142,7 +142,11 @@ pub fn to_rows(
   })
 }
 
-fn dates_of(sent: [Payment]) -> List<Moment> { sent.map(payment => payment.sent_date) }
+fn dates_of(sent: [Payment]) -> List<Moment> {
+  claim result.size == sent.size and every i, date in result { date == sent[i].sent_date }
+
+  sent.map(payment => payment.sent_date)
+}
 
 // ## The table
 

@@ -118,6 +118,7 @@ pub proof fn is_saved_in_one_way(a: Cash, b: Cash, x: Map<Text, Int>, y: Map<Tex
   require a.is_saved_as(x) and b.is_saved_as(y)
   claim (x == y) == (a == b)
 
+  // No two denominations have the same name.
   prove every d: Denomination { parsed_int(signed_decimal(d)) == d }
 
   if x == y {
@@ -125,6 +126,7 @@ pub proof fn is_saved_in_one_way(a: Cash, b: Cash, x: Map<Text, Int>, y: Map<Tex
       any name, count in y { name == signed_decimal(d) and count == held }
     }
 
+    // So b has each of a's counts.
     prove every d, held in a.counts { b.counts.get(d) == held }
 
     // And the same the other way round.

@@ -45,7 +45,7 @@ A payment's *booked time* is the one that the service goes by, to find its box a
 
 ### Audits
 - A box is `uncounted`, `awaiting_uploads`, `balanced`, `mismatched` or `withdrawn`. Unexplained change doesn't affect that.
-- The latest count is the one that's compared. Each count keeps what was expected at its time, as `expected_then`.
+- The latest count is the one that's compared.
 - An upgrade doesn't correct what an older version worked out. A payment that it put in too late a box stays there. Books in which it counted money that was handed back stand, with the boxes and tubes that follow from them, until an earlier payment or visit arrives or an earlier visit is withdrawn.
 - A page of `GET /boxes` ends early if its boxes are very large, but has at least one.
 
